@@ -1,0 +1,13 @@
+// The sample files, for every module's tests.
+import json
+import ./formulas { Formulas, FormulasFile }
+
+pub const formulas_text: [u8] = embed "../examples/formulas.json"
+
+pub fn formulas_file() -> FormulasFile {
+  json.decode<FormulasFile>(formulas_text) catch _ { panic("the sample formulas are valid") }
+}
+
+pub fn sample_formulas() -> Formulas {
+  Formulas.of(formulas_file()) catch _ { panic("the sample formulas pass their checks") }
+}
