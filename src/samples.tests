@@ -1,5 +1,6 @@
 // The sample files, for every module's tests.
 import json
+import time
 import ./formulas { Formulas, FormulasFile }
 
 pub const formulas_text: [u8] = embed "../examples/formulas.json"
@@ -11,3 +12,6 @@ pub fn formulas_file() -> FormulasFile {
 pub fn sample_formulas() -> Formulas {
   Formulas.of(formulas_file()) catch _ { panic("the sample formulas pass their checks") }
 }
+
+// Reads a time such as 2024-04-08T18:21:00Z.
+pub fn at(text: Str) -> Int { (time.parse(text) else panic("a valid time")).seconds() }

@@ -1,0 +1,71 @@
+import ./formulas { FormulasFile }
+import ./plain_sky
+import ./samples { at }
+
+// The new and full moons of eclipses, as almanacs publish them.
+const published_phases: [(Str, Int); 6] = [
+  ("1999-08-11T11:08:30Z", 0),
+  ("2017-08-21T18:30:10Z", 0),
+  ("2018-07-27T20:20:20Z", 15),
+  ("2024-04-08T18:20:50Z", 0),
+  ("2025-03-14T06:54:40Z", 15),
+  ("2027-08-02T10:05:10Z", 0),
+]
+
+test "the sample formulas give published new and full moons to within a minute" {
+  for (text, phase) in published_phases {
+    days = lunar_days(samples.sample_formulas(), Span { start: at(text), end: at(text) + 3600 })
+    number = days.number_at(at(text) + 1800)
+    expect number.floor_mod(30) == phase
+    expect (days.start_of(number) - at(text)).abs() < 60
+  }
+}
+
+test "the sun enters Makara in mid-January" {
+  sankranti = at("2025-01-14T03:30:00Z")
+  months = solar_months(samples.sample_formulas(), Span { start: sankranti, end: sankranti + 9000 })
+  number = months.number_at(sankranti + 3600)
+  expect number.floor_mod(12) == 9
+  expect (months.start_of(number) - sankranti).abs() < 900
+}
+
+// Each boundary has to be the very second at which the plain version's count goes up.
+fn expect_plain_boundaries(file: FormulasFile, period: Span) {
+  sky = Formulas.of(file)
+  days = lunar_days(sky, period)
+  expect days.start_of(days.first) <= period.start and period.end < days.start_of(days.end())
+  for number in days.first..=days.end() {
+    expect plain_sky.lunar_day_at(file, days.start_of(number) - 1) == number - 1
+    expect plain_sky.lunar_day_at(file, days.start_of(number)) == number
+  }
+
+  months = solar_months(sky, period)
+  expect months.start_of(months.first) <= period.start
+    and period.end < months.start_of(months.end())
+  for number in months.first..=months.end() {
+    expect plain_sky.solar_month_at(file, months.start_of(number) - 1) == number - 1
+    expect plain_sky.solar_month_at(file, months.start_of(number)) == number
+  }
+}
+
+type DayFrom1950 = Int where 0 <= it < 250 * 365
+type Length = Int where 1 <= it <= 70
+
+test "boundaries are the plain version's, to the second" (day: DayFrom1950, length: Length) {
+  start = at("1950-01-01T00:00:00Z") + day * 86_400
+  expect_plain_boundaries(samples.formulas_file(), Span { start, end: start + length * 86_400 })
+}
+
+test "the brackets hold in the first and last years that formulas can have" {
+  start = at(each("0001-03-01T00:00:00Z", "9998-09-01T00:00:00Z"))
+  file = FormulasFile { ..samples.formulas_file(), first_year: 2, last_year: 9997 }
+  expect_plain_boundaries(file, Span { start, end: start + 60 * 86_400 })
+}
+
+test "formulas with no terms have the narrowest brackets" {
+  var file = samples.formulas_file()
+  file.delta_t = [0.0]
+  file.sun = formulas.WrittenSeries { mean: [280.46, 36_000.77], terms: [] }
+  file.moon = formulas.WrittenSeries { mean: [218.32, 481_267.88], terms: [] }
+  expect_plain_boundaries(file, Span { start: 0, end: 400 * 86_400 })
+}
