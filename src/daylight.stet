@@ -54,12 +54,7 @@ inline fn sun_direction(sky: Formulas, longitude: F64, instants: Row) -> Directi
   mean = lanes.polynomial_at(sky.sun.mean, time)
   obliquity = lanes.polynomial_at(sky.obliquity, time)
 
-  var direction = Direction {
-    polar: [0.0; lanes.width],
-    meridian: [0.0; lanes.width],
-    west: [0.0; lanes.width],
-  }
-
+  var polar = [0.0; lanes.width], meridian = [0.0; lanes.width], west = [0.0; lanes.width]
   for k in 0..lanes.width {
     sun = (mean[k] + terms[k]) * (1.0 / 360.0)
     tilt = obliquity[k] * (1.0 / 360.0)
@@ -67,12 +62,12 @@ inline fn sun_direction(sky: Formulas, longitude: F64, instants: Row) -> Directi
 
     // The mean sun is on the meridian at mean noon, so sidereal time needs no formula of its own.
     sidereal = (mean[k] + longitude) * (1.0 / 360.0) + instants[k] * (1.0 / 86_400.0) + 0.5
-    direction.polar[k] = sine(sun) * sine(tilt)
-    direction.meridian[k] = cosine(sidereal) * x + sine(sidereal) * y
-    direction.west[k] = sine(sidereal) * x - cosine(sidereal) * y
+    polar[k] = sine(sun) * sine(tilt)
+    meridian[k] = cosine(sidereal) * x + sine(sidereal) * y
+    west[k] = sine(sidereal) * x - cosine(sidereal) * y
   }
 
-  direction
+  Direction { polar, meridian, west }
 }
 
 // Solves for day `first` and those after it, one in each lane.

@@ -1,16 +1,52 @@
 import cli
 import io
-import ./formulas
+import system
+import ./almanac { Almanac }
+import ./formulas { Year }
+import ./listings
+import ./temple
 
-// Checks the committee's sun and moon formulas.
-data Options { formulas: cli.File }
+// Proposes a temple's festival dates, from its committee's formulas and rules.
+data Options {
+  formulas: cli.File,  // the sun and moon formulas
+  temple: cli.File,    // the temple's place and rules
+  from: Year,          // the first year
+  to: Year?,           // the last year, if it's a later one
+} where from <= (to else from), "--to is before --from"
 
-Options is cli.Cli { formulas as "FORMULAS" }
+Options is cli.Cli {
+  formulas as "FORMULAS"
+  temple as "TEMPLE"
+  from as "--from YEAR"
+  to as "--to YEAR"
+}
+
+data Refused { message: Text }
+
+fn run(options: Options) {
+  formulas_text = io.read(options.formulas.path())
+  temple_text = io.read(options.temple.path())
+  sky = formulas.parse(formulas_text) catch e {
+    fail Refused { message: "{options.formulas}: {e}" }
+  }
+
+  here = temple.parse(temple_text) catch e { fail Refused { message: "{options.temple}: {e}" } }
+  solved = Almanac(sky, here, options.from, options.to else options.from) catch e {
+    fail Refused { message: "{e}" }
+  }
+
+  io.with_stdout(add => {
+    for day in solved.first_day..solved.end_day { add(listings.day_line(here, solved, day)) }
+  })
+}
 
 fn main() -> u8 {
   options = cli.read<Options>("panchang") catch e { return cli.report(e) }
-  _ = formulas.parse(io.read(options.formulas.path())) catch e {
-    return io.report(1, "panchang: {e}")
+  run(options) catch e {
+    return match e {
+      Refused(refused) => io.report(1, "panchang: {system.unquoted_line(refused.message)}")
+      io.Error(reason) => io.report(2, "panchang: {reason}")
+    }
   }
 
   0

@@ -2,6 +2,7 @@
 import json
 import time
 import ./formulas { Formulas, FormulasFile }
+import ./temple { TempleFile }
 
 pub const formulas_text: [u8] = embed "../examples/formulas.json"
 
@@ -15,3 +16,14 @@ pub fn sample_formulas() -> Formulas {
 
 // Reads a time such as 2024-04-08T18:21:00Z.
 pub fn at(text: Str) -> Int { (time.parse(text) else panic("a valid time")).seconds() }
+
+pub const temple_text: [u8] = embed "../examples/pittsburgh.json"
+
+pub fn temple_file() -> TempleFile {
+  json.decode<TempleFile>(temple_text) catch _ { panic("the sample temple is valid") }
+}
+
+// The sample temple, with its rules, in another place.
+pub fn temple_at(latitude: F64, longitude: F64, time_zone: Str) -> TempleFile {
+  TempleFile { ..temple_file(), latitude, longitude, time_zone }
+}

@@ -1,0 +1,7 @@
+{
+  "name": "A temple in Pittsburgh",
+  "latitude": 40.44,
+  "longitude": -79.81,
+  "time_zone": "America/New_York",
+  "sunrise_altitude": -0.833
+}

@@ -1,0 +1,86 @@
+// Reads a temple's file, and relates its solar days to the dates on its calendar.
+import json { Json }
+import time { Date }
+import tzdata
+import zone { Zone }
+import ./daylight { Altitude, Latitude, Longitude, Place }
+import ./formulas { Year }
+import ./series { Instant }
+
+// Names are printed as they are, so one mustn't be able to pass for another line of the report.
+pub type Name = Text where is_one_line(it), "must be one line of text"
+
+fn is_one_line(text: Str) -> Bool {
+  not text.is_blank() and text.char_list().all(char => not char.is_unsafe_to_print())
+}
+
+// The temple's file, as README.md describes it.
+pub data TempleFile is Json {
+  name: Name,
+  latitude: Latitude,
+  longitude: Longitude,
+  time_zone: Text,
+  sunrise_altitude: Altitude,
+}
+
+pub data Temple { file: TempleFile, place: Place, zone: Zone }
+
+pub type Problem = unknown_zone(Text) | noon_is_far_off(Year)
+
+pub Problem is Shown {
+  fn text(self) -> Text {
+    match self {
+      :unknown_zone(name) => "time_zone \"{name}\" isn't an IANA name, such as America/New_York"
+      :noon_is_far_off(year) =>
+        "longitude and time_zone put noon over four hours from 12:00 in {year}. West is negative"
+    }
+  }
+}
+
+pub fn parse(text: [u8]) -> Temple {
+  Temple.of(json.decode_strict<TempleFile>(text, accepts_non_finite: false))
+}
+
+pub fn Temple.of(take file: TempleFile) -> Temple {
+  clock = tzdata.load(file.time_zone) else fail Problem.unknown_zone(file.time_zone)
+  place = Place {
+    latitude: file.latitude,
+    longitude: file.longitude,
+    horizon: file.sunrise_altitude,
+  }
+
+  Temple { file, place, zone: clock }
+}
+
+// Catches a longitude with the wrong sign. It also keeps noon far from a change of date.
+pub fn Temple.check_clock(self, year: Year) {
+  if not 8 <= @noon_on(@first_day_of(year)).time.hour < 16 { fail Problem.noon_is_far_off(year) }
+}
+
+fn Temple.noon_on(self, day: Int) -> zone.LocalTime {
+  @zone.to_local(Moment.from_seconds(@place.mean_noon(day)))
+}
+
+// A solar day has the date that the temple's calendar shows at its noon.
+pub fn Temple.date_of(self, day: Int) -> Date { @noon_on(day).date }
+
+pub fn Temple.first_day_of(self, year: Int) -> Int {
+  new_year = Date.of(year, 1, 1) else panic("the year is on the calendar")
+
+  // No time zone is two days from the sun.
+  for day in new_year.day_number() - 2..new_year.day_number() + 2 {
+    if @date_of(day) >= new_year { return day }
+  }
+
+  new_year.day_number() + 2
+}
+
+// Such as "2027-03-14 Sun".
+pub fn Temple.day_text(self, day: Int) -> Text {
+  @zone.format("%F %a", Moment.from_seconds(@place.mean_noon(day)))
+}
+
+// Such as "2027-03-14 07:32:10 EDT".
+pub fn Temple.time_text(self, instant: Instant) -> Text {
+  @zone.format("%F %T %Z", Moment.from_seconds(instant))
+}

@@ -1,0 +1,36 @@
+import ./samples
+
+// Reads the sample with one piece of its text replaced.
+fn edited(from: Str, to: Str) -> Temple { parse(samples.temple_text.replace(from, to)) }
+
+test "a slip in the place is refused" {
+  expect edited("40.44", "90.01") fails json.Error { path: "latitude", .. }
+  expect edited("-79.81", "280.19") fails json.Error { path: "longitude", .. }
+  expect edited("-0.833", "-500") fails json.Error { path: "sunrise_altitude", .. }
+  expect edited("New_York", "Pittsburgh") fails :unknown_zone("America/Pittsburgh")
+  expect edited("-79.81", "79.81").check_clock(2027) fails :noon_is_far_off(2027)
+}
+
+test "a name is one line, in any script" {
+  expect edited("A temple", "ஸ்ரீ கோவில்").file.name == "ஸ்ரீ கோவில் in Pittsburgh"
+  expect edited("A temple", each(`\n`, `\r`, `\u001b`)) fails json.Error { path: "name", .. }
+  expect edited("A temple in Pittsburgh", " ") fails json.Error { path: "name", .. }
+}
+
+test "a year has each of its dates once, on either side of the date line" {
+  (longitude, name) = each(
+    (-157.4, "Pacific/Kiritimati"),
+    (-157.9, "Pacific/Honolulu"),
+    (180.0, "Pacific/Fiji"),
+    (-180.0, "Pacific/Fiji"),
+    (76.0, "Asia/Shanghai"),
+  )
+
+  temple = Temple.of(samples.temple_at(0.0, longitude, name))
+  expect temple.check_clock(2028) succeeds
+  first = temple.first_day_of(2028)
+  expect temple.first_day_of(2029) - first == 366
+  for n in 0..366 {
+    expect temple.date_of(first + n) == Date.of(2028, 1, 1)?.plus_days(n)
+  }
+}
