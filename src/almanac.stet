@@ -1,10 +1,29 @@
 // Everything that's solved for one temple and a run of years.
-import ./daylight { Days }
+import ./boundaries
+import ./daylight { Checkpoint, Days }
 import ./formulas { Formulas, Year }
+import ./names { tithis_per_month }
+import ./observance { Marks }
+import ./series { Instant, seconds_per_day }
 import ./temple { Temple }
+import ./timeline { Span, Timeline }
 
-// The years that were asked for are the days `first_day..end_day`.
-pub data Almanac { first_day: Int, end_day: Int, days: Days }
+// A lunation is an amanta month by its number: lunation n starts with lunar day 30 × n.
+pub data Almanac {
+  temple: Temple,
+
+  // The years that were asked for: as time, as solar days, and as the lunar days that overlap them.
+  years: Span,
+  first_day: Int,
+  end_day: Int,
+  first_tithi: Int,
+  end_tithi: Int,
+
+  // These go on for most of a year on each side.
+  tithis: Timeline,
+  solar_months: Timeline,
+  days: Days,
+}
 
 pub data YearsNotCovered { first_year: Year, last_year: Year }
 
@@ -14,7 +33,14 @@ pub YearsNotCovered is Shown {
   }
 }
 
-pub fn Almanac.new(sky: Formulas, temple: Temple, from: Year, to: Year) -> Almanac {
+// How far a festival can be from the start of its solar month: that month, two of the longest
+// lunations that formulas can have, and a few days.
+pub const festival_reach = (34 + 2 * 45 + 6) * seconds_per_day
+
+// Every solar month within reach of the years is looked at, and so is all that's within its reach.
+const padding = 2 * festival_reach
+
+pub fn Almanac.new(sky: Formulas, take temple: Temple, from: Year, to: Year) -> Almanac {
   require from <= to
 
   if from < sky.first_year or to > sky.last_year {
@@ -22,6 +48,51 @@ pub fn Almanac.new(sky: Formulas, temple: Temple, from: Year, to: Year) -> Alman
   }
 
   for year in from..=to { temple.check_clock(year) }
-  (first_day, end_day) = (temple.first_day_of(from), temple.first_day_of(to + 1))
-  Almanac { first_day, end_day, days: daylight.solve(sky, temple.place, first_day, end_day) }
+
+  years = Span { start: temple.start_of(from), end: temple.start_of(to + 1) }
+  padded = Span { start: years.start - padding, end: years.end + padding }
+  tithis = boundaries.lunar_days(sky, padded)
+  place = temple.place
+  Almanac {
+    years,
+    first_day: temple.first_day_of(from),
+    end_day: temple.first_day_of(to + 1),
+    first_tithi: tithis.number_at(years.start),
+    end_tithi: tithis.number_at(years.end - 1) + 1,
+    tithis,
+    solar_months: boundaries.solar_months(sky, padded),
+    days: daylight.solve(sky, place, place.day_at(padded.start), place.day_at(padded.end)),
+    temple,
+  }
+}
+
+pub fn Almanac.new_moon(self, lunation: Int) -> Instant {
+  @tithis.start_of(lunation * tithis_per_month)
+}
+
+// Fails if a day beside the lunar day has no such time.
+pub fn Almanac.checkpoints_around(self, tithi: Span, checkpoint: Checkpoint) -> Marks {
+  margin = @temple.file.tithi_margin_seconds
+  near = @temple.place.day_at(tithi.start - margin)
+  Marks.around(tithi, margin, near, day => @days.time_of(day, checkpoint))
+}
+
+// Such as "Adhika Jyeshtha Shukla Navami". A month is adhika, or a leap month, if the sun enters no
+// sign during it.
+pub fn Almanac.name_of(self, lunar_day: Int) -> Text {
+  lunation = lunar_day.floor_div(tithis_per_month)
+  (opening, closing) = (@new_moon(lunation), @new_moon(lunation + 1))
+  (own, next) = (@solar_months.number_at(opening), @solar_months.number_at(closing))
+  is_named_by_next = @temple.file.months is :purnimanta and names.paksha_of(lunar_day) is :krishna
+  month = names.month_named_by(if is_named_by_next { next } else { own })
+
+  leap = if own == next { "Adhika " } else { "" }
+  is_close = @is_near_sankranti(opening, own) or @is_near_sankranti(closing, next)
+  doubt = if is_close { " (month too close to call)" } else { "" }
+  "{leap}{month.title} {names.tithi_name(lunar_day)}{doubt}"
+}
+
+fn Almanac.is_near_sankranti(self, instant: Instant, solar_month: Int) -> Bool {
+  span = @solar_months.span(solar_month)
+  min(instant - span.start, span.end - instant) <= @temple.file.sankranti_margin_seconds
 }

@@ -2,6 +2,7 @@
 //
 // Days here are numbered by the sun and not by the clock: day n is the one around the place's nth
 // mean noon since 1970 began. So time zones and clock changes play no part in the solving.
+import json { Json }
 import math { tau }
 import ./formulas { Formulas }
 import ./lanes { Row, cosine, row_of, sine }
@@ -20,6 +21,11 @@ pub data Daylight { sunrise: Instant?, sunset: Instant? }
 // The daylight of day `first` and those after it.
 pub data Days { first: Int, daylight: List<Daylight> }
 
+// The time of day at which a lunar day has to be current. A day's midnight is the one that follows
+// it.
+pub type Checkpoint = sunrise | midday | sunset | midnight
+pub Checkpoint is Json
+
 const half_day = seconds_per_day / 2
 
 pub fn Place.mean_noon(self, day: Int) -> Instant {
@@ -33,6 +39,18 @@ pub fn Place.day_at(self, instant: Instant) -> Int {
 }
 
 pub fn Days.on(self, day: Int) -> Daylight { @daylight[day - @first] }
+
+// Midday and midnight are the middles of the light and the dark, and not times on the clock.
+pub fn Days.time_of(self, day: Int, checkpoint: Checkpoint) -> Instant? {
+  match checkpoint {
+    :sunrise => @on(day).sunrise
+    :midday => middle(try @on(day).sunrise, try @on(day).sunset)
+    :sunset => @on(day).sunset
+    :midnight => middle(try @on(day).sunset, try @on(day + 1).sunrise)
+  }
+}
+
+fn middle(from: Instant, to: Instant) -> Instant { from + (to - from) / 2 }
 
 // Solves for the days `first..end`.
 pub fn solve(sky: Formulas, place: Place, first: Int, end: Int) -> Days {

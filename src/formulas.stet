@@ -60,9 +60,9 @@ pub Problem is Shown {
 // Below this many degrees, rounding is about a thousandth of what the moon gains in a second.
 const max_degrees = 1e9
 
-// The checks cover two years on each side of the committee's. Planning looks less than one year
-// out, and a bisection no more than this beyond that.
-const max_slack = 300 * series.seconds_per_day
+// The checks cover two years on each side of the committee's. Planning looks 260 days out, and its
+// brackets go up to three times this beyond that.
+const max_slack = 100 * series.seconds_per_day
 
 pub fn parse(text: [u8]) -> Formulas {
   Formulas.of(json.decode_strict<FormulasFile>(text, accepts_non_finite: false))

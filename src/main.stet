@@ -1,5 +1,6 @@
 import cli
 import io
+import parallel
 import system
 import ./almanac { Almanac }
 import ./formulas { Year }
@@ -12,6 +13,7 @@ data Options {
   temple: cli.File,    // the temple's place and rules
   from: Year,          // the first year
   to: Year?,           // the last year, if it's a later one
+  list: Listing,       // what to print
 } where from <= (to else from), "--to is before --from"
 
 Options is cli.Cli {
@@ -19,7 +21,12 @@ Options is cli.Cli {
   temple as "TEMPLE"
   from as "--from YEAR"
   to as "--to YEAR"
+  list as "--list"
 }
+
+type Listing = tithis | sunrises
+
+const batch_size = 16_384
 
 data Refused { message: Text }
 
@@ -35,8 +42,19 @@ fn run(options: Options) {
     fail Refused { message: "{e}" }
   }
 
+  match options.list {
+    :tithis => print_each(solved.first_tithi, solved.end_tithi, n => listings.tithi_line(solved, n))
+    :sunrises => print_each(solved.first_day, solved.end_day, day => listings.day_line(solved, day))
+  }
+}
+
+// Wording a line takes longer than solving for it, so that's shared among the cores too.
+fn print_each(first: Int, end: Int, text_of: pure fn(Int) -> Text) {
   io.with_stdout(add => {
-    for day in solved.first_day..solved.end_day { add(listings.day_line(here, solved, day)) }
+    for start in first..end by batch_size {
+      texts = parallel.filled_by(min(batch_size, end - start), i => text_of(start + i))
+      for text in texts { add(text) }
+    }
   })
 }
 

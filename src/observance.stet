@@ -30,6 +30,26 @@ pub type Ruling = chosen(Int) | open(earliest: Int, latest: Int)
 // `options` has every mark that's still possible.
 pub data Outcome { options: List<Int> = [], is_open: Bool = false, is_close: Bool = false }
 
+// A mark that doesn't happen, such as a sunrise in polar night.
+pub data NoSuchMark { number: Int }
+
+// Gathers the marks from the last one before a span and its margin to the first one after. `near`
+// is a mark's number that's close to the span's start.
+pub fn Marks.around(span: Span, margin: Margin, near: Int, time_of: fn(Int) -> Instant?) -> Marks {
+  var first = near
+  while (time_of(first) else fail NoSuchMark { number: first }) >= span.start - margin {
+    first -= 1
+  }
+
+  var times = List<Instant>()
+  loop {
+    number = first + times.size
+    time = time_of(number) else fail NoSuchMark { number }
+    times.push(time)
+    if time > span.end + margin { return Marks { first, times } }
+  }
+}
+
 // Returns the number of the first mark that isn't before the instant.
 fn Marks.next_from(self, instant: Instant) -> Int { @first + @times.count(time => time < instant) }
 

@@ -1,8 +1,9 @@
 // The sample files, for every module's tests.
 import json
 import time
-import ./formulas { Formulas, FormulasFile }
-import ./temple { TempleFile }
+import ./almanac { Almanac }
+import ./formulas { Formulas, FormulasFile, Year }
+import ./temple { Temple, TempleFile }
 
 pub const formulas_text: [u8] = embed "../examples/formulas.json"
 
@@ -26,4 +27,12 @@ pub fn temple_file() -> TempleFile {
 // The sample temple, with its rules, in another place.
 pub fn temple_at(latitude: F64, longitude: F64, time_zone: Str) -> TempleFile {
   TempleFile { ..temple_file(), latitude, longitude, time_zone }
+}
+
+pub fn delhi() -> TempleFile { temple_at(28.61, 77.21, "Asia/Kolkata") }
+
+pub fn almanac_of(file: TempleFile, from: Year, to: Year) -> Almanac {
+  Almanac(sample_formulas(), Temple.of(file), from, to) catch _ {
+    panic("the test's temple is valid")
+  }
 }

@@ -5,6 +5,8 @@ import tzdata
 import zone { Zone }
 import ./daylight { Altitude, Latitude, Longitude, Place }
 import ./formulas { Year }
+import ./names { MonthSystem }
+import ./observance { Margin }
 import ./series { Instant }
 
 // Names are printed as they are, so one mustn't be able to pass for another line of the report.
@@ -21,6 +23,9 @@ pub data TempleFile is Json {
   longitude: Longitude,
   time_zone: Text,
   sunrise_altitude: Altitude,
+  tithi_margin_seconds: Margin,
+  sankranti_margin_seconds: Margin,
+  months: MonthSystem,
 }
 
 pub data Temple { file: TempleFile, place: Place, zone: Zone }
@@ -73,6 +78,11 @@ pub fn Temple.first_day_of(self, year: Int) -> Int {
   }
 
   new_year.day_number() + 2
+}
+
+// Returns the instant at which the temple's clocks reach a year.
+pub fn Temple.start_of(self, year: Int) -> Instant {
+  @zone.start_of_day(@date_of(@first_day_of(year))).seconds()
 }
 
 // Such as "2027-03-14 Sun".
