@@ -70,6 +70,18 @@ pub fn Almanac.new_moon(self, lunation: Int) -> Instant {
   @tithis.start_of(lunation * tithis_per_month)
 }
 
+pub fn Almanac.lunation_at(self, instant: Instant) -> Int {
+  @tithis.number_at(instant).floor_div(tithis_per_month)
+}
+
+pub fn Almanac.new_moons_around(self, solar_month: Span) -> Marks {
+  margin = @temple.file.sankranti_margin_seconds
+  near = @lunation_at(solar_month.start - margin)
+  Marks.around(solar_month, margin, near, lunation => @new_moon(lunation)) catch _ {
+    panic("every lunation has a new moon")
+  }
+}
+
 // Fails if a day beside the lunar day has no such time.
 pub fn Almanac.checkpoints_around(self, tithi: Span, checkpoint: Checkpoint) -> Marks {
   margin = @temple.file.tithi_margin_seconds

@@ -103,6 +103,12 @@ pub fn Outcome.leave_open(edit self, earliest: Int, latest: Int) {
   for mark in earliest..latest + 1 { @options.push_unique(mark) }
 }
 
+pub fn Outcome.include(edit self, other: Outcome) {
+  for mark in other.options { @options.push_unique(mark) }
+  @is_open = @is_open or other.is_open
+  @is_close = @is_close or other.is_close
+}
+
 // Returns the mark to propose, unless someone has to choose.
 pub fn Outcome.settled(self) -> Int? {
   if @options.size == 1 and not @is_open and not @is_close { @options[0] } else { none }

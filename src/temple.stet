@@ -3,10 +3,10 @@ import json { Json }
 import time { Date }
 import tzdata
 import zone { Zone }
-import ./daylight { Altitude, Latitude, Longitude, Place }
+import ./daylight { Altitude, Checkpoint, Latitude, Longitude, Place }
 import ./formulas { Year }
-import ./names { MonthSystem }
-import ./observance { Margin }
+import ./names { Month, MonthSystem, Paksha }
+import ./observance { Margin, Pick }
 import ./series { Instant }
 
 // Names are printed as they are, so one mustn't be able to pass for another line of the report.
@@ -26,7 +26,27 @@ pub data TempleFile is Json {
   tithi_margin_seconds: Margin,
   sankranti_margin_seconds: Margin,
   months: MonthSystem,
+  festivals: List<Festival>,
 }
+
+// One with no month is kept every month. A rule that's none is left for the committee to decide.
+pub data Festival is Json {
+  name: Name,
+  month: Month?,
+  paksha: Paksha,
+  tithi: TithiNumber,
+  at: Checkpoint,
+  if_twice: Pick?,
+  if_missed: Pick?,
+  if_leap_month: LeapPick?,
+  if_lost_month: Pick?,
+}
+  where month is not none or (if_leap_month is none and if_lost_month is none),
+    "has a rule for a leap or lost month, but no month"
+
+pub type TithiNumber = Int where 1 <= it <= 15
+pub type LeapPick = leap | regular
+pub LeapPick is Json
 
 pub data Temple { file: TempleFile, place: Place, zone: Zone }
 

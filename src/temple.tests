@@ -34,3 +34,10 @@ test "a year has each of its dates once, on either side of the date line" {
     expect temple.date_of(first + n) == Date.of(2028, 1, 1)?.plus_days(n)
   }
 }
+
+test "a rule that can't be followed is refused" {
+  expect edited(`"if_twice"`, `"if_twise"`) fails json.Error { .. }
+  expect edited(`"later"`, `"both"`) fails json.Error { path: "festivals[0].if_twice", .. }
+  expect edited(`"tithi": 14`, `"tithi": 16`) fails json.Error { path: "festivals[0].tithi", .. }
+  expect edited(`"month": "magha",`, "") fails json.Error { path: "festivals[0]", .. }
+}

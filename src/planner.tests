@@ -1,0 +1,69 @@
+import ./samples
+import ./temple { TempleFile }
+
+// Returns a line for each occurrence of a festival, such as "2024-10-31 2024-11-01 open".
+fn dates_of(file: TempleFile, name: Str, from: Int, to: Int) -> List<Text> {
+  only = TempleFile { ..file, festivals: file.festivals.filter(festival => festival.name == name) }
+  almanac = samples.almanac_of(only, from, to)
+  propose(almanac).map(proposal => {
+    var words = proposal.outcome.options.sorted().map(day => "{almanac.temple.date_of(day)}")
+    if proposal.outcome.is_open { words.push("open") }
+    if proposal.outcome.is_close { words.push("close") }
+    words.join(" ")
+  })
+}
+
+fn in_delhi(name: Str) -> List<Text> { dates_of(samples.delhi(), name, 2023, 2025) }
+
+test "the sample rules give the dates that were kept in Delhi" {
+  expect in_delhi("Maha Shivaratri") == ["2023-02-18", "2024-03-08", "2025-02-26"]
+  expect in_delhi("Ugadi") == ["2023-03-22", "2024-04-09", "2025-03-30"]
+  expect in_delhi("Rama Navami") == ["2023-03-30", "2024-04-17", "2025-04-06"]
+  expect in_delhi("Guru Purnima") == ["2023-07-03", "2024-07-21", "2025-07-10"]
+  expect in_delhi("Ganesha Chaturthi") == ["2023-09-19", "2024-09-07", "2025-08-27"]
+  expect in_delhi("Navaratri begins") == ["2023-10-15", "2024-10-03", "2025-09-22"]
+}
+
+// Almanacs did disagree in 2024 and 2025, when Amavasya held two sunsets.
+test "a case that the rules don't cover has both dates" {
+  expect in_delhi("Deepavali")
+    == ["2023-11-12", "2024-10-31 2024-11-01 open", "2025-10-20 2025-10-21 open"]
+}
+
+// Janmashtami's lunar day, in Shravana, which was doubled in 2023.
+fn in_leap_year(months: names.MonthSystem, pick: temple.LeapPick?) -> List<Text> {
+  var file = TempleFile { ..samples.delhi(), months }
+  for edit festival in file.festivals {
+    if festival.month == :shravana { festival.if_leap_month = pick }
+  }
+
+  dates_of(file, "Krishna Janmashtami", 2023, 2023)
+}
+
+test "a leap month goes by the rule, or is left open" {
+  expect in_leap_year(:amanta, :regular) == ["2023-09-06"]
+  expect in_leap_year(:amanta, :leap) == ["2023-08-08"]
+  expect in_leap_year(:amanta, none) == ["2023-08-08 2023-09-06 open"]
+  expect in_leap_year(:purnimanta, :regular) == ["2023-07-09"]
+  expect in_leap_year(:purnimanta, :leap) == ["2023-08-08"]
+}
+
+test "a festival in the lost Magha of 1983 isn't lost with it" {
+  var file = samples.delhi()
+  expect dates_of(file, "Maha Shivaratri", 1983, 1983) == ["1983-02-11 1983-03-12 open"]
+  file.festivals[0].if_lost_month = :earlier
+  expect dates_of(file, "Maha Shivaratri", 1983, 1983) == ["1983-02-11"]
+  file.festivals[0].if_lost_month = :later
+  expect dates_of(file, "Maha Shivaratri", 1983, 1983) == ["1983-03-12"]
+}
+
+test "a sankranti that's close to a new moon gives a date in both months" {
+  var file = TempleFile { ..samples.delhi(), sankranti_margin_seconds: 21_600 }
+  file.festivals[0].if_lost_month = :earlier
+  expect dates_of(file, "Maha Shivaratri", 1983, 1983) == ["1983-02-11 1983-03-12 close"]
+}
+
+test "a festival under the midnight sun is left open" {
+  tromso = samples.temple_at(69.65, 18.96, "Europe/Oslo")
+  expect dates_of(tromso, "Guru Purnima", 2027, 2027) == ["2027-07-17 2027-07-18 open"]
+}
