@@ -5,15 +5,17 @@ import system
 import ./almanac { Almanac }
 import ./formulas { Year }
 import ./listings
+import ./planner
+import ./report
 import ./temple
 
 // Proposes a temple's festival dates, from its committee's formulas and rules.
 data Options {
-  formulas: cli.File,  // the sun and moon formulas
-  temple: cli.File,    // the temple's place and rules
-  from: Year,          // the first year
-  to: Year?,           // the last year, if it's a later one
-  list: Listing,       // what to print
+  formulas: cli.File,          // the sun and moon formulas
+  temple: cli.File,            // the temple's place and rules
+  from: Year,                  // the first year
+  to: Year?,                   // the last year, if it's a later one
+  list: Listing = :festivals,  // what to print
 } where from <= (to else from), "--to is before --from"
 
 Options is cli.Cli {
@@ -24,7 +26,7 @@ Options is cli.Cli {
   list as "--list"
 }
 
-type Listing = tithis | sunrises
+type Listing = festivals | tithis | sunrises
 
 const batch_size = 16_384
 
@@ -38,11 +40,16 @@ fn run(options: Options) {
   }
 
   here = temple.parse(temple_text) catch e { fail Refused { message: "{options.temple}: {e}" } }
-  solved = Almanac(sky, here, options.from, options.to else options.from) catch e {
-    fail Refused { message: "{e}" }
-  }
+  to = options.to else options.from
+  solved = Almanac(sky, here, options.from, to) catch e { fail Refused { message: "{e}" } }
 
   match options.list {
+    :festivals => {
+      proposals = planner.propose(solved)
+      io.write_stdout(report.heading(solved.temple, options.from, to))
+      print_each(0, proposals.size, i => report.entry(solved, proposals[i]))
+      io.write_stdout(report.summary(proposals))
+    }
     :tithis => print_each(solved.first_tithi, solved.end_tithi, n => listings.tithi_line(solved, n))
     :sunrises => print_each(solved.first_day, solved.end_day, day => listings.day_line(solved, day))
   }

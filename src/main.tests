@@ -26,17 +26,16 @@ test "sunrises follow the temple's clock through a change" with scenarios {
 test "what can't be planned is refused, with the reason" with scenarios {
   with_tool(() => {
     not_covered = refusal(1, "the formulas only cover the years 1950 to 2199")
-    expect run_command("sky temple --from 1949 --to 1950 --list sunrises") == not_covered
-    expect run_command("sky temple --from 2199 --to 2200 --list sunrises") == not_covered
-    expect run_command("sky temple --from 2028 --to 2027 --list sunrises").exit_code == 2
-    expect run_command("sky nowhere --from 2027 --list sunrises")
-      == refusal(2, `"nowhere": no such file or folder`)
+    expect run_command("sky temple --from 1949 --to 1950") == not_covered
+    expect run_command("sky temple --from 2199 --to 2200") == not_covered
+    expect run_command("sky temple --from 2028 --to 2027").exit_code == 2
+    expect run_command("sky nowhere --from 2027") == refusal(2, `"nowhere": no such file or folder`)
 
     write_file("north", samples.temple_text.replace("40.44", "404.4"))
-    expect run_command("sky north --from 2027 --list sunrises")
+    expect run_command("sky north --from 2027")
       == refusal(1, `north: "latitude": must be -90 to 90`)
     write_file("tilted", samples.formulas_text.replace("23.439291", "0.409"))
-    expect run_command("tilted temple --from 2027 --list sunrises")
+    expect run_command("tilted temple --from 2027")
       == refusal(1, "tilted: obliquity must stay between 20 and 27 degrees")
   })
 }
@@ -48,5 +47,87 @@ test "each printed lunar day starts when the one before it ends" with scenarios 
     expect lines[0].starts_with("2026-12-31")
       and lines[lines.size - 1][27..].starts_with("2029-01-01")
     for i in 1..lines.size { expect lines[i][..23] == lines[i - 1][27..50] }
+  })
+}
+
+// Returns the report's entry whose first line has this text.
+fn entry_in(year: Int, headline: Str) -> Text {
+  output = run_command("sky temple --from {year}").stdout
+  for entry in output.split_text("\n\n") {
+    if entry.cut('\n').0.contains(headline) { return entry }
+  }
+
+  panic("no entry has {headline}")
+}
+
+test "a proposed date comes with its reasons" with scenarios {
+  with_tool(() => {
+    expect entry_in(2027, "Pittsburgh")
+      == "A temple in Pittsburgh: proposed festival dates for 2027, for the priest to review"
+    expect entry_in(2027, "Shivaratri") == """
+      2027-03-06 Sat  Maha Shivaratri
+          Magha Krishna Chaturdashi runs from 2027-03-06 01:33:58 EST to 2027-03-07 03:16:49 EST.
+          It holds at midnight on 2027-03-06 (2027-03-07 00:30:01 EST).
+      """
+    expect entry_in(2042, "Janmashtami") == """
+      2042-09-06 Sat  Krishna Janmashtami
+          The solar month whose new moon names Shravana runs from 2042-07-16 16:36:09 EDT to 2042-08-17 00:59:09 EDT.
+          It holds at the new moon of 2042-07-17 01:51:46 EDT and at the new moon of 2042-08-15 14:01:07 EDT, and if_leap_month takes the later.
+          Shravana Krishna Ashtami runs from 2042-09-06 01:54:42 EDT to 2042-09-07 00:30:55 EDT.
+          It falls between midnight on 2042-09-05 (2042-09-06 01:17:57 EDT) and midnight on 2042-09-06 (2042-09-07 01:17:37 EDT), and if_missed takes the later.
+      """
+  })
+}
+
+test "a boundary that's too close to sunrise is flagged with both dates" with scenarios {
+  with_tool(() => {
+    expect entry_in(2034, "2034-11-22") == """
+      2034-11-21 Tue or 2034-11-22 Wed  Shukla Ekadashi  [too close to call]  [for the committee to decide]
+          Kartika Shukla Ekadashi runs from 2034-11-21 09:18:38 EST to 2034-11-22 07:14:33 EST.
+          It ends 59 s after sunrise on 2034-11-22 (07:13:34 EST), which is within the margin of 120 s.
+          Either it falls between sunrise on 2034-11-21 (07:12:27 EST) and sunrise on 2034-11-22 (07:13:34 EST), and there's no if_missed rule.
+          Or it holds at sunrise on 2034-11-22 (07:13:34 EST).
+      """
+    expect run_command("sky temple --from 2034 --list tithis").stdout.contains(
+      "Kartika Shukla Ekadashi: between the sunrises of 2034-11-21 and 2034-11-22, or sunrise on 2034-11-22 [too close to call]\n"
+    )
+  })
+}
+
+test "a close boundary that can't change the date is only mentioned" with scenarios {
+  with_tool(() => {
+    write_file(
+      "temple",
+      samples.temple_text.replace(`"if_twice": "later"` + "\n", `"if_missed": "later"`),
+    )
+    entry = entry_in(2034, "2034-11-22")
+    expect entry.starts_with("2034-11-22 Wed  Shukla Ekadashi\n")
+    expect entry.contains("It ends 59 s after sunrise")
+    expect entry.ends_with("The outcome is the same either way.")
+  })
+}
+
+test "a day with no sunrise is left to the committee" with scenarios {
+  with_tool(() => {
+    write_file("temple", samples.temple_text.replace("40.44", "75"))
+    expect entry_in(2027, "Guru") == """
+      2027-07-17 Sat or 2027-07-18 Sun  Guru Purnima  [for the committee to decide]
+          Ashadha Purnima runs from 2027-07-17 09:18:44 EDT to 2027-07-18 11:44:59 EDT.
+          The sun doesn't rise and set as usual on 2027-07-17, so there's no sunrise to go by.
+      """
+    expect run_command("sky temple --from 2027 --list sunrises").stdout
+      .starts_with("2027-01-01 Fri  no sunrise  no sunset\n")
+  })
+}
+
+test "the summary counts each entry once" with scenarios {
+  with_tool(() => {
+    output = run_command("sky temple --from 2034").stdout
+    headlines = output.lines().filter(line => line.starts_with("2034-"))
+    settled = headlines.count(line => not line.contains("["))
+    open = headlines.size - settled - 1
+    expect output.ends_with(
+      "\n{settled} proposed, 1 too close to call, {open} more for the committee to decide\n"
+    )
   })
 }
