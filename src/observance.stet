@@ -4,6 +4,8 @@
 // falls in its lunar day. And it's kept in the lunar month whose new moon falls in its solar month.
 // Either span may hold two marks or none, and either may have a boundary that's too close to a mark
 // to call.
+part observance_claims
+
 import json { Json }
 import ./series { Instant }
 import ./timeline { Span }
@@ -20,6 +22,7 @@ pub data Rule { if_twice: Pick?, if_missed: Pick? }
 // The times of mark `first` and those after it, in order. They have to reach past both ends of a
 // span and its margin.
 pub data Marks { first: Int, times: List<Instant> }
+  where times.is_sorted() and first <= Int.max_value() - times.size
 
 // One way that things may stand: the span holds the marks `first..end`. If that's none of them, it
 // lies just before mark `first`.
@@ -50,15 +53,61 @@ pub fn Marks.around(span: Span, margin: Margin, near: Int, time_of: fn(Int) -> I
   }
 }
 
-// Returns the number of the first mark that isn't before the instant.
-fn Marks.next_from(self, instant: Instant) -> Int { @first + @times.count(time => time < instant) }
+// Returns the lowest and highest numbers that the first mark from a boundary on could have.
+fn Marks.next_within(self, boundary: Instant, margin: Margin) -> (Int, Int) {
+  claim result.0 == first_mark_from(self, boundary - margin)
+  claim result.1 == first_mark_from(self, boundary + margin + 1)
+
+  (earliest, latest) = (boundary - margin, boundary + margin + 1)
+  (@first + @times.count(time => time < earliest), @first + @times.count(time => time < latest))
+}
 
 // Returns each reading that's possible if either boundary is off by up to the margin. A boundary in
 // the same second as a mark could be on either side of it, even with no margin.
 pub fn readings(span: Span, marks: Marks, margin: Margin) -> List<Reading> {
+  claim every reading in result { reading.first <= reading.end }
+  claim every reading in result {
+    could_be_next(marks, span.start, margin, reading.first)
+      and could_be_next(marks, span.end, margin, reading.end)
+  }
+
+  claim every first: Int, end: Int {
+    if first <= end
+        and could_be_next(marks, span.start, margin, first)
+        and could_be_next(marks, span.end, margin, end) {
+      result.has(Reading { first, end })
+    }
+  }
+
+  (low_first, high_first) = marks.next_within(span.start, margin)
+  (low_end, high_end) = marks.next_within(span.end, margin)
   var found = List<Reading>()
-  for first in marks.next_from(span.start - margin)..marks.next_from(span.start + margin + 1) + 1 {
-    for end in marks.next_from(span.end - margin)..marks.next_from(span.end + margin + 1) + 1 {
+  for first in low_first..high_first + 1 {
+    invariant every r in found {
+      low_first <= r.first <= high_first and low_end <= r.end <= high_end and r.first <= r.end
+    }
+
+    invariant every f in low_first..first {
+      every e in low_end..high_end + 1 {
+        if f <= e { found.has(Reading { first: f, end: e }) }
+      }
+    }
+
+    for end in low_end..high_end + 1 {
+      invariant every r in found {
+        low_first <= r.first <= high_first and low_end <= r.end <= high_end and r.first <= r.end
+      }
+
+      invariant every f in low_first..first {
+        every e in low_end..high_end + 1 {
+          if f <= e { found.has(Reading { first: f, end: e }) }
+        }
+      }
+
+      invariant every e in low_end..end {
+        if first <= e { found.has(Reading { first, end: e }) }
+      }
+
       if first <= end { found.push(Reading { first, end }) }
     }
   }
@@ -84,27 +133,77 @@ fn choose(pick: Pick?, earlier: Int, later: Int) -> Ruling {
 }
 
 pub fn Rule.decide(self, span: Span, marks: Marks, margin: Margin) -> Outcome {
-  possible = readings(span, marks, margin)
+  @outcome_of(readings(span, marks, margin))
+}
+
+fn Rule.outcome_of(self, possible: [Reading]) -> Outcome {
+  proved require every reading in possible { reading.first <= reading.end }
+
+  claim every reading in possible { allows(result, self, reading.first, reading.end) }
+  claim every reading in possible {
+    if every other in possible { other == reading } and reading.end == reading.first + 1 {
+      result.settled() == reading.first
+    }
+  }
+
+  claim result.is_close == any reading in possible { @apply(reading) != @apply(possible[0]) }
+
   var outcome = Outcome {}
-  for reading in possible {
-    ruling = @apply(reading)
-    if ruling != @apply(possible[0]) { outcome.is_close = true }
-    match ruling {
-      :chosen(mark) => outcome.options.push_unique(mark)
+  for at, reading in possible {
+    invariant every i in 0..at { allows(outcome, self, possible[i].first, possible[i].end) }
+    invariant if every other in possible { other == possible[0] and other.end == other.first + 1 } {
+      not outcome.is_open and outcome.options.size == min(at, 1)
+    }
+
+    match @apply(reading) {
+      :chosen(mark) => outcome.offer(mark)
       :open(earliest, latest) => outcome.leave_open(earliest, latest)
     }
   }
 
+  outcome.is_close = possible.any(reading => @apply(reading) != @apply(possible[0]))
   outcome
 }
 
+fn Outcome.offer(edit self, mark: Int) {
+  claim every other: Int {
+    @options.has(other) == (other == mark or (old @options).has(other))
+  }
+
+  claim @is_open == old @is_open and @is_close == old @is_close
+
+  @options.push_unique(mark)
+}
+
 pub fn Outcome.leave_open(edit self, earliest: Int, latest: Int) {
+  claim every mark: Int {
+    @options.has(mark) == (earliest <= mark <= latest or (old @options).has(mark))
+  }
+
+  claim @is_open and @is_close == old @is_close
+
+  for next in earliest..latest + 1 {
+    invariant every mark: Int {
+      @options.has(mark) == (earliest <= mark < next or (old @options).has(mark))
+    }
+
+    invariant @is_close == old @is_close
+
+    @offer(next)
+  }
+
   @is_open = true
-  for mark in earliest..latest + 1 { @options.push_unique(mark) }
 }
 
 pub fn Outcome.include(edit self, other: Outcome) {
-  for mark in other.options { @options.push_unique(mark) }
+  claim every mark: Int {
+    @options.has(mark) == (other.options.has(mark) or (old @options).has(mark))
+  }
+
+  claim @is_open == (other.is_open or old @is_open)
+  claim @is_close == (other.is_close or old @is_close)
+
+  for next in other.options { @offer(next) }
   @is_open = @is_open or other.is_open
   @is_close = @is_close or other.is_close
 }

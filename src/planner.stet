@@ -64,6 +64,16 @@ fn occurrences(almanac: Almanac, position: Size) -> List<Proposal> {
 }
 
 fn Proposal.of(festival: Size, take month: MonthChoice?, take cases: List<Case>) -> Proposal {
+  // No possible date is dropped, and neither is any doubt about the month or the day.
+  claim every case in old cases {
+    every day in case.outcome.options { result.outcome.options.has(day) }
+  }
+
+  claim result.outcome.is_open
+    == ((old month)?.outcome.is_open == true or any case in old cases { case.outcome.is_open })
+  claim result.outcome.is_close
+    == ((old month)?.outcome.is_close == true or any case in old cases { case.outcome.is_close })
+
   var outcome = Outcome {}
   if month is some(choice) { outcome = Outcome { ..choice.outcome, options: [] } }
   for case in cases { outcome.include(case.outcome) }

@@ -25,7 +25,19 @@ pub fn Timeline.span(self, number: Int) -> Span {
 pub fn Timeline.number_at(self, instant: Instant) -> Int {
   require @boundaries[0] <= instant < @boundaries[@boundaries.size - 1]
 
+  // No gaps: every instant is in a span.
+  claim @first <= result < @end()
+  claim @span(result).start <= instant < @span(result).end
+
   @first + @boundaries.partition_point(boundary => boundary <= instant) - 1
+}
+
+pub proof fn spans_follow_one_another(timeline: Timeline, earlier: Int, later: Int) {
+  require timeline.first <= earlier < later < timeline.end()
+
+  // Each span starts when the one before it ends, and no two overlap.
+  claim if later == earlier + 1 { timeline.span(earlier).end == timeline.span(later).start }
+  claim timeline.span(earlier).end <= timeline.span(later).start
 }
 
 test "a boundary belongs to the span that it starts" {
