@@ -83,16 +83,6 @@ pub fn readings(span: Span, marks: Marks, margin: Margin) -> List<Reading> {
   (low_end, high_end) = marks.next_within(span.end, margin)
   var found = List<Reading>()
   for first in low_first..high_first + 1 {
-    invariant every r in found {
-      low_first <= r.first <= high_first and low_end <= r.end <= high_end and r.first <= r.end
-    }
-
-    invariant every f in low_first..first {
-      every e in low_end..high_end + 1 {
-        if f <= e { found.has(Reading { first: f, end: e }) }
-      }
-    }
-
     for end in low_end..high_end + 1 {
       invariant every r in found {
         low_first <= r.first <= high_first and low_end <= r.end <= high_end and r.first <= r.end

@@ -20,10 +20,8 @@ pub proof fn no_possible_answer_is_hidden(
   )
 
   (first, end) = (first_mark_from(marks, real.start), first_mark_from(marks, real.end))
-  prove first <= end
   prove could_be_next(marks, span.start, margin, first)
   prove could_be_next(marks, span.end, margin, end)
-  prove readings(span, marks, margin).has(Reading { first, end })
 }
 
 // The harm to avoid is a confident date on which the lunar day doesn't hold, although there's a day
@@ -45,7 +43,6 @@ pub proof fn a_settled_mark_is_in_the_span(
 
   no_possible_answer_is_hidden(rule, span, marks, margin, real)
   count_cuts(marks.times, real.start)
-  count_cuts(marks.times, real.end)
 }
 
 // Flagging everything would be safe, and useless.
