@@ -2,7 +2,8 @@
 // the `simd` functions that call it, so that the rows stay in vector registers.
 import ./series { Instant, Polynomial, Series }
 
-// Several vectors wide, so that one vector's multiplication needn't wait for another's.
+// Several vectors wide, so that one vector's multiplication needn't wait for another's. Of 16, 24,
+// 32 and 64, this was the quickest with both AVX2 and AVX-512.
 pub const width = 32
 
 pub type Row = [F64; width]
@@ -18,16 +19,17 @@ pub inline fn row_of(lane: fn(Int) -> F64) -> Row {
 pub inline fn sine(turns: F64) -> F64 {
   x = turns - turns.round_half_even()
   square = x * x
-  x
-    * square
-      .mul_add(0.0908283622463694, -0.7115650886950196)
-      .mul_add(square, 3.818178542061625)
-      .mul_add(square, -15.094356065300259)
-      .mul_add(square, 42.05866591441837)
-      .mul_add(square, -76.70585814000931)
-      .mul_add(square, 81.6052492257494)
-      .mul_add(square, -41.341702239685596)
-      .mul_add(square, 6.283185307176612)
+  ratio = square
+    .mul_add(0.0908283622463694, -0.7115650886950196)
+    .mul_add(square, 3.818178542061625)
+    .mul_add(square, -15.094356065300259)
+    .mul_add(square, 42.05866591441837)
+    .mul_add(square, -76.70585814000931)
+    .mul_add(square, 81.6052492257494)
+    .mul_add(square, -41.341702239685596)
+    .mul_add(square, 6.283185307176612)
+
+  x * ratio
 }
 
 pub inline fn cosine(turns: F64) -> F64 { sine(turns + 0.25) }

@@ -46,9 +46,9 @@ fn run(options: Options) {
   match options.list {
     :festivals => {
       proposals = planner.propose(solved)
-      io.write_stdout(report.heading(solved.temple, options.from, to))
+      Console.print(report.heading(solved.temple, options.from, to))
       print_each(0, proposals.size, i => report.entry(solved, proposals[i]))
-      io.write_stdout(report.summary(proposals))
+      Console.print(report.summary(proposals))
     }
     :tithis => print_each(solved.first_tithi, solved.end_tithi, n => listings.tithi_line(solved, n))
     :sunrises => print_each(solved.first_day, solved.end_day, day => listings.day_line(solved, day))

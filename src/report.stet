@@ -12,14 +12,14 @@ const indent = "    "
 
 pub fn heading(temple: Temple, from: Int, to: Int) -> Text {
   years = if from == to { "{from}" } else { "{from} to {to}" }
-  "{temple.file.name}: proposed festival dates for {years}, for the priest to review\n\n"
+  "{temple.file.name}: proposed festival dates for {years}, for the priest to review\n"
 }
 
 pub fn summary(proposals: [Proposal]) -> Text {
   settled = proposals.count(proposal => proposal.outcome.settled() is not none)
   close = proposals.count(proposal => proposal.outcome.is_close)
   open = proposals.size - settled - close
-  "{settled} proposed, {close} too close to call, {open} more for the committee to decide\n"
+  "{settled} proposed, {close} too close to call, {open} more for the committee to decide"
 }
 
 pub fn entry(almanac: Almanac, proposal: Proposal) -> Text {
