@@ -119,3 +119,19 @@ test "years planned apart have the entries that they have together" (
   apart = entries(file, year, year) + entries(file, year + 1, year + 1)
   expect Set.of(apart) == Set.of(entries(file, year, year + 1))
 }
+
+// The almanac has to reach far enough for the longest lunations. Lost and leap months are common
+// here.
+test "the slowest and fastest moons that are accepted give the plain version's dates" (
+  months: MonthSystem,
+  margin: Margin,
+  rules: Rules,
+) {
+  set_time_limit(120s)
+  var sky = samples.formulas_file()
+  sky.moon = formulas.WrittenSeries { mean: [218.0, each(9.03, 18.94) * 36_525.0], terms: [] }
+  file = temple_in(:london, months, margin, rules)
+  almanac = Almanac(formulas.Formulas.of(sky), Temple.of(file), 2027, 2027)
+  headlines = planner.propose(almanac).map(proposal => "{entry(almanac, proposal).cut('\n').0}")
+  expect headlines == plain_planner.headlines(sky, file, 2027)
+}

@@ -1,0 +1,34 @@
+#!/bin/sh
+# Runs the built program on every year that it accepts. That takes about ten seconds on an optimized
+# build, and minutes on a development one.
+set -eu
+
+examples=$(dirname "$0")/../examples
+sed 's/"first_year": 1950/"first_year": 2/; s/"last_year": 2199/"last_year": 9997/' \
+  "$examples/formulas.json" > formulas.json
+
+plan() { "$PROGRAM" formulas.json "$examples/pittsburgh.json" "$@" > out; }
+
+expect_equal() {
+  [ "$2" = "$3" ] || { echo "$1: expected $3, but got $2"; exit 1; }
+}
+
+# Each lunar day starts when the one before it ends.
+plan --from 2 --to 9997 --list tithis
+expect_equal "gaps and overlaps" \
+  "$(awk 'NR > 1 && $1 $2 $3 != end { n++ } { end = $5 $6 $7 } END { print n + 0 }' out)" 0
+expect_equal "the first lunar day's end" "$(head -n 1 out | cut -c 28-34)" 0002-01
+expect_equal "the last lunar day's end" "$(tail -n 1 out | cut -c 28-34)" 9998-01
+
+# Each date has one sunrise, on that date.
+plan --from 2 --to 9997 --list sunrises
+expect_equal "dates with a sunrise" "$(awk '$1 == $4 && $1 > last { n++ } { last = $1 } END { print n }' out)" 3650964
+
+# No year's festival goes missing, and a year's entries don't depend on what else was asked for.
+plan --from 2 --to 9997
+expect_equal "Guru Purnimas" "$(grep -c '  Guru Purnima' out)" 9996
+awk -v RS= '/^2034-/' out > among_others
+plan --from 2034
+awk -v RS= '/^2034-/' out | diff - among_others
+grep -qxF '    It ends 59 s after sunrise on 2034-11-22 (07:13:34 EST), which is within the margin of 120 s.' out
+rm out
