@@ -19,3 +19,28 @@
    default rule of its own.
 5. No festival is silently left out, and its date doesn't depend on which years were asked for.
 6. Formulas or rules that the program can't follow are refused, with the reason.
+
+## Other rules that a user would notice
+- Times are whole seconds. A boundary is the first second of its lunar day, and one in the same
+  second as a sunrise is too close to call even with a margin of 0.
+- The two ends of a lunar day may each be off by the margin, in either direction. The margin has to
+  allow for error in the sunrise too.
+- Midday is halfway from sunrise to sunset. A date's midnight is halfway from its sunset to the next
+  sunrise, so the clock may already show the next date.
+- A festival is left to the committee if its time of day doesn't happen on a day in or next to its
+  lunar day, as near the poles. The dates shown are the days that the lunar day touches.
+- A festival with no month is kept in leap months too.
+- An entry is printed if any of its possible dates is in the years asked for, so one that's in doubt
+  across a new year is in both years' reports. Entries are in order of their first date, and then of
+  the temple's file.
+- Rules go by the lunar day at one time of day. There are none for nakshatras, for how long a lunar
+  day lasts after sunrise, or for solar festivals such as Makara Sankranti.
+- Formulas are refused unless, at worst, the moon gains 8 to 18 degrees a day, the sun moves 0.9 to
+  1.1 and stays within 5 of its mean, the obliquity is 20 to 27, and delta_t is under 10 days and
+  changes by under an hour a year. So are polynomials that pass a billion degrees, or stray 100 days
+  from steady motion. Years outside the formulas' own are refused.
+- A temple is refused if its clock puts mean noon over four hours from 12:00, which usually means
+  that the longitude has the wrong sign.
+- Clock times follow the time zone data that was built into the program, and assume that today's
+  daylight saving rules go on. A change to those rules wouldn't move any date.
+- An unknown field in either file is refused, so that a misspelled rule isn't taken for a missing one.
