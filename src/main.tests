@@ -1,6 +1,12 @@
 // These tests run the real main on a simulated machine.
+import json
 import server/scenarios { CommandResult, run_command, write_file }
-import ./samples
+import ./formulas { FormulasFile }
+import ./names { MonthSystem }
+import ./observance { Margin }
+import ./plain_report
+import ./samples { Rules, Town }
+import ./temple { TempleFile }
 
 fn with_tool(scene: fn()) {
   files = [("sky", samples.formulas_text), ("temple", samples.temple_text)]
@@ -130,4 +136,52 @@ test "the summary counts each entry once" with scenarios {
       "\n{settled} proposed, 1 too close to call, {open} more for the committee to decide\n"
     )
   })
+}
+
+fn expect_plain_output(sky: FormulasFile, file: TempleFile, from: Int, to: Int) {
+  plain = plain_report.Years(formulas.Formulas.of(sky), temple.Temple.of(file), from, to)
+  write_file("sky", json.encode(sky))
+  write_file("temple", json.encode(file))
+  for (list, expected) in [
+    ("festivals", plain.festival_report()),
+    ("tithis", plain.tithi_list()),
+    ("sunrises", plain.sunrise_list()),
+  ] {
+    printed = run_command("sky temple --from {from} --to {to} --list {list}")
+    expect printed == CommandResult { exit_code: 0, stdout: expected }
+  }
+}
+
+test "every byte that's printed for 60 observances is the plain version's" with scenarios {
+  set_time_limit(120s)
+  file = json.decode<TempleFile>(samples.busy_temple_text)
+  with_tool(() => expect_plain_output(samples.formulas_file(), file, 1980, 2000))
+}
+
+// New York's clocks were first set to standard time in 1883, and Apia skipped a date in 2011.
+test "so it is in the first and last years, and where clocks jumped" with scenarios {
+  set_time_limit(120s)
+  (file, year) = each(
+    (samples.temple_file(), 2),
+    (samples.temple_file(), 1883),
+    (samples.temple_file(), 9996),
+    (samples.temple_at(-13.83, -171.76, "Pacific/Apia"), 1892),
+    (samples.temple_at(-13.83, -171.76, "Pacific/Apia"), 2011),
+  )
+
+  with_tool(() => expect_plain_output(samples.widened_formulas_file(), file, year, year + 1))
+}
+
+type FirstYear = Int where 1950 <= it < 2199
+
+test "so it is for any temple" (
+  town: Town,
+  year: FirstYear,
+  months: MonthSystem,
+  margin: Margin,
+  rules: Rules,
+) with scenarios {
+  set_time_limit(120s)
+  file = samples.temple_in(town, months, margin, rules)
+  with_tool(() => expect_plain_output(samples.formulas_file(), file, year, year + 1))
 }

@@ -1,10 +1,9 @@
-import ./daylight { Checkpoint }
 import ./formulas { Year }
-import ./names { Month, MonthSystem }
-import ./observance { Margin, Pick }
+import ./names { MonthSystem }
+import ./observance { Margin }
 import ./plain_planner
-import ./samples
-import ./temple { LeapPick, TempleFile, TithiNumber }
+import ./samples { Rules, Town, temple_in }
+import ./temple { TempleFile }
 
 fn entries(file: TempleFile, from: Year, to: Year) -> List<Text> {
   almanac = samples.almanac_of(file, from, to)
@@ -20,69 +19,6 @@ fn expect_plain_dates(file: TempleFile, year: Year) {
 test "the sample's dates are the plain version's" {
   set_time_limit(120s)
   expect_plain_dates(samples.temple_file(), each(1950, 1983, 2027, 2029, 2034, 2199))
-}
-
-table Town  | latitude: F64 | longitude: F64 | time_zone: Str {
-  london    | 51.55         | -0.26          | "Europe/London"
-  livermore | 37.71         | -121.75        | "America/Los_Angeles"
-  sydney    | -34.18        | 150.98         | "Australia/Sydney"
-  nadi      | -17.81        | 177.42         | "Pacific/Fiji"
-  apia      | -13.83        | -171.76        | "Pacific/Apia"
-  reykjavik | 64.15         | -21.94         | "Atlantic/Reykjavik"
-  tromso    | 69.65         | 18.96          | "Europe/Oslo"
-}
-
-data Rules {
-  tithi: TithiNumber,
-  paksha: names.Paksha,
-  at: Checkpoint,
-  if_twice: Pick?,
-  if_missed: Pick?,
-  if_leap_month: LeapPick?,
-  if_lost_month: Pick?,
-}
-
-// The same rules for a festival in each month, so that a leap month is never missed. And for a
-// monthly one on each lunar day of the fortnight, so that neither is a long or a short lunar day.
-fn festivals_with(rules: Rules) -> List<Festival> {
-  template = Festival {
-    name: "Festival",
-    month: none,
-    paksha: rules.paksha,
-    tithi: rules.tithi,
-    at: rules.at,
-    if_twice: rules.if_twice,
-    if_missed: rules.if_missed,
-    if_leap_month: none,
-    if_lost_month: none,
-  }
-
-  var festivals = List<Festival>()
-  for tithi in 1..=15 {
-    festivals.push(Festival { ..template, name: "Day {tithi}", tithi })
-  }
-
-  for month in Month.all {
-    festivals.push(Festival {
-      ..template,
-      name: month.title,
-      month,
-      if_leap_month: rules.if_leap_month,
-      if_lost_month: rules.if_lost_month,
-    })
-  }
-
-  festivals
-}
-
-fn temple_in(town: Town, months: MonthSystem, margin: Margin, rules: Rules) -> TempleFile {
-  TempleFile {
-    ..samples.temple_at(town.latitude, town.longitude, town.time_zone),
-    months,
-    tithi_margin_seconds: margin,
-    sankranti_margin_seconds: margin,
-    festivals: festivals_with(rules),
-  }
 }
 
 test "so are those of Apia, which skipped 30 December 2011" {

@@ -1,0 +1,37 @@
+#!/usr/bin/env python3
+"""Times builds on 60 observances and every year that's accepted: bench/load.py PROGRAM..."""
+import pathlib
+import subprocess
+import sys
+import tempfile
+import time
+
+here = pathlib.Path(__file__).parent
+sample = (here / "../examples/formulas.json").read_text()
+widened = sample.replace('"first_year": 1950', '"first_year": 2')
+widened = widened.replace('"last_year": 2199', '"last_year": 9997')
+
+
+def seconds(command):
+    start = time.perf_counter()
+    subprocess.run(command, stdout=subprocess.DEVNULL, check=True)
+    return time.perf_counter() - start
+
+
+def peak_kb(command):
+    timed = ["time", "-f", "%M"] + command
+    return int(subprocess.run(timed, stdout=subprocess.DEVNULL, stderr=subprocess.PIPE).stderr)
+
+
+with tempfile.NamedTemporaryFile("w") as formulas:
+    formulas.write(widened)
+    formulas.flush()
+    for listing in ["festivals", "tithis", "sunrises"]:
+        for program in sys.argv[1:]:
+            command = [program, formulas.name, str(here / "temple.json")]
+            command += ["--from", "2", "--to", "9997", "--list", listing]
+            times = []
+            while len(times) < 3 or sum(times) < 2:
+                times.append(seconds(command))
+            median = sorted(times)[len(times) // 2]
+            print(f"{listing:10}{median * 1000:7.1f} ms{peak_kb(command) / 1024:7.1f} MB  {program}")
