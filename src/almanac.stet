@@ -1,4 +1,5 @@
-// Everything that's solved for one temple and a run of years.
+// Everything that's solved for one temple and a batch of years.
+import ./batch { Batch }
 import ./boundaries
 import ./daylight { Checkpoint, Days }
 import ./formulas { Formulas, Year }
@@ -11,8 +12,9 @@ import ./timeline { Span, Timeline }
 // A lunation is an amanta month by its number: lunation n starts with lunar day 30 × n.
 pub data Almanac {
   temple: Temple,
+  is_first: Bool,
 
-  // The years that were asked for: as time, as solar days, and as the lunar days that overlap them.
+  // The batch's years: as time, as solar days, and as the lunar days that it prints.
   years: Span,
   first_day: Int,
   end_day: Int,
@@ -40,24 +42,33 @@ pub const festival_reach = (34 + 2 * 45 + 6) * seconds_per_day
 // Every solar month within reach of the years is looked at, and so is all that's within its reach.
 const padding = 2 * festival_reach
 
-pub fn Almanac.new(sky: Formulas, take temple: Temple, from: Year, to: Year) -> Almanac {
-  require from <= to
-
+// This comes before any batch is solved, so that a run that's refused prints nothing.
+pub fn check_years(sky: Formulas, temple: Temple, from: Year, to: Year) {
   if from < sky.first_year or to > sky.last_year {
     fail YearsNotCovered { first_year: sky.first_year, last_year: sky.last_year }
   }
 
   for year in from..=to { temple.check_clock(year) }
+}
 
+pub fn Almanac.new(sky: Formulas, temple: Temple, batch: Batch) -> Almanac {
+  require sky.first_year <= batch.from and batch.to <= sky.last_year
+
+  Batch { from, to, is_first } = batch
   years = Span { start: temple.start_of(from), end: temple.start_of(to + 1) }
   padded = Span { start: years.start - padding, end: years.end + padding }
   tithis = boundaries.lunar_days(sky, padded)
   place = temple.place
   Almanac {
+    is_first,
     years,
     first_day: temple.first_day_of(from),
     end_day: temple.first_day_of(to + 1),
-    first_tithi: tithis.number_at(years.start),
+    first_tithi: if is_first {
+      tithis.number_at(years.start)
+    } else {
+      tithis.number_at(years.start - 1) + 1
+    },
     end_tithi: tithis.number_at(years.end - 1) + 1,
     tithis,
     solar_months: boundaries.solar_months(sky, padded),

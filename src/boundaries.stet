@@ -22,9 +22,9 @@ fn crossings(motion: Motion, delta_t: Polynomial, step: F64, period: Span) -> Ti
   first = steady_number(motion, step, period.start - motion.slack)
   last = steady_number(motion, step, period.end + motion.slack) + 1
   var boundaries = List.filled(last - first + 1, 0)
-  boundaries.parallel_chunks(lanes.width, (at, edit chunk) => {
-    solve_row(motion, delta_t, step, first + at, edit chunk)
-  })
+  for at in 0..boundaries.size by lanes.width {
+    solve_row(motion, delta_t, step, first + at, edit boundaries[at..].first_items(lanes.width))
+  }
 
   Timeline(first, boundaries)
 }

@@ -55,9 +55,9 @@ fn middle(from: Instant, to: Instant) -> Instant { from + (to - from) / 2 }
 // Solves for the days `first..end`.
 pub fn solve(sky: Formulas, place: Place, first: Int, end: Int) -> Days {
   var daylight = List.filled(end - first, Daylight { sunrise: none, sunset: none })
-  daylight.parallel_chunks(lanes.width, (at, edit chunk) => {
-    solve_row(sky, place, first + at, edit chunk)
-  })
+  for at in 0..daylight.size by lanes.width {
+    solve_row(sky, place, first + at, edit daylight[at..].first_items(lanes.width))
+  }
 
   Days { first, daylight }
 }

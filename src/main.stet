@@ -1,13 +1,14 @@
 import cli
+import cores
 import io
-import parallel
 import system
 import ./almanac { Almanac }
-import ./formulas { Year }
+import ./batch { Batch }
+import ./formulas { Formulas, Year }
 import ./listings
 import ./planner
-import ./report
-import ./temple
+import ./report { Tally }
+import ./temple { Temple }
 
 // Proposes a temple's festival dates, from its committee's formulas and rules.
 data Options {
@@ -28,7 +29,8 @@ Options is cli.Cli {
 
 type Listing = festivals | tithis | sunrises
 
-const batch_size = 16_384
+// What a shell shows for a program that's stopped by a closed pipe, as with `| head`.
+const reader_has_left: u8 = 141
 
 data Refused { message: Text }
 
@@ -41,28 +43,46 @@ fn run(options: Options) {
 
   here = temple.parse(temple_text) catch e { fail Refused { message: "{options.temple}: {e}" } }
   to = options.to else options.from
-  solved = Almanac(sky, here, options.from, to) catch e { fail Refused { message: "{e}" } }
+  almanac.check_years(sky, here, options.from, to) catch e { fail Refused { message: "{e}" } }
 
-  match options.list {
-    :festivals => {
-      proposals = planner.propose(solved)
-      Console.print(report.heading(solved.temple, options.from, to))
-      print_each(0, proposals.size, i => report.entry(solved, proposals[i]))
-      Console.print(report.summary(proposals))
-    }
-    :tithis => print_each(solved.first_tithi, solved.end_tithi, n => listings.tithi_line(solved, n))
-    :sunrises => print_each(solved.first_day, solved.end_day, day => listings.day_line(solved, day))
-  }
+  entries_a_year = if options.list is :festivals { here.entries_a_year() } else { 0 }
+  batches = batch.split(options.from, to, entries_a_year)
+  if options.list is :festivals { io.write_stdout(report.heading(here, options.from, to)) }
+
+  // One core writes a finished page while the others work on later ones.
+  tally = cores.fold(
+    batches,
+    :in_order,
+    Tally {},
+    years => page_of(options.list, sky, here, years),
+    (edit total, take page) => {
+      io.write_stdout(page.text)
+      total.add(page.tally)
+    },
+  )
+
+  if options.list is :festivals { io.write_stdout(tally.summary()) }
 }
 
-// Wording a line takes longer than solving for it, so that's shared among the cores too.
-fn print_each(first: Int, end: Int, text_of: pure fn(Int) -> Text) {
-  io.with_stdout(add => {
-    for start in first..end by batch_size {
-      texts = parallel.filled_by(min(batch_size, end - start), i => text_of(start + i))
-      for text in texts { add(text) }
+data Page { text: List<u8> = [], tally: Tally = Tally {} }
+
+fn page_of(listing: Listing, sky: Formulas, here: Temple, years: Batch) -> Page {
+  solved = Almanac(sky, here, years)
+  var page = Page {}
+  match listing {
+    :festivals => for proposal in planner.propose(solved) {
+      page.text.extend(report.entry(solved, proposal))
+      page.tally.count(proposal.outcome)
     }
-  })
+    :tithis => for n in solved.first_tithi..solved.end_tithi {
+      page.text.extend(listings.tithi_line(solved, n))
+    }
+    :sunrises => for day in solved.first_day..solved.end_day {
+      page.text.extend(listings.day_line(solved, day))
+    }
+  }
+
+  page
 }
 
 fn main() -> u8 {
@@ -70,6 +90,7 @@ fn main() -> u8 {
   run(options) catch e {
     return match e {
       Refused(refused) => io.report(1, "panchang: {system.unquoted_line(refused.message)}")
+      io.Error { reason: :closed, .. } => reader_has_left
       io.Error(reason) => io.report(2, "panchang: {reason}")
     }
   }

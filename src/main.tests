@@ -185,3 +185,12 @@ test "so it is for any temple" (
   file = samples.temple_in(town, months, margin, rules)
   with_tool(() => expect_plain_output(samples.formulas_file(), file, year, year + 1))
 }
+
+// With this many festivals, each year is a batch. The margin puts entries in doubt across new year.
+test "so it is where batches meet" with scenarios {
+  set_time_limit(120s)
+  var file = json.decode<TempleFile>(samples.busy_temple_text)
+  file.tithi_margin_seconds = 21_600
+  file.festivals = file.festivals.repeat(7)
+  with_tool(() => expect_plain_output(samples.formulas_file(), file, 1981, 1984))
+}

@@ -1,5 +1,4 @@
 // Finds each festival's month and then its day, and keeps the evidence for the priest.
-import parallel
 import ./almanac { Almanac, festival_reach }
 import ./names { tithis_per_month, tithis_per_paksha }
 import ./observance { Marks, Outcome, Rule }
@@ -22,21 +21,24 @@ pub data Case { lunar_day: Int, evidence: Evidence, outcome: Outcome }
 
 pub type Evidence = checkpoints(Marks) | lacks_checkpoint(day: Int)
 
-// Returns every occurrence that has a possible date in the almanac's years, in order of date.
+// Returns every occurrence that has a possible date in the almanac's years, in order of date, apart
+// from those that an earlier batch has.
 pub fn propose(almanac: Almanac) -> List<Proposal> {
-  count = almanac.temple.file.festivals.size
   var proposals = List<Proposal>()
-  for found in take parallel.filled_by(count, festival => occurrences(almanac, festival)) {
-    proposals.append(found)
+  for festival in 0..almanac.temple.file.festivals.size {
+    proposals.append(occurrences(almanac, festival))
   }
 
   proposals.retain(proposal => {
     proposal.outcome.options.any(day => almanac.first_day <= day < almanac.end_day)
+      and (almanac.is_first or proposal.first_day() >= almanac.first_day)
   })
 
-  proposals.sort_by_int(proposal => proposal.outcome.options.min() else panic("it has a date"))
+  proposals.sort_by_int(proposal => proposal.first_day())
   proposals
 }
+
+fn Proposal.first_day(self) -> Int { @outcome.options.min() else panic("it has a date") }
 
 // Returns a festival's occurrences in the almanac's years, and some on each side.
 fn occurrences(almanac: Almanac, position: Size) -> List<Proposal> {

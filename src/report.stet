@@ -12,14 +12,30 @@ const indent = "    "
 
 pub fn heading(temple: Temple, from: Int, to: Int) -> Text {
   years = if from == to { "{from}" } else { "{from} to {to}" }
-  "{temple.file.name}: proposed festival dates for {years}, for the priest to review\n"
+  "{temple.file.name}: proposed festival dates for {years}, for the priest to review\n\n"
 }
 
-pub fn summary(proposals: [Proposal]) -> Text {
-  settled = proposals.count(proposal => proposal.outcome.settled() is not none)
-  close = proposals.count(proposal => proposal.outcome.is_close)
-  open = proposals.size - settled - close
-  "{settled} proposed, {close} too close to call, {open} more for the committee to decide"
+// Each entry is counted once, so one that's both close and open counts as close.
+pub data Tally { settled: Int = 0, close: Int = 0, open: Int = 0 }
+
+pub fn Tally.count(edit self, outcome: Outcome) {
+  if outcome.settled() is not none {
+    @settled += 1
+  } else if outcome.is_close {
+    @close += 1
+  } else {
+    @open += 1
+  }
+}
+
+pub fn Tally.add(edit self, other: Tally) {
+  @settled += other.settled
+  @close += other.close
+  @open += other.open
+}
+
+pub fn Tally.summary(self) -> Text {
+  "{@settled} proposed, {@close} too close to call, {@open} more for the committee to decide\n"
 }
 
 pub fn entry(almanac: Almanac, proposal: Proposal) -> Text {

@@ -1,3 +1,4 @@
+import ./batch { Batch }
 import ./formulas { Year }
 import ./names { MonthSystem }
 import ./observance { Margin }
@@ -67,7 +68,7 @@ test "the slowest and fastest moons that are accepted give the plain version's d
   var sky = samples.formulas_file()
   sky.moon = formulas.WrittenSeries { mean: [218.0, each(9.03, 18.94) * 36_525.0], terms: [] }
   file = temple_in(:london, months, margin, rules)
-  almanac = Almanac(formulas.Formulas.of(sky), Temple.of(file), 2027, 2027)
+  almanac = Almanac(formulas.Formulas.of(sky), Temple.of(file), Batch { from: 2027, to: 2027 })
   headlines = planner.propose(almanac).map(proposal => "{entry(almanac, proposal).cut('\n').0}")
   expect headlines == plain_planner.headlines(sky, file, 2027)
 }

@@ -2,6 +2,7 @@
 import json
 import time
 import ./almanac { Almanac }
+import ./batch { Batch }
 import ./daylight { Checkpoint }
 import ./formulas { Formulas, FormulasFile, Year }
 import ./names { Month, MonthSystem }
@@ -40,7 +41,7 @@ pub fn temple_at(latitude: F64, longitude: F64, time_zone: Str) -> TempleFile {
 pub fn delhi() -> TempleFile { temple_at(28.61, 77.21, "Asia/Kolkata") }
 
 pub fn almanac_of(file: TempleFile, from: Year, to: Year) -> Almanac {
-  Almanac(sample_formulas(), Temple.of(file), from, to) catch _ {
+  Almanac(sample_formulas(), Temple.of(file), Batch { from, to }) catch _ {
     panic("the test's temple is valid")
   }
 }

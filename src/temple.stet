@@ -77,6 +77,11 @@ pub fn Temple.of(take file: TempleFile) -> Temple {
   Temple { file, place, zone: clock }
 }
 
+// Roughly how many entries a year's report has.
+pub fn Temple.entries_a_year(self) -> Size {
+  @file.festivals.sum(festival => if festival.month is none { 12 } else { 1 })
+}
+
 // Catches a longitude with the wrong sign. It also keeps noon far from a change of date.
 pub fn Temple.check_clock(self, year: Year) {
   if not 8 <= @noon_on(@first_day_of(year)).time.hour < 16 { fail Problem.noon_is_far_off(year) }

@@ -32,3 +32,10 @@ plan --from 2034
 awk -v RS= '/^2034-/' out | diff - among_others
 grep -qxF '    It ends 59 s after sunrise on 2034-11-22 (07:13:34 EST), which is within the margin of 120 s.' out
 rm out
+
+# A reader that leaves ends the run quietly, and output that's lost is reported.
+{ "$PROGRAM" formulas.json "$examples/pittsburgh.json" --from 2 --to 9997 2> errors || echo $? > code; } |
+  head -n 1 > /dev/null
+expect_equal "after a closed pipe" "$(cat code errors)" 141
+"$PROGRAM" formulas.json "$examples/pittsburgh.json" --from 2034 >&- 2> errors || echo $? > code
+expect_equal "with nowhere to write" "$(cat code)" 2
