@@ -1,9 +1,10 @@
 // Everything that's solved for one temple and a batch of years.
 import ./batch { Batch }
 import ./boundaries
+import ./calendar { Calendar }
 import ./daylight { Checkpoint, Days }
 import ./formulas { Formulas, Year }
-import ./names { tithis_per_month }
+import ./names { MonthName, tithis_per_month }
 import ./observance { Marks }
 import ./series { Instant, seconds_per_day }
 import ./temple { Temple }
@@ -25,6 +26,11 @@ pub data Almanac {
   tithis: Timeline,
   solar_months: Timeline,
   days: Days,
+  calendar: Calendar,
+
+  // The names of lunation `first_lunation` and those after it.
+  first_lunation: Int,
+  month_names: List<MonthName>,
 }
 
 pub data YearsNotCovered { first_year: Year, last_year: Year }
@@ -58,6 +64,21 @@ pub fn Almanac.new(sky: Formulas, temple: Temple, batch: Batch) -> Almanac {
   years = Span { start: temple.start_of(from), end: temple.start_of(to + 1) }
   padded = Span { start: years.start - padding, end: years.end + padding }
   tithis = boundaries.lunar_days(sky, padded)
+  solar_months = boundaries.solar_months(sky, padded)
+
+  // These are the lunations that lie wholly in the padded years.
+  first_lunation = tithis.number_at(padded.start).floor_div(tithis_per_month) + 1
+  end_lunation = tithis.number_at(padded.end).floor_div(tithis_per_month)
+  month_names = List.filled_by(end_lunation - first_lunation, i => {
+    first = (first_lunation + i) * tithis_per_month
+    lunation = Span {
+      start: tithis.start_of(first),
+      end: tithis.start_of(first + tithis_per_month),
+    }
+
+    month_name(temple, solar_months, lunation)
+  })
+
   place = temple.place
   Almanac {
     is_first,
@@ -71,8 +92,11 @@ pub fn Almanac.new(sky: Formulas, temple: Temple, batch: Batch) -> Almanac {
     },
     end_tithi: tithis.number_at(years.end - 1) + 1,
     tithis,
-    solar_months: boundaries.solar_months(sky, padded),
+    solar_months,
     days: daylight.solve(sky, place, place.day_at(padded.start), place.day_at(padded.end)),
+    calendar: Calendar(temple, padded),
+    first_lunation,
+    month_names,
     temple,
   }
 }
@@ -100,22 +124,25 @@ pub fn Almanac.checkpoints_around(self, tithi: Span, checkpoint: Checkpoint) -> 
   Marks.around(tithi, margin, near, day => @days.time_of(day, checkpoint))
 }
 
-// Such as "Adhika Jyeshtha Shukla Navami". A month is adhika, or a leap month, if the sun enters no
-// sign during it.
-pub fn Almanac.name_of(self, lunar_day: Int) -> Text {
-  lunation = lunar_day.floor_div(tithis_per_month)
-  (opening, closing) = (@new_moon(lunation), @new_moon(lunation + 1))
-  (own, next) = (@solar_months.number_at(opening), @solar_months.number_at(closing))
-  is_named_by_next = @temple.file.months is :purnimanta and names.paksha_of(lunar_day) is :krishna
-  month = names.month_named_by(if is_named_by_next { next } else { own })
-
-  leap = if own == next { "Adhika " } else { "" }
-  is_close = @is_near_sankranti(opening, own) or @is_near_sankranti(closing, next)
-  doubt = if is_close { " (month too close to call)" } else { "" }
-  "{leap}{month.title} {names.tithi_name(lunar_day)}{doubt}"
+// Such as "Adhika Jyeshtha Shukla Navami".
+pub inline fn Almanac.write_name(self, edit out: List<u8>, lunar_day: Int) {
+  since_first: Size = lunar_day - @first_lunation * tithis_per_month
+  @month_names[since_first / tithis_per_month].write(edit out, since_first % tithis_per_month)
 }
 
-fn Almanac.is_near_sankranti(self, instant: Instant, solar_month: Int) -> Bool {
-  span = @solar_months.span(solar_month)
-  min(instant - span.start, span.end - instant) <= @temple.file.sankranti_margin_seconds
+// A month is adhika, or a leap month, if the sun enters no sign during it.
+fn month_name(temple: Temple, solar_months: Timeline, lunation: Span) -> MonthName {
+  (own, next) = (solar_months.number_at(lunation.start), solar_months.number_at(lunation.end))
+  margin = temple.file.sankranti_margin_seconds
+  MonthName {
+    bright: names.month_named_by(own),
+    dark: names.month_named_by(if temple.file.months is :purnimanta { next } else { own }),
+    is_leap: own == next,
+    is_close: distance_to_edge(solar_months.span(own), lunation.start) <= margin
+      or distance_to_edge(solar_months.span(next), lunation.end) <= margin,
+  }
+}
+
+fn distance_to_edge(span: Span, instant: Instant) -> Int {
+  min(instant - span.start, span.end - instant)
 }

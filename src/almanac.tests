@@ -1,7 +1,11 @@
 import ./samples { at }
 import ./temple { TempleFile }
 
-fn Almanac.name_at(self, instant: Str) -> Text { @name_of(@tithis.number_at(at(instant))) }
+fn Almanac.name_at(self, instant: Str) -> Text {
+  var out = List<u8>()
+  @write_name(edit out, @tithis.number_at(at(instant)))
+  out.into_text_lossy()
+}
 
 // The middles of the six fortnights around the leap month of 2023.
 fn fortnights_of_2023(file: TempleFile) -> List<Text> {

@@ -71,15 +71,11 @@ fn page_of(listing: Listing, sky: Formulas, here: Temple, years: Batch) -> Page 
   var page = Page {}
   match listing {
     :festivals => for proposal in planner.propose(solved) {
-      page.text.extend(report.entry(solved, proposal))
+      report.write_entry(edit page.text, solved, proposal)
       page.tally.count(proposal.outcome)
     }
-    :tithis => for n in solved.first_tithi..solved.end_tithi {
-      page.text.extend(listings.tithi_line(solved, n))
-    }
-    :sunrises => for day in solved.first_day..solved.end_day {
-      page.text.extend(listings.day_line(solved, day))
-    }
+    :tithis => page.text = listings.tithi_lines(solved)
+    :sunrises => page.text = listings.day_lines(solved)
   }
 
   page

@@ -1,5 +1,6 @@
 // The names of lunar months, fortnights and days.
 import json { Json }
+import ./phrase { Phrase }
 
 pub table Month | title: Str {
   chaitra       | "Chaitra"
@@ -39,10 +40,6 @@ const ordinals: [Str; 14] = [
 // Mesha.
 pub fn month_named_by(solar_month: Int) -> Month { Month.all[(solar_month + 1).floor_mod(12)] }
 
-pub fn paksha_of(lunar_day: Int) -> Paksha {
-  if lunar_day.floor_mod(tithis_per_month) < tithis_per_paksha { :shukla } else { :krishna }
-}
-
 pub fn tithi_name(lunar_day: Int) -> Text {
   match lunar_day.floor_mod(tithis_per_month) {
     14 => "Purnima"
@@ -50,6 +47,22 @@ pub fn tithi_name(lunar_day: Int) -> Text {
     0..=13 => "Shukla {ordinals[lunar_day.floor_mod(tithis_per_paksha)]}"
     else => "Krishna {ordinals[lunar_day.floor_mod(tithis_per_paksha)]}"
   }
+}
+
+// What one lunation's two fortnights are called, and whether that's in doubt.
+pub data MonthName { bright: Month, dark: Month, is_leap: Bool, is_close: Bool }
+
+const month_phrases: List<Phrase<16>> = Month.all.map(month => Phrase<16>.of("{month.title} "))
+
+const tithi_phrases: List<Phrase<32>> =
+  List.filled_by(tithis_per_month, number => Phrase<32>.of(tithi_name(number)))
+
+// Names one of the month's lunar days, which are numbered from 0.
+pub inline fn MonthName.write(self, edit out: List<u8>, number: Size) {
+  if @is_leap { out.extend("Adhika ") }
+  month_phrases[Int(if number < tithis_per_paksha { @bright } else { @dark })].write(edit out)
+  tithi_phrases[number].write(edit out)
+  if @is_close { out.extend(" (month too close to call)") }
 }
 
 test tithi_name {

@@ -1,14 +1,14 @@
 // Words the proposals and their reasons, for the priest to review.
 import ./almanac { Almanac }
+import ./calendar { Calendar }
 import ./daylight { Checkpoint }
 import ./names
-import ./observance { Marks, Outcome, Reading, Rule }
+import ./observance { Margin, Marks, Outcome, Reading, Rule }
+import ./phrase { Phrase }
 import ./planner { Case, MonthChoice, Proposal }
 import ./series { Instant }
 import ./temple { Festival, Temple }
 import ./timeline { Span }
-
-const indent = "    "
 
 pub fn heading(temple: Temple, from: Int, to: Int) -> Text {
   years = if from == to { "{from}" } else { "{from} to {to}" }
@@ -38,120 +38,153 @@ pub fn Tally.summary(self) -> Text {
   "{@settled} proposed, {@close} too close to call, {@open} more for the committee to decide\n"
 }
 
-pub fn entry(almanac: Almanac, proposal: Proposal) -> Text {
+pub fn write_entry(edit out: List<u8>, almanac: Almanac, proposal: Proposal) {
   festival = almanac.temple.file.festivals[proposal.festival]
-  var text = headline(almanac.temple, festival, proposal.outcome)
-  if proposal.month is some(month) { explain_month(edit text, almanac, month) }
-  for case in proposal.cases { explain_day(edit text, almanac, festival, case) }
-  text + "\n"
+  write_headline(edit out, almanac.calendar, festival, proposal.outcome)
+  if proposal.month is some(month) { explain_month(edit out, almanac, month) }
+  for case in proposal.cases { explain_day(edit out, almanac, festival, case) }
+  out.push('\n')
 }
 
-fn headline(temple: Temple, festival: Festival, outcome: Outcome) -> Text {
-  if outcome.settled() is some(day) { return "{temple.day_text(day)}  {festival.name}\n" }
+fn write_headline(edit out: List<u8>, calendar: Calendar, festival: Festival, outcome: Outcome) {
+  for i, day in outcome.options.sorted() {
+    if i > 0 { out.extend(" or ") }
+    calendar.write_day(edit out, day)
+  }
 
-  dates = outcome.options.sorted().map(day => temple.day_text(day)).join(" or ")
-  close = if outcome.is_close { "  [too close to call]" } else { "" }
-  open = if outcome.is_open { "  [for the committee to decide]" } else { "" }
-  "{dates}  {festival.name}{close}{open}\n"
+  out.extend("  ")
+  out.extend(festival.name)
+  if outcome.is_close { out.extend("  [too close to call]") }
+  if outcome.is_open { out.extend("  [for the committee to decide]") }
+  out.push('\n')
 }
 
 // An ordinary month, with one new moon that's clear of both its ends, needs no explaining.
-fn explain_month(edit text: Text, almanac: Almanac, month: MonthChoice) {
-  temple = almanac.temple
+fn explain_month(edit out: List<u8>, almanac: Almanac, month: MonthChoice) {
   span = almanac.solar_months.span(month.solar_month)
+  margin = almanac.temple.file.sankranti_margin_seconds
+  readings = observance.readings(span, month.new_moons, margin)
+  if readings is [only] and only.end - only.first == 1 { return }
+
+  out.extend("    The solar month whose new moon names ")
+  out.extend(names.month_named_by(month.solar_month).title)
+  write_runs(edit out, almanac.calendar, span)
   question = Question {
+    calendar: almanac.calendar,
     subject: :month,
-    span,
     marks: month.new_moons,
-    margin: temple.file.sankranti_margin_seconds,
     rule: month.rule,
   }
 
-  if question.readings() is [only] and only.end - only.first == 1 { return }
-  name = names.month_named_by(month.solar_month).title
-  text.add("{indent}The solar month whose new moon names {name} runs {span_text(temple, span)}.\n")
-  question.explain(edit text, temple, month.outcome)
+  question.explain(edit out, span, margin, month.outcome)
 }
 
-fn explain_day(edit text: Text, almanac: Almanac, festival: Festival, case: Case) {
-  temple = almanac.temple
+fn explain_day(edit out: List<u8>, almanac: Almanac, festival: Festival, case: Case) {
   span = almanac.tithis.span(case.lunar_day)
-  text.add("{indent}{almanac.name_of(case.lunar_day)} runs {span_text(temple, span)}.\n")
+  out.extend("    ")
+  almanac.write_name(edit out, case.lunar_day)
+  write_runs(edit out, almanac.calendar, span)
   match case.evidence {
     :checkpoints(marks) => {
       question = Question {
+        calendar: almanac.calendar,
         subject: :day(festival.at),
-        span,
         marks,
-        margin: temple.file.tithi_margin_seconds,
         rule: planner.day_rule(festival),
       }
 
-      question.explain(edit text, temple, case.outcome)
+      question.explain(edit out, span, almanac.temple.file.tithi_margin_seconds, case.outcome)
     }
     :lacks_checkpoint(day) => {
-      text.add("{indent}The sun doesn't rise and set as usual on {temple.date_of(day)}, ")
-      text.add("so there's no {festival.at.name} to go by.\n")
+      out.extend("    The sun doesn't rise and set as usual on ")
+      almanac.calendar.write_date(edit out, day)
+      out.extend(", so there's no ")
+      out.extend(festival.at.name)
+      out.extend(" to go by.\n")
     }
   }
 }
 
-fn span_text(temple: Temple, span: Span) -> Text {
-  "from {temple.time_text(span.start)} to {temple.time_text(span.end)}"
+inline fn write_runs(edit out: List<u8>, calendar: Calendar, span: Span) {
+  out.extend(" runs from ")
+  calendar.write_span(edit out, span)
+  out.extend(".\n")
 }
 
-// What a rule was asked.
-type Question { subject: Subject, span: Span, marks: Marks, margin: observance.Margin, rule: Rule }
+// What a rule was asked about a span.
+type Question { calendar: read Calendar, subject: Subject, marks: read Marks, rule: Rule }
 type Subject = month | day(Checkpoint)
 
-fn Question.readings(self) -> List<Reading> { observance.readings(@span, @marks, @margin) }
-
-fn Question.explain(self, edit text: Text, temple: Temple, outcome: Outcome) {
-  readings = @readings()
+fn Question.explain(self, edit out: List<u8>, span: Span, margin: Margin, outcome: Outcome) {
+  readings = observance.readings(span, @marks, margin)
   if readings is [only] {
-    return text.add("{indent}It {@reading_text(temple, only)}.\n")
+    out.extend("    It ")
+    return @write_reading(edit out, only)
   }
 
-  @explain_closeness(edit text, temple, "begins", @span.start)
-  @explain_closeness(edit text, temple, "ends", @span.end)
+  @explain_closeness(edit out, "begins", span.start, margin)
+  @explain_closeness(edit out, "ends", span.end, margin)
   for i, reading in readings {
-    text.add(
-      "{indent}{if i == 0 { "Either" } else { "Or" }} it {@reading_text(temple, reading)}.\n"
-    )
+    out.extend(if i == 0 { "    Either it " } else { "    Or it " })
+    @write_reading(edit out, reading)
   }
 
-  if not outcome.is_close { text.add("{indent}The outcome is the same either way.\n") }
+  if not outcome.is_close { out.extend("    The outcome is the same either way.\n") }
 }
 
-fn Question.explain_closeness(self, edit text: Text, temple: Temple, verb: Str, boundary: Instant) {
+fn Question.explain_closeness(
+  self,
+  edit out: List<u8>,
+  verb: Str,
+  boundary: Instant,
+  margin: Margin,
+) {
   for i, time in @marks.times {
-    if (boundary - time).abs() > @margin { continue }
-    gap = "{(boundary - time).abs()} s {if boundary > time { "after" } else { "before" }}"
-    mark = @mark_text(temple, @marks.first + i)
-    text.add("{indent}It {verb} {gap} {mark}, which is within the margin of {@margin} s.\n")
+    gap = (boundary - time).abs()
+    if gap > margin { continue }
+    out.extend("    It {verb} {gap} s {if boundary > time { "after" } else { "before" }} ")
+    @write_mark(edit out, @marks.first + i)
+    out.extend(", which is within the margin of {margin} s.\n")
   }
 }
 
-fn Question.reading_text(self, temple: Temple, reading: Reading) -> Text {
+// Ends a sentence about the span.
+fn Question.write_reading(self, edit out: List<u8>, reading: Reading) {
   count = reading.end - reading.first
-  first = @mark_text(temple, reading.first)
-  if count == 1 { return "holds at {first}" }
-
-  facts = if count == 0 {
-    "falls between {@mark_text(temple, reading.first - 1)} and {first}"
+  if count == 0 {
+    out.extend("falls between ")
+    @write_mark(edit out, reading.first - 1)
+    out.extend(" and ")
   } else {
-    marks = List.filled_by(count, i => @mark_text(temple, reading.first + i))
-    "holds at {marks.join(" and at ")}"
+    out.extend("holds at ")
   }
 
+  @write_mark(edit out, reading.first)
+  for number in reading.first + 1..reading.end {
+    out.extend(" and at ")
+    @write_mark(edit out, number)
+  }
+
+  if count != 1 { @write_ruling(edit out, reading) }
+  out.extend(".\n")
+}
+
+fn Question.write_ruling(self, edit out: List<u8>, reading: Reading) {
+  count = reading.end - reading.first
   name = rule_name(@subject, is_missed: count == 0)
   match @rule.apply(reading) {
     :chosen(mark) => {
       later = if count == 0 { reading.first } else { reading.first + 1 }
-      "{facts}, and {name} takes the {if mark == later { "later" } else { "earlier" }}"
+      out.extend(", and ")
+      out.extend(name)
+      out.extend(if mark == later { " takes the later" } else { " takes the earlier" })
     }
-    :open(_, _) if count > 2 => "{facts}, which no rule covers"
-    :open(_, _) => "{facts}, and there's no {name} rule"
+    :open(_, _) if count > 2 => out.extend(", which no rule covers")
+    :open(_, _) => {
+      out.extend(", and there's no ")
+      out.extend(name)
+      out.extend(" rule")
+    }
   }
 }
 
@@ -162,11 +195,19 @@ table rule_name(subject: Subject, is_missed: Bool) -> Str {
   :day(_) | true  => "if_missed"
 }
 
-fn Question.mark_text(self, temple: Temple, number: Int) -> Text {
-  time = temple.time_text(@marks.times[number - @marks.first])
-  :day(checkpoint) = @subject else return "the new moon of {time}"
+const checkpoint_phrases: List<Phrase<16>> =
+  Checkpoint.all.map(at => Phrase<16>.of("{at.name} on "))
 
-  // The time keeps its own date only if that's another, as a midnight's often is.
-  date = "{temple.date_of(number)}"
-  "{checkpoint.name} on {date} ({time.trim_prefix("{date} ")})"
+fn Question.write_mark(self, edit out: List<u8>, number: Int) {
+  time = @marks.times[number - @marks.first]
+  match @subject {
+    :month => {
+      out.extend("the new moon of ")
+      @calendar.write_time(edit out, time)
+    }
+    :day(checkpoint) => {
+      checkpoint_phrases[Int(checkpoint)].write(edit out)
+      @calendar.write_date_and_time(edit out, number, time)
+    }
+  }
 }

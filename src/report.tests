@@ -6,6 +6,12 @@ import ./plain_planner
 import ./samples { Rules, Town, temple_in }
 import ./temple { TempleFile }
 
+fn entry(almanac: Almanac, proposal: Proposal) -> Text {
+  var out = List<u8>()
+  write_entry(edit out, almanac, proposal)
+  out.into_text_lossy()
+}
+
 fn entries(file: TempleFile, from: Year, to: Year) -> List<Text> {
   almanac = samples.almanac_of(file, from, to)
   planner.propose(almanac).map(proposal => entry(almanac, proposal))

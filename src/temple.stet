@@ -109,13 +109,3 @@ pub fn Temple.first_day_of(self, year: Int) -> Int {
 pub fn Temple.start_of(self, year: Int) -> Instant {
   @zone.start_of_day(@date_of(@first_day_of(year))).seconds()
 }
-
-// Such as "2027-03-14 Sun".
-pub fn Temple.day_text(self, day: Int) -> Text {
-  @zone.format("%F %a", Moment.from_seconds(@place.mean_noon(day)))
-}
-
-// Such as "2027-03-14 07:32:10 EDT".
-pub fn Temple.time_text(self, instant: Instant) -> Text {
-  @zone.format("%F %T %Z", Moment.from_seconds(instant))
-}
