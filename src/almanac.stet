@@ -1,6 +1,6 @@
 // Everything that's solved for one temple and a batch of years.
 import ./batch { Batch }
-import ./boundaries
+import ./boundaries { Moon }
 import ./calendar { Calendar }
 import ./daylight { Checkpoint, Days }
 import ./formulas { Formulas, Year }
@@ -57,13 +57,13 @@ pub fn check_years(sky: Formulas, temple: Temple, from: Year, to: Year) {
   for year in from..=to { temple.check_clock(year) }
 }
 
-pub fn Almanac.new(sky: Formulas, temple: Temple, batch: Batch) -> Almanac {
+pub fn Almanac.new(sky: Formulas, moon: Moon, temple: Temple, batch: Batch) -> Almanac {
   require sky.first_year <= batch.from and batch.to <= sky.last_year
 
   Batch { from, to, is_first } = batch
   years = Span { start: temple.start_of(from), end: temple.start_of(to + 1) }
   padded = Span { start: years.start - padding, end: years.end + padding }
-  tithis = boundaries.lunar_days(sky, padded)
+  tithis = moon.lunar_days(padded)
   solar_months = boundaries.solar_months(sky, padded)
 
   // These are the lunations that lie wholly in the padded years.

@@ -1,4 +1,4 @@
-import ./formulas { FormulasFile }
+import ./formulas { FormulasFile, Year }
 import ./plain_sky
 import ./samples { at }
 
@@ -14,7 +14,8 @@ const published_phases: [(Str, Int); 6] = [
 
 test "the sample formulas give published new and full moons to within a minute" {
   for (text, phase) in published_phases {
-    days = lunar_days(samples.sample_formulas(), Span { start: at(text), end: at(text) + 3600 })
+    days =
+      Moon(samples.sample_formulas()).lunar_days(Span { start: at(text), end: at(text) + 3600 })
     number = days.number_at(at(text) + 1800)
     expect number.floor_mod(30) == phase
     expect (days.start_of(number) - at(text)).abs() < 60
@@ -32,7 +33,7 @@ test "the sun enters Makara in mid-January" {
 // Each boundary has to be the very second at which the plain version's count goes up.
 fn expect_plain_boundaries(file: FormulasFile, period: Span) {
   sky = Formulas.of(file)
-  days = lunar_days(sky, period)
+  days = Moon(sky).lunar_days(period)
   expect days.start_of(days.first) <= period.start and period.end < days.start_of(days.end())
   for number in days.first..=days.end() {
     expect plain_sky.lunar_day_at(file, days.start_of(number) - 1) == number - 1
@@ -68,4 +69,35 @@ test "formulas with no terms have the narrowest brackets" {
   file.sun = formulas.WrittenSeries { mean: [280.46, 36_000.77], terms: [] }
   file.moon = formulas.WrittenSeries { mean: [218.32, 481_267.88], terms: [] }
   expect_plain_boundaries(file, Span { start: 0, end: 400 * 86_400 })
+}
+
+// The plain way is to bisect the formulas themselves, from the widest brackets.
+fn expect_whole_bisection(sky: Formulas, period: Span) {
+  days = Moon(sky).lunar_days(period)
+  angle = Angle { motion: sky.elongation, delta_t: sky.delta_t, first: days.first, degrees: 12.0 }
+  var expected = List.filled(days.boundaries.size, 0)
+  for positions in lanes.positions(expected.size).chunks(width) {
+    angle.solve_row(positions, edit expected)
+  }
+
+  expect days.boundaries == expected
+}
+
+test "the curves give the seconds that the formulas do, over several blocks" {
+  set_time_limit(120s)
+  sky = Formulas.of(samples.widened_formulas_file())
+  expect_whole_bisection(sky, samples.days_from_before(each(2, 2027, 9993), 2200))
+}
+
+test "so they do for odd formulas" (year: Year, seed: u32) {
+  set_time_limit(120s)
+  expect_whole_bisection(samples.odd_formulas(year, seed), samples.days_from_before(year, 1090))
+}
+
+// Leaving every boundary to the formulas would be right, and slow.
+test "the curves settle nearly all of the sample's boundaries" {
+  moon = Moon(Formulas.of(samples.widened_formulas_file()))
+  var found = List.filled(block_size, 0), doubts = Doubts {}
+  moon.solve_block(each(-740_000, 0, 2_900_000), 0, block_size, edit found, edit doubts)
+  expect doubts.lost.is_empty() and doubts.close.size < block_size / 16
 }

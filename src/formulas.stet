@@ -24,6 +24,7 @@ pub data WrittenTerm is Json { amplitude: Polynomial, sin: Map<Text, Int> }
 pub type Formulas {
   pub readonly first_year: Year,
   pub readonly last_year: Year,
+  pub readonly reach: F64,  // the checks cover this many centuries on each side of the epoch
   pub readonly delta_t: Polynomial,
   pub readonly obliquity: Polynomial,
   pub readonly sun: Series,
@@ -98,6 +99,7 @@ pub fn Formulas.of(file: FormulasFile) -> Formulas {
   Formulas {
     first_year: file.first_year,
     last_year: file.last_year,
+    reach,
     delta_t: file.delta_t,
     obliquity: file.obliquity,
     sun,

@@ -4,6 +4,7 @@ import io
 import system
 import ./almanac { Almanac }
 import ./batch { Batch }
+import ./boundaries { Moon }
 import ./formulas { Formulas, Year }
 import ./listings
 import ./planner
@@ -45,6 +46,7 @@ fn run(options: Options) {
   to = options.to else options.from
   almanac.check_years(sky, here, options.from, to) catch e { fail Refused { message: "{e}" } }
 
+  moon = Moon(sky)
   entries_a_year = if options.list is :festivals { here.entries_a_year() } else { 0 }
   batches = batch.split(options.from, to, entries_a_year)
   if options.list is :festivals { io.write_stdout(report.heading(here, options.from, to)) }
@@ -54,7 +56,7 @@ fn run(options: Options) {
     batches,
     :in_order,
     Tally {},
-    years => page_of(options.list, sky, here, years),
+    years => page_of(options.list, sky, moon, here, years),
     (edit total, take page) => {
       io.write_stdout(page.text)
       total.add(page.tally)
@@ -66,8 +68,8 @@ fn run(options: Options) {
 
 data Page { text: List<u8> = [], tally: Tally = Tally {} }
 
-fn page_of(listing: Listing, sky: Formulas, here: Temple, years: Batch) -> Page {
-  solved = Almanac(sky, here, years)
+fn page_of(listing: Listing, sky: Formulas, moon: Moon, here: Temple, years: Batch) -> Page {
+  solved = Almanac(sky, moon, here, years)
   var page = Page {}
   match listing {
     :festivals => for proposal in planner.propose(solved) {

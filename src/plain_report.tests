@@ -31,7 +31,7 @@ pub fn Years.new(sky: Formulas, temple: Temple, from: Int, to: Int) -> Years {
     from,
     to,
     span,
-    tithis: boundaries.lunar_days(sky, padded),
+    tithis: boundaries.Moon(sky).lunar_days(padded),
     solar_months: boundaries.solar_months(sky, padded),
     days: daylight.solve(sky, place, place.day_at(padded.start), place.day_at(padded.end)),
   }

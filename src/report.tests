@@ -1,4 +1,3 @@
-import ./batch { Batch }
 import ./formulas { Year }
 import ./names { MonthSystem }
 import ./observance { Margin }
@@ -74,7 +73,7 @@ test "the slowest and fastest moons that are accepted give the plain version's d
   var sky = samples.formulas_file()
   sky.moon = formulas.WrittenSeries { mean: [218.0, each(9.03, 18.94) * 36_525.0], terms: [] }
   file = temple_in(:london, months, margin, rules)
-  almanac = Almanac(formulas.Formulas.of(sky), Temple.of(file), Batch { from: 2027, to: 2027 })
+  almanac = samples.almanac_of(file, 2027, 2027, formulas.Formulas.of(sky))
   headlines = planner.propose(almanac).map(proposal => "{entry(almanac, proposal).cut('\n').0}")
   expect headlines == plain_planner.headlines(sky, file, 2027)
 }

@@ -1,13 +1,16 @@
 // The sample files, for every module's tests.
 import json
+import random
 import time
 import ./almanac { Almanac }
 import ./batch { Batch }
+import ./boundaries { Moon }
 import ./daylight { Checkpoint }
-import ./formulas { Formulas, FormulasFile, Year }
+import ./formulas { Formulas, FormulasFile, WrittenTerm, Year }
 import ./names { Month, MonthSystem }
 import ./observance { Margin, Pick }
 import ./temple { Festival, LeapPick, Temple, TempleFile, TithiNumber }
+import ./timeline { Span }
 
 pub const formulas_text: [u8] = embed "../examples/formulas.json"
 
@@ -40,8 +43,13 @@ pub fn temple_at(latitude: F64, longitude: F64, time_zone: Str) -> TempleFile {
 
 pub fn delhi() -> TempleFile { temple_at(28.61, 77.21, "Asia/Kolkata") }
 
-pub fn almanac_of(file: TempleFile, from: Year, to: Year) -> Almanac {
-  Almanac(sample_formulas(), Temple.of(file), Batch { from, to }) catch _ {
+pub fn almanac_of(
+  file: TempleFile,
+  from: Year,
+  to: Year,
+  sky: Formulas = sample_formulas(),
+) -> Almanac {
+  Almanac(sky, Moon(sky), Temple.of(file), Batch { from, to }) catch _ {
     panic("the test's temple is valid")
   }
 }
@@ -107,4 +115,53 @@ pub fn temple_in(town: Town, months: MonthSystem, margin: Margin, rules: Rules) 
     sankranti_margin_seconds: margin,
     festivals: festivals_with(rules),
   }
+}
+
+// Formulas for a year and those around it, which are the sample with one oddity or several: quick
+// or slow terms, amplitudes that drift, and polynomials that bend. Some strain the curves that
+// stand in for the formulas, and some defeat them.
+pub fn odd_formulas(year: Year, seed: u32) -> Formulas {
+  var rng = random.new(seed)
+  var file = FormulasFile { ..formulas_file(), first_year: year, last_year: year }
+  reach = F64((year - 2000).abs() + 3) / 100.0
+  for name in ["x", "y", "z"] {
+    // Its angle turns up to 1,000 degrees a day, short of the billion in all that would be refused.
+    // It changes a body's speed by a few percent at most.
+    daily = up_to(edit rng, min(1000.0, 20_000.0 / reach), 5.0)
+    bend = up_to(edit rng, min(daily, 1.0) * 1000.0 / reach, 6.0)
+    file.angles[name] = [rng.float() * 360.0, daily * 36_525.0, bend]
+    is_moon = rng.below(2) == 0
+    most = min(0.005 / daily.to_radians(), 0.2) * if is_moon { 40.0 } else { 1.0 }
+    size = up_to(edit rng, most, 4.0)
+    amplitude = [
+      size,
+      up_to(edit rng, size / reach, 4.0),
+      0.0,
+      up_to(edit rng, size / reach.powi(3), 8.0),
+    ]
+    edit body = if is_moon { file.moon } else { file.sun }
+    body.terms.push(WrittenTerm { amplitude, sin: Map.of_pairs([(name, 1)]) })
+  }
+
+  match rng.below(8) {
+    0 => file.moon.mean.push(up_to(edit rng, 50.0 / reach.powi(3), 6.0))
+    1 => file.sun.mean.push(up_to(edit rng, 3.0 / reach.powi(3), 6.0))
+    2 => file.delta_t = [-500_000.0, 0.0, 0.0, up_to(edit rng, 1000.0 / reach.powi(3), 4.0)]
+    3 => file.obliquity = [23.5, 1.5 / reach, up_to(edit rng, 1.5 / reach.powi(2), 6.0)]
+    4 => file.moon.terms = file.moon.terms.last_items(3)
+    else => {}
+  }
+
+  Formulas.of(file) catch e { panic("the oddities are within the limits: {e}") }
+}
+
+// Returns a number that's below `most` by up to some powers of ten.
+fn up_to(edit rng: random.Rng, most: F64, powers: F64) -> F64 {
+  most * 10.0.pow(-powers * rng.float())
+}
+
+// Returns some days from the start of the year before, which is as early as planning looks.
+pub fn days_from_before(year: Year, count: Int) -> Span {
+  start = at("{(year - 1).zero_pad(4)}-01-01T00:00:00Z")
+  Span { start, end: start + count * 86_400 }
 }

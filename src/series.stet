@@ -50,6 +50,16 @@ pub fn rate_bound(polynomial: [F64], reach: F64, from_power: Size = 1) -> F64 {
   bound
 }
 
+// And its second derivative.
+pub fn bend_bound(polynomial: [F64], reach: F64) -> F64 {
+  var bound = 0.0
+  for power in 2..polynomial.size {
+    bound += F64(power * (power - 1)) * polynomial[power].abs() * reach.powi(power - 2)
+  }
+
+  bound
+}
+
 pub fn Series.minus(self, other: Series) -> Series {
   negated =
     other.terms.map(term => Term { ..term, amplitude: plus_multiple([], -1.0, term.amplitude) })
@@ -80,3 +90,4 @@ expect plus_multiple([1.0], 2.0, [3.0, 4.0]) == [7.0, 8.0]
 expect size_bound([1.0, -2.0, 3.0], 2.0) == 17.0
 expect size_bound([1.0, -2.0, 3.0], 2.0, from_power: 2) == 12.0
 expect rate_bound([1.0, -2.0, 3.0], 2.0) == 14.0
+expect bend_bound([1.0, -2.0, 3.0, -1.0], 2.0) == 18.0

@@ -1,0 +1,26 @@
+import ./formulas { Year }
+import ./samples
+
+test "a block's samples and lines are within their bounds of the formulas" (year: Year, seed: u32) {
+  set_time_limit(120s)
+  sky = samples.odd_formulas(year, seed)
+  (angle, start, step) = (sky.elongation.series, samples.days_from_before(year, 1).start, 85_000)
+  block = Block(sky.delta_t, start, step, block_size + width)
+  var sums: Samples = [0.0; block_size + width]
+  block.sum_terms(angle.terms, edit sums)
+
+  bounds = Bounds { delta_t: sky.delta_t, reach: sky.reach, step }
+  (terms_error, mean_error) = (bounds.terms_error(angle.terms), bounds.line_error(angle.mean))
+  most_rise = bounds.derivative(angle.terms, 1)
+  for first in [0, block_size / 2, block_size] {
+    time = lanes.formula_time(sky.delta_t, row_of(k => F64(start + (first + k) * step)))
+    (terms, means) = (lanes.terms_at(angle, time), lanes.polynomial_at(angle.mean, time))
+    for k in 0..width {
+      expect (sums[first + k] - terms[k]).abs() <= terms_error
+      expect (block.line(angle.mean).at(F64(first + k)) - means[k]).abs() <= mean_error
+      if k > 0 {
+        expect (sums[first + k] - sums[first + k - 1]).abs() <= most_rise
+      }
+    }
+  }
+}
