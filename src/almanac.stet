@@ -7,6 +7,7 @@ import ./formulas { Formulas, Year }
 import ./names { MonthName, tithis_per_month }
 import ./observance { Marks }
 import ./series { Instant, seconds_per_day }
+import ./sun { Sun }
 import ./temple { Temple }
 import ./timeline { Span, Timeline }
 
@@ -57,7 +58,7 @@ pub fn check_years(sky: Formulas, temple: Temple, from: Year, to: Year) {
   for year in from..=to { temple.check_clock(year) }
 }
 
-pub fn Almanac.new(sky: Formulas, moon: Moon, temple: Temple, batch: Batch) -> Almanac {
+pub fn Almanac.new(sky: Formulas, moon: Moon, sun: Sun, temple: Temple, batch: Batch) -> Almanac {
   require sky.first_year <= batch.from and batch.to <= sky.last_year
 
   Batch { from, to, is_first } = batch
@@ -93,7 +94,7 @@ pub fn Almanac.new(sky: Formulas, moon: Moon, temple: Temple, batch: Batch) -> A
     end_tithi: tithis.number_at(years.end - 1) + 1,
     tithis,
     solar_months,
-    days: daylight.solve(sky, place, place.day_at(padded.start), place.day_at(padded.end)),
+    days: sun.days(place.day_at(padded.start), place.day_at(padded.end), Checkpoint.all),
     calendar: Calendar(temple, padded),
     first_lunation,
     month_names,
@@ -121,7 +122,7 @@ pub fn Almanac.new_moons_around(self, solar_month: Span) -> Marks {
 pub fn Almanac.checkpoints_around(self, tithi: Span, checkpoint: Checkpoint) -> Marks {
   margin = @temple.file.tithi_margin_seconds
   near = @temple.place.day_at(tithi.start - margin)
-  Marks.around(tithi, margin, near, day => @days.time_of(day, checkpoint))
+  Marks.around(tithi, margin, near, day => @days.at(checkpoint).on(day))
 }
 
 // Such as "Adhika Jyeshtha Shukla Navami".

@@ -13,16 +13,15 @@ pub fn day_lines(almanac: Almanac) -> List<u8> {
   var out = List<u8>()
   out.reserve((almanac.end_day - almanac.first_day) * day_line_bytes)
   for day in almanac.first_day..almanac.end_day {
-    light = almanac.days.on(day)
     calendar.write_day(edit out, day)
-    if light.sunrise is some(at) {
+    if almanac.days.at(:sunrise).on(day) is some(at) {
       out.extend("  sunrise ")
       calendar.write_time(edit out, at)
     } else {
       out.extend("  no sunrise")
     }
 
-    if light.sunset is some(at) {
+    if almanac.days.at(:sunset).on(day) is some(at) {
       out.extend("  sunset ")
       calendar.write_time(edit out, at)
     } else {

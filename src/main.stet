@@ -9,6 +9,7 @@ import ./formulas { Formulas, Year }
 import ./listings
 import ./planner
 import ./report { Tally }
+import ./sun { Sun }
 import ./temple { Temple }
 
 // Proposes a temple's festival dates, from its committee's formulas and rules.
@@ -46,7 +47,7 @@ fn run(options: Options) {
   to = options.to else options.from
   almanac.check_years(sky, here, options.from, to) catch e { fail Refused { message: "{e}" } }
 
-  moon = Moon(sky)
+  (moon, sun) = (Moon(sky), Sun(sky, here.place))
   entries_a_year = if options.list is :festivals { here.entries_a_year() } else { 0 }
   batches = batch.split(options.from, to, entries_a_year)
   if options.list is :festivals { io.write_stdout(report.heading(here, options.from, to)) }
@@ -56,7 +57,7 @@ fn run(options: Options) {
     batches,
     :in_order,
     Tally {},
-    years => page_of(options.list, sky, moon, here, years),
+    years => page_of(options.list, sky, moon, sun, here, years),
     (edit total, take page) => {
       io.write_stdout(page.text)
       total.add(page.tally)
@@ -68,8 +69,15 @@ fn run(options: Options) {
 
 data Page { text: List<u8> = [], tally: Tally = Tally {} }
 
-fn page_of(listing: Listing, sky: Formulas, moon: Moon, here: Temple, years: Batch) -> Page {
-  solved = Almanac(sky, moon, here, years)
+fn page_of(
+  listing: Listing,
+  sky: Formulas,
+  moon: Moon,
+  sun: Sun,
+  here: Temple,
+  years: Batch,
+) -> Page {
+  solved = Almanac(sky, moon, sun, here, years)
   var page = Page {}
   match listing {
     :festivals => for proposal in planner.propose(solved) {

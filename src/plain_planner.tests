@@ -3,8 +3,9 @@
 import time { Date }
 import tzdata
 import zone { Zone }
-import ./daylight { Checkpoint, Daylight, Place }
+import ./daylight { Checkpoint, Place }
 import ./formulas { FormulasFile }
+import ./horizon { Daylight }
 import ./observance { Pick }
 import ./plain_sky { first_second, lunar_day_at, solar_month_at }
 import ./temple { Festival, TempleFile }
@@ -60,7 +61,7 @@ fn lunar_day_start(sky: FormulasFile, number: Int, near: Int) -> Int {
     else panic("the lunar day is near")
 }
 
-fn checkpoint_time(checkpoint: Checkpoint, today: Daylight, tomorrow: Daylight) -> Int? {
+pub fn checkpoint_time(checkpoint: Checkpoint, today: Daylight, tomorrow: Daylight) -> Int? {
   match checkpoint {
     :sunrise => today.sunrise
     :midday => ((try today.sunrise) + (try today.sunset)).floor_div(2)

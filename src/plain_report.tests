@@ -3,10 +3,13 @@
 // proved rule with the program, and plain_sky and plain_planner check those.
 import time { Date }
 import ./boundaries
-import ./daylight { Checkpoint, Days }
+import ./daylight { Checkpoint }
 import ./formulas { Formulas }
+import ./horizon { Daylight, Site }
+import ./lanes
 import ./names
 import ./observance { Marks, Outcome, Pick, Reading, Rule }
+import ./plain_planner
 import ./temple { Festival, Temple }
 import ./timeline { Span, Timeline }
 
@@ -19,13 +22,15 @@ pub type Years {
   span: Span,
   tithis: Timeline,
   solar_months: Timeline,
-  days: Days,
+  first_day: Int,
+  daylight: List<Daylight>,
 }
 
 pub fn Years.new(sky: Formulas, temple: Temple, from: Int, to: Int) -> Years {
   span = Span { start: temple.start_of(from), end: temple.start_of(to + 1) }
   padded = Span { start: span.start - 260 * day_seconds, end: span.end + 260 * day_seconds }
-  place = temple.place
+  first_day = temple.place.day_at(padded.start)
+  days = lanes.positions(temple.place.day_at(padded.end) - first_day).chunks(lanes.width).list()
   Years {
     temple,
     from,
@@ -33,7 +38,8 @@ pub fn Years.new(sky: Formulas, temple: Temple, from: Int, to: Int) -> Years {
     span,
     tithis: boundaries.Moon(sky).lunar_days(padded),
     solar_months: boundaries.solar_months(sky, padded),
-    days: daylight.solve(sky, place, place.day_at(padded.start), place.day_at(padded.end)),
+    first_day,
+    daylight: days.flat_map(row => Site(temple.place).solve_row(sky, first_day, row)),
   }
 }
 
@@ -64,10 +70,18 @@ fn Years.name_of(self, lunar_day: Int) -> Text {
   "{leap}{names.month_named_by(signs[Int(by_next)]).title} {names.tithi_name(lunar_day)}{doubt}"
 }
 
+fn Years.time_of(self, day: Int, checkpoint: Checkpoint) -> Int? {
+  plain_planner.checkpoint_time(
+    checkpoint,
+    @daylight[day - @first_day],
+    @daylight[day - @first_day + 1],
+  )
+}
+
 fn Years.checkpoints(self, span: Span, checkpoint: Checkpoint) -> Marks {
   margin = @temple.file.tithi_margin_seconds
   near = @temple.place.day_at(span.start - margin)
-  Marks.around(span, margin, near, day => @days.time_of(day, checkpoint))
+  Marks.around(span, margin, near, day => @time_of(day, checkpoint))
 }
 
 pub fn Years.sunrise_list(self) -> Text {
@@ -75,7 +89,7 @@ pub fn Years.sunrise_list(self) -> Text {
   for day in @temple.first_day_of(@from)..@temple.first_day_of(@to + 1) {
     text.add(@day_text(day))
     for event in [Checkpoint.sunrise, Checkpoint.sunset] {
-      time = @days.time_of(day, event).map(at => "{event.name} {@time_text(at)}")
+      time = @time_of(day, event).map(at => "{event.name} {@time_text(at)}")
       text.add("  {time else "no {event.name}"}")
     }
 

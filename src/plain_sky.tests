@@ -1,7 +1,8 @@
 // The plain version of the astronomy. It works on the file as it was written, one instant at a
 // time, with the library's trigonometry, and calls none of the program's code.
-import ./daylight { Daylight, Place }
+import ./daylight { Place }
 import ./formulas { FormulasFile, WrittenSeries }
+import ./horizon { Daylight }
 
 fn value(polynomial: [F64], x: F64) -> F64 {
   var sum = 0.0

@@ -9,6 +9,7 @@ import ./daylight { Checkpoint }
 import ./formulas { Formulas, FormulasFile, WrittenTerm, Year }
 import ./names { Month, MonthSystem }
 import ./observance { Margin, Pick }
+import ./sun { Sun }
 import ./temple { Festival, LeapPick, Temple, TempleFile, TithiNumber }
 import ./timeline { Span }
 
@@ -49,9 +50,8 @@ pub fn almanac_of(
   to: Year,
   sky: Formulas = sample_formulas(),
 ) -> Almanac {
-  Almanac(sky, Moon(sky), Temple.of(file), Batch { from, to }) catch _ {
-    panic("the test's temple is valid")
-  }
+  here = Temple.of(file) catch _ { panic("the test's temple is valid") }
+  Almanac(sky, Moon(sky), Sun(sky, here.place), here, Batch { from, to })
 }
 
 pub table Town | latitude: F64 | longitude: F64 | time_zone: Str {

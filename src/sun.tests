@@ -1,0 +1,115 @@
+import random
+import ./daylight { Latitude, Longitude }
+import ./formulas { Year }
+import ./horizon { Daylight }
+import ./plain_sky
+import ./samples { at }
+
+fn place_at(latitude: Latitude, longitude: Longitude) -> Place {
+  Place { latitude, longitude, horizon: -0.833 }
+}
+
+fn solve(sky: Formulas, place: Place, first: Int, end: Int) -> Days {
+  Sun(sky, place).days(first, end, [:sunrise, :sunset])
+}
+
+fn daylight_on(days: Days, day: Int) -> Daylight {
+  Daylight { sunrise: days.at(:sunrise).on(day), sunset: days.at(:sunset).on(day) }
+}
+
+fn daylight_near(place: Place, midday: Str) -> Daylight {
+  day = place.day_at(at(midday))
+  daylight_on(solve(samples.sample_formulas(), place, day, day + 1), day)
+}
+
+fn is_within_a_minute(found: Instant?, published: Str) -> Bool {
+  found is some(instant) and (instant - at(published)).abs() <= 60
+}
+
+test "the sample formulas give published sunrises and sunsets to within a minute" {
+  london = daylight_near(place_at(51.507, -0.128), "2024-06-21T12:00:00Z")
+  expect is_within_a_minute(london.sunrise, "2024-06-21T04:43:00+01:00")
+  expect is_within_a_minute(london.sunset, "2024-06-21T21:21:30+01:00")
+
+  sydney = daylight_near(place_at(-33.868, 151.209), "2024-06-21T12:00:00+10:00")
+  expect is_within_a_minute(sydney.sunrise, "2024-06-21T07:00:00+10:00")
+  expect is_within_a_minute(sydney.sunset, "2024-06-21T16:54:00+10:00")
+
+  new_york = daylight_near(place_at(40.713, -74.006), "2024-11-03T12:00:00-05:00")
+  expect is_within_a_minute(new_york.sunrise, "2024-11-03T06:29:00-05:00")
+  expect is_within_a_minute(new_york.sunset, "2024-11-03T16:49:00-05:00")
+}
+
+test "Tromsø has no sunrise at either solstice" {
+  midday = each("2027-06-21T12:00:00Z", "2027-12-21T12:00:00Z")
+  expect daylight_near(place_at(69.65, 18.96), midday) == Daylight { sunrise: none, sunset: none }
+}
+
+fn expect_plain_daylight(place: Place, first: Int, count: Int) {
+  file = samples.formulas_file()
+  days = solve(samples.sample_formulas(), place, first, first + count)
+  for day in first..first + count {
+    expect daylight_on(days, day) == plain_sky.daylight_around(file, place, place.mean_noon(day))
+  }
+}
+
+type Tenths = Int where -900 <= it <= 900
+type SampleDay = Int where -20 * 365 <= it < 229 * 365
+type Count = Int where 1 <= it <= 40
+
+test "daylight is the plain version's, to the second" (
+  north: Tenths,
+  east: Tenths,
+  first: SampleDay,
+  count: Count,
+) {
+  expect_plain_daylight(place_at(F64(north) / 10.0, F64(east) / 5.0), first, count)
+}
+
+test "so are the days that lead into and out of polar night and day" {
+  expect_plain_daylight(place_at(each(69.65, -77.85, 89.7, 90.0), 18.96), 20_819, 365)
+}
+
+// The plain way is to bisect the formulas themselves, over each half of the day.
+fn expect_whole_bisection(sky: Formulas, place: Place, year: Year) {
+  (first, count) = (place.day_at(samples.days_from_before(year, 1).start), block_size + 40)
+  days = solve(sky, place, first, first + count)
+  for positions in lanes.positions(count).chunks(width) {
+    expect positions.map(at => daylight_on(days, first + at))
+      == Site(place).solve_row(sky, first, positions)
+  }
+}
+
+test "the curves give the seconds that the formulas do, from the equator to the poles" {
+  set_time_limit(120s)
+  sky = Formulas.of(samples.widened_formulas_file())
+  expect_whole_bisection(sky, place_at(each(0.0, 40.44, -65.7, 78.2, 89.9), -79.813), each(2, 9997))
+}
+
+test "so they do for odd formulas, at any place and altitude" (year: Year, seed: u32) {
+  set_time_limit(120s)
+  var rng = random.new(seed)
+  place = Place {
+    latitude: 180.0 * rng.float() - 90.0,
+    longitude: 360.0 * rng.float() - 180.0,
+    horizon: 89.0 * (2.0 * rng.float() - 1.0).powi(5),
+  }
+
+  expect_whole_bisection(samples.odd_formulas(year, seed), place, year)
+}
+
+// Leaving every day to the formulas would be right, and slow.
+test "the curves settle nearly all of the sample's sunrises and sunsets" {
+  sun = Sun(Formulas.of(samples.widened_formulas_file()), place_at(each(-34.2, 12.9, 59.9), -79.81))
+  var searches = [Search { sign: each(1.0, -1.0), found: List.filled(block_size, 0) }]
+  sun.solve_block(each(-718_000, 0, 2_900_000), 0, block_size, edit searches)
+  expect searches[0].doubts.lost.is_empty() and searches[0].doubts.close.size < block_size / 16
+}
+
+test "the small sine and cosine agree with the library's" {
+  for degrees in -27..=27 {
+    x = F64(degrees).to_radians()
+    (sin, cos) = small_sine_and_cosine(x)
+    expect (sin - x.sin()).abs() < 4e-9 and (cos - x.cos()).abs() < 4e-9
+  }
+}
