@@ -27,11 +27,14 @@ with tempfile.NamedTemporaryFile("w") as formulas:
     formulas.write(widened)
     formulas.flush()
     for listing in ["festivals", "tithis", "sunrises"]:
-        for program in sys.argv[1:]:
-            command = [program, formulas.name, str(here / "temple.json")]
-            command += ["--from", "2", "--to", "9997", "--list", listing]
-            times = []
-            while len(times) < 3 or sum(times) < 2:
-                times.append(seconds(command))
+        arguments = [formulas.name, str(here / "temple.json")]
+        arguments += ["--from", "2", "--to", "9997", "--list", listing]
+
+        # The programs take turns, since a shared machine's speed drifts.
+        rounds = []
+        while len(rounds) < 3 or sum(map(sum, rounds)) < 3:
+            rounds.append([seconds([program] + arguments) for program in sys.argv[1:]])
+        for program, times in zip(sys.argv[1:], zip(*rounds)):
             median = sorted(times)[len(times) // 2]
-            print(f"{listing:10}{median * 1000:7.1f} ms{peak_kb(command) / 1024:7.1f} MB  {program}")
+            megabytes = peak_kb([program] + arguments) / 1024
+            print(f"{listing:10}{median * 1000:7.1f} ms{megabytes:7.1f} MB  {program}")

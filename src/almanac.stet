@@ -11,19 +11,32 @@ import ./sun { Sun }
 import ./temple { Temple }
 import ./timeline { Span, Timeline }
 
+// What all the batches of a run share.
+pub data Observatory { sky: Formulas, moon: Moon, sun: Sun, temple: Frozen<Temple> }
+
+pub fn Observatory.new(take sky: Formulas, take temple: Temple) -> Observatory {
+  Observatory { moon: Moon(sky), sun: Sun(sky, temple.place), sky, temple: Frozen.of(temple) }
+}
+
+// How many days beyond the years an almanac's months and its days go on, and which times it has.
+pub data Scope { month_padding: Int, day_padding: Int, checkpoints: List<Checkpoint> }
+
+// The most days that a lunation can last, with any formulas that are accepted.
+pub const longest_lunation = 46
+
+// A lunar day's dates, and the times of day that decide them, are within this many days of it.
+pub const days_beside_tithi = 5
+
 // A lunation is an amanta month by its number: lunation n starts with lunar day 30 × n.
 pub data Almanac {
-  temple: Temple,
+  temple: Frozen<Temple>,
   is_first: Bool,
 
-  // The batch's years: as time, as solar days, and as the lunar days that it prints.
+  // The batch's years, as time and as solar days.
   years: Span,
   first_day: Int,
   end_day: Int,
-  first_tithi: Int,
-  end_tithi: Int,
 
-  // These go on for most of a year on each side.
   tithis: Timeline,
   solar_months: Timeline,
   days: Days,
@@ -42,13 +55,6 @@ pub YearsNotCovered is Shown {
   }
 }
 
-// How far a festival can be from the start of its solar month: that month, two of the longest
-// lunations that formulas can have, and a few days.
-pub const festival_reach = (34 + 2 * 45 + 6) * seconds_per_day
-
-// Every solar month within reach of the years is looked at, and so is all that's within its reach.
-const padding = 2 * festival_reach
-
 // This comes before any batch is solved, so that a run that's refused prints nothing.
 pub fn check_years(sky: Formulas, temple: Temple, from: Year, to: Year) {
   if from < sky.first_year or to > sky.last_year {
@@ -58,12 +64,13 @@ pub fn check_years(sky: Formulas, temple: Temple, from: Year, to: Year) {
   for year in from..=to { temple.check_clock(year) }
 }
 
-pub fn Almanac.new(sky: Formulas, moon: Moon, sun: Sun, temple: Temple, batch: Batch) -> Almanac {
-  require sky.first_year <= batch.from and batch.to <= sky.last_year
+pub fn Almanac.new(observatory: Observatory, batch: Batch, scope: Scope) -> Almanac {
+  require observatory.sky.first_year <= batch.from and batch.to <= observatory.sky.last_year
 
+  Observatory { sky, moon, sun, temple } = observatory
   Batch { from, to, is_first } = batch
   years = Span { start: temple.start_of(from), end: temple.start_of(to + 1) }
-  padded = Span { start: years.start - padding, end: years.end + padding }
+  padded = years.widened(scope.month_padding * seconds_per_day)
   tithis = moon.lunar_days(padded)
   solar_months = boundaries.solar_months(sky, padded)
 
@@ -80,21 +87,15 @@ pub fn Almanac.new(sky: Formulas, moon: Moon, sun: Sun, temple: Temple, batch: B
     month_name(temple, solar_months, lunation)
   })
 
-  place = temple.place
+  (first_day, end_day) = (temple.first_day_of(from), temple.first_day_of(to + 1))
   Almanac {
     is_first,
     years,
-    first_day: temple.first_day_of(from),
-    end_day: temple.first_day_of(to + 1),
-    first_tithi: if is_first {
-      tithis.number_at(years.start)
-    } else {
-      tithis.number_at(years.start - 1) + 1
-    },
-    end_tithi: tithis.number_at(years.end - 1) + 1,
+    first_day,
+    end_day,
     tithis,
     solar_months,
-    days: sun.days(place.day_at(padded.start), place.day_at(padded.end), Checkpoint.all),
+    days: sun.days(first_day - scope.day_padding, end_day + scope.day_padding, scope.checkpoints),
     calendar: Calendar(temple, padded),
     first_lunation,
     month_names,

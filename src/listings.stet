@@ -1,5 +1,6 @@
 // The tables that the priest can check a proposal against.
-import ./almanac { Almanac }
+import ./almanac { Almanac, Observatory, Scope, days_beside_tithi, longest_lunation }
+import ./batch { Batch }
 import ./calendar { Calendar }
 import ./observance { Reading }
 import ./timeline { Span }
@@ -8,20 +9,28 @@ import ./timeline { Span }
 const day_line_bytes = 88
 const tithi_line_bytes = 112
 
-pub fn day_lines(almanac: Almanac) -> List<u8> {
-  calendar = almanac.calendar
+// This needs no almanac, since the moon plays no part in it.
+pub fn day_lines(observatory: Observatory, batch: Batch) -> List<u8> {
+  temple = observatory.temple
+  (first, end) = (temple.first_day_of(batch.from), temple.first_day_of(batch.to + 1))
+  days = observatory.sun.days(first, end, [:sunrise, :sunset])
+  calendar = Calendar(temple, Span {
+    start: temple.place.mean_noon(first - 1),
+    end: temple.place.mean_noon(end),
+  })
+
   var out = List<u8>()
-  out.reserve((almanac.end_day - almanac.first_day) * day_line_bytes)
-  for day in almanac.first_day..almanac.end_day {
+  out.reserve((end - first) * day_line_bytes)
+  for day in first..end {
     calendar.write_day(edit out, day)
-    if almanac.days.at(:sunrise).on(day) is some(at) {
+    if days.at(:sunrise).on(day) is some(at) {
       out.extend("  sunrise ")
       calendar.write_time(edit out, at)
     } else {
       out.extend("  no sunrise")
     }
 
-    if almanac.days.at(:sunset).on(day) is some(at) {
+    if days.at(:sunset).on(day) is some(at) {
       out.extend("  sunset ")
       calendar.write_time(edit out, at)
     } else {
@@ -34,10 +43,27 @@ pub fn day_lines(almanac: Almanac) -> List<u8> {
   out
 }
 
-pub fn tithi_lines(almanac: Almanac) -> List<u8> {
+pub fn tithi_lines(observatory: Observatory, batch: Batch) -> List<u8> {
+  // A lunar day's name depends on both ends of its lunation.
+  scope = Scope {
+    month_padding: longest_lunation,
+    day_padding: 2 * days_beside_tithi,
+    checkpoints: [:sunrise],
+  }
+
+  almanac = Almanac(observatory, batch, scope)
+  (tithis, years) = (almanac.tithis, almanac.years)
+  first = if batch.is_first {
+    tithis.number_at(years.start)
+  } else {
+    tithis.number_at(years.start - 1) + 1
+  }
+
+  end = tithis.number_at(years.end - 1) + 1
+
   var out = List<u8>()
-  out.reserve((almanac.end_tithi - almanac.first_tithi) * tithi_line_bytes)
-  for lunar_day in almanac.first_tithi..almanac.end_tithi {
+  out.reserve((end - first) * tithi_line_bytes)
+  for lunar_day in first..end {
     span = almanac.tithis.span(lunar_day)
     almanac.calendar.write_span(edit out, span)
     out.extend("  ")

@@ -2,15 +2,12 @@ import cli
 import cores
 import io
 import system
-import ./almanac { Almanac }
+import ./almanac { Observatory }
 import ./batch { Batch }
-import ./boundaries { Moon }
-import ./formulas { Formulas, Year }
+import ./formulas { Year }
 import ./listings
-import ./planner
 import ./report { Tally }
-import ./sun { Sun }
-import ./temple { Temple }
+import ./temple
 
 // Proposes a temple's festival dates, from its committee's formulas and rules.
 data Options {
@@ -47,48 +44,33 @@ fn run(options: Options) {
   to = options.to else options.from
   almanac.check_years(sky, here, options.from, to) catch e { fail Refused { message: "{e}" } }
 
-  (moon, sun) = (Moon(sky), Sun(sky, here.place))
   entries_a_year = if options.list is :festivals { here.entries_a_year() } else { 0 }
   batches = batch.split(options.from, to, entries_a_year)
   if options.list is :festivals { io.write_stdout(report.heading(here, options.from, to)) }
 
   // One core writes a finished page while the others work on later ones.
+  observatory = Observatory(sky, here)
   tally = cores.fold(
     batches,
     :in_order,
     Tally {},
-    years => page_of(options.list, sky, moon, sun, here, years),
+    years => page_of(options.list, observatory, years),
     (edit total, take page) => {
-      io.write_stdout(page.text)
-      total.add(page.tally)
+      io.write_stdout(page.0)
+      total.add(page.1)
     },
   )
 
   if options.list is :festivals { io.write_stdout(tally.summary()) }
 }
 
-data Page { text: List<u8> = [], tally: Tally = Tally {} }
-
-fn page_of(
-  listing: Listing,
-  sky: Formulas,
-  moon: Moon,
-  sun: Sun,
-  here: Temple,
-  years: Batch,
-) -> Page {
-  solved = Almanac(sky, moon, sun, here, years)
-  var page = Page {}
+// Returns what's printed for a batch, and a count of any entries in it.
+fn page_of(listing: Listing, observatory: Observatory, years: Batch) -> (List<u8>, Tally) {
   match listing {
-    :festivals => for proposal in planner.propose(solved) {
-      report.write_entry(edit page.text, solved, proposal)
-      page.tally.count(proposal.outcome)
-    }
-    :tithis => page.text = listings.tithi_lines(solved)
-    :sunrises => page.text = listings.day_lines(solved)
+    :festivals => report.entries(observatory, years)
+    :tithis => (listings.tithi_lines(observatory, years), Tally {})
+    :sunrises => (listings.day_lines(observatory, years), Tally {})
   }
-
-  page
 }
 
 fn main() -> u8 {

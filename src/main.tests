@@ -194,3 +194,16 @@ test "so it is where batches meet" with scenarios {
   file.festivals = file.festivals.repeat(7)
   with_tool(() => expect_plain_output(samples.formulas_file(), file, 1981, 1984))
 }
+
+// The almanacs have to reach far enough for the longest lunations, and the widest margins.
+test "so it is for the slowest and fastest moons" (
+  months: MonthSystem,
+  rules: Rules,
+  year: FirstYear,
+) with scenarios {
+  set_time_limit(120s)
+  var sky = samples.formulas_file()
+  sky.moon = formulas.WrittenSeries { mean: [218.0, each(9.03, 18.94) * 36_525.0], terms: [] }
+  file = samples.temple_in(:london, months, 21_600, rules)
+  with_tool(() => expect_plain_output(sky, file, year, year))
+}

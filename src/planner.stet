@@ -1,8 +1,10 @@
 // Finds each festival's month and then its day, and keeps the evidence for the priest.
-import ./almanac { Almanac, festival_reach }
+import ./almanac { Almanac, Scope, days_beside_tithi, longest_lunation }
+import ./daylight { Checkpoint }
 import ./names { tithis_per_month, tithis_per_paksha }
 import ./observance { Marks, Outcome, Rule }
-import ./temple { Festival }
+import ./series { seconds_per_day }
+import ./temple { Festival, Temple }
 import ./timeline { Span }
 
 // One occurrence of a festival. It has a case for each lunation that's still possible, and the
@@ -20,6 +22,23 @@ pub data MonthChoice { solar_month: Int, new_moons: Marks, rule: Rule, outcome: 
 pub data Case { lunar_day: Int, evidence: Evidence, outcome: Outcome }
 
 pub type Evidence = checkpoints(Marks) | lacks_checkpoint(day: Int)
+
+// How many days a festival can be from the start of its solar month: that month, two lunations, and
+// the days beside its lunar day.
+const festival_reach = 34 + 2 * longest_lunation + days_beside_tithi
+
+// Every solar month within reach of the years is looked at, and so is all that's within its reach.
+// A festival is only followed up if it's beside the years, but its other month may be a lunation
+// off.
+pub fn scope_for(temple: Temple) -> Scope {
+  Scope {
+    month_padding: 2 * festival_reach,
+    day_padding: longest_lunation + 3 * days_beside_tithi,
+    checkpoints: Checkpoint.all.filter(
+      at => temple.file.festivals.any(festival => festival.at == at)
+    ),
+  }
+}
 
 // Returns every occurrence that has a possible date in the almanac's years, in order of date, apart
 // from those that an earlier batch has.
@@ -40,13 +59,16 @@ pub fn propose(almanac: Almanac) -> List<Proposal> {
 
 fn Proposal.first_day(self) -> Int { @outcome.options.min() else panic("it has a date") }
 
-// Returns a festival's occurrences in the almanac's years, and some on each side.
+// Returns a festival's occurrences that have a lunar day in or beside the almanac's years.
 fn occurrences(almanac: Almanac, position: Size) -> List<Proposal> {
   festival = almanac.temple.file.festivals[position]
-  (from, to) = (almanac.years.start - festival_reach, almanac.years.end + festival_reach)
+  beside = almanac.years.widened(days_beside_tithi * seconds_per_day)
+  offset = day_in_lunation(festival)
+  first = (almanac.tithis.number_at(beside.start) - offset).ceil_div(tithis_per_month)
+  last = (almanac.tithis.number_at(beside.end) - offset).floor_div(tithis_per_month)
   var found = List<Proposal>()
   if festival.month is none {
-    for lunation in almanac.lunation_at(from)..=almanac.lunation_at(to) {
+    for lunation in first..=last {
       found.push(Proposal.of(position, none, [day_case(almanac, festival, lunation)]))
     }
 
@@ -54,15 +76,22 @@ fn occurrences(almanac: Almanac, position: Size) -> List<Proposal> {
   }
 
   shift = if precedes_its_new_moon(almanac, festival) { 1 } else { 0 }
-  for solar_month in almanac.solar_months.number_at(from) + 1..=almanac.solar_months.number_at(to) {
+  reach = almanac.years.widened(festival_reach * seconds_per_day)
+  for solar_month in almanac.solar_months.number_at(reach.start) + 1
+      ..=almanac.solar_months.number_at(reach.end) {
     if festival.month != names.month_named_by(solar_month) { continue }
     month = month_choice(almanac, festival, solar_month)
-    cases =
-      month.outcome.options.sorted().map(new_moon => day_case(almanac, festival, new_moon - shift))
+    lunations = month.outcome.options.sorted().map(new_moon => new_moon - shift)
+    if not lunations.any(lunation => first <= lunation <= last) { continue }
+    cases = lunations.map(lunation => day_case(almanac, festival, lunation))
     found.push(Proposal.of(position, month, cases))
   }
 
   found
+}
+
+fn day_in_lunation(festival: Festival) -> Int {
+  festival.tithi - 1 + if festival.paksha is :krishna { tithis_per_paksha } else { 0 }
 }
 
 fn Proposal.of(festival: Size, take month: MonthChoice?, take cases: List<Case>) -> Proposal {
@@ -110,8 +139,7 @@ pub fn day_rule(festival: Festival) -> Rule {
 }
 
 fn day_case(almanac: Almanac, festival: Festival, lunation: Int) -> Case {
-  paksha_start = if festival.paksha is :krishna { tithis_per_paksha } else { 0 }
-  lunar_day = lunation * tithis_per_month + paksha_start + festival.tithi - 1
+  lunar_day = lunation * tithis_per_month + day_in_lunation(festival)
   span = almanac.tithis.span(lunar_day)
   checkpoints = almanac.checkpoints_around(span, festival.at) catch e {
     return Case {

@@ -1,5 +1,6 @@
 // Words the proposals and their reasons, for the priest to review.
-import ./almanac { Almanac }
+import ./almanac { Almanac, Observatory }
+import ./batch { Batch }
 import ./calendar { Calendar }
 import ./daylight { Checkpoint }
 import ./names
@@ -18,7 +19,7 @@ pub fn heading(temple: Temple, from: Int, to: Int) -> Text {
 // Each entry is counted once, so one that's both close and open counts as close.
 pub data Tally { settled: Int = 0, close: Int = 0, open: Int = 0 }
 
-pub fn Tally.count(edit self, outcome: Outcome) {
+fn Tally.count(edit self, outcome: Outcome) {
   if outcome.settled() is not none {
     @settled += 1
   } else if outcome.is_close {
@@ -38,7 +39,19 @@ pub fn Tally.summary(self) -> Text {
   "{@settled} proposed, {@close} too close to call, {@open} more for the committee to decide\n"
 }
 
-pub fn write_entry(edit out: List<u8>, almanac: Almanac, proposal: Proposal) {
+// Returns a batch's entries, and counts them.
+pub fn entries(observatory: Observatory, batch: Batch) -> (List<u8>, Tally) {
+  almanac = Almanac(observatory, batch, planner.scope_for(observatory.temple))
+  var out = List<u8>(), tally = Tally {}
+  for proposal in planner.propose(almanac) {
+    write_entry(edit out, almanac, proposal)
+    tally.count(proposal.outcome)
+  }
+
+  (out, tally)
+}
+
+fn write_entry(edit out: List<u8>, almanac: Almanac, proposal: Proposal) {
   festival = almanac.temple.file.festivals[proposal.festival]
   write_headline(edit out, almanac.calendar, festival, proposal.outcome)
   if proposal.month is some(month) { explain_month(edit out, almanac, month) }

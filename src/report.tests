@@ -11,13 +11,13 @@ fn entry(almanac: Almanac, proposal: Proposal) -> Text {
   out.into_text_lossy()
 }
 
-fn entries(file: TempleFile, from: Year, to: Year) -> List<Text> {
+fn entries_of(file: TempleFile, from: Year, to: Year) -> List<Text> {
   almanac = samples.almanac_of(file, from, to)
   planner.propose(almanac).map(proposal => entry(almanac, proposal))
 }
 
 fn expect_plain_dates(file: TempleFile, year: Year) {
-  headlines = entries(file, year, year).map(text => "{text.cut('\n').0}")
+  headlines = entries_of(file, year, year).map(text => "{text.cut('\n').0}")
   expect headlines == plain_planner.headlines(samples.formulas_file(), file, year)
 }
 
@@ -58,8 +58,8 @@ test "years planned apart have the entries that they have together" (
 ) {
   set_time_limit(120s)
   file = temple_in(town, months, margin, rules)
-  apart = entries(file, year, year) + entries(file, year + 1, year + 1)
-  expect Set.of(apart) == Set.of(entries(file, year, year + 1))
+  apart = entries_of(file, year, year) + entries_of(file, year + 1, year + 1)
+  expect Set.of(apart) == Set.of(entries_of(file, year, year + 1))
 }
 
 // The almanac has to reach far enough for the longest lunations. Lost and leap months are common

@@ -2,14 +2,13 @@
 import json
 import random
 import time
-import ./almanac { Almanac }
+import ./almanac { Almanac, Observatory }
 import ./batch { Batch }
-import ./boundaries { Moon }
 import ./daylight { Checkpoint }
 import ./formulas { Formulas, FormulasFile, WrittenTerm, Year }
 import ./names { Month, MonthSystem }
 import ./observance { Margin, Pick }
-import ./sun { Sun }
+import ./planner
 import ./temple { Festival, LeapPick, Temple, TempleFile, TithiNumber }
 import ./timeline { Span }
 
@@ -51,7 +50,7 @@ pub fn almanac_of(
   sky: Formulas = sample_formulas(),
 ) -> Almanac {
   here = Temple.of(file) catch _ { panic("the test's temple is valid") }
-  Almanac(sky, Moon(sky), Sun(sky, here.place), here, Batch { from, to })
+  Almanac(Observatory(sky, here), Batch { from, to }, planner.scope_for(here))
 }
 
 pub table Town | latitude: F64 | longitude: F64 | time_zone: Str {

@@ -5,6 +5,10 @@ import ./series { Instant }
 // It includes its start, but not its end.
 pub data Span { start: Instant, end: Instant } where start < end
 
+pub fn Span.widened(self, seconds: Size) -> Span {
+  Span { start: @start - seconds, end: @end + seconds }
+}
+
 pub type Timeline { pub readonly first: Int, pub readonly boundaries: List<Instant> }
   where boundaries.size > 0 and every i in 1..boundaries.size { boundaries[i - 1] < boundaries[i] }
 
