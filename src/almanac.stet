@@ -5,7 +5,7 @@ import ./calendar { Calendar }
 import ./daylight { Checkpoint, Days }
 import ./formulas { Formulas, Year }
 import ./names { MonthName, tithis_per_month }
-import ./observance { Marks }
+import ./observance { Marks, Reading }
 import ./series { Instant, seconds_per_day }
 import ./sun { Sun }
 import ./temple { Temple }
@@ -36,14 +36,15 @@ pub data Almanac {
   years: Span,
   first_day: Int,
   end_day: Int,
+  first_midnight: Instant,  // half a day before the first day's mean noon
 
   tithis: Timeline,
   solar_months: Timeline,
   days: Days,
   calendar: Calendar,
 
-  // The names of lunation `first_lunation` and those after it.
-  first_lunation: Int,
+  // The start and the name of each lunation that lies wholly in the padded years.
+  new_moons: Marks,
   month_names: List<MonthName>,
 }
 
@@ -74,7 +75,6 @@ pub fn Almanac.new(observatory: Observatory, batch: Batch, scope: Scope) -> Alma
   tithis = moon.lunar_days(padded)
   solar_months = boundaries.solar_months(sky, padded)
 
-  // These are the lunations that lie wholly in the padded years.
   first_lunation = tithis.number_at(padded.start).floor_div(tithis_per_month) + 1
   end_lunation = tithis.number_at(padded.end).floor_div(tithis_per_month)
   month_names = List.filled_by(end_lunation - first_lunation, i => {
@@ -87,17 +87,21 @@ pub fn Almanac.new(observatory: Observatory, batch: Batch, scope: Scope) -> Alma
     month_name(temple, solar_months, lunation)
   })
 
+  starts =
+    List.filled_by(month_names.size, i => tithis.start_of((first_lunation + i) * tithis_per_month))
+  new_moons = Marks { first: first_lunation, times: starts }
   (first_day, end_day) = (temple.first_day_of(from), temple.first_day_of(to + 1))
   Almanac {
     is_first,
     years,
     first_day,
     end_day,
+    first_midnight: temple.place.mean_noon(first_day) - daylight.half_day,
     tithis,
     solar_months,
     days: sun.days(first_day - scope.day_padding, end_day + scope.day_padding, scope.checkpoints),
     calendar: Calendar(temple, padded),
-    first_lunation,
+    new_moons,
     month_names,
     temple,
   }
@@ -126,9 +130,19 @@ pub fn Almanac.checkpoints_around(self, tithi: Span, checkpoint: Checkpoint) -> 
   Marks.around(tithi, margin, near, day => @days.at(checkpoint).on(day))
 }
 
+// Returns which days' checkpoints a lunar day holds, if that's beyond doubt and none is missing.
+pub inline fn Almanac.clear_reading(self, tithi: Span, checkpoint: Checkpoint) -> Reading? {
+  times = @days.at(checkpoint)
+  near = @first_day + (tithi.start - @first_midnight).floor_div(seconds_per_day)
+  reading = try times.marks.clear_reading(tithi, @temple.file.tithi_margin_seconds, near)
+
+  // `checkpoints_around` looks at no other days than these.
+  if times.has_gap(reading.first - 2, reading.end + 1) { none } else { reading }
+}
+
 // Such as "Adhika Jyeshtha Shukla Navami".
 pub inline fn Almanac.write_name(self, edit out: List<u8>, lunar_day: Int) {
-  since_first: Size = lunar_day - @first_lunation * tithis_per_month
+  since_first: Size = lunar_day - @new_moons.first * tithis_per_month
   @month_names[since_first / tithis_per_month].write(edit out, since_first % tithis_per_month)
 }
 

@@ -3,6 +3,7 @@
 // Days here are numbered by the sun and not by the clock: day n is the one around the place's nth
 // mean noon since 1970 began. So time zones and clock changes play no part in the solving.
 import json { Json }
+import ./observance { Marks }
 import ./series { Instant, seconds_per_day }
 
 pub type Latitude = F64 where -90.0 <= it <= 90.0, "must be -90 to 90"
@@ -29,9 +30,9 @@ pub fn Place.day_at(self, instant: Instant) -> Int {
   (instant - @mean_noon(0) + half_day).floor_div(seconds_per_day)
 }
 
-// One checkpoint's time on day `first` and those after it. `gaps` has the days on which it doesn't
-// happen, in order. Their times only keep the list in order.
-pub data Times { first: Int = 0, times: List<Instant> = [], gaps: List<Int> = [] }
+// One checkpoint's time on each day. `gaps` has the days on which it doesn't happen, in order.
+// Their marks only keep the others in order.
+pub data Times { marks: Marks = Marks { first: 0, times: [] }, gaps: List<Int> = [] }
 
 pub inline fn Times.has_gap(self, from: Int, to: Int) -> Bool {
   not @gaps.is_empty()
@@ -40,14 +41,18 @@ pub inline fn Times.has_gap(self, from: Int, to: Int) -> Bool {
 }
 
 pub inline fn Times.on(self, day: Int) -> Instant? {
-  if @has_gap(day, day) { none } else { @times[day - @first] }
+  if @has_gap(day, day) { none } else { @marks.times[day - @marks.first] }
 }
 
 // The times that are halfway from each of these to the other's, so many days later.
 fn Times.halfway_to(self, other: Times, days_later: Size) -> Times {
-  later = other.times[days_later..]
-  times = List.filled_by(later.size, i => @times[i] + (later[i] - @times[i]) / 2)
-  Times { first: @first, times, gaps: (@gaps + other.gaps.map(day => day - days_later)).sorted() }
+  later = other.marks.times[days_later..]
+  earlier = @marks.times[..later.size]
+  times = List.filled_by(later.size, i => earlier[i] + (later[i] - earlier[i]) / 2)
+  Times {
+    marks: Marks { first: @marks.first, times },
+    gaps: (@gaps + other.gaps.map(day => day - days_later)).sorted(),
+  }
 }
 
 // Each checkpoint's times. Those that weren't asked for may be empty.

@@ -69,7 +69,12 @@ pub fn tithi_lines(observatory: Observatory, batch: Batch) -> List<u8> {
     out.extend("  ")
     almanac.write_name(edit out, lunar_day)
     out.extend(": ")
-    write_sunrises(edit out, almanac, span)
+    if almanac.clear_reading(span, :sunrise) is some(reading) {
+      write_reading(edit out, almanac.calendar, reading)
+    } else {
+      write_sunrises(edit out, almanac, span)
+    }
+
     out.push('\n')
   }
 

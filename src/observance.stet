@@ -105,6 +105,22 @@ pub fn readings(span: Span, marks: Marks, margin: Margin) -> List<Reading> {
   found
 }
 
+// Returns the only reading of a span whose ends are both clear of the marks, as nearly all are. It
+// looks at a few marks from `near` - 2 on, and returns none if those don't show that.
+pub inline fn Marks.clear_reading(self, span: Span, margin: Margin, near: Int) -> Reading? {
+  tested claim if result is some(reading) { readings(span, self, margin) == [reading] }
+
+  (times, at) = (@times, near - @first)
+  if not 2 <= at < times.size - 3 { return none }
+  first = at - 1 + Int(times[at - 1] < span.start) + Int(times[at] < span.start)
+  end = first + Int(times[first] < span.end) + Int(times[first + 1] < span.end)
+  is_clear = (times[first - 1] < span.start - margin)
+    & (times[first] > span.start + margin)
+    & (times[end - 1] < span.end - margin)
+    & (times[end] > span.end + margin)
+  if is_clear { Reading { first: @first + first, end: @first + end } } else { none }
+}
+
 pub fn Rule.apply(self, reading: Reading) -> Ruling {
   match reading.end - reading.first {
     0 => choose(@if_missed, reading.first - 1, reading.first)

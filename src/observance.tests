@@ -50,3 +50,15 @@ test "a close boundary that changes nothing still settles" {
 test "a close boundary may lead to a case that the rule doesn't cover" {
   expect outcome_of(no_rule, 100, 200) == Outcome { options: [1, 2], is_open: true, is_close: true }
 }
+
+test "a span whose ends are clear of the marks has its one reading found quickly" {
+  marks = Marks { first: -3, times: List.filled_by(10, i => 100 * (i - 3)) }
+  for start in -99..=100 {
+    for end in start + 1..=start + 200 by 3 {
+      span = Span { start, end }
+      possible = readings(span, marks, 5)
+      is_clear = marks.times.all(time => (time - start).abs() > 5 and (time - end).abs() > 5)
+      expect marks.clear_reading(span, 5, 0) == if is_clear { possible[0] } else { none }
+    }
+  }
+}

@@ -2,7 +2,7 @@
 import ./almanac { Almanac, Scope, days_beside_tithi, longest_lunation }
 import ./daylight { Checkpoint }
 import ./names { tithis_per_month, tithis_per_paksha }
-import ./observance { Marks, Outcome, Rule }
+import ./observance { Marks, Outcome, Reading, Rule }
 import ./series { seconds_per_day }
 import ./temple { Festival, Temple }
 import ./timeline { Span }
@@ -40,54 +40,131 @@ pub fn scope_for(temple: Temple) -> Scope {
   }
 }
 
-// Returns every occurrence that has a possible date in the almanac's years, in order of date, apart
-// from those that an earlier batch has.
-pub fn propose(almanac: Almanac) -> List<Proposal> {
-  var proposals = List<Proposal>()
-  for festival in 0..almanac.temple.file.festivals.size {
-    proposals.append(occurrences(almanac, festival))
-  }
+// Most occurrences have one possible month, one reading of their lunar day and a rule for it.
+// That's all the evidence there is, so they need no lists.
+pub type Entry = settled(Settled) | involved(Box<Proposal>)
+pub data Settled { festival: Size, lunar_day: Int, reading: Reading, day: Int }
 
-  proposals.retain(proposal => {
-    proposal.outcome.options.any(day => almanac.first_day <= day < almanac.end_day)
-      and (almanac.is_first or proposal.first_day() >= almanac.first_day)
-  })
-
-  proposals.sort_by_int(proposal => proposal.first_day())
-  proposals
+// Passes on every occurrence that has a possible date in the almanac's years, apart from those that
+// an earlier batch has. They come in order of their first date, and then of the temple's file.
+pub fn propose(almanac: Almanac, visit: fn(Entry)) {
+  festivals = almanac.temple.file.festivals
+  var search = Search(almanac)
+  for position, festival in festivals { search.add_occurrences(position, festival) }
+  for at in order_of(search.first_days) { visit(search.entries[at]) }
 }
 
-fn Proposal.first_day(self) -> Int { @outcome.options.min() else panic("it has a date") }
+// Returns the days' positions, in a stable order of day. It counts them, since they're close
+// together.
+fn order_of(days: [Int]) -> List<Size> {
+  (some(lowest), some(highest)) = (days.min(), days.max()) else return []
+  var starts = List<Size>.filled(highest - lowest + 2, 0)
+  for day in days { starts[day - lowest + 1] += 1 }
+  for i in 1..starts.size { starts[i] += starts[i - 1] }
 
-// Returns a festival's occurrences that have a lunar day in or beside the almanac's years.
-fn occurrences(almanac: Almanac, position: Size) -> List<Proposal> {
-  festival = almanac.temple.file.festivals[position]
+  var order = List<Size>.filled(days.size, 0)
+  for at, day in days {
+    order[starts[day - lowest]] = at
+    starts[day - lowest] += 1
+  }
+
+  order
+}
+
+type Search {
+  almanac: read Almanac,
+
+  // The lunar days that are in or beside the years.
+  first_tithi: Int,
+  last_tithi: Int,
+
+  // For each solar month within reach, its new moon if it clearly has just one.
+  first_month: Int,
+  sole_new_moons: List<Int?>,
+
+  entries: List<Entry>,
+  first_days: List<Int>,  // one for each entry
+}
+
+fn Search.new(almanac: Almanac) -> Search {
   beside = almanac.years.widened(days_beside_tithi * seconds_per_day)
-  offset = day_in_lunation(festival)
-  first = (almanac.tithis.number_at(beside.start) - offset).ceil_div(tithis_per_month)
-  last = (almanac.tithis.number_at(beside.end) - offset).floor_div(tithis_per_month)
-  var found = List<Proposal>()
-  if festival.month is none {
-    for lunation in first..=last {
-      found.push(Proposal.of(position, none, [day_case(almanac, festival, lunation)]))
-    }
+  reach = almanac.years.widened(festival_reach * seconds_per_day)
+  months = almanac.solar_months
+  first_month = months.number_at(reach.start) + 1
+  new_moons = almanac.new_moons
+  var near = new_moons.first
+  sole_new_moons = List.filled_by(months.number_at(reach.end) + 1 - first_month, i => {
+    span = months.span(first_month + i)
+    while almanac.new_moon(near) < span.start { near += 1 }
+    reading = try new_moons.clear_reading(span, almanac.temple.file.sankranti_margin_seconds, near)
+    if reading.end == reading.first + 1 { reading.first } else { none }
+  })
 
-    return found
+  expected = (almanac.temple.entries_a_year() + 6) * (sole_new_moons.size / 12 + 1)
+  var entries = List<Entry>(), first_days = List<Int>()
+  entries.reserve(expected)
+  first_days.reserve(expected)
+  Search {
+    almanac,
+    first_tithi: almanac.tithis.number_at(beside.start),
+    last_tithi: almanac.tithis.number_at(beside.end),
+    first_month,
+    sole_new_moons,
+    entries,
+    first_days,
+  }
+}
+
+fn Search.add_occurrences(edit self, position: Size, festival: Festival) {
+  almanac = @almanac
+  offset = day_in_lunation(festival)
+  first = (@first_tithi - offset).ceil_div(tithis_per_month)
+  last = (@last_tithi - offset).floor_div(tithis_per_month)
+  month = festival.month else {
+    for lunation in first..last + 1 { @add_in_lunation(position, festival, lunation) }
+    return
   }
 
   shift = if precedes_its_new_moon(almanac, festival) { 1 } else { 0 }
-  reach = almanac.years.widened(festival_reach * seconds_per_day)
-  for solar_month in almanac.solar_months.number_at(reach.start) + 1
-      ..=almanac.solar_months.number_at(reach.end) {
-    if festival.month != names.month_named_by(solar_month) { continue }
-    month = month_choice(almanac, festival, solar_month)
-    lunations = month.outcome.options.sorted().map(new_moon => new_moon - shift)
+  skipped = (Int(month) - Int(names.month_named_by(@first_month))).floor_mod(12)
+  for i in skipped..@sole_new_moons.size by 12 {
+    if @sole_new_moons[i] is some(new_moon) {
+      if first <= new_moon - shift <= last {
+        @add_in_lunation(position, festival, new_moon - shift)
+      }
+
+      continue
+    }
+
+    choice = month_choice(almanac, festival, @first_month + i)
+    lunations = choice.outcome.options.sorted().map(new_moon => new_moon - shift)
     if not lunations.any(lunation => first <= lunation <= last) { continue }
     cases = lunations.map(lunation => day_case(almanac, festival, lunation))
-    found.push(Proposal.of(position, month, cases))
+    @add_proposal(Proposal.of(position, choice, cases))
   }
+}
 
-  found
+// Adds an occurrence whose month isn't in question.
+inline fn Search.add_in_lunation(edit self, position: Size, festival: Festival, lunation: Int) {
+  almanac = @almanac
+  lunar_day = lunation * tithis_per_month + day_in_lunation(festival)
+  if almanac.clear_reading(almanac.tithis.span(lunar_day), festival.at) is some(reading)
+      and day_rule(festival).apply(reading) is :chosen(day) {
+    if not almanac.first_day <= day < almanac.end_day { return }
+    @entries.push(:settled(Settled { festival: position, lunar_day, reading, day }))
+    @first_days.push(day)
+  } else {
+    @add_proposal(Proposal.of(position, none, [day_case(almanac, festival, lunation)]))
+  }
+}
+
+fn Search.add_proposal(edit self, take proposal: Proposal) {
+  (almanac, days) = (@almanac, proposal.outcome.options)
+  first_day = days.min() else panic("it has a date")
+  if first_day < almanac.first_day and not almanac.is_first { return }
+  if not days.any(day => almanac.first_day <= day < almanac.end_day) { return }
+  @entries.push(:involved(Box.of(proposal)))
+  @first_days.push(first_day)
 }
 
 fn day_in_lunation(festival: Festival) -> Int {

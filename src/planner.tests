@@ -5,12 +5,20 @@ import ./temple { TempleFile }
 fn dates_of(file: TempleFile, name: Str, from: Int, to: Int) -> List<Text> {
   only = TempleFile { ..file, festivals: file.festivals.filter(festival => festival.name == name) }
   almanac = samples.almanac_of(only, from, to)
-  propose(almanac).map(proposal => {
-    var words = proposal.outcome.options.sorted().map(day => "{almanac.temple.date_of(day)}")
-    if proposal.outcome.is_open { words.push("open") }
-    if proposal.outcome.is_close { words.push("close") }
-    words.join(" ")
+  var lines = List<Text>()
+  propose(almanac, entry => {
+    outcome = match entry {
+      :settled(settled) => Outcome { options: [settled.day] }
+      :involved(proposal) => proposal.outcome
+    }
+
+    var words = outcome.options.sorted().map(day => "{almanac.temple.date_of(day)}")
+    if outcome.is_open { words.push("open") }
+    if outcome.is_close { words.push("close") }
+    lines.push(words.join(" "))
   })
+
+  lines
 }
 
 fn in_delhi(name: Str) -> List<Text> { dates_of(samples.delhi(), name, 2023, 2025) }
@@ -66,4 +74,8 @@ test "a sankranti that's close to a new moon gives a date in both months" {
 test "a festival under the midnight sun is left open" {
   tromso = samples.temple_at(69.65, 18.96, "Europe/Oslo")
   expect dates_of(tromso, "Guru Purnima", 2027, 2027) == ["2027-07-17 2027-07-18 open"]
+}
+
+test "counting the days puts them in the order that a stable sort does" (days: List<i8>) {
+  expect order_of(days.map(day => Int(day))) == days.sorted_indexes((a, b) => a < b)
 }

@@ -6,7 +6,7 @@ import ./daylight { Checkpoint }
 import ./names
 import ./observance { Margin, Marks, Outcome, Reading, Rule }
 import ./phrase { Phrase }
-import ./planner { Case, MonthChoice, Proposal }
+import ./planner { Case, MonthChoice, Proposal, Settled }
 import ./series { Instant }
 import ./temple { Festival, Temple }
 import ./timeline { Span }
@@ -42,16 +42,53 @@ pub fn Tally.summary(self) -> Text {
 // Returns a batch's entries, and counts them.
 pub fn entries(observatory: Observatory, batch: Batch) -> (List<u8>, Tally) {
   almanac = Almanac(observatory, batch, planner.scope_for(observatory.temple))
+  titles = almanac.temple.file.festivals.map(festival => Phrase<32>.of("  {festival.name}\n    "))
   var out = List<u8>(), tally = Tally {}
-  for proposal in planner.propose(almanac) {
-    write_entry(edit out, almanac, proposal)
-    tally.count(proposal.outcome)
-  }
+  out.reserve(almanac.temple.entries_a_year() * (batch.to - batch.from + 1) * entry_bytes)
+  planner.propose(almanac, entry => match entry {
+    :settled(settled) => {
+      write_settled(edit out, almanac, titles[settled.festival], settled)
+      tally.settled += 1
+    }
+    :involved(proposal) => {
+      write_proposal(edit out, almanac, proposal)
+      tally.count(proposal.outcome)
+    }
+  })
 
   (out, tally)
 }
 
-fn write_entry(edit out: List<u8>, almanac: Almanac, proposal: Proposal) {
+// Entries are seldom longer than this on average, so a page seldom has to grow.
+const entry_bytes = 208
+
+inline fn write_settled(edit out: List<u8>, almanac: Almanac, title: Phrase<32>, settled: Settled) {
+  Settled { festival: position, lunar_day, reading, day } = settled
+  (calendar, festival) = (almanac.calendar, almanac.temple.file.festivals[position])
+  calendar.write_day(edit out, day)
+  title.write(edit out)
+  almanac.write_name(edit out, lunar_day)
+  write_runs(edit out, calendar, almanac.tithis.span(lunar_day))
+  marks = almanac.days.at(festival.at).marks
+  if reading.end == reading.first + 1 {
+    out.extend("    It holds at ")
+    write_checkpoint(edit out, calendar, festival.at, day, marks.times[day - marks.first])
+    return out.extend(".\n\n")
+  }
+
+  out.extend("    It ")
+  question = Question {
+    calendar,
+    subject: :day(festival.at),
+    marks,
+    rule: planner.day_rule(festival),
+  }
+
+  question.write_reading(edit out, reading)
+  out.push('\n')
+}
+
+fn write_proposal(edit out: List<u8>, almanac: Almanac, proposal: Proposal) {
   festival = almanac.temple.file.festivals[proposal.festival]
   write_headline(edit out, almanac.calendar, festival, proposal.outcome)
   if proposal.month is some(month) { explain_month(edit out, almanac, month) }
@@ -208,9 +245,6 @@ table rule_name(subject: Subject, is_missed: Bool) -> Str {
   :day(_) | true  => "if_missed"
 }
 
-const checkpoint_phrases: List<Phrase<16>> =
-  Checkpoint.all.map(at => Phrase<16>.of("{at.name} on "))
-
 fn Question.write_mark(self, edit out: List<u8>, number: Int) {
   time = @marks.times[number - @marks.first]
   match @subject {
@@ -218,9 +252,20 @@ fn Question.write_mark(self, edit out: List<u8>, number: Int) {
       out.extend("the new moon of ")
       @calendar.write_time(edit out, time)
     }
-    :day(checkpoint) => {
-      checkpoint_phrases[Int(checkpoint)].write(edit out)
-      @calendar.write_date_and_time(edit out, number, time)
-    }
+    :day(checkpoint) => write_checkpoint(edit out, @calendar, checkpoint, number, time)
   }
+}
+
+const checkpoint_phrases: List<Phrase<16>> =
+  Checkpoint.all.map(at => Phrase<16>.of("{at.name} on "))
+
+inline fn write_checkpoint(
+  edit out: List<u8>,
+  calendar: Calendar,
+  at: Checkpoint,
+  day: Int,
+  time: Instant,
+) {
+  checkpoint_phrases[Int(at)].write(edit out)
+  calendar.write_date_and_time(edit out, day, time)
 }

@@ -1,19 +1,24 @@
-import ./formulas { Year }
+import ./formulas { Formulas, Year }
 import ./names { MonthSystem }
 import ./observance { Margin }
 import ./plain_planner
 import ./samples { Rules, Town, temple_in }
 import ./temple { TempleFile }
 
-fn entry(almanac: Almanac, proposal: Proposal) -> Text {
-  var out = List<u8>()
-  write_entry(edit out, almanac, proposal)
-  out.into_text_lossy()
-}
+fn entries_of(
+  file: TempleFile,
+  from: Year,
+  to: Year,
+  sky: Formulas = samples.sample_formulas(),
+) -> List<Text> {
+  here = Temple.of(file) catch _ { panic("the test's temple is valid") }
+  text = entries(Observatory(sky, here), Batch { from, to }).0.into_text_lossy()
+  var found = List<Text>()
+  for entry in text.split_text("\n\n") {
+    if not entry.is_empty() { found.push(entry) }
+  }
 
-fn entries_of(file: TempleFile, from: Year, to: Year) -> List<Text> {
-  almanac = samples.almanac_of(file, from, to)
-  planner.propose(almanac).map(proposal => entry(almanac, proposal))
+  found
 }
 
 fn expect_plain_dates(file: TempleFile, year: Year) {
@@ -73,7 +78,6 @@ test "the slowest and fastest moons that are accepted give the plain version's d
   var sky = samples.formulas_file()
   sky.moon = formulas.WrittenSeries { mean: [218.0, each(9.03, 18.94) * 36_525.0], terms: [] }
   file = temple_in(:london, months, margin, rules)
-  almanac = samples.almanac_of(file, 2027, 2027, formulas.Formulas.of(sky))
-  headlines = planner.propose(almanac).map(proposal => "{entry(almanac, proposal).cut('\n').0}")
+  headlines = entries_of(file, 2027, 2027, Formulas.of(sky)).map(text => "{text.cut('\n').0}")
   expect headlines == plain_planner.headlines(sky, file, 2027)
 }

@@ -16,6 +16,7 @@ import ./daylight { Checkpoint, Days, Place, Times }
 import ./formulas { Formulas }
 import ./horizon { Site }
 import ./lanes { Row, cosine, row_of, sine, width }
+import ./observance { Marks }
 import ./sampling { Block, Bounds, Samples, block_size }
 import ./series { Instant, seconds_per_day }
 
@@ -114,11 +115,8 @@ pub fn Sun.days(self, first: Int, end: Int, wanted: [Checkpoint]) -> Days {
     for at in search.gaps { search.found[at] = @site.place.mean_noon(first + at) }
     search.found.truncate(count)
     edit event = if is_sunrise { sunrises } else { sunsets }
-    event = Times {
-      first,
-      times: search.found.take(),
-      gaps: search.gaps.map(at => first + at).sorted(),
-    }
+    marks = Marks { first, times: search.found.take() }
+    event = Times { marks, gaps: search.gaps.map(at => first + at).sorted() }
   }
 
   Days(sunrises, sunsets, wanted)
