@@ -1,7 +1,7 @@
 // Everything that's solved for one temple and a batch of years.
 import ./batch { Batch }
 import ./boundaries { Moon }
-import ./calendar { Calendar }
+import ./page { Page }
 import ./daylight { Checkpoint, Days }
 import ./formulas { Formulas, Year }
 import ./names { MonthName, tithis_per_month }
@@ -38,10 +38,10 @@ pub data Almanac {
   end_day: Int,
   first_midnight: Instant,  // half a day before the first day's mean noon
 
+  padded: Span,  // what the timelines cover
   tithis: Timeline,
   solar_months: Timeline,
   days: Days,
-  calendar: Calendar,
 
   // The start and the name of each lunation that lies wholly in the padded years.
   new_moons: Marks,
@@ -100,7 +100,7 @@ pub fn Almanac.new(observatory: Observatory, batch: Batch, scope: Scope) -> Alma
     tithis,
     solar_months,
     days: sun.days(first_day - scope.day_padding, end_day + scope.day_padding, scope.checkpoints),
-    calendar: Calendar(temple, padded),
+    padded,
     new_moons,
     month_names,
     temple,
@@ -141,9 +141,9 @@ pub inline fn Almanac.clear_reading(self, tithi: Span, checkpoint: Checkpoint) -
 }
 
 // Such as "Adhika Jyeshtha Shukla Navami".
-pub inline fn Almanac.write_name(self, edit out: List<u8>, lunar_day: Int) {
+pub inline fn Almanac.write_name(self, edit page: Page, lunar_day: Int) {
   since_first: Size = lunar_day - @new_moons.first * tithis_per_month
-  @month_names[since_first / tithis_per_month].write(edit out, since_first % tithis_per_month)
+  @month_names[since_first / tithis_per_month].write(edit page, since_first % tithis_per_month)
 }
 
 // A month is adhika, or a leap month, if the sun enters no sign during it.

@@ -1,10 +1,12 @@
+import ./calendar { Calendar }
 import ./samples { at }
 import ./temple { TempleFile }
 
 fn Almanac.name_at(self, instant: Str) -> Text {
-  var out = List<u8>()
-  @write_name(edit out, @tithis.number_at(at(instant)))
-  out.into_text_lossy()
+  dates = Calendar(@temple, @years)
+  var page = Page(dates, 0)
+  @write_name(edit page, @tithis.number_at(at(instant)))
+  page.take_bytes().into_text_lossy()
 }
 
 // The middles of the six fortnights around the leap month of 2023.

@@ -1,134 +1,98 @@
-// Words the dates and times of a stretch of years as a temple's clocks show them. It asks the time
-// zone once for each change of the clocks, and spells each date once.
+// The dates and clock changes of a batch of years. It asks the time zone once for each change, and
+// spells each date once.
+import arrays
 import time { Date }
-import ./phrase { Phrase }
 import ./series { Instant, seconds_per_day }
 import ./temple { Temple }
 import ./timeline { Span }
 
-pub type Calendar {
-  origin: Instant,  // when dates[0] begins in UTC
-  noon: Instant,    // the mean noon of solar day 0
-  dates: List<DateText>,
-  periods: List<Period>,
-  period_starts: List<u32>,  // the period that each stretch since the origin starts in
+// `noon` is the mean noon of solar day 0.
+pub data Calendar { noon: Instant, dates: List<DateText>, periods: List<Period> }
+
+// Such as "2027-03-14 Sun  ".
+pub type DateText = [u8; 16]
+
+// From `start` to `end` the clocks keep one offset, by which the first date began at `origin`.
+// `blank` is a time's text with only the zone's name filled in.
+pub data Period {
+  start: Instant,
+  end: Instant,
+  origin: Instant,
+  blank: [u8; 16],
+  clock_size: ClockSize,
 }
 
-// The 16 bytes of a text such as "2027-03-14 Sun  ".
-data DateText { head: u64, tail: u64 }
-
-// Until `end`, the clocks keep one offset. `name` is such as " EDT".
-data Period { end: Instant, offset: Int, name: Phrase<8> }
-
-// A stretch is about 12 days, so few have a change of the clocks in them.
-const stretch_bits = 20
-
-// A position in the calendar's dates and periods, and the seconds since midnight.
-data Local { date: Size, period: Size, second: Int }
+// The time zone data is built in, and a test shows that all its names fit.
+pub type ClockSize = Int where 0 <= it <= 16
 
 fn word_of(text: Str) -> u64 { text.bytes.load_le64_padded() }
 
-const pair_words: List<u64> = List.filled_by(100, n => word_of(n.zero_pad(2)))
+// Texts of up to eight bytes, which are put together by shifting them into place.
+const pair_words: [u64; 100] = arrays.filled_by(n => word_of(n.zero_pad(2)))
 
-const minute_words: List<u64> =
-  List.filled_by(1440, n => word_of("{(n / 60).zero_pad(2)}:{(n % 60).zero_pad(2)}:"))
-
-// Starting on Thursday, as 1970 did. Each goes after the two digits of a day of the month.
-const weekday_words: List<u64> =
-  ["Thu", "Fri", "Sat", "Sun", "Mon", "Tue", "Wed"].map(name => word_of(" {name}  ") << 16)
+// The second halves of a month's dates, for each weekday that it can start on. Thursday comes
+// first, as in 1970.
+const month_words: [[u64; 31]; 7] = arrays.filled_by(first => arrays.filled_by(day => {
+  weekday = ["Thu", "Fri", "Sat", "Sun", "Mon", "Tue", "Wed"][(first + day) % 7]
+  word_of("{(day + 1).zero_pad(2)} {weekday}  ")
+}))
 
 // Covers every instant in the span, and the solar days that they're in.
 pub fn Calendar.new(temple: Temple, span: Span) -> Calendar {
   // No time zone is two days from the sun, or from UTC.
-  first_date = span.start.floor_div(seconds_per_day) - 3
+  first_date =
+    Date.from_day_number(span.start.floor_div(seconds_per_day) - 3).with_day(1).day_number()
   end_date = span.end.floor_div(seconds_per_day) + 4
-  (origin, end) = (first_date * seconds_per_day, end_date * seconds_per_day)
+  (first_second, last_second) = (first_date * seconds_per_day, end_date * seconds_per_day)
 
-  var periods = List<Period>(), period_starts = List<u32>(), start = origin
-  while start < end {
+  var periods = List<Period>(), start = first_second
+  while start < last_second {
     moment = Moment.from_seconds(start)
     offset = temple.zone.offset_at(moment)
-    start = min(temple.zone.next_change(moment)?.seconds() else end, end)
-    period_starts.grow_to((start - origin).ceil_div(1 << stretch_bits), u32(periods.size))
-    periods.push(Period { end: start, offset: offset.seconds, name: Phrase.of(" {offset.name}") })
+    end = min(temple.zone.next_change(moment)?.seconds() else last_second, last_second)
+    text = "hh:mm:ss {offset.name}"
+    var blank = [u8(0); 16]
+    blank[..text.size].copy_from(text)
+    periods.push(Period {
+      start,
+      end,
+      origin: first_second - offset.seconds,
+      blank,
+      clock_size: text.size,
+    })
+
+    start = end
   }
 
-  dates = date_texts(first_date, end_date)
-  Calendar { origin, noon: temple.place.mean_noon(0), dates, periods, period_starts }
+  Calendar { noon: temple.place.mean_noon(0), dates: date_texts(first_date, end_date), periods }
 }
 
-// Spells the dates whose day numbers are `first..end`, and the rest of the last one's month.
+// Spells whole months, from the one that starts on day number `first` until they reach `end`.
 fn date_texts(first: Int, end: Int) -> List<DateText> {
-  var texts = List<DateText>(), weekday = first.floor_mod(7)
+  var texts = List<DateText>()
   texts.reserve(end - first + 31)
   while first + texts.size < end {
-    Date { year, month, day } = Date.from_day_number(first + texts.size)
+    Date { year, month, day: _ } = Date.from_day_number(first + texts.size)
     digits = pair_words[year / 100] | pair_words[year % 100] << 16 | pair_words[month] << 40
     head = digits | u64('-') << 32 | u64('-') << 56
-    for day_word in pair_words[day..time.days_in_month(year, month) + 1] {
-      texts.push(DateText { head, tail: day_word | weekday_words[weekday] })
-      weekday = if weekday == 6 { 0 } else { weekday + 1 }
+    for tail in month_words[(first + texts.size).floor_mod(7)][..time.days_in_month(year, month)] {
+      var text = [u8(0); 16]
+      text.store_le64(0, head)
+      text.store_le64(8, tail)
+      texts.push(text)
     }
   }
 
   texts
 }
 
-inline fn Calendar.local(self, instant: Instant) -> Local {
-  var period: Size = @period_starts[(instant - @origin) >> stretch_bits]
-  while instant >= @periods[period].end { period += 1 }
-  seconds: Size = instant - @origin + @periods[period].offset
-  Local { date: seconds / seconds_per_day, period, second: seconds % seconds_per_day }
-}
+const second_words: [u64; 60] = arrays.filled_by(n => word_of(n.zero_pad(2)) << 48)
 
-// A solar day has the date that the temple's calendar shows at its noon.
-inline fn Calendar.date_of(self, day: Int) -> Size { @local(@noon + day * seconds_per_day).date }
+const minute_words: [u64; 1440] =
+  arrays.filled_by(n => word_of("{(n / 60).zero_pad(2)}:{(n % 60).zero_pad(2)}:"))
 
-// Writes the first `size` bytes of a date's text.
-inline fn Calendar.spell_date(self, edit out: List<u8>, date: Size, size: Size) {
-  end = out.size + size
-  text = @dates[date]
-  out.put_le64(text.head)
-  out.put_le64(text.tail)
-  out.truncate(end)
-}
-
-inline fn Calendar.spell_clock(self, edit out: List<u8>, local: Local) {
-  out.put_le64(minute_words[local.second / 60] | pair_words[local.second % 60] << 48)
-  @periods[local.period].name.write(edit out)
-}
-
-// Such as "2027-03-14", for a solar day.
-pub inline fn Calendar.write_date(self, edit out: List<u8>, day: Int) {
-  @spell_date(edit out, @date_of(day), 10)
-}
-
-// Such as "2027-03-14 Sun".
-pub inline fn Calendar.write_day(self, edit out: List<u8>, day: Int) {
-  @spell_date(edit out, @date_of(day), 14)
-}
-
-// Such as "2027-03-14 07:32:10 EDT".
-pub inline fn Calendar.write_time(self, edit out: List<u8>, instant: Instant) {
-  local = @local(instant)
-  @spell_date(edit out, local.date, 11)
-  @spell_clock(edit out, local)
-}
-
-// Such as "2027-03-14 (07:32:10 EDT)". The time keeps its own date only if that's another, as a
-// midnight's often is.
-pub inline fn Calendar.write_date_and_time(self, edit out: List<u8>, day: Int, instant: Instant) {
-  (date, local) = (@date_of(day), @local(instant))
-  @spell_date(edit out, date, 10)
-  out.extend(" (")
-  @spell_date(edit out, local.date, if local.date == date { 0 } else { 11 })
-  @spell_clock(edit out, local)
-  out.push(')')
-}
-
-// Such as "2027-03-14 07:32:10 EDT to 2027-03-15 06:01:44 EDT".
-pub inline fn Calendar.write_span(self, edit out: List<u8>, span: Span) {
-  @write_time(edit out, span.start)
-  out.extend(" to ")
-  @write_time(edit out, span.end)
+// The eight bytes of a time of day, such as "07:32:10".
+pub inline fn clock_word(second: u32) -> u64 {
+  minute = second / 60
+  minute_words[minute] | second_words[second - minute * 60]
 }

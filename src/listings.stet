@@ -1,6 +1,8 @@
 // The tables that the priest can check a proposal against.
+import hint
 import ./almanac { Almanac, Observatory, Scope, days_beside_tithi, longest_lunation }
 import ./batch { Batch }
+import ./page { Page }
 import ./calendar { Calendar }
 import ./observance { Reading }
 import ./timeline { Span }
@@ -14,33 +16,29 @@ pub fn day_lines(observatory: Observatory, batch: Batch) -> List<u8> {
   temple = observatory.temple
   (first, end) = (temple.first_day_of(batch.from), temple.first_day_of(batch.to + 1))
   days = observatory.sun.days(first, end, [:sunrise, :sunset])
-  calendar = Calendar(temple, Span {
-    start: temple.place.mean_noon(first - 1),
-    end: temple.place.mean_noon(end),
-  })
-
-  var out = List<u8>()
-  out.reserve((end - first) * day_line_bytes)
+  span = Span { start: temple.place.mean_noon(first - 1), end: temple.place.mean_noon(end) }
+  calendar = Calendar(temple, span)
+  var page = Page(calendar, (end - first) * day_line_bytes)
   for day in first..end {
-    calendar.write_day(edit out, day)
+    page.add_day(page.date_of(day))
     if days.at(:sunrise).on(day) is some(at) {
-      out.extend("  sunrise ")
-      calendar.write_time(edit out, at)
+      page.add("  sunrise ")
+      page.add_time(page.stamp(at))
     } else {
-      out.extend("  no sunrise")
+      page.add("  no sunrise")
     }
 
     if days.at(:sunset).on(day) is some(at) {
-      out.extend("  sunset ")
-      calendar.write_time(edit out, at)
+      page.add("  sunset ")
+      page.add_time(page.stamp(at))
     } else {
-      out.extend("  no sunset")
+      page.add("  no sunset")
     }
 
-    out.push('\n')
+    page.add("\n")
   }
 
-  out
+  page.take_bytes()
 }
 
 pub fn tithi_lines(observatory: Observatory, batch: Batch) -> List<u8> {
@@ -61,53 +59,58 @@ pub fn tithi_lines(observatory: Observatory, batch: Batch) -> List<u8> {
 
   end = tithis.number_at(years.end - 1) + 1
 
-  var out = List<u8>()
-  out.reserve((end - first) * tithi_line_bytes)
+  calendar = Calendar(almanac.temple, almanac.padded)
+  var page = Page(calendar, (end - first) * tithi_line_bytes), aside = Page(calendar, 0)
+  var start_time = page.stamp(tithis.start_of(first))
   for lunar_day in first..end {
     span = almanac.tithis.span(lunar_day)
-    almanac.calendar.write_span(edit out, span)
-    out.extend("  ")
-    almanac.write_name(edit out, lunar_day)
-    out.extend(": ")
+    end_time = page.stamp(span.end)
+    page.add_span(start_time, end_time)
+    start_time = end_time
+    page.add("  ")
+    almanac.write_name(edit page, lunar_day)
+    page.add(": ")
     if almanac.clear_reading(span, :sunrise) is some(reading) {
-      write_reading(edit out, almanac.calendar, reading)
+      write_reading(edit page, reading)
     } else {
-      write_sunrises(edit out, almanac, span)
+      write_sunrises(edit aside, almanac, span)
+      page.move_from(edit aside)
     }
 
-    out.push('\n')
+    page.add("\n")
   }
 
-  out
+  page.take_bytes()
 }
 
-fn write_sunrises(edit out: List<u8>, almanac: Almanac, tithi: Span) {
+fn write_sunrises(edit page: Page, almanac: Almanac, tithi: Span) {
+  hint.no_inline()
   sunrises = almanac.checkpoints_around(tithi, :sunrise) catch e {
-    out.extend("the sun doesn't rise on ")
-    return almanac.calendar.write_date(edit out, e.number)
+    page.add("the sun doesn't rise on ")
+    return page.add_date(page.date_of(e.number))
   }
 
   readings = observance.readings(tithi, sunrises, almanac.temple.file.tithi_margin_seconds)
   for i, reading in readings {
-    if i > 0 { out.extend(", or ") }
-    write_reading(edit out, almanac.calendar, reading)
+    if i > 0 { page.add(", or ") }
+    write_reading(edit page, reading)
   }
 
-  if readings.size > 1 { out.extend(" [too close to call]") }
+  if readings.size > 1 { page.add(" [too close to call]") }
 }
 
-inline fn write_reading(edit out: List<u8>, calendar: Calendar, reading: Reading) {
+inline fn write_reading(edit page: Page, reading: Reading) {
   var first = reading.first, end = reading.end
   if first == end {
-    out.extend("between the sunrises of ")
+    page.add("between the sunrises of ")
     (first, end) = (first - 1, first + 1)
   } else {
-    out.extend("sunrise on ")
+    page.add("sunrise on ")
   }
 
-  calendar.write_date(edit out, first)
+  page.add_date(page.date_of(first))
   for day in first + 1..end {
-    out.extend(" and ")
-    calendar.write_date(edit out, day)
+    page.add(" and ")
+    page.add_date(page.date_of(day))
   }
 }

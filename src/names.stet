@@ -1,5 +1,6 @@
 // The names of lunar months, fortnights and days.
 import json { Json }
+import ./page { Page }
 import ./phrase { Phrase }
 
 pub table Month | title: Str {
@@ -52,17 +53,17 @@ pub fn tithi_name(lunar_day: Int) -> Text {
 // What one lunation's two fortnights are called, and whether that's in doubt.
 pub data MonthName { bright: Month, dark: Month, is_leap: Bool, is_close: Bool }
 
-const month_phrases: List<Phrase<16>> = Month.all.map(month => Phrase<16>.of("{month.title} "))
-
-const tithi_phrases: List<Phrase<32>> =
-  List.filled_by(tithis_per_month, number => Phrase<32>.of(tithi_name(number)))
+// Each lunar day of each month, such as "Chaitra Shukla Navami".
+const phrases: List<Phrase<32>> = Month.all.flat_map(month => {
+  List.filled_by(tithis_per_month, number => Phrase<32>.of("{month.title} {tithi_name(number)}"))
+})
 
 // Names one of the month's lunar days, which are numbered from 0.
-pub inline fn MonthName.write(self, edit out: List<u8>, number: Size) {
-  if @is_leap { out.extend("Adhika ") }
-  month_phrases[Int(if number < tithis_per_paksha { @bright } else { @dark })].write(edit out)
-  tithi_phrases[number].write(edit out)
-  if @is_close { out.extend(" (month too close to call)") }
+pub inline fn MonthName.write(self, edit page: Page, number: Size) {
+  if @is_leap { page.add("Adhika ") }
+  month = if number < tithis_per_paksha { @bright } else { @dark }
+  page.add_phrase(phrases[Int(month) * tithis_per_month + number])
+  if @is_close { page.add(" (month too close to call)") }
 }
 
 test tithi_name {

@@ -114,10 +114,10 @@ pub inline fn Marks.clear_reading(self, span: Span, margin: Margin, near: Int) -
   if not 2 <= at < times.size - 3 { return none }
   first = at - 1 + Int(times[at - 1] < span.start) + Int(times[at] < span.start)
   end = first + Int(times[first] < span.end) + Int(times[first + 1] < span.end)
-  is_clear = (times[first - 1] < span.start - margin)
-    & (times[first] > span.start + margin)
-    & (times[end - 1] < span.end - margin)
-    & (times[end] > span.end + margin)
+  is_clear = times[first - 1] < span.start - margin
+    and span.start + margin < times[first]
+    and times[end - 1] < span.end - margin
+    and span.end + margin < times[end]
   if is_clear { Reading { first: @first + first, end: @first + end } } else { none }
 }
 

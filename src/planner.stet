@@ -47,7 +47,7 @@ pub data Settled { festival: Size, lunar_day: Int, reading: Reading, day: Int }
 
 // Passes on every occurrence that has a possible date in the almanac's years, apart from those that
 // an earlier batch has. They come in order of their first date, and then of the temple's file.
-pub fn propose(almanac: Almanac, visit: fn(Entry)) {
+pub inline fn propose(almanac: Almanac, visit: fn(Entry)) {
   festivals = almanac.temple.file.festivals
   var search = Search(almanac)
   for position, festival in festivals { search.add_occurrences(position, festival) }

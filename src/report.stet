@@ -1,6 +1,7 @@
 // Words the proposals and their reasons, for the priest to review.
 import ./almanac { Almanac, Observatory }
 import ./batch { Batch }
+import ./page { DateNumber, Page }
 import ./calendar { Calendar }
 import ./daylight { Checkpoint }
 import ./names
@@ -43,197 +44,187 @@ pub fn Tally.summary(self) -> Text {
 pub fn entries(observatory: Observatory, batch: Batch) -> (List<u8>, Tally) {
   almanac = Almanac(observatory, batch, planner.scope_for(observatory.temple))
   titles = almanac.temple.file.festivals.map(festival => Phrase<32>.of("  {festival.name}\n    "))
-  var out = List<u8>(), tally = Tally {}
-  out.reserve(almanac.temple.entries_a_year() * (batch.to - batch.from + 1) * entry_bytes)
+  expected_entries = almanac.temple.entries_a_year() * (batch.to - batch.from + 1)
+  calendar = Calendar(almanac.temple, almanac.padded)
+  var page = Page(calendar, expected_entries * entry_bytes), aside = Page(calendar, 0)
+  var tally = Tally {}
   planner.propose(almanac, entry => match entry {
     :settled(settled) => {
-      write_settled(edit out, almanac, titles[settled.festival], settled)
+      write_settled(edit page, edit aside, almanac, titles[settled.festival], settled)
       tally.settled += 1
     }
     :involved(proposal) => {
-      write_proposal(edit out, almanac, proposal)
+      write_proposal(edit aside, almanac, proposal)
+      page.move_from(edit aside)
       tally.count(proposal.outcome)
     }
   })
 
-  (out, tally)
+  (page.take_bytes(), tally)
 }
 
 // Entries are seldom longer than this on average, so a page seldom has to grow.
 const entry_bytes = 208
 
-inline fn write_settled(edit out: List<u8>, almanac: Almanac, title: Phrase<32>, settled: Settled) {
+inline fn write_settled(
+  edit page: Page,
+  edit aside: Page,
+  almanac: Almanac,
+  title: Phrase<32>,
+  settled: Settled,
+) {
   Settled { festival: position, lunar_day, reading, day } = settled
-  (calendar, festival) = (almanac.calendar, almanac.temple.file.festivals[position])
-  calendar.write_day(edit out, day)
-  title.write(edit out)
-  almanac.write_name(edit out, lunar_day)
-  write_runs(edit out, calendar, almanac.tithis.span(lunar_day))
+  festival = almanac.temple.file.festivals[position]
+  date = page.date_of(day)
+  page.add_day(date)
+  page.add_phrase(title)
+  almanac.write_name(edit page, lunar_day)
+  write_runs(edit page, almanac.tithis.span(lunar_day))
   marks = almanac.days.at(festival.at).marks
   if reading.end == reading.first + 1 {
-    out.extend("    It holds at ")
-    write_checkpoint(edit out, calendar, festival.at, day, marks.times[day - marks.first])
-    return out.extend(".\n\n")
+    page.add("    It holds at ")
+    write_checkpoint(edit page, festival.at, date, marks.times[day - marks.first])
+    return page.add(".\n\n")
   }
 
-  out.extend("    It ")
-  question = Question {
-    calendar,
-    subject: :day(festival.at),
-    marks,
-    rule: planner.day_rule(festival),
-  }
+  page.add("    It ")
+  question = Question { subject: :day(festival.at), marks, rule: planner.day_rule(festival) }
 
-  question.write_reading(edit out, reading)
-  out.push('\n')
+  question.write_reading(edit aside, reading)
+  page.move_from(edit aside)
+  page.add("\n")
 }
 
-fn write_proposal(edit out: List<u8>, almanac: Almanac, proposal: Proposal) {
+fn write_proposal(edit page: Page, almanac: Almanac, proposal: Proposal) {
   festival = almanac.temple.file.festivals[proposal.festival]
-  write_headline(edit out, almanac.calendar, festival, proposal.outcome)
-  if proposal.month is some(month) { explain_month(edit out, almanac, month) }
-  for case in proposal.cases { explain_day(edit out, almanac, festival, case) }
-  out.push('\n')
+  write_headline(edit page, festival, proposal.outcome)
+  if proposal.month is some(month) { explain_month(edit page, almanac, month) }
+  for case in proposal.cases { explain_day(edit page, almanac, festival, case) }
+  page.add("\n")
 }
 
-fn write_headline(edit out: List<u8>, calendar: Calendar, festival: Festival, outcome: Outcome) {
+fn write_headline(edit page: Page, festival: Festival, outcome: Outcome) {
   for i, day in outcome.options.sorted() {
-    if i > 0 { out.extend(" or ") }
-    calendar.write_day(edit out, day)
+    if i > 0 { page.add(" or ") }
+    page.add_day(page.date_of(day))
   }
 
-  out.extend("  ")
-  out.extend(festival.name)
-  if outcome.is_close { out.extend("  [too close to call]") }
-  if outcome.is_open { out.extend("  [for the committee to decide]") }
-  out.push('\n')
+  page.add("  ")
+  page.add(festival.name)
+  if outcome.is_close { page.add("  [too close to call]") }
+  if outcome.is_open { page.add("  [for the committee to decide]") }
+  page.add("\n")
 }
 
 // An ordinary month, with one new moon that's clear of both its ends, needs no explaining.
-fn explain_month(edit out: List<u8>, almanac: Almanac, month: MonthChoice) {
+fn explain_month(edit page: Page, almanac: Almanac, month: MonthChoice) {
   span = almanac.solar_months.span(month.solar_month)
   margin = almanac.temple.file.sankranti_margin_seconds
   readings = observance.readings(span, month.new_moons, margin)
   if readings is [only] and only.end - only.first == 1 { return }
 
-  out.extend("    The solar month whose new moon names ")
-  out.extend(names.month_named_by(month.solar_month).title)
-  write_runs(edit out, almanac.calendar, span)
-  question = Question {
-    calendar: almanac.calendar,
-    subject: :month,
-    marks: month.new_moons,
-    rule: month.rule,
-  }
+  page.add("    The solar month whose new moon names ")
+  page.add(names.month_named_by(month.solar_month).title)
+  write_runs(edit page, span)
+  question = Question { subject: :month, marks: month.new_moons, rule: month.rule }
 
-  question.explain(edit out, span, margin, month.outcome)
+  question.explain(edit page, span, margin, month.outcome)
 }
 
-fn explain_day(edit out: List<u8>, almanac: Almanac, festival: Festival, case: Case) {
+fn explain_day(edit page: Page, almanac: Almanac, festival: Festival, case: Case) {
   span = almanac.tithis.span(case.lunar_day)
-  out.extend("    ")
-  almanac.write_name(edit out, case.lunar_day)
-  write_runs(edit out, almanac.calendar, span)
+  page.add("    ")
+  almanac.write_name(edit page, case.lunar_day)
+  write_runs(edit page, span)
   match case.evidence {
     :checkpoints(marks) => {
-      question = Question {
-        calendar: almanac.calendar,
-        subject: :day(festival.at),
-        marks,
-        rule: planner.day_rule(festival),
-      }
+      question = Question { subject: :day(festival.at), marks, rule: planner.day_rule(festival) }
 
-      question.explain(edit out, span, almanac.temple.file.tithi_margin_seconds, case.outcome)
+      question.explain(edit page, span, almanac.temple.file.tithi_margin_seconds, case.outcome)
     }
     :lacks_checkpoint(day) => {
-      out.extend("    The sun doesn't rise and set as usual on ")
-      almanac.calendar.write_date(edit out, day)
-      out.extend(", so there's no ")
-      out.extend(festival.at.name)
-      out.extend(" to go by.\n")
+      page.add("    The sun doesn't rise and set as usual on ")
+      page.add_date(page.date_of(day))
+      page.add(", so there's no ")
+      page.add(festival.at.name)
+      page.add(" to go by.\n")
     }
   }
 }
 
-inline fn write_runs(edit out: List<u8>, calendar: Calendar, span: Span) {
-  out.extend(" runs from ")
-  calendar.write_span(edit out, span)
-  out.extend(".\n")
+inline fn write_runs(edit page: Page, span: Span) {
+  page.add(" runs from ")
+  page.add_span(page.stamp(span.start), page.stamp(span.end))
+  page.add(".\n")
 }
 
 // What a rule was asked about a span.
-type Question { calendar: read Calendar, subject: Subject, marks: read Marks, rule: Rule }
+type Question { subject: Subject, marks: read Marks, rule: Rule }
 type Subject = month | day(Checkpoint)
 
-fn Question.explain(self, edit out: List<u8>, span: Span, margin: Margin, outcome: Outcome) {
+fn Question.explain(self, edit page: Page, span: Span, margin: Margin, outcome: Outcome) {
   readings = observance.readings(span, @marks, margin)
   if readings is [only] {
-    out.extend("    It ")
-    return @write_reading(edit out, only)
+    page.add("    It ")
+    return @write_reading(edit page, only)
   }
 
-  @explain_closeness(edit out, "begins", span.start, margin)
-  @explain_closeness(edit out, "ends", span.end, margin)
+  @explain_closeness(edit page, "begins", span.start, margin)
+  @explain_closeness(edit page, "ends", span.end, margin)
   for i, reading in readings {
-    out.extend(if i == 0 { "    Either it " } else { "    Or it " })
-    @write_reading(edit out, reading)
+    page.add(if i == 0 { "    Either it " } else { "    Or it " })
+    @write_reading(edit page, reading)
   }
 
-  if not outcome.is_close { out.extend("    The outcome is the same either way.\n") }
+  if not outcome.is_close { page.add("    The outcome is the same either way.\n") }
 }
 
-fn Question.explain_closeness(
-  self,
-  edit out: List<u8>,
-  verb: Str,
-  boundary: Instant,
-  margin: Margin,
-) {
+fn Question.explain_closeness(self, edit page: Page, verb: Str, boundary: Instant, margin: Margin) {
   for i, time in @marks.times {
     gap = (boundary - time).abs()
     if gap > margin { continue }
-    out.extend("    It {verb} {gap} s {if boundary > time { "after" } else { "before" }} ")
-    @write_mark(edit out, @marks.first + i)
-    out.extend(", which is within the margin of {margin} s.\n")
+    page.add("    It {verb} {gap} s {if boundary > time { "after" } else { "before" }} ")
+    @write_mark(edit page, @marks.first + i)
+    page.add(", which is within the margin of {margin} s.\n")
   }
 }
 
 // Ends a sentence about the span.
-fn Question.write_reading(self, edit out: List<u8>, reading: Reading) {
+fn Question.write_reading(self, edit page: Page, reading: Reading) {
   count = reading.end - reading.first
   if count == 0 {
-    out.extend("falls between ")
-    @write_mark(edit out, reading.first - 1)
-    out.extend(" and ")
+    page.add("falls between ")
+    @write_mark(edit page, reading.first - 1)
+    page.add(" and ")
   } else {
-    out.extend("holds at ")
+    page.add("holds at ")
   }
 
-  @write_mark(edit out, reading.first)
+  @write_mark(edit page, reading.first)
   for number in reading.first + 1..reading.end {
-    out.extend(" and at ")
-    @write_mark(edit out, number)
+    page.add(" and at ")
+    @write_mark(edit page, number)
   }
 
-  if count != 1 { @write_ruling(edit out, reading) }
-  out.extend(".\n")
+  if count != 1 { @write_ruling(edit page, reading) }
+  page.add(".\n")
 }
 
-fn Question.write_ruling(self, edit out: List<u8>, reading: Reading) {
+fn Question.write_ruling(self, edit page: Page, reading: Reading) {
   count = reading.end - reading.first
   name = rule_name(@subject, is_missed: count == 0)
   match @rule.apply(reading) {
     :chosen(mark) => {
       later = if count == 0 { reading.first } else { reading.first + 1 }
-      out.extend(", and ")
-      out.extend(name)
-      out.extend(if mark == later { " takes the later" } else { " takes the earlier" })
+      page.add(", and ")
+      page.add(name)
+      page.add(if mark == later { " takes the later" } else { " takes the earlier" })
     }
-    :open(_, _) if count > 2 => out.extend(", which no rule covers")
+    :open(_, _) if count > 2 => page.add(", which no rule covers")
     :open(_, _) => {
-      out.extend(", and there's no ")
-      out.extend(name)
-      out.extend(" rule")
+      page.add(", and there's no ")
+      page.add(name)
+      page.add(" rule")
     }
   }
 }
@@ -245,27 +236,21 @@ table rule_name(subject: Subject, is_missed: Bool) -> Str {
   :day(_) | true  => "if_missed"
 }
 
-fn Question.write_mark(self, edit out: List<u8>, number: Int) {
+fn Question.write_mark(self, edit page: Page, number: Int) {
   time = @marks.times[number - @marks.first]
   match @subject {
     :month => {
-      out.extend("the new moon of ")
-      @calendar.write_time(edit out, time)
+      page.add("the new moon of ")
+      page.add_time(page.stamp(time))
     }
-    :day(checkpoint) => write_checkpoint(edit out, @calendar, checkpoint, number, time)
+    :day(checkpoint) => write_checkpoint(edit page, checkpoint, page.date_of(number), time)
   }
 }
 
 const checkpoint_phrases: List<Phrase<16>> =
   Checkpoint.all.map(at => Phrase<16>.of("{at.name} on "))
 
-inline fn write_checkpoint(
-  edit out: List<u8>,
-  calendar: Calendar,
-  at: Checkpoint,
-  day: Int,
-  time: Instant,
-) {
-  checkpoint_phrases[Int(at)].write(edit out)
-  calendar.write_date_and_time(edit out, day, time)
+inline fn write_checkpoint(edit page: Page, at: Checkpoint, date: DateNumber, time: Instant) {
+  page.add_phrase(checkpoint_phrases[Int(at)])
+  page.add_date_and_time(date, page.stamp(time))
 }

@@ -21,7 +21,7 @@ pub fn Timeline.end(self) -> Int { @first + @boundaries.size - 1 }
 
 pub fn Timeline.start_of(self, number: Int) -> Instant { @boundaries[number - @first] }
 
-pub fn Timeline.span(self, number: Int) -> Span {
+pub inline fn Timeline.span(self, number: Int) -> Span {
   Span { start: @start_of(number), end: @start_of(number + 1) }
 }
 

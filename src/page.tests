@@ -1,18 +1,17 @@
 import tzdata
 import ./formulas { Year }
 import ./samples
+import ./temple { Temple }
+import ./timeline { Span }
 
-fn written(write: fn(edit List<u8>)) -> Text {
-  var out = List<u8>()
-  write(edit out)
-  out.into_text_lossy()
-}
+fn Page.take_text(edit self) -> Text { @take_bytes().into_text_lossy() }
 
 // Tries both ends of the years, the seconds on each side of each change, and a spread of others.
 fn expect_library_wording(zone_name: Str, from: Year, to: Year) {
   temple = Temple.of(samples.temple_at(0.0, 0.0, zone_name))
   span = Span { start: temple.start_of(from), end: temple.start_of(to + 1) }
-  calendar = Calendar(temple, span)
+  dates = Calendar(temple, span)
+  var page = Page(dates, 0)
   var instants = List.filled_by(51, i => span.start + (span.end - span.start) * i / 50)
   var last = Moment.from_seconds(span.start)
   while temple.zone.next_change(last) is some(change) and change.seconds() < span.end {
@@ -21,10 +20,11 @@ fn expect_library_wording(zone_name: Str, from: Year, to: Year) {
   }
 
   for instant in instants {
-    expect written((edit out) => calendar.write_time(edit out, instant))
-      == temple.zone.format("%F %T %Z", Moment.from_seconds(instant))
+    page.add_time(page.stamp(instant))
+    expect page.take_text() == temple.zone.format("%F %T %Z", Moment.from_seconds(instant))
     day = temple.place.day_at(instant)
-    expect written((edit out) => calendar.write_day(edit out, day))
+    page.add_day(page.date_of(day))
+    expect page.take_text()
       == temple.zone.format("%F %a", Moment.from_seconds(temple.place.mean_noon(day)))
   }
 }
@@ -46,4 +46,26 @@ test "so they are through the history of the oddest clocks" {
   )
 
   expect_library_wording(zone_name, 1840, 2101)
+}
+
+test "every name that any zone's clocks have had fits" {
+  set_time_limit(120s)
+  for name in tzdata.names() {
+    temple = Temple.of(samples.temple_at(0.0, 0.0, name))
+    var at = Moment.from_seconds(temple.start_of(2))
+    loop {
+      expect ClockSize.of("hh:mm:ss {temple.zone.offset_at(at).name}".size) is not none
+      at = temple.zone.next_change(at) else break
+      if at.seconds() > temple.start_of(2200) { break }
+    }
+  }
+}
+
+test "a phrase of any length is written whole" (before: List<u8>, text: List<u8>) {
+  temple = Temple.of(samples.temple_file())
+  dates = Calendar(temple, Span { start: 0, end: 1 })
+  var page = Page(dates, 0)
+  page.add(before)
+  page.add_phrase(Phrase<4>.of(text))
+  expect page.take_bytes() == before + text
 }

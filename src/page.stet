@@ -1,0 +1,152 @@
+// A batch's text, with dates and times as the temple's clocks show them.
+//
+// Every method is inlined, so that a page stays in registers. That only lasts while it's never
+// passed to a function that isn't inlined, so rare lines are worded on a second page, and moved.
+import hint
+import ./calendar { Calendar, ClockSize, Period }
+import ./phrase { Phrase }
+import ./series { Instant, seconds_per_day }
+
+pub type Page {
+  bytes: List<u8>,  // the text, and then room for more
+  size: Size,
+  calendar: read Calendar,
+
+  // Times come nearly in order, so the last one's period is kept at hand.
+  position: Size,
+  period: read Period,
+}
+
+// A date's position in the calendar.
+pub type DateNumber = distinct Int
+
+// An instant that's ready to be written, perhaps more than once.
+pub type Stamp { date: DateNumber, clock: u64, blank: [u8; 16], size: ClockSize }
+
+// Room is zeroed a little at a time, so that it's still in the cache when it's written.
+const growth = 4096
+
+// Dates and times are put in blocks of 16 bytes, and no method puts more than this.
+const most_room = 80
+const date_size = 10
+
+pub inline fn Page.new(calendar: Calendar, expected_bytes: Size) -> Page {
+  var bytes = List<u8>()
+  bytes.reserve_exact(expected_bytes + growth)
+  Page { bytes, size: 0, calendar, position: 0, period: calendar.periods[0] }
+}
+
+pub inline fn Page.take_bytes(edit self) -> List<u8> {
+  @bytes.truncate(replace(edit @size, 0))
+  @bytes.take()
+}
+
+inline fn Page.make_room(edit self, size: Size) {
+  if @size + size > @bytes.size {
+    hint.cold_path()
+    @bytes.grow_to(@size + size + growth, 0)
+  }
+}
+
+// Writes a whole block in room that has been made, and keeps `size` bytes of it.
+inline fn Page.put(edit self, block: [u8], size: Size) {
+  @bytes[@size..@size + block.size].copy_from(block)
+  @size += size
+}
+
+pub inline fn Page.add(edit self, text: [u8]) {
+  @make_room(text.size)
+  @put(text, text.size)
+}
+
+pub inline fn Page.add_phrase<n>(edit self, phrase: Phrase<n>) {
+  @make_room(n)
+  @put(phrase.head, phrase.head_size)
+  if not phrase.rest.is_empty() {
+    hint.cold_path()
+    @add(phrase.rest)
+  }
+}
+
+pub inline fn Page.move_from(edit self, edit other: Page) {
+  @add(other.bytes[..other.size])
+  other.size = 0
+}
+
+// Returns the seconds on the clock since the calendar's first date began.
+inline fn Page.local(edit self, instant: Instant) -> Size {
+  while not @period.start <= instant < @period.end {
+    hint.cold_path()
+    @position += if instant < @period.start { -1 } else { 1 }
+    @period = @calendar.periods[@position]
+  }
+
+  instant - @period.origin
+}
+
+// A solar day has the date that the temple's calendar shows at its noon.
+pub inline fn Page.date_of(edit self, day: Int) -> DateNumber {
+  DateNumber(@local(@calendar.noon + day * seconds_per_day) / seconds_per_day)
+}
+
+pub inline fn Page.stamp(edit self, instant: Instant) -> Stamp {
+  seconds = @local(instant)
+  Stamp {
+    date: DateNumber(seconds / seconds_per_day),
+    clock: calendar.clock_word(u32(seconds % seconds_per_day)),
+    blank: @period.blank,
+    size: @period.clock_size,
+  }
+}
+
+inline fn Page.put_date(edit self, date: DateNumber, size: Size) {
+  @put(@calendar.dates[Int(date)], size)
+}
+
+inline fn Page.put_clock(edit self, time: Stamp) {
+  at = @size
+  @put(time.blank, time.size)
+  @bytes.store_le64(at, time.clock)
+}
+
+inline fn Page.put_time(edit self, time: Stamp) {
+  @put_date(time.date, date_size + 1)
+  @put_clock(time)
+}
+
+// Such as "2027-03-14".
+pub inline fn Page.add_date(edit self, date: DateNumber) {
+  @make_room(most_room)
+  @put_date(date, date_size)
+}
+
+// Such as "2027-03-14 Sun".
+pub inline fn Page.add_day(edit self, date: DateNumber) {
+  @make_room(most_room)
+  @put_date(date, date_size + 4)
+}
+
+// Such as "2027-03-14 07:32:10 EDT".
+pub inline fn Page.add_time(edit self, time: Stamp) {
+  @make_room(most_room)
+  @put_time(time)
+}
+
+// Such as "2027-03-14 07:32:10 EDT to 2027-03-15 06:01:44 EDT".
+pub inline fn Page.add_span(edit self, start: Stamp, end: Stamp) {
+  @make_room(most_room)
+  @put_time(start)
+  @put(" to ", 4)
+  @put_time(end)
+}
+
+// Such as "2027-03-14 (07:32:10 EDT)". The time keeps its own date only if that's another, as a
+// midnight's often is.
+pub inline fn Page.add_date_and_time(edit self, date: DateNumber, time: Stamp) {
+  @make_room(most_room)
+  @put_date(date, date_size)
+  @put(" (", 2)
+  @put_date(time.date, Int(time.date != date) * (date_size + 1))
+  @put_clock(time)
+  @put(")", 1)
+}
