@@ -4,7 +4,7 @@ import ./curves { Curves, Doubts, Tolerance }
 import ./formulas { Formulas, Motion }
 import ./lanes { Row, row_of, width }
 import ./sampling { Block, Bounds, Line, Samples, block_size }
-import ./series { Instant, Polynomial }
+import ./series { Instant, Polynomial, Term }
 import ./stencil
 import ./timeline { Span, Timeline }
 
@@ -12,7 +12,13 @@ const tithi_degrees = 12.0
 const sign_degrees = 30.0
 
 // The moon's formulas, which are sampled once in each mean lunar day of `step` seconds.
-pub type Moon { motion: Motion, delta_t: Polynomial, step: Int, tolerance: Tolerance }
+pub type Moon {
+  motion: Motion,
+  delta_t: Polynomial,
+  step: Int,
+  terms: List<Term>,  // those with constant amplitudes together, which is quicker to sample
+  tolerance: Tolerance,
+}
 
 pub fn Moon.new(sky: Formulas) -> Moon {
   Motion { series: angle, slack: _ } = sky.elongation
@@ -25,7 +31,8 @@ pub fn Moon.new(sky: Formulas) -> Moon {
     cubic: bounds.derivative(angle.terms, 0) * stencil.cubic_factor / F64(step).powi(3),
   }
 
-  Moon { motion: sky.elongation, delta_t: sky.delta_t, step, tolerance }
+  terms = angle.terms.sorted_by(term => term.amplitude.size)
+  Moon { motion: sky.elongation, delta_t: sky.delta_t, step, terms, tolerance }
 }
 
 // Lunar day n starts when the moon has gained 12 × n degrees, so every thirtieth starts at a new
@@ -95,7 +102,7 @@ simd fn Moon.solve_block(
   center = @mean_time(target + F64(count / 2) * tithi_degrees) - count / 2 * @step
   block = Block(@delta_t, center - stencil.side * @step, @step, count + stencil.size - 1)
   var terms: Samples = [0.0; block_size + width]
-  block.sum_terms(@motion.series.terms, edit terms)
+  block.add_terms(@terms, edit terms)
 
   // How far the mean moon is past each boundary, at the sample that's meant to be near it.
   mean = block.line(@motion.series.mean)

@@ -2,7 +2,7 @@
 // each.
 //
 // Over a block of a few years, every polynomial is nearly a straight line. A sine term is then a
-// steady wave, and each row of its samples follows from the two before it. `Bounds` says how far
+// steady wave, and each vector of its samples follows from the two before it. `Bounds` says how far
 // that can be from the real formulas.
 import math { tau }
 import ./lanes { cosine, row_of, sine, width }
@@ -55,28 +55,80 @@ pub inline fn Block.line(self, polynomial: Polynomial) -> Line {
   Line { start: value - slope * @middle, slope }
 }
 
-// Sets each sample to the sum of the terms there, in degrees.
-pub simd fn Block.sum_terms(self, terms: [Term], edit samples: Samples) {
+// A wave is started from two vectors of sines, so short ones keep that cheap. Several waves then
+// run side by side, so that none waits for its own last step.
+const stride = 8
+const waves_at_once = 4
+type Vector = [F64; stride]
+
+// Adds the sum of the terms to each sample, in degrees.
+pub simd fn Block.add_terms(self, terms: [Term], edit samples: Samples) {
   require @rows * width <= samples.size
 
-  samples[..@rows * width].fill(0.0)
-  for term in terms {
-    (amplitude, turns) = (@line(term.amplitude), @line(term.turns))
-    phase = Line { ..turns, start: turns.start - turns.start.round_half_even() }
-    var sizes = row_of(k => amplitude.at(F64(k)))
-    var sines = row_of(k => sine(phase.at(F64(k))))
-    var earlier = row_of(k => sine(phase.at(F64(k - width))))
+  for group in terms.chunks(waves_at_once) {
+    var sizes = [[0.0; stride]; waves_at_once], growths = [0.0; waves_at_once]
+    var evens = [[0.0; stride]; waves_at_once], odds = [[0.0; stride]; waves_at_once]
+    var factors = [0.0; waves_at_once]
+    for w in 0..waves_at_once {
+      term = group.get(w) else continue
+      (amplitude, turns) = (@line(term.amplitude), @line(term.turns))
+      phase = Line { ..turns, start: turns.start - turns.start.round_half_even() }
+      for k in 0..stride {
+        sizes[w][k] = amplitude.at(F64(k))
+        evens[w][k] = sine(phase.at(F64(k)))
+        odds[w][k] = sine(phase.at(F64(k + stride)))
+      }
 
-    // sin(a + b) = 2 cos(b) sin(a) - sin(a - b)
-    factor = 2.0 * cosine(phase.slope * F64(width))
-    growth = amplitude.slope * F64(width)
-    for row in 0..@rows {
-      for k in 0..width {
-        samples[row * width + k] = sizes[k].mul_add(sines[k], samples[row * width + k])
-        (earlier[k], sines[k]) = (sines[k], factor.mul_add(sines[k], -earlier[k]))
-        sizes[k] += growth
+      growths[w] = amplitude.slope * F64(stride)
+      factors[w] = 2.0 * cosine(phase.slope * F64(stride))
+    }
+
+    // Most amplitudes are constant, which saves a third of the work.
+    if growths.all(growth => growth == 0.0) {
+      for at in 0..@rows * width by 2 * stride {
+        advance(edit samples, at, sizes, edit evens, odds, factors)
+        advance(edit samples, at + stride, sizes, edit odds, evens, factors)
+      }
+    } else {
+      for at in 0..@rows * width by 2 * stride {
+        advance(edit samples, at, sizes, edit evens, odds, factors)
+        grow(edit sizes, growths)
+        advance(edit samples, at + stride, sizes, edit odds, evens, factors)
+        grow(edit sizes, growths)
       }
     }
+  }
+}
+
+type Waves = [Vector; waves_at_once]
+
+// Adds each wave's sines to a vector of samples, and replaces them with those after the next ones,
+// since sin(a + 2b) = 2 cos(b) sin(a + b) - sin(a).
+inline fn advance(
+  edit samples: Samples,
+  at: Size,
+  sizes: Waves,
+  edit sines: Waves,
+  next: Waves,
+  factors: [F64; waves_at_once],
+) {
+  require at + stride <= samples.size
+
+  var sums = [0.0; stride]
+  for k in 0..stride { sums[k] = samples[at + k] }
+  for w in 0..waves_at_once {
+    for k in 0..stride {
+      sums[k] = sizes[w][k].mul_add(sines[w][k], sums[k])
+      sines[w][k] = factors[w].mul_add(next[w][k], -sines[w][k])
+    }
+  }
+
+  for k in 0..stride { samples[at + k] = sums[k] }
+}
+
+inline fn grow(edit sizes: Waves, growths: [F64; waves_at_once]) {
+  for w in 0..waves_at_once {
+    for k in 0..stride { sizes[w][k] += growths[w] }
   }
 }
 
@@ -103,8 +155,8 @@ pub fn Bounds.line_error(self, polynomial: Polynomial) -> F64 {
   bend * away * away / 2.0 + roundings * F64.epsilon() * size_bound(polynomial, @reach)
 }
 
-// The sine's own error, after a block's rows have each passed it on.
-const wave_error = 1e-9
+// The sine's own error, after a block's vectors have each passed it on.
+const wave_error = 4e-9
 
 // Bounds how far the sampled sum is from what `lanes.terms_at` gives, in degrees.
 pub fn Bounds.terms_error(self, terms: [Term]) -> F64 {

@@ -7,7 +7,7 @@ test "a block's samples and lines are within their bounds of the formulas" (year
   (angle, start, step) = (sky.elongation.series, samples.days_from_before(year, 1).start, 85_000)
   block = Block(sky.delta_t, start, step, block_size + width)
   var sums: Samples = [0.0; block_size + width]
-  block.sum_terms(angle.terms, edit sums)
+  block.add_terms(angle.terms, edit sums)
 
   bounds = Bounds { delta_t: sky.delta_t, reach: sky.reach, step }
   (terms_error, mean_error) = (bounds.terms_error(angle.terms), bounds.line_error(angle.mean))

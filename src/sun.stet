@@ -190,7 +190,7 @@ inline fn Sun.sample(
   edit wests: Samples,
 ) {
   block = Block(@sky.delta_t, start, seconds_per_day, count)
-  block.sum_terms(@sky.sun.terms, edit levels)
+  block.add_terms(@sky.sun.terms, edit levels)
   (mean, obliquity) = (block.line(@sky.sun.mean), block.line(@sky.obliquity))
   Site { place, sin_latitude, cos_latitude, sin_horizon } = @site
 
