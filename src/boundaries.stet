@@ -39,7 +39,7 @@ pub fn Moon.new(sky: Formulas) -> Moon {
 // moon. The timeline covers at least the period.
 pub fn Moon.lunar_days(self, period: Span) -> Timeline {
   (first, count) = numbers_covering(@motion, tithi_degrees, period)
-  var found = List.filled(count.round_up(width), 0), doubts = Doubts {}
+  var found = List.filled(count.round_up(curves.width), 0), doubts = Doubts {}
   for at in 0..count by block_size {
     @solve_block(first, at, min(block_size, count - at), edit found, edit doubts)
   }
@@ -110,28 +110,34 @@ simd fn Moon.solve_block(
   step = F64(@step)
   per_second = 1.0 / step
 
-  for row in 0..count.ceil_div(width) {
-    start = row * width
-    var centers = [0.0; width], values = [0.0; width], slopes = [0.0; width], bends = [0.0; width]
-    for k in 0..width {
-      position = F64(start) + F64(k)
-      var excess = stencil.polynomial(i => terms[start + k + i])
-      excess[0] += lead.at(position)
-      excess[1] += mean.slope
+  for row in 0..count.ceil_div(curves.width) {
+    start = row * curves.width
+    var centers = [0.0; curves.width]
+    var values = [0.0; curves.width]
+    var slopes = [0.0; curves.width]
+    var bends = [0.0; curves.width]
+    for half in 0..curves.width by width {
+      for lane in 0..width {
+        k = half + lane
+        position = F64(start + half) + F64(lane)
+        var excess = stencil.polynomial(i => terms[start + k + i])
+        excess[0] += lead.at(position)
+        excess[1] += mean.slope
 
-      // If the crossing is beyond the stencil's reach, this curve will miss it.
-      shift = (rough_root(excess) * step).round_half_even()
-      seconds = if shift.abs() <= step * stencil.reach { shift } else { 0.0 }
-      (value, slope, bend) = stencil.expand(excess, seconds * per_second)
-      centers[k] = position.mul_add(step, F64(center)) + seconds
-      values[k] = value
-      slopes[k] = slope * per_second
-      bends[k] = bend * (per_second * per_second)
+        // If the crossing is beyond the stencil's reach, this curve will miss it.
+        shift = (rough_root(excess) * step).round_half_even()
+        seconds = if shift.abs() <= step * stencil.reach { shift } else { 0.0 }
+        (value, slope, bend) = stencil.expand(excess, seconds * per_second)
+        centers[k] = position.mul_add(step, F64(center)) + seconds
+        values[k] = value
+        slopes[k] = slope * per_second
+        bends[k] = bend * (per_second * per_second)
+      }
     }
 
     Curves { centers, values, slopes, bends }.solve(
       @tolerance,
-      lanes.first_lanes(count - start),
+      curves.first_lanes(count - start),
       edit out,
       at + start,
       edit doubts,

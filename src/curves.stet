@@ -1,64 +1,123 @@
 // Bisects a short curve that stands in for the formulas near a crossing, one in each lane. Its
 // answer only counts if the curve clears its own error on both sides. Any other lane is left for
 // the formulas themselves, so every answer is the very second that they would give.
-import ./lanes { Row, row_of, width }
+import arrays
+import ./lanes { Row }
 import ./series { Instant }
 
+// Bisection is in single precision, which is plenty over so few seconds. It takes four vectors of
+// that to hide a step's delay.
+pub const width = 64
+pub type Numbers = [F64; width]
+
 // x seconds after the whole second at its center, a lane's curve is value + slope × x + bend × x².
-pub data Curves { centers: Row, values: Row, slopes: Row, bends: Row }
+pub data Curves { centers: Numbers, values: Numbers, slopes: Numbers, bends: Numbers }
 
 // There the formulas are within base + cubic × |x|³ of it.
 pub data Tolerance { base: F64, cubic: F64 }
 
-// A crossing is looked for within this many seconds of its curve's center.
-const reach = 256
+// Single precision loses less than this part of a curve's value and its rise.
+const rounding: F32 = 1e-6
+
+// A crossing is looked for within 256 seconds of its curve's center.
+const halvings = 9
 
 // The positions that the curves couldn't settle. A `close` one has its answer or the second before
 // it, and nothing is known of a `lost` one.
 pub data Doubts { close: List<Size> = [], lost: List<Size> = [] }
 
-inline fn Curves.at(self, x: Row) -> Row {
-  row_of(k => @bends[k].mul_add(x[k], @slopes[k]).mul_add(x[k], @values[k]))
-}
-
 // Finds the first whole second at which each lane's formulas aren't negative, given that they cross
-// zero once. The answers go at `out[first..]`, and only the lanes that have a bit in `wanted`
-// count.
+// zero once. The answers go at `out[first..]`, and only the `wanted` lanes count.
 pub inline fn Curves.solve(
   self,
   tolerance: Tolerance,
-  wanted: u32,
+  wanted: LaneSet,
   edit out: [Instant],
   first: Size,
   edit doubts: Doubts,
 ) {
   require first + width <= out.size
 
-  // Adding the tolerance gives the first second that may not be negative, and so the earlier of
-  // two.
-  seconds = lanes.bisect([-F64(reach); width], 2 * reach, x => {
-    found = @at(x)
-    row_of(k => found[k] + tolerance.base)
-  })
+  (values, slopes, bends) = (single(@values), single(@slopes), single(@bends))
+  (base, cubic) = (F32(tolerance.base), F32(tolerance.cubic))
 
-  found = @at(seconds)
-  var is_known: u32 = 0, is_sure: u32 = 0
-  for k in 0..width {
-    far = seconds[k].abs() + 1.0
-    error = (far * far).mul_add(far * tolerance.cubic, tolerance.base)
-    rise = (2.0 * @bends[k]).mul_add(seconds[k], @slopes[k])
-    (before, after) = (found[k] + @bends[k] - rise, found[k] + @bends[k] + rise)
-    is_known |= if (before < -error) & (after > error) { u32(1) << k } else { 0 }
-    is_sure |= if found[k] > error { u32(1) << k } else { 0 }
+  var half = F32(1 << (halvings - 1)), before = [-half; width]
+  for _ in 0..halvings {
+    for k in 0..width {
+      middle = before[k] + half
+      found = at(values[k], slopes[k], bends[k], middle)
+      before[k] = if found < 0.0 { middle } else { before[k] }
+    }
+
+    half *= 0.5
   }
 
-  for k in 0..width { out[first + k] = lanes.instant(@centers[k] + seconds[k]) }
-  lanes.push_positions(edit doubts.close, first, wanted & is_known & ~is_sure)
-  lanes.push_positions(edit doubts.lost, first, wanted & ~is_known)
+  var errors = [F32(0); width]
+  for k in 0..width {
+    far = before[k].abs() + 3.0
+    size = slopes[k].abs().mul_add(far, values[k].abs())
+    errors[k] = (far * far).mul_add(far * cubic, rounding.mul_add(size, base))
+
+    // If the curve is only just negative there, the answer may be that very second.
+    is_near = at(values[k], slopes[k], bends[k], before[k]) >= -errors[k]
+    before[k] -= if is_near { 1.0 } else { 0.0 }
+  }
+
+  is_early = lanes_where(k => at(values[k], slopes[k], bends[k], before[k]) < -errors[k])
+  is_sure = lanes_where(k => at(values[k], slopes[k], bends[k], before[k] + 1.0) > errors[k])
+  is_late = lanes_where(k => at(values[k], slopes[k], bends[k], before[k] + 2.0) > errors[k])
+  is_known = is_early & is_late
+
+  for k in 0..width { out[first + k] = whole(@centers[k] + F64(before[k] + 1.0)) }
+  push_positions(edit doubts.close, first, wanted & is_known & ~is_sure)
+  push_positions(edit doubts.lost, first, wanted & ~is_known)
+}
+
+inline fn single(numbers: Numbers) -> [F32; width] { arrays.map(numbers, number => F32(number)) }
+
+inline fn at(value: F32, slope: F32, bend: F32, x: F32) -> F32 {
+  bend.mul_add(x, slope).mul_add(x, value)
+}
+
+// Converts a whole number below 2^51 in a way that's vectorized. Adding 1.5 × 2^52 leaves it in the
+// low bits.
+inline fn whole(x: F64) -> Int {
+  shift = 6_755_399_441_055_744.0
+  Int.wrap((x + shift).bits() -% shift.bits())
+}
+
+// It has a bit for each lane.
+pub type LaneSet = u64
+
+// Each half is tested in a loop of its own, since 32 bits fit a vector of singles and 64 don't.
+pub inline fn lanes_where(holds: fn(Size) -> Bool) -> LaneSet {
+  var low: u32 = 0, high: u32 = 0
+  for k in 0..32 {
+    low |= if holds(k) { u32(1) << k } else { 0 }
+  }
+
+  for k in 0..32 {
+    high |= if holds(32 + k) { u32(1) << k } else { 0 }
+  }
+
+  u64(high) << 32 | u64(low)
+}
+
+pub inline fn first_lanes(count: Size) -> LaneSet {
+  if count < width { (u64(1) << count) - 1 } else { u64.max_value() }
+}
+
+// Adds the positions of some lanes, in a row that starts at position `first`.
+pub inline fn push_positions(edit list: List<Size>, first: Size, set: LaneSet) {
+  var left = set
+  while left != 0 {
+    list.push(first + left.trailing_zeros())
+    left &= left - 1
+  }
 }
 
 // Takes the last step of bisection on the formulas themselves, for a row of `close` positions.
 pub inline fn settle(positions: [Size], edit out: [Instant], excess: fn(Row) -> Row) {
-  found = excess(lanes.gather(positions, at => F64(out[at])))
-  for k, at in positions { out[at] += Int(found[k] < 0.0) }
+  found = excess(lanes.gather(positions, i => F64(out[i])))
+  for k, i in positions { out[i] += Int(found[k] < 0.0) }
 }

@@ -23,18 +23,6 @@ pub inline fn gather(positions: [Size], lane: fn(Size) -> F64) -> Row {
 
 pub fn positions(count: Size) -> List<Size> { List<Size>.filled_by(count, at => at) }
 
-// A set of lanes has a bit for each.
-pub inline fn first_lanes(count: Size) -> u32 { u32((1 << min(count, width)) - 1) }
-
-// Adds the positions of a set of lanes, in a row that starts at position `first`.
-pub inline fn push_positions(edit list: List<Size>, first: Size, set: u32) {
-  var left = set
-  while left != 0 {
-    list.push(first + left.trailing_zeros())
-    left &= left - 1
-  }
-}
-
 // Returns the sine of an angle in whole turns, to within 1e-13. The polynomial is a Chebyshev fit
 // over half a turn each way, which is quicker than folding into a quarter turn first.
 pub inline fn sine(turns: F64) -> F64 {

@@ -88,7 +88,8 @@ data Search { sign: F64, found: List<Instant>, doubts: Doubts = Doubts {}, gaps:
 pub fn Sun.days(self, first: Int, end: Int, wanted: [Checkpoint]) -> Days {
   count: Size = end - first
   signs: List<F64> = if wanted.all(at => at is :sunrise) { [1.0] } else { [1.0, -1.0] }
-  var searches = signs.map(sign => Search { sign, found: List.filled(count.round_up(width), 0) })
+  var searches =
+    signs.map(sign => Search { sign, found: List.filled(count.round_up(curves.width), 0) })
   for at in 0..count by block_size {
     @solve_block(first, at, min(block_size, count - at), edit searches)
   }
@@ -132,26 +133,31 @@ simd fn Sun.solve_block(self, first: Int, at: Size, count: Size, edit searches: 
   @sample(noon - seconds_per_day, count + 2, edit levels, edit meridians, edit wests)
 
   (clearance, first_noon) = (@clearance, F64(noon))
-  for row in 0..count.ceil_div(width) {
-    start = row * width
-    var crossing: u32 = 0, missing: u32 = 0, transits = [0.0; width], arcs = [0.0; width]
-    for k in 0..width {
+  for row in 0..count.ceil_div(curves.width) {
+    start = row * curves.width
+    var crossing: u64 = 0
+    var missing: u64 = 0
+    var transits = [F32(0); curves.width]
+    var arcs = [F32(0); curves.width]
+    for k in 0..curves.width {
       (level, meridian, west) =
         (levels[start + k + 1], meridians[start + k + 1], wests[start + k + 1])
       radius_squared = meridian.mul_add(meridian, west * west)
       (outer, inner) = (level.abs() + clearance, level.abs() - clearance)
-      crossing |= if outer * outer < radius_squared { u32(1) << k } else { 0 }
-      missing |= if inner * inner.abs() > radius_squared { u32(1) << k } else { 0 }
-      (transit, arc) = rough_day(F32(level), F32(meridian), F32(west))
-      (transits[k], arcs[k]) = (F64(transit), F64(arc))
+      crossing |= if outer * outer < radius_squared { u64(1) << k } else { 0 }
+      missing |= if inner * inner.abs() > radius_squared { u64(1) << k } else { 0 }
+      (transits[k], arcs[k]) = rough_day(F32(level), F32(meridian), F32(west))
     }
 
-    wanted = lanes.first_lanes(count - start)
+    wanted = curves.first_lanes(count - start)
     for edit search in searches {
       sign = search.sign
-      var centers = [0.0; width], values = [0.0; width], slopes = [0.0; width], bends = [0.0; width]
-      for k in 0..width {
-        guess = arcs[k].mul_add(-sign, transits[k]).round_half_even()
+      var centers = [0.0; curves.width]
+      var values = [0.0; curves.width]
+      var slopes = [0.0; curves.width]
+      var bends = [0.0; curves.width]
+      for k in 0..curves.width {
+        guess = F64(arcs[k].mul_add(F32(-sign), transits[k]).round_half_even())
         seconds = if guess.abs() < 0.6 * day_seconds { guess } else { 0.0 }
         x = seconds * (1.0 / day_seconds)
         (value, slope, bend) = height_near(
@@ -174,8 +180,8 @@ simd fn Sun.solve_block(self, first: Int, at: Size, count: Size, edit searches: 
         at + start,
         edit search.doubts,
       )
-      lanes.push_positions(edit search.gaps, at + start, wanted & missing)
-      lanes.push_positions(edit search.doubts.lost, at + start, wanted & ~(crossing | missing))
+      curves.push_positions(edit search.gaps, at + start, wanted & missing)
+      curves.push_positions(edit search.doubts.lost, at + start, wanted & ~(crossing | missing))
     }
   }
 }
