@@ -1,4 +1,5 @@
 // Everything that's solved for one temple and a batch of years.
+import cores
 import ./batch { Batch }
 import ./boundaries { Moon }
 import ./page { Page }
@@ -8,7 +9,7 @@ import ./names { MonthName, tithis_per_month }
 import ./observance { Marks, Reading }
 import ./series { Instant, seconds_per_day }
 import ./sun { Sun }
-import ./temple { Temple }
+import ./temple { Problem, Temple }
 import ./timeline { Span, Timeline }
 
 // What all the batches of a run share.
@@ -62,7 +63,24 @@ pub fn check_years(sky: Formulas, temple: Temple, from: Year, to: Year) {
     fail YearsNotCovered { first_year: sky.first_year, last_year: sky.last_year }
   }
 
-  for year in from..=to { temple.check_clock(year) }
+  // Thousands of years are worth sharing among the cores. The earliest problem is the one to
+  // report.
+  starts = List.filled_by((to - from) / years_per_check + 1, i => from + i * years_per_check)
+  problems =
+    cores.map(starts, start => clock_problem(temple, start, min(start + years_per_check - 1, to)))
+  for problem in problems {
+    if problem is some(found) { fail found }
+  }
+}
+
+const years_per_check = 500
+
+fn clock_problem(temple: Temple, from: Year, to: Year) -> Problem? {
+  for year in from..=to {
+    temple.check_clock(year) catch e { return e }
+  }
+
+  none
 }
 
 pub fn Almanac.new(observatory: Observatory, batch: Batch, scope: Scope) -> Almanac {

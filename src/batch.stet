@@ -7,8 +7,8 @@ import ./formulas { Year }
 pub data Batch { from: Year, to: Year, is_first: Bool = true } where from <= to
 
 // Longer batches waste less work on the months to each side, and shorter ones take less memory.
-const most_years = 12
-const most_entries = 2100
+const most_years = 8
+const most_entries = 1400
 
 pub fn split(from: Year, to: Year, entries_a_year: Size) -> List<Batch> {
   require from <= to

@@ -207,3 +207,16 @@ test "so it is for the slowest and fastest moons" (
   file = samples.temple_in(:london, months, 21_600, rules)
   with_tool(() => expect_plain_output(sky, file, year, year))
 }
+
+// Kiritimati's clocks went 40 minutes forward in 1979, which takes this place's noon past 16:00.
+test "the first year in which noon is far off is reported, before anything is printed"
+    with scenarios {
+  with_tool(() => {
+    write_file("sky", json.encode(samples.widened_formulas_file()))
+    write_file("temple", json.encode(samples.temple_at(1.87, 148.0, "Pacific/Kiritimati")))
+    expect run_command("sky temple --from 1400 --to 2500") == refusal(
+      1,
+      "longitude and time_zone put noon over four hours from 12:00 in 1980. West is negative",
+    )
+  })
+}
