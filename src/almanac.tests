@@ -4,9 +4,9 @@ import ./temple { TempleFile }
 
 fn Almanac.name_at(self, instant: Str) -> Text {
   dates = Calendar(@temple, @years)
-  var page = Page(dates, 0)
+  var page = Page(dates)
   @write_name(edit page, @tithis.number_at(at(instant)))
-  page.take_bytes().into_text_lossy()
+  page.finish().text().utf8_lossy()
 }
 
 // The middles of the six fortnights around the leap month of 2023.

@@ -2,7 +2,7 @@
 import hint
 import ./almanac { Almanac, Observatory, Scope, days_beside_tithi, longest_lunation }
 import ./batch { Batch }
-import ./page { Page }
+import ./page { Page, Sheet }
 import ./calendar { Calendar }
 import ./observance { Reading }
 import ./timeline { Span }
@@ -12,13 +12,13 @@ const day_line_bytes = 88
 const tithi_line_bytes = 112
 
 // This needs no almanac, since the moon plays no part in it.
-pub fn day_lines(observatory: Observatory, batch: Batch) -> List<u8> {
+pub fn day_lines(observatory: Observatory, batch: Batch, take sheet: Sheet) -> Sheet {
   temple = observatory.temple
   (first, end) = (temple.first_day_of(batch.from), temple.first_day_of(batch.to + 1))
   days = observatory.sun.days(first, end, [:sunrise, :sunset])
   span = Span { start: temple.place.mean_noon(first - 1), end: temple.place.mean_noon(end) }
   calendar = Calendar(temple, span)
-  var page = Page(calendar, (end - first) * day_line_bytes)
+  var page = Page(calendar, sheet, (end - first) * day_line_bytes)
   for day in first..end {
     page.add_day(page.date_of(day))
     if days.at(:sunrise).on(day) is some(at) {
@@ -38,10 +38,10 @@ pub fn day_lines(observatory: Observatory, batch: Batch) -> List<u8> {
     page.add("\n")
   }
 
-  page.take_bytes()
+  page.finish()
 }
 
-pub fn tithi_lines(observatory: Observatory, batch: Batch) -> List<u8> {
+pub fn tithi_lines(observatory: Observatory, batch: Batch, take sheet: Sheet) -> Sheet {
   // A lunar day's name depends on both ends of its lunation.
   scope = Scope {
     month_padding: longest_lunation,
@@ -60,7 +60,7 @@ pub fn tithi_lines(observatory: Observatory, batch: Batch) -> List<u8> {
   end = tithis.number_at(years.end - 1) + 1
 
   calendar = Calendar(almanac.temple, almanac.padded)
-  var page = Page(calendar, (end - first) * tithi_line_bytes), aside = Page(calendar, 0)
+  var page = Page(calendar, sheet, (end - first) * tithi_line_bytes), aside = Page(calendar)
   var start_time = page.stamp(tithis.start_of(first))
   for lunar_day in first..end {
     span = almanac.tithis.span(lunar_day)
@@ -80,7 +80,7 @@ pub fn tithi_lines(observatory: Observatory, batch: Batch) -> List<u8> {
     page.add("\n")
   }
 
-  page.take_bytes()
+  page.finish()
 }
 
 fn write_sunrises(edit page: Page, almanac: Almanac, tithi: Span) {

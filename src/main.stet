@@ -6,6 +6,7 @@ import ./almanac { Observatory }
 import ./batch { Batch }
 import ./formulas { Year }
 import ./listings
+import ./page { Sheet }
 import ./report { Tally }
 import ./temple
 
@@ -33,6 +34,14 @@ const reader_has_left: u8 = 141
 
 data Refused { message: Text }
 
+// Sheets that have been printed. Using them again keeps the cores' heaps from growing.
+type SpareSheets { sheets: List<Sheet> = [] }
+
+fn SpareSheets.get(edit self) -> Sheet { @sheets.pop() else Sheet.blank() }
+fn SpareSheets.put(edit self, take sheet: Sheet) { @sheets.push(sheet) }
+
+locked port Spares = SpareSheets { get, put }
+
 fn run(options: Options) {
   formulas_text = io.read(options.formulas.path())
   temple_text = io.read(options.temple.path())
@@ -50,26 +59,35 @@ fn run(options: Options) {
 
   // One core writes a finished page while the others work on later ones.
   observatory = Observatory(sky, here)
-  tally = cores.fold(
-    batches,
-    :in_order,
-    Tally {},
-    years => page_of(options.list, observatory, years),
-    (edit total, take page) => {
-      io.write_stdout(page.0)
-      total.add(page.1)
-    },
-  )
+  tally = with Spares = SpareSheets {} {
+    cores.fold(
+      batches,
+      :in_order,
+      Tally {},
+      years => page_of(options.list, observatory, years, Spares.get()),
+      (edit total, take page) => {
+        (sheet, counted) = take page
+        io.write_stdout(sheet.text())
+        total.add(counted)
+        Spares.put(sheet)
+      },
+    )
+  }
 
   if options.list is :festivals { io.write_stdout(tally.summary()) }
 }
 
 // Returns what's printed for a batch, and a count of any entries in it.
-fn page_of(listing: Listing, observatory: Observatory, years: Batch) -> (List<u8>, Tally) {
+fn page_of(
+  listing: Listing,
+  observatory: Observatory,
+  years: Batch,
+  take sheet: Sheet,
+) -> (Sheet, Tally) {
   match listing {
-    :festivals => report.entries(observatory, years)
-    :tithis => (listings.tithi_lines(observatory, years), Tally {})
-    :sunrises => (listings.day_lines(observatory, years), Tally {})
+    :festivals => report.entries(observatory, years, sheet)
+    :tithis => (listings.tithi_lines(observatory, years, sheet), Tally {})
+    :sunrises => (listings.day_lines(observatory, years, sheet), Tally {})
   }
 }
 

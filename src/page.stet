@@ -17,28 +17,38 @@ pub type Page {
   period: read Period,
 }
 
+// A finished page. Its memory can be used for another, with no need to clear it.
+pub type Sheet { bytes: List<u8> = [], size: Size = 0 }
+
+pub fn Sheet.blank() -> Sheet { Sheet {} }
+pub fn Sheet.text(self) -> [u8] { @bytes[..@size] }
+
 // A date's position in the calendar.
 pub type DateNumber = distinct Int
 
 // An instant that's ready to be written, perhaps more than once.
 pub type Stamp { date: DateNumber, clock: u64, blank: [u8; 16], size: ClockSize }
 
-// Room is zeroed a little at a time, so that it's still in the cache when it's written.
+// A page that runs out of room gets this many bytes to spare.
 const growth = 4096
 
 // Dates and times are put in blocks of 16 bytes, and no method puts more than this.
 const most_room = 80
 const date_size = 10
 
-pub inline fn Page.new(calendar: Calendar, expected_bytes: Size) -> Page {
-  var bytes = List<u8>()
-  bytes.reserve_exact(expected_bytes + growth)
+// Writes over a sheet, and makes it at least as large as the text is expected to be.
+pub inline fn Page.new(
+  calendar: Calendar,
+  take sheet: Sheet = Sheet {},
+  expected_bytes: Size = 0,
+) -> Page {
+  var bytes = sheet.bytes
+  if expected_bytes > bytes.size { bytes = List.filled(expected_bytes + growth, 0) }
   Page { bytes, size: 0, calendar, position: 0, period: calendar.periods[0] }
 }
 
-pub inline fn Page.take_bytes(edit self) -> List<u8> {
-  @bytes.truncate(replace(edit @size, 0))
-  @bytes.take()
+pub inline fn Page.finish(edit self) -> Sheet {
+  Sheet { bytes: @bytes.take(), size: replace(edit @size, 0) }
 }
 
 inline fn Page.make_room(edit self, size: Size) {

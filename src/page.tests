@@ -4,14 +4,14 @@ import ./samples
 import ./temple { Temple }
 import ./timeline { Span }
 
-fn Page.take_text(edit self) -> Text { @take_bytes().into_text_lossy() }
+fn Page.take_text(edit self) -> Text { @finish().text().utf8_lossy() }
 
 // Tries both ends of the years, the seconds on each side of each change, and a spread of others.
 fn expect_library_wording(zone_name: Str, from: Year, to: Year) {
   temple = Temple.of(samples.temple_at(0.0, 0.0, zone_name))
   span = Span { start: temple.start_of(from), end: temple.start_of(to + 1) }
   dates = Calendar(temple, span)
-  var page = Page(dates, 0)
+  var page = Page(dates)
   var instants = List.filled_by(51, i => span.start + (span.end - span.start) * i / 50)
   var last = Moment.from_seconds(span.start)
   while temple.zone.next_change(last) is some(change) and change.seconds() < span.end {
@@ -64,8 +64,17 @@ test "every name that any zone's clocks have had fits" {
 test "a phrase of any length is written whole" (before: List<u8>, text: List<u8>) {
   temple = Temple.of(samples.temple_file())
   dates = Calendar(temple, Span { start: 0, end: 1 })
-  var page = Page(dates, 0)
+  var page = Page(dates)
   page.add(before)
   page.add_phrase(Phrase<4>.of(text))
-  expect page.take_bytes() == before + text
+  expect page.finish().text() == before + text
+}
+
+test "nothing shows through from a sheet's last use" (first: List<u8>, second: List<u8>) {
+  dates = Calendar(Temple.of(samples.temple_file()), Span { start: 0, end: 1 })
+  var page = Page(dates)
+  page.add(first)
+  page = Page(dates, page.finish())
+  page.add(second)
+  expect page.finish().text() == second
 }

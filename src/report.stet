@@ -1,7 +1,7 @@
 // Words the proposals and their reasons, for the priest to review.
 import ./almanac { Almanac, Observatory }
 import ./batch { Batch }
-import ./page { DateNumber, Page }
+import ./page { DateNumber, Page, Sheet }
 import ./calendar { Calendar }
 import ./daylight { Checkpoint }
 import ./names
@@ -41,12 +41,12 @@ pub fn Tally.summary(self) -> Text {
 }
 
 // Returns a batch's entries, and counts them.
-pub fn entries(observatory: Observatory, batch: Batch) -> (List<u8>, Tally) {
+pub fn entries(observatory: Observatory, batch: Batch, take sheet: Sheet) -> (Sheet, Tally) {
   almanac = Almanac(observatory, batch, planner.scope_for(observatory.temple))
   titles = almanac.temple.file.festivals.map(festival => Phrase<32>.of("  {festival.name}\n    "))
   expected_entries = almanac.temple.entries_a_year() * (batch.to - batch.from + 1)
   calendar = Calendar(almanac.temple, almanac.padded)
-  var page = Page(calendar, expected_entries * entry_bytes), aside = Page(calendar, 0)
+  var page = Page(calendar, sheet, expected_entries * entry_bytes), aside = Page(calendar)
   var tally = Tally {}
   planner.propose(almanac, entry => match entry {
     :settled(settled) => {
@@ -60,7 +60,7 @@ pub fn entries(observatory: Observatory, batch: Batch) -> (List<u8>, Tally) {
     }
   })
 
-  (page.take_bytes(), tally)
+  (page.finish(), tally)
 }
 
 // Entries are seldom longer than this on average, so a page seldom has to grow.

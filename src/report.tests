@@ -12,7 +12,7 @@ fn entries_of(
   sky: Formulas = samples.sample_formulas(),
 ) -> List<Text> {
   here = Temple.of(file) catch _ { panic("the test's temple is valid") }
-  text = entries(Observatory(sky, here), Batch { from, to }).0.into_text_lossy()
+  text = entries(Observatory(sky, here), Batch { from, to }, Sheet.blank()).0.text().utf8_lossy()
   var found = List<Text>()
   for entry in text.split_text("\n\n") {
     if not entry.is_empty() { found.push(entry) }
