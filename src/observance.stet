@@ -108,7 +108,10 @@ pub fn readings(span: Span, marks: Marks, margin: Margin) -> List<Reading> {
 // Returns the only reading of a span whose ends are both clear of the marks, as nearly all are. It
 // looks at a few marks from `near` - 2 on, and returns none if those don't show that.
 pub inline fn Marks.clear_reading(self, span: Span, margin: Margin, near: Int) -> Reading? {
-  tested claim if result is some(reading) { readings(span, self, margin) == [reading] }
+  claim if result is some(reading) {
+    is_surely_next(self, span.start, margin, reading.first)
+      and is_surely_next(self, span.end, margin, reading.end)
+  }
 
   (times, at) = (@times, near - @first)
   if not 2 <= at < times.size - 3 { return none }
@@ -118,6 +121,10 @@ pub inline fn Marks.clear_reading(self, span: Span, margin: Margin, near: Int) -
     and span.start + margin < times[first]
     and times[end - 1] < span.end - margin
     and span.end + margin < times[end]
+  proof count_cuts(times, span.start - margin)
+  proof count_cuts(times, span.start + margin + 1)
+  proof count_cuts(times, span.end - margin)
+  proof count_cuts(times, span.end + margin + 1)
   if is_clear { Reading { first: @first + first, end: @first + end } } else { none }
 }
 

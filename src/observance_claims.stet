@@ -64,6 +64,28 @@ pub proof fn a_clear_case_is_settled(rule: Rule, span: Span, marks: Marks, margi
   prove readings(span, marks, margin).has(Reading { first, end })
 }
 
+// The shortcut for clear cases gives the only reading that the long way would. Wherever the
+// boundaries really are within the margin, that's the true one.
+pub proof fn a_clear_reading_is_the_only_one(
+  span: Span,
+  marks: Marks,
+  margin: Margin,
+  near: Int,
+  real: Span,
+) {
+  require (real.start - span.start).abs() <= margin and (real.end - span.end).abs() <= margin
+
+  claim if marks.clear_reading(span, margin, near) is some(clear) {
+    readings(span, marks, margin).has(clear)
+      and every reading in readings(span, marks, margin) { reading == clear }
+  }
+
+  claim if marks.clear_reading(span, margin, near) is some(clear) {
+    clear.first == first_mark_from(marks, real.start)
+      and clear.end == first_mark_from(marks, real.end)
+  }
+}
+
 proof fn count_cuts(times: [Instant], instant: Int) {
   require times.is_sorted()
 
@@ -81,6 +103,12 @@ spec fn first_mark_from(marks: Marks, instant: Int) -> Int {
 // Whether a mark could be the first one from a boundary on, given the margin.
 spec fn could_be_next(marks: Marks, boundary: Int, margin: Int, mark: Int) -> Bool {
   first_mark_from(marks, boundary - margin) <= mark <= first_mark_from(marks, boundary + margin + 1)
+}
+
+// Whether it's the only one that could be.
+spec fn is_surely_next(marks: Marks, boundary: Int, margin: Int, mark: Int) -> Bool {
+  first_mark_from(marks, boundary - margin) == mark
+    and first_mark_from(marks, boundary + margin + 1) == mark
 }
 
 // Whether an outcome has what the rule says of a span that holds the marks `first..end`.
