@@ -122,9 +122,7 @@ pub inline fn Marks.clear_reading(self, span: Span, margin: Margin, near: Int) -
     and times[end - 1] < span.end - margin
     and span.end + margin < times[end]
   proof count_cuts(times, span.start - margin)
-  proof count_cuts(times, span.start + margin + 1)
   proof count_cuts(times, span.end - margin)
-  proof count_cuts(times, span.end + margin + 1)
   if is_clear { Reading { first: @first + first, end: @first + end } } else { none }
 }
 
