@@ -116,6 +116,8 @@ simd fn Moon.solve_block(
     var values = [0.0; curves.width]
     var slopes = [0.0; curves.width]
     var bends = [0.0; curves.width]
+
+    // In one loop of 64, the compiler gives up on vectorizing this.
     for half in 0..curves.width by width {
       for lane in 0..width {
         k = half + lane

@@ -1,6 +1,5 @@
 // The dates and clock changes of a batch of years. It asks the time zone once for each change, and
 // spells each date once.
-import arrays
 import time { Date }
 import ./series { Instant, seconds_per_day }
 import ./temple { Temple }
@@ -25,17 +24,23 @@ pub data Period {
 // The time zone data is built in, and a test shows that all its names fit.
 pub type ClockSize = Int where 0 <= it <= 16
 
-fn word_of(text: Str) -> u64 { text.bytes.load_le64_padded() }
-
 // Texts of up to eight bytes, which are put together by shifting them into place.
-const pair_words: [u64; 100] = arrays.filled_by(n => word_of(n.zero_pad(2)))
+fn words_of<n>(text_of: fn(Int) -> Text) -> [u64; n] {
+  var words = [u64(0); n]
+  for i in 0..n { words[i] = text_of(i).bytes.load_le64_padded() }
+  words
+}
 
-// The second halves of a month's dates, for each weekday that it can start on. Thursday comes
-// first, as in 1970.
-const month_words: [[u64; 31]; 7] = arrays.filled_by(first => arrays.filled_by(day => {
-  weekday = ["Thu", "Fri", "Sat", "Sun", "Mon", "Tue", "Wed"][(first + day) % 7]
-  word_of("{(day + 1).zero_pad(2)} {weekday}  ")
-}))
+const pair_words = words_of<100>(n => n.zero_pad(2))
+const minute_words = words_of<1440>(n => "{(n / 60).zero_pad(2)}:{(n % 60).zero_pad(2)}:")
+
+// Thursday comes first, as in 1970.
+const weekdays: [Str; 7] = ["Thu", "Fri", "Sat", "Sun", "Mon", "Tue", "Wed"]
+
+// The second halves of a month's dates, for each weekday that it can start on.
+const month_words: List<[u64; 31]> = List.filled_by(7, first => {
+  words_of<31>(day => "{(day + 1).zero_pad(2)} {weekdays[(first + day) % 7]}  ")
+})
 
 // Covers every instant in the span, and the solar days that they're in.
 pub fn Calendar.new(temple: Temple, span: Span) -> Calendar {
@@ -86,13 +91,8 @@ fn date_texts(first: Int, end: Int) -> List<DateText> {
   texts
 }
 
-const second_words: [u64; 60] = arrays.filled_by(n => word_of(n.zero_pad(2)) << 48)
-
-const minute_words: [u64; 1440] =
-  arrays.filled_by(n => word_of("{(n / 60).zero_pad(2)}:{(n % 60).zero_pad(2)}:"))
-
 // The eight bytes of a time of day, such as "07:32:10".
 pub inline fn clock_word(second: u32) -> u64 {
   minute = second / 60
-  minute_words[minute] | second_words[second - minute * 60]
+  minute_words[minute] | pair_words[second - minute * 60] << 48
 }

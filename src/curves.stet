@@ -1,7 +1,6 @@
 // Bisects a short curve that stands in for the formulas near a crossing, one in each lane. Its
 // answer only counts if the curve clears its own error on both sides. Any other lane is left for
 // the formulas themselves, so every answer is the very second that they would give.
-import arrays
 import ./lanes { Row }
 import ./series { Instant }
 
@@ -73,7 +72,11 @@ pub inline fn Curves.solve(
   push_positions(edit doubts.lost, first, wanted & ~is_known)
 }
 
-inline fn single(numbers: Numbers) -> [F32; width] { arrays.map(numbers, number => F32(number)) }
+inline fn single(numbers: Numbers) -> [F32; width] {
+  var singles = [F32(0); width]
+  for k in 0..width { singles[k] = F32(numbers[k]) }
+  singles
+}
 
 inline fn at(value: F32, slope: F32, bend: F32, x: F32) -> F32 {
   bend.mul_add(x, slope).mul_add(x, value)
@@ -83,7 +86,7 @@ inline fn at(value: F32, slope: F32, bend: F32, x: F32) -> F32 {
 // low bits.
 inline fn whole(x: F64) -> Int {
   shift = 6_755_399_441_055_744.0
-  Int.wrap((x + shift).bits() -% shift.bits())
+  Int((x + shift).bits()) - Int(shift.bits())
 }
 
 // It has a bit for each lane.

@@ -1,14 +1,10 @@
-import arrays
 import ./lanes { row_of }
 
 // Solves straight lines that cross zero at 1,000 s and so many more.
 fn solved(crossings: [F64], tolerance: Tolerance) -> (List<Instant>, Doubts) {
-  curves = Curves {
-    centers: [1000.0; width],
-    values: arrays.filled_by(k => -(crossings.get(k) else 0.0)),
-    slopes: [1.0; width],
-    bends: [0.0; width],
-  }
+  var values = [0.0; width]
+  for k, crossing in crossings { values[k] = -crossing }
+  curves = Curves { centers: [1000.0; width], values, slopes: [1.0; width], bends: [0.0; width] }
 
   var found = List.filled(width, 0), doubts = Doubts {}
   curves.solve(tolerance, first_lanes(crossings.size), edit found, 0, edit doubts)

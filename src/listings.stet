@@ -1,5 +1,4 @@
 // The tables that the priest can check a proposal against.
-import hint
 import ./almanac { Almanac, Observatory, Scope, days_beside_tithi, longest_lunation }
 import ./batch { Batch }
 import ./page { Page, Sheet }
@@ -84,7 +83,6 @@ pub fn tithi_lines(observatory: Observatory, batch: Batch, take sheet: Sheet) ->
 }
 
 fn write_sunrises(edit page: Page, almanac: Almanac, tithi: Span) {
-  hint.no_inline()
   sunrises = almanac.checkpoints_around(tithi, :sunrise) catch e {
     page.add("the sun doesn't rise on ")
     return page.add_date(page.date_of(e.number))

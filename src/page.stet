@@ -2,7 +2,6 @@
 //
 // Every method is inlined, so that a page stays in registers. That only lasts while it's never
 // passed to a function that isn't inlined, so rare lines are worded on a second page, and moved.
-import hint
 import ./calendar { Calendar, ClockSize, Period }
 import ./phrase { Phrase }
 import ./series { Instant, seconds_per_day }
@@ -52,10 +51,7 @@ pub inline fn Page.finish(edit self) -> Sheet {
 }
 
 inline fn Page.make_room(edit self, size: Size) {
-  if @size + size > @bytes.size {
-    hint.cold_path()
-    @bytes.grow_to(@size + size + growth, 0)
-  }
+  if @size + size > @bytes.size { @bytes.grow_to(@size + size + growth, 0) }
 }
 
 // Writes a whole block in room that has been made, and keeps `size` bytes of it.
@@ -72,10 +68,7 @@ pub inline fn Page.add(edit self, text: [u8]) {
 pub inline fn Page.add_phrase<n>(edit self, phrase: Phrase<n>) {
   @make_room(n)
   @put(phrase.head, phrase.head_size)
-  if not phrase.rest.is_empty() {
-    hint.cold_path()
-    @add(phrase.rest)
-  }
+  if not phrase.rest.is_empty() { @add(phrase.rest) }
 }
 
 pub inline fn Page.move_from(edit self, edit other: Page) {
@@ -86,7 +79,6 @@ pub inline fn Page.move_from(edit self, edit other: Page) {
 // Returns the seconds on the clock since the calendar's first date began.
 inline fn Page.local(edit self, instant: Instant) -> Size {
   while not @period.start <= instant < @period.end {
-    hint.cold_path()
     @position += if instant < @period.start { -1 } else { 1 }
     @period = @calendar.periods[@position]
   }

@@ -9,13 +9,12 @@
 //
 //     level = sin(latitude) sin(ε) sin(λ) - sin(horizon)
 //     meridian + i × west = cos(latitude) exp(-iτ) (cos²(ε/2) + sin²(ε/2) exp(2iλ))
-import arrays
 import math { tau }
-import ./curves { Curves, Doubts, Tolerance }
+import ./curves { Curves, Doubts, LaneSet, Tolerance }
 import ./daylight { Checkpoint, Days, Place, Times }
 import ./formulas { Formulas }
 import ./horizon { Site }
-import ./lanes { Row, cosine, row_of, sine, width }
+import ./lanes { cosine, sine, width }
 import ./observance { Marks }
 import ./sampling { Block, Bounds, Samples, block_size }
 import ./series { Instant, seconds_per_day }
@@ -44,7 +43,7 @@ pub fn Sun.new(sky: Formulas, place: Place) -> Sun {
     + bounds.line_error(sky.obliquity)
   base = degrees.to_radians() + third * parabola_error + rounding_error
 
-  // With a clearance of 1.3 × first, the earth's turn outruns the drift wherever the height is 0.
+  // Any clearance over 1.3 × first lets the earth's turn outrun the drift wherever the height is 0.
   Sun {
     sky,
     site,
@@ -55,13 +54,14 @@ pub fn Sun.new(sky: Formulas, place: Place) -> Sun {
 
 // Bounds the first and third derivatives, in days, of the height at a fixed hour of the day.
 fn drift_bounds(sky: Formulas, site: Site, bounds: Bounds) -> (F64, F64) {
-  [lead, lead_second, lead_third] =
-    arrays.map([1, 2, 3], order => bounds.derivative(sky.sun.terms, order).to_radians())
+  lead = bounds.derivative(sky.sun.terms, 1).to_radians()
+  lead_second = bounds.derivative(sky.sun.terms, 2).to_radians()
+  lead_third = bounds.derivative(sky.sun.terms, 3).to_radians()
   (mean, tilting) =
     (bounds.slope(sky.sun.mean).to_radians(), bounds.slope(sky.obliquity).to_radians())
 
-  // Each part is a wave, times a function of ε. These are the largest that the functions get at
-  // 27°.
+  // Each part is a wave, times a function of ε. Here are its share of the height, the largest that
+  // the function gets, and the wave's fastest speed.
   waves = [
     (site.sin_latitude.abs(), 0.46, lead + mean),
     (site.cos_latitude.abs(), 1.0, lead),
@@ -70,12 +70,11 @@ fn drift_bounds(sky: Formulas, site: Site, bounds: Bounds) -> (F64, F64) {
 
   var first = 0.0, third = 0.0
   for (weight, size, speed) in waves {
-    [steady, tilted] = arrays.map(
-      [speed, speed + tilting],
-      rate => lead_third + 3.0 * rate * lead_second + rate.powi(3),
-    )
+    // The first is the wave's own third derivative, and the second is what the change in ε adds.
+    steady = lead_third + 3.0 * speed * lead_second + speed.powi(3)
+    tilted = 3.0 * tilting * lead_second + (speed + tilting).powi(3) - speed.powi(3)
     first += weight * (size * speed + tilting)
-    third += weight * (size * steady + (tilted - steady))
+    third += weight * (size * steady + tilted)
   }
 
   (first, third)
@@ -135,10 +134,8 @@ simd fn Sun.solve_block(self, first: Int, at: Size, count: Size, edit searches: 
   (clearance, first_noon) = (@clearance, F64(noon))
   for row in 0..count.ceil_div(curves.width) {
     start = row * curves.width
-    var crossing: u64 = 0
-    var missing: u64 = 0
-    var transits = [F32(0); curves.width]
-    var arcs = [F32(0); curves.width]
+    var crossing: LaneSet = 0, missing: LaneSet = 0
+    var transits = [F32(0); curves.width], arcs = [F32(0); curves.width]
     for k in 0..curves.width {
       (level, meridian, west) =
         (levels[start + k + 1], meridians[start + k + 1], wests[start + k + 1])
