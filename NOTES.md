@@ -18,7 +18,10 @@
 4. A case that the committee's rules don't cover is left for them to decide. The program has no
    default rule of its own.
 5. No festival is silently left out, and its date doesn't depend on which years were asked for.
-6. Formulas or rules that the program can't follow are refused, with the reason.
+6. Formulas or rules that the program can't follow are refused, with the reason, before anything is
+   printed.
+7. A shortcut changes no answer. Every boundary and sunrise is the second that bisection on the
+   formulas themselves gives, and how the years are split among the cores changes no byte.
 
 ## Other rules that a user would notice
 - Times are whole seconds. A boundary is the first second of its lunar day, and one in the same

@@ -22,7 +22,19 @@ The last two print tables to check a proposal against. The first prints entries 
         Or it holds at sunrise on 2034-11-22 (07:13:34 EST).
 
 It exits with 0 even if some entries are flagged, with 1 if it refuses a file or the years, and with
-2 for a wrong command line or a file that it can't read. A century takes about 0.03 s on four cores.
+2 for a wrong command line or a file that it can't read.
+
+## Speed
+On four cores, a century of 60 observances takes about 4 ms. All 9,996 years take 0.05 to 0.1 s for
+any of the three lists, or as long as it takes to write their 300 MB, and about 10 MB of memory.
+`bench/load.py tmp/panchang` times that.
+
+The years are solved and printed in batches. The formulas are sampled once for each day and lunar
+day, and each lane bisects a short curve through those samples. Its second only counts if the curve
+clears a bound on its own error on both sides. The few that don't, and the days that lead into and
+out of polar night and day, are bisected on the formulas themselves. So the curves change no answer.
+Formulas with a sizable term that repeats every day or two defeat them, and take over a second for
+all the years.
 
 ## The temple's file
 Start from [examples/pittsburgh.json](examples/pittsburgh.json). Its rules are only an illustration.
@@ -76,12 +88,17 @@ For sidereal formulas, add the ayanamsa to both means, or the sunrises will be w
 - If a lunar day holds at any of the sunrises around it, a single date is only chosen if it holds at
   that one, even if its boundaries are off by the margin.
 - A lunar day that holds at one sunrise, with no boundary near any, gets that date with no flag.
+- Those three are about the rule in full. Most lunar days and months take a shortcut, which finds
+  the sunrises or new moons that they hold. Whenever it gives an answer, that's the only one that's
+  possible within the margin, and the only one that the full rule would consider.
 
-**Only tested:** the solving itself, gathering the sunrises around a lunar day, finding each
-festival's lunar day and month, naming, and all that's printed. Boundaries and sunrises have to
-match a plain version's to the second. The printed dates and flags have to match its own too, for
-generated temples and rules. The sample formulas are compared with a few well-known eclipse times,
-sunrises and festival dates.
+**Only tested:** the solving itself and the curves' error bounds, gathering the sunrises around a
+lunar day, finding each festival's lunar day and month, making an entry from the shortcut's answer,
+joining the batches, naming, and all that's printed. Boundaries and sunrises have to match a plain
+version's to the second, and for generated formulas, those that bisection finds without curves. The
+printed dates and flags have to match the plain version's too, for generated temples and rules, and
+every printed byte has to match a plain wording that uses no shortcut and no batches.
+The sample formulas are compared with a few well-known eclipse times, sunrises and festival dates.
 
 **Checked on every run:** that the formulas make the moon gain on the sun at all times, so that
 bisection has just one boundary to find.

@@ -1,6 +1,6 @@
 #!/bin/sh
-# Runs the built program on every year that it accepts. That takes about ten seconds on an optimized
-# build, and minutes on a development one.
+# Runs the built program on every year that it accepts. That takes a few seconds on an optimized
+# build, and longer on a development one.
 set -eu
 
 examples=$(dirname "$0")/../examples
