@@ -22,7 +22,8 @@ pub data Rule { if_twice: Pick?, if_missed: Pick? }
 // The times of mark `first` and those after it, in order. They have to reach past both ends of a
 // span and its margin.
 pub data Marks { first: Int, times: List<Instant> }
-  where times.is_sorted() and first <= Int.max_value() - times.size
+  where Int.min_value() < first < Int.max_value() - times.size
+    and every i in 1..times.size { times[i - 1] < times[i] }
 
 // One way that things may stand: the span holds the marks `first..end`. If that's none of them, it
 // lies just before mark `first`.
@@ -127,6 +128,14 @@ pub inline fn Marks.clear_reading(self, span: Span, margin: Margin, near: Int) -
 }
 
 pub fn Rule.apply(self, reading: Reading) -> Ruling {
+  claim if reading.first <= reading.end {
+    (earliest, latest) = answer(self, reading.first, reading.end)
+    match result {
+      :chosen(mark) => earliest == mark and mark == latest
+      :open(from, to) => from == earliest and to == latest and from < to
+    }
+  }
+
   match reading.end - reading.first {
     0 => choose(@if_missed, reading.first - 1, reading.first)
     1 => :chosen(reading.first)
@@ -144,27 +153,36 @@ fn choose(pick: Pick?, earlier: Int, later: Int) -> Ruling {
 }
 
 pub fn Rule.decide(self, span: Span, marks: Marks, margin: Margin) -> Outcome {
-  @outcome_of(readings(span, marks, margin))
+  claim is_outcome(result, self, leeway(marks, span.start, span.end, margin))
+
+  possible = readings(span, marks, margin)
+  spec room = leeway(marks, span.start, span.end, margin)
+  prove possible.has(Reading { first: room.low_first, end: room.low_end })
+  @outcome_of(possible)
 }
 
 fn Rule.outcome_of(self, possible: [Reading]) -> Outcome {
   proved require every reading in possible { reading.first <= reading.end }
 
-  claim every reading in possible { allows(result, self, reading.first, reading.end) }
-  claim every reading in possible {
-    if every other in possible { other == reading } and reading.end == reading.first + 1 {
-      result.settled() == reading.first
-    }
+  claim every mark: Int {
+    result.options.has(mark) == any r in possible { offers(self, r.first, r.end, mark) }
   }
 
-  claim result.is_close == any reading in possible { @apply(reading) != @apply(possible[0]) }
+  claim result.is_open == any r in possible { not covers(self, r.first, r.end) }
+  claim result.is_close == any r in possible {
+    answer(self, r.first, r.end) != answer(self, possible[0].first, possible[0].end)
+  }
+
+  claim has_no_repeats(result.options)
 
   var outcome = Outcome {}
   for at, reading in possible {
-    invariant every i in 0..at { allows(outcome, self, possible[i].first, possible[i].end) }
-    invariant if every other in possible { other == possible[0] and other.end == other.first + 1 } {
-      not outcome.is_open and outcome.options.size == min(at, 1)
+    invariant every mark: Int {
+      outcome.options.has(mark) == any r in possible[..at] { offers(self, r.first, r.end, mark) }
     }
+
+    invariant outcome.is_open == any r in possible[..at] { not covers(self, r.first, r.end) }
+    invariant has_no_repeats(outcome.options)
 
     match @apply(reading) {
       :chosen(mark) => outcome.offer(mark)
@@ -181,6 +199,7 @@ fn Outcome.offer(edit self, mark: Int) {
     @options.has(other) == (other == mark or (old @options).has(other))
   }
 
+  claim if has_no_repeats(old @options) { has_no_repeats(@options) }
   claim @is_open == old @is_open and @is_close == old @is_close
 
   @options.push_unique(mark)
@@ -191,6 +210,7 @@ pub fn Outcome.leave_open(edit self, earliest: Int, latest: Int) {
     @options.has(mark) == (earliest <= mark <= latest or (old @options).has(mark))
   }
 
+  claim if has_no_repeats(old @options) { has_no_repeats(@options) }
   claim @is_open and @is_close == old @is_close
 
   for next in earliest..latest + 1 {
@@ -198,6 +218,7 @@ pub fn Outcome.leave_open(edit self, earliest: Int, latest: Int) {
       @options.has(mark) == (earliest <= mark < next or (old @options).has(mark))
     }
 
+    invariant if has_no_repeats(old @options) { has_no_repeats(@options) }
     invariant @is_close == old @is_close
 
     @offer(next)
@@ -211,6 +232,7 @@ pub fn Outcome.include(edit self, other: Outcome) {
     @options.has(mark) == (other.options.has(mark) or (old @options).has(mark))
   }
 
+  claim if has_no_repeats(old @options) { has_no_repeats(@options) }
   claim @is_open == (other.is_open or old @is_open)
   claim @is_close == (other.is_close or old @is_close)
 

@@ -1,6 +1,81 @@
 // What the priest can rely on, for any rule, any span and any marks.
 part of observance
 
+// The first and last marks that a rule offers for a span that holds the marks `first..end`. They
+// differ if it leaves the choice to the committee.
+pub spec fn answer(rule: Rule, first: Int, end: Int) -> (Int, Int) {
+  if end != first and end != first + 2 { return (first, end - 1) }
+
+  pick = if end == first { rule.if_missed } else { rule.if_twice }
+  (earlier, later) = if end == first { (first - 1, first) } else { (first, first + 1) }
+  match pick {
+    some(:earlier) => (earlier, earlier)
+    some(:later) => (later, later)
+    none => (earlier, later)
+  }
+}
+
+pub spec fn offers(rule: Rule, first: Int, end: Int, mark: Int) -> Bool {
+  answer(rule, first, end).0 <= mark <= answer(rule, first, end).1
+}
+
+pub spec fn covers(rule: Rule, first: Int, end: Int) -> Bool {
+  answer(rule, first, end).0 == answer(rule, first, end).1
+}
+
+// What the margin leaves in doubt: the lowest and highest numbers that a span's first mark could
+// have, and the same for the first mark after it.
+pub spec data Leeway { low_first: Int, high_first: Int, low_end: Int, high_end: Int }
+
+pub spec fn leeway(marks: Marks, start: Int, end: Int, margin: Int) -> Leeway {
+  Leeway {
+    low_first: first_mark_from(marks, start - margin),
+    high_first: first_mark_from(marks, start + margin + 1),
+    low_end: first_mark_from(marks, end - margin),
+    high_end: first_mark_from(marks, end + margin + 1),
+  }
+}
+
+spec fn is_possible(room: Leeway, first: Int, end: Int) -> Bool {
+  room.low_first <= first <= room.high_first
+    and room.low_end <= end <= room.high_end
+    and first <= end
+}
+
+pub spec fn could_choose(rule: Rule, room: Leeway, mark: Int) -> Bool {
+  any first in room.low_first..=room.high_first {
+    any end in room.low_end..=room.high_end { first <= end and offers(rule, first, end, mark) }
+  }
+}
+
+pub spec fn could_be_open(rule: Rule, room: Leeway) -> Bool {
+  any first in room.low_first..=room.high_first {
+    any end in room.low_end..=room.high_end { first <= end and not covers(rule, first, end) }
+  }
+}
+
+pub spec fn could_change(rule: Rule, room: Leeway) -> Bool {
+  any first in room.low_first..=room.high_first {
+    any end in room.low_end..=room.high_end {
+      first <= end and answer(rule, first, end) != answer(rule, room.low_first, room.low_end)
+    }
+  }
+}
+
+// Whether an outcome has just the marks that are possible, and just the flags that are due.
+pub spec fn is_outcome(outcome: Outcome, rule: Rule, room: Leeway) -> Bool {
+  (every mark: Int { outcome.options.has(mark) == could_choose(rule, room, mark) })
+    and has_no_repeats(outcome.options)
+    and outcome.is_open == could_be_open(rule, room)
+    and outcome.is_close == could_change(rule, room)
+}
+
+pub spec fn has_no_repeats(numbers: [Int]) -> Bool {
+  every j in 0..numbers.size {
+    every i in 0..j { numbers[i] != numbers[j] }
+  }
+}
+
 // Wherever the boundaries really are within the margin, the rule's answer there is among the
 // options. And if the rule has no answer there, the outcome is left open.
 pub proof fn no_possible_answer_is_hidden(
@@ -20,8 +95,9 @@ pub proof fn no_possible_answer_is_hidden(
   )
 
   (first, end) = (first_mark_from(marks, real.start), first_mark_from(marks, real.end))
-  prove could_be_next(marks, span.start, margin, first)
-  prove could_be_next(marks, span.end, margin, end)
+  prove is_possible(leeway(marks, span.start, span.end, margin), first, end)
+  prove could_choose(rule, leeway(marks, span.start, span.end, margin), answer(rule, first, end).0)
+  prove could_choose(rule, leeway(marks, span.start, span.end, margin), answer(rule, first, end).1)
 }
 
 // The harm to avoid is a confident date on which the lunar day doesn't hold, although there's a day
@@ -43,25 +119,105 @@ pub proof fn a_settled_mark_is_in_the_span(
 
   no_possible_answer_is_hidden(rule, span, marks, margin, real)
   count_cuts(marks.times, real.start)
+  count_cuts(marks.times, real.end)
+  (first, end) = (first_mark_from(marks, real.start), first_mark_from(marks, real.end))
+  prove first < end
+  prove if rule.decide(span, marks, margin).settled() == mark { first <= mark < end }
 }
 
-// Flagging everything would be safe, and useless.
+// Each option is the rule's answer for some place that the boundaries could really be. The extra
+// second is for a boundary in the same second as a mark, which could be on either side of it.
+pub proof fn each_option_is_possible(
+  rule: Rule,
+  span: Span,
+  marks: Marks,
+  margin: Margin,
+  mark: Int,
+) {
+  claim if rule.decide(span, marks, margin).options.has(mark) {
+    any start in span.start - margin..=span.start + margin + 1 {
+      any end in span.end - margin..=span.end + margin + 1 {
+        offers(rule, first_mark_from(marks, start), first_mark_from(marks, end), mark)
+      }
+    }
+  }
+
+  room = leeway(marks, span.start, span.end, margin)
+  prove every first: Int, end: Int {
+    if is_possible(room, first, end) and offers(rule, first, end, mark) {
+      any s in span.start - margin..=span.start + margin + 1 {
+        any e in span.end - margin..=span.end + margin + 1 {
+          offers(rule, first_mark_from(marks, s), first_mark_from(marks, e), mark)
+        }
+      }
+    }
+  } by {
+    is_next_somewhere(marks, span.start - margin, span.start + margin + 1, first)
+    is_next_somewhere(marks, span.end - margin, span.end + margin + 1, end)
+  }
+}
+
+proof fn is_next_somewhere(marks: Marks, from: Int, to: Int, mark: Int) {
+  require from <= to and first_mark_from(marks, from) <= mark <= first_mark_from(marks, to)
+
+  claim any instant in from..=to { first_mark_from(marks, instant) == mark }
+
+  if mark > first_mark_from(marks, from) {
+    instant = marks.times[mark - 1 - marks.first] + 1
+    count_cuts(marks.times, from)
+    count_cuts(marks.times, to)
+    count_cuts(marks.times, instant)
+    prove first_mark_from(marks, instant) == mark
+  }
+}
+
+// If an error within the margin could change the answer, that's flagged, and no mark is proposed.
+pub proof fn a_close_call_is_flagged(
+  rule: Rule,
+  span: Span,
+  marks: Marks,
+  margin: Margin,
+  real: Span,
+) {
+  require (real.start - span.start).abs() <= margin and (real.end - span.end).abs() <= margin
+  require answer(rule, first_mark_from(marks, real.start), first_mark_from(marks, real.end))
+    != answer(rule, first_mark_from(marks, span.start), first_mark_from(marks, span.end))
+
+  claim rule.decide(span, marks, margin).is_close
+  claim rule.decide(span, marks, margin).settled() is none
+
+  room = leeway(marks, span.start, span.end, margin)
+  prove is_possible(room, first_mark_from(marks, real.start), first_mark_from(marks, real.end))
+  prove is_possible(room, first_mark_from(marks, span.start), first_mark_from(marks, span.end))
+}
+
+// Flagging everything would be safe, and useless. A clear case is never called close, and it's
+// settled if it holds one mark, or if `if_twice` or `if_missed` covers it.
 pub proof fn a_clear_case_is_settled(rule: Rule, span: Span, marks: Marks, margin: Margin) {
   require every time in marks.times {
     (time - span.start).abs() > margin and (time - span.end).abs() > margin
   }
 
-  require first_mark_from(marks, span.end) == first_mark_from(marks, span.start) + 1
+  spec first = first_mark_from(marks, span.start)
+  spec count = first_mark_from(marks, span.end) - first
+  spec outcome = rule.decide(span, marks, margin)
 
-  claim rule.decide(span, marks, margin).settled() == first_mark_from(marks, span.start)
+  claim not outcome.is_close
+  claim if count == 1 { outcome.settled() == first }
+  claim if count == 2 and rule.if_twice is some(pick) {
+    outcome.settled() == if pick is :earlier { first } else { first + 1 }
+  }
+
+  claim if count == 0 and rule.if_missed is some(pick) {
+    outcome.settled() == if pick is :earlier { first - 1 } else { first }
+  }
 
   prove first_mark_from(marks, span.start - margin) == first_mark_from(marks, span.start)
   prove first_mark_from(marks, span.start + margin + 1) == first_mark_from(marks, span.start)
   prove first_mark_from(marks, span.end - margin) == first_mark_from(marks, span.end)
   prove first_mark_from(marks, span.end + margin + 1) == first_mark_from(marks, span.end)
-
-  (first, end) = (first_mark_from(marks, span.start), first_mark_from(marks, span.end))
-  prove readings(span, marks, margin).has(Reading { first, end })
+  prove is_possible(leeway(marks, span.start, span.end, margin), first, first + count)
+  prove outcome.options.has(answer(rule, first, first + count).0)
 }
 
 // The shortcut for clear cases gives the only reading that the long way would. Wherever the
@@ -87,7 +243,7 @@ pub proof fn a_clear_reading_is_the_only_one(
 }
 
 proof fn count_cuts(times: [Instant], instant: Int) {
-  require times.is_sorted()
+  require every i in 1..times.size { times[i - 1] < times[i] }
 
   claim every i, time in times {
     (time < instant) == (i < times.count(each => each < instant))
@@ -96,7 +252,7 @@ proof fn count_cuts(times: [Instant], instant: Int) {
   if times.size > 0 { count_cuts(times[..times.size - 1], instant) }
 }
 
-spec fn first_mark_from(marks: Marks, instant: Int) -> Int {
+pub spec fn first_mark_from(marks: Marks, instant: Int) -> Int {
   marks.first + marks.times.count(time => time < instant)
 }
 
