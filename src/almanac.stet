@@ -6,7 +6,7 @@ import ./page { Page }
 import ./daylight { Checkpoint, Days }
 import ./formulas { Formulas, Year }
 import ./names { MonthName, tithis_per_month }
-import ./observance { Marks, Reading }
+import ./observance { Leeway, Marks, Reading }
 import ./series { Instant, seconds_per_day }
 import ./sun { Sun }
 import ./temple { Problem, Temple }
@@ -129,33 +129,55 @@ pub fn Almanac.new_moon(self, lunation: Int) -> Instant {
   @tithis.start_of(lunation * tithis_per_month)
 }
 
-pub fn Almanac.lunation_at(self, instant: Instant) -> Int {
-  @tithis.number_at(instant).floor_div(tithis_per_month)
+// Which days' checkpoints a span of time could hold, of all that the almanac has.
+pub spec fn Almanac.day_leeway(self, start: Int, end: Int, checkpoint: Checkpoint) -> Leeway {
+  observance.leeway(@days.at(checkpoint).marks, start, end, @temple.file.tithi_margin_seconds)
 }
 
-pub fn Almanac.new_moons_around(self, solar_month: Span) -> Marks {
-  margin = @temple.file.sankranti_margin_seconds
-  near = @lunation_at(solar_month.start - margin)
-  Marks.around(solar_month, margin, near, lunation => @new_moon(lunation)) catch _ {
-    panic("every lunation has a new moon")
-  }
+// Whether a day has no such time, and is in or next to a span with that leeway.
+pub spec fn Almanac.is_gap_beside(self, room: Leeway, checkpoint: Checkpoint, day: Int) -> Bool {
+  @days.at(checkpoint).gaps.has(day) and room.low_first - 1 <= day <= room.high_end
 }
 
-// Fails if a day beside the lunar day has no such time.
+pub spec fn Almanac.lacks(self, room: Leeway, checkpoint: Checkpoint) -> Bool {
+  any day in @days.at(checkpoint).gaps { room.low_first - 1 <= day <= room.high_end }
+}
+
+// A day on which a checkpoint doesn't happen, such as a sunrise in polar night.
+pub data NoSuchTime { day: Int }
+
+// Fails if a day in or next to the lunar day has no such time.
 pub fn Almanac.checkpoints_around(self, tithi: Span, checkpoint: Checkpoint) -> Marks {
-  margin = @temple.file.tithi_margin_seconds
-  near = @temple.place.day_at(tithi.start - margin)
-  Marks.around(tithi, margin, near, day => @days.at(checkpoint).on(day))
+  spec room = @day_leeway(tithi.start, tithi.end, checkpoint)
+  claim fails == @lacks(room, checkpoint)
+  claim if fails NoSuchTime { day } { @is_gap_beside(room, checkpoint, day) }
+  claim if succeeds {
+    observance.leeway(result, tithi.start, tithi.end, @temple.file.tithi_margin_seconds) == room
+  }
+
+  (times, margin) = (@days.at(checkpoint), @temple.file.tithi_margin_seconds)
+  marks = times.marks.around(tithi, margin)
+  last = marks.first + marks.times.size - 1
+  if not times.has_gap(marks.first, last) { return marks }
+
+  // The day to name is the one on which the lunar day may begin, or the nearest before or after.
+  start = @temple.place.day_at(tithi.start - margin).clamp(marks.first, last)
+  split = times.gaps.partition_point(day => day <= start)
+  is_before = split > 0 and times.gaps[split - 1] >= marks.first
+  fail NoSuchTime { day: times.gaps[if is_before { split - 1 } else { split }] }
 }
 
 // Returns which days' checkpoints a lunar day holds, if that's beyond doubt and none is missing.
 pub inline fn Almanac.clear_reading(self, tithi: Span, checkpoint: Checkpoint) -> Reading? {
+  spec room = @day_leeway(tithi.start, tithi.end, checkpoint)
+  claim if result is some(reading) {
+    observance.is_only(reading, room) and not @lacks(room, checkpoint)
+  }
+
   times = @days.at(checkpoint)
   near = @first_day + (tithi.start - @first_midnight).floor_div(seconds_per_day)
   reading = try times.marks.clear_reading(tithi, @temple.file.tithi_margin_seconds, near)
-
-  // `checkpoints_around` looks at no other days than these.
-  if times.has_gap(reading.first - 2, reading.end + 1) { none } else { reading }
+  if times.has_gap(reading.first - 1, reading.end) { none } else { reading }
 }
 
 // Such as "Adhika Jyeshtha Shukla Navami".

@@ -33,8 +33,11 @@ pub fn Place.day_at(self, instant: Instant) -> Int {
 // One checkpoint's time on each day. `gaps` has the days on which it doesn't happen, in order.
 // Their marks only keep the others in order.
 pub data Times { marks: Marks = Marks { first: 0, times: [] }, gaps: List<Int> = [] }
+  where gaps.is_sorted()
 
 pub inline fn Times.has_gap(self, from: Int, to: Int) -> Bool {
+  claim result == any day in @gaps { from <= day <= to }
+
   not @gaps.is_empty()
     and @gaps.get(@gaps.partition_point(day => day < from)) is some(day)
     and day <= to

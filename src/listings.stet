@@ -85,7 +85,7 @@ pub fn tithi_lines(observatory: Observatory, batch: Batch, take sheet: Sheet) ->
 fn write_sunrises(edit page: Page, almanac: Almanac, tithi: Span) {
   sunrises = almanac.checkpoints_around(tithi, :sunrise) catch e {
     page.add("the sun doesn't rise on ")
-    return page.add_date(page.date_of(e.number))
+    return page.add_date(page.date_of(e.day))
   }
 
   readings = observance.readings(tithi, sunrises, almanac.temple.file.tithi_margin_seconds)

@@ -34,24 +34,31 @@ pub type Ruling = chosen(Int) | open(earliest: Int, latest: Int)
 // `options` has every mark that's still possible.
 pub data Outcome { options: List<Int> = [], is_open: Bool = false, is_close: Bool = false }
 
-// A mark that doesn't happen, such as a sunrise in polar night.
-pub data NoSuchMark { number: Int }
+// Returns the marks from the last one before a span and its margin to the first one after. The
+// others have no bearing on it.
+pub fn Marks.around(self, span: Span, margin: Margin) -> Marks {
+  spec room = leeway(self, span.start, span.end, margin)
+  claim result.first == room.low_first - 1
+  claim result.times == @times[room.low_first - 1 - @first..room.high_end + 1 - @first]
+  claim leeway(result, span.start, span.end, margin) == room
 
-// Gathers the marks from the last one before a span and its margin to the first one after. `near`
-// is a mark's number that's close to the span's start.
-pub fn Marks.around(span: Span, margin: Margin, near: Int, time_of: fn(Int) -> Instant?) -> Marks {
-  var first = near
-  while (time_of(first) else fail NoSuchMark { number: first }) >= span.start - margin {
-    first -= 1
-  }
+  before = @count_before(span.start - margin) - 1
+  after = @count_before(span.end + margin + 1)
+  gathered = Marks { first: @first + before, times: @times[before..after + 1] }
+  proof count_cuts(@times, span.start - margin)
+  proof count_cuts(@times, span.end + margin + 1)
+  proof is_counted_alike(self, gathered, span.start - margin)
+  proof is_counted_alike(self, gathered, span.start + margin + 1)
+  proof is_counted_alike(self, gathered, span.end - margin)
+  proof is_counted_alike(self, gathered, span.end + margin + 1)
+  gathered
+}
 
-  var times = List<Instant>()
-  loop {
-    number = first + times.size
-    time = time_of(number) else fail NoSuchMark { number }
-    times.push(time)
-    if time > span.end + margin { return Marks { first, times } }
-  }
+fn Marks.count_before(self, instant: Instant) -> Size {
+  claim @first + result == first_mark_from(self, instant)
+
+  proof count_cuts(@times, instant)
+  @times.partition_point(time => time < instant)
 }
 
 // Returns the lowest and highest numbers that the first mark from a boundary on could have.
@@ -109,10 +116,7 @@ pub fn readings(span: Span, marks: Marks, margin: Margin) -> List<Reading> {
 // Returns the only reading of a span whose ends are both clear of the marks, as nearly all are. It
 // looks at a few marks from `near` - 2 on, and returns none if those don't show that.
 pub inline fn Marks.clear_reading(self, span: Span, margin: Margin, near: Int) -> Reading? {
-  claim if result is some(reading) {
-    is_surely_next(self, span.start, margin, reading.first)
-      and is_surely_next(self, span.end, margin, reading.end)
-  }
+  claim if result is some(reading) { is_only(reading, leeway(self, span.start, span.end, margin)) }
 
   (times, at) = (@times, near - @first)
   if not 2 <= at < times.size - 3 { return none }

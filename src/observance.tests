@@ -62,3 +62,10 @@ test "a span whose ends are clear of the marks has its one reading found quickly
     }
   }
 }
+
+test "the marks around a span run from the last before its margin to the first after" {
+  marks = Marks { first: -1, times: [-100, 0, 100, 200, 300, 400] }
+  expect marks.around(Span { start: 106, end: 194 }, 5) == Marks { first: 1, times: [100, 200] }
+  expect marks.around(Span { start: 105, end: 195 }, 5)
+    == Marks { first: 0, times: [0, 100, 200, 300] }
+}

@@ -42,6 +42,12 @@ spec fn is_possible(room: Leeway, first: Int, end: Int) -> Bool {
     and first <= end
 }
 
+pub spec fn is_only(reading: Reading, room: Leeway) -> Bool {
+  room.low_first == reading.first == room.high_first
+    and room.low_end == reading.end == room.high_end
+    and reading.first <= reading.end
+}
+
 pub spec fn could_choose(rule: Rule, room: Leeway, mark: Int) -> Bool {
   any first in room.low_first..=room.high_first {
     any end in room.low_end..=room.high_end { first <= end and offers(rule, first, end, mark) }
@@ -242,6 +248,23 @@ pub proof fn a_clear_reading_is_the_only_one(
   }
 }
 
+// Some of the marks give an instant the same next mark as all of them do, if they reach past it.
+proof fn is_counted_alike(whole: Marks, piece: Marks, instant: Int) {
+  spec skipped = piece.first - whole.first
+
+  require 0 <= skipped and 0 < piece.times.size <= whole.times.size - skipped
+  require piece.times == whole.times[skipped..skipped + piece.times.size]
+  require piece.times[0] < instant <= piece.times[piece.times.size - 1]
+
+  claim first_mark_from(piece, instant) == first_mark_from(whole, instant)
+
+  count_cuts(whole.times, instant)
+  count_cuts(piece.times, instant)
+  next = piece.times.count(time => time < instant)
+  prove 0 < next < piece.times.size
+  prove whole.times[skipped + next - 1] < instant <= whole.times[skipped + next]
+}
+
 proof fn count_cuts(times: [Instant], instant: Int) {
   require every i in 1..times.size { times[i - 1] < times[i] }
 
@@ -259,12 +282,6 @@ pub spec fn first_mark_from(marks: Marks, instant: Int) -> Int {
 // Whether a mark could be the first one from a boundary on, given the margin.
 spec fn could_be_next(marks: Marks, boundary: Int, margin: Int, mark: Int) -> Bool {
   first_mark_from(marks, boundary - margin) <= mark <= first_mark_from(marks, boundary + margin + 1)
-}
-
-// Whether it's the only one that could be.
-spec fn is_surely_next(marks: Marks, boundary: Int, margin: Int, mark: Int) -> Bool {
-  first_mark_from(marks, boundary - margin) == mark
-    and first_mark_from(marks, boundary + margin + 1) == mark
 }
 
 // Whether an outcome has what the rule says of a span that holds the marks `first..end`.

@@ -78,10 +78,29 @@ fn Years.time_of(self, day: Int, checkpoint: Checkpoint) -> Int? {
   )
 }
 
+data NoSuchMark { number: Int }
+
+// Walks out from a mark that's close to the span's start, until it's past both ends and the margin.
+fn marks_around(span: Span, margin: Int, near: Int, time_of: fn(Int) -> Int?) -> Marks {
+  var first = near
+  while time_of(first + 1) is some(next) and next < span.start - margin { first += 1 }
+  while (time_of(first) else fail NoSuchMark { number: first }) >= span.start - margin {
+    first -= 1
+  }
+
+  var times = List<Int>()
+  loop {
+    number = first + times.size
+    time = time_of(number) else fail NoSuchMark { number }
+    times.push(time)
+    if time > span.end + margin { return Marks { first, times } }
+  }
+}
+
 fn Years.checkpoints(self, span: Span, checkpoint: Checkpoint) -> Marks {
   margin = @temple.file.tithi_margin_seconds
   near = @temple.place.day_at(span.start - margin)
-  Marks.around(span, margin, near, day => @time_of(day, checkpoint))
+  marks_around(span, margin, near, day => @time_of(day, checkpoint))
 }
 
 pub fn Years.sunrise_list(self) -> Text {
@@ -178,7 +197,7 @@ fn Years.entries(self, festival: Festival) -> List<Entry> {
     if names.month_named_by(sign) != month { continue }
     span = @solar_months.span(sign)
     near = @lunation_at(span.start - margin)
-    marks = Marks.around(span, margin, near, n => @tithis.start_of(30 * n)) catch _ {
+    marks = marks_around(span, margin, near, n => @tithis.start_of(30 * n)) catch _ {
       panic("every lunation has a new moon")
     }
 

@@ -206,8 +206,9 @@ fn month_choice(almanac: Almanac, festival: Festival, solar_month: Int) -> Month
 
   rule = Rule { if_twice, if_missed: festival.if_lost_month }
   span = almanac.solar_months.span(solar_month)
-  new_moons = almanac.new_moons_around(span)
-  outcome = rule.decide(span, new_moons, almanac.temple.file.sankranti_margin_seconds)
+  margin = almanac.temple.file.sankranti_margin_seconds
+  new_moons = almanac.new_moons.around(span, margin)
+  outcome = rule.decide(span, new_moons, margin)
   MonthChoice { solar_month, new_moons, rule, outcome }
 }
 
@@ -221,7 +222,7 @@ fn day_case(almanac: Almanac, festival: Festival, lunation: Int) -> Case {
   checkpoints = almanac.checkpoints_around(span, festival.at) catch e {
     return Case {
       lunar_day,
-      evidence: :lacks_checkpoint(e.number),
+      evidence: :lacks_checkpoint(e.day),
       outcome: days_touched(almanac, span),
     }
   }

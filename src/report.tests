@@ -36,6 +36,17 @@ test "so are those of Apia, which skipped 30 December 2011" {
   expect_plain_dates(samples.temple_at(-13.83, -171.76, "Pacific/Apia"), each(2011, 2012))
 }
 
+// The first sunrise after polar day is at 23:58 on the date before its own, and a lunar day's
+// margin begins a minute later. So the last day with no sunrise has no bearing on that lunar day.
+test "so are those just after polar day, when the sun rises before mean midnight" {
+  var file = samples.temple_at(83.6, 0.0, "UTC")
+  (file.sunrise_altitude, file.tithi_margin_seconds) = (-12.0, 15_540)
+  file.festivals = file.festivals.filter(festival => festival.name == "Navaratri begins")
+  file.festivals[0].tithi = 5
+  expect_plain_dates(file, 2024)
+  expect entries_of(file, 2024, 2024)[0].starts_with("2024-10-08 Tue  Navaratri begins\n")
+}
+
 type SampleYear = Int where 1950 <= it < 2199
 
 test "so are any temple's" (
