@@ -129,6 +129,11 @@ pub fn Almanac.new_moon(self, lunation: Int) -> Instant {
   @tithis.start_of(lunation * tithis_per_month)
 }
 
+// Returns the day whose mean noon is nearest.
+pub inline fn Almanac.day_at(self, instant: Instant) -> Int {
+  @first_day + (instant - @first_midnight).floor_div(seconds_per_day)
+}
+
 // Which days' checkpoints a span of time could hold, of all that the almanac has.
 pub spec fn Almanac.day_leeway(self, start: Int, end: Int, checkpoint: Checkpoint) -> Leeway {
   observance.leeway(@days.at(checkpoint).marks, start, end, @temple.file.tithi_margin_seconds)
@@ -161,7 +166,7 @@ pub fn Almanac.checkpoints_around(self, tithi: Span, checkpoint: Checkpoint) -> 
   if not times.has_gap(marks.first, last) { return marks }
 
   // The day to name is the one on which the lunar day may begin, or the nearest before or after.
-  start = @temple.place.day_at(tithi.start - margin).clamp(marks.first, last)
+  start = @day_at(tithi.start - margin).clamp(marks.first, last)
   split = times.gaps.partition_point(day => day <= start)
   is_before = split > 0 and times.gaps[split - 1] >= marks.first
   fail NoSuchTime { day: times.gaps[if is_before { split - 1 } else { split }] }
@@ -175,7 +180,7 @@ pub inline fn Almanac.clear_reading(self, tithi: Span, checkpoint: Checkpoint) -
   }
 
   times = @days.at(checkpoint)
-  near = @first_day + (tithi.start - @first_midnight).floor_div(seconds_per_day)
+  near = @day_at(tithi.start)
   reading = try times.marks.clear_reading(tithi, @temple.file.tithi_margin_seconds, near)
   if times.has_gap(reading.first - 1, reading.end) { none } else { reading }
 }

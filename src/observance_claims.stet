@@ -248,6 +248,17 @@ pub proof fn a_clear_reading_is_the_only_one(
   }
 }
 
+pub proof fn one_reading_has_one_answer(rule: Rule, reading: Reading, room: Leeway) {
+  require is_only(reading, room)
+
+  claim every mark: Int {
+    could_choose(rule, room, mark) == offers(rule, reading.first, reading.end, mark)
+  }
+
+  claim could_be_open(rule, room) == not covers(rule, reading.first, reading.end)
+  claim not could_change(rule, room)
+}
+
 // Some of the marks give an instant the same next mark as all of them do, if they reach past it.
 proof fn is_counted_alike(whole: Marks, piece: Marks, instant: Int) {
   spec skipped = piece.first - whole.first

@@ -1,11 +1,15 @@
 // Finds each festival's month and then its day, and keeps the evidence for the priest.
+part planner_claims
+
 import ./almanac { Almanac, Scope, days_beside_tithi, longest_lunation }
 import ./daylight { Checkpoint }
 import ./names { tithis_per_month, tithis_per_paksha }
-import ./observance { Marks, Outcome, Reading, Rule }
+import ./observance {
+  Leeway, Marks, Outcome, Reading, Rule, could_be_open, could_change, could_choose, has_no_repeats,
+}
 import ./series { seconds_per_day }
 import ./temple { Festival, Temple }
-import ./timeline { Span }
+import ./timeline { Span, Timeline }
 
 // One occurrence of a festival. It has a case for each lunation that's still possible, and the
 // outcome's options are solar days.
@@ -147,15 +151,35 @@ fn Search.add_occurrences(edit self, position: Size, festival: Festival) {
 // Adds an occurrence whose month isn't in question.
 inline fn Search.add_in_lunation(edit self, position: Size, festival: Festival, lunation: Int) {
   almanac = @almanac
-  lunar_day = lunation * tithis_per_month + day_in_lunation(festival)
-  if almanac.clear_reading(almanac.tithis.span(lunar_day), festival.at) is some(reading)
-      and day_rule(festival).apply(reading) is :chosen(day) {
-    if not almanac.first_day <= day < almanac.end_day { return }
-    @entries.push(:settled(Settled { festival: position, lunar_day, reading, day }))
-    @first_days.push(day)
+  if settle(almanac, position, festival, lunation) is some(settled) {
+    if not almanac.first_day <= settled.day < almanac.end_day { return }
+    @entries.push(:settled(settled))
+    @first_days.push(settled.day)
   } else {
     @add_proposal(Proposal.of(position, none, [day_case(almanac, festival, lunation)]))
   }
+}
+
+// The shortcut, for a lunar day that has one reading and a rule for it.
+inline fn settle(almanac: Almanac, position: Size, festival: Festival, lunation: Int) -> Settled? {
+  claim if result is some(settled) {
+    is_settled_in(almanac, festival, lunation, settled.day)
+      and settled.festival == position
+      and settled.lunar_day == lunar_day_in(festival, lunation)
+      and observance.is_only(settled.reading, day_leeway(almanac, festival, lunation))
+  }
+
+  lunar_day = lunation * tithis_per_month + day_in_lunation(festival)
+  reading = try almanac.clear_reading(almanac.tithis.span(lunar_day), festival.at)
+  :chosen(day) = day_rule(festival).apply(reading) else return none
+  prove observance.is_only(reading, day_leeway(almanac, festival, lunation))
+  prove not lacks_time(almanac, festival, lunation)
+  proof observance.one_reading_has_one_answer(
+    rule_for_day(festival),
+    reading,
+    day_leeway(almanac, festival, lunation),
+  )
+  Settled { festival: position, lunar_day, reading, day }
 }
 
 fn Search.add_proposal(edit self, take proposal: Proposal) {
@@ -217,6 +241,10 @@ pub fn day_rule(festival: Festival) -> Rule {
 }
 
 fn day_case(almanac: Almanac, festival: Festival, lunation: Int) -> Case {
+  claim result.lunar_day == lunar_day_in(festival, lunation)
+  claim is_day_outcome(result.outcome, almanac, festival, lunation)
+  claim has_no_repeats(result.outcome.options)
+
   lunar_day = lunation * tithis_per_month + day_in_lunation(festival)
   span = almanac.tithis.span(lunar_day)
   checkpoints = almanac.checkpoints_around(span, festival.at) catch e {
@@ -233,8 +261,7 @@ fn day_case(almanac: Almanac, festival: Festival, lunation: Int) -> Case {
 
 // With no sunrise to go by, the committee chooses among the days that the lunar day touches.
 fn days_touched(almanac: Almanac, span: Span) -> Outcome {
-  place = almanac.temple.place
   var outcome = Outcome {}
-  outcome.leave_open(place.day_at(span.start), place.day_at(span.end))
+  outcome.leave_open(almanac.day_at(span.start), almanac.day_at(span.end))
   outcome
 }
