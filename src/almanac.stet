@@ -1,6 +1,6 @@
 // Everything that's solved for one temple and a batch of years.
 import cores
-import ./batch { Batch }
+import ./batch { Batch, Share }
 import ./boundaries { Moon }
 import ./page { Page }
 import ./daylight { Checkpoint, Days }
@@ -31,12 +31,10 @@ pub const days_beside_tithi = 5
 // A lunation is an amanta month by its number: lunation n starts with lunar day 30 × n.
 pub data Almanac {
   temple: Frozen<Temple>,
-  is_first: Bool,
 
   // The batch's years, as time and as solar days.
   years: Span,
-  first_day: Int,
-  end_day: Int,
+  share: Share,
   first_midnight: Instant,  // half a day before the first day's mean noon
 
   padded: Span,  // what the timelines cover
@@ -86,8 +84,15 @@ fn clock_problem(temple: Temple, from: Year, to: Year) -> Problem? {
 pub fn Almanac.new(observatory: Observatory, batch: Batch, scope: Scope) -> Almanac {
   require observatory.sky.first_year <= batch.from and batch.to <= observatory.sky.last_year
 
+  claim result.share == batch.share(observatory.temple)
+  claim result.first_midnight
+    == observatory.temple.place.mean_noon(result.share.first) - daylight.half_day
+  claim every i, time in result.new_moons.times {
+    time == result.tithis.start_of(30 * (result.new_moons.first + i))
+  }
+
   Observatory { sky, moon, sun, temple } = observatory
-  Batch { from, to, is_first } = batch
+  (from, to) = (batch.from, batch.to)
   years = Span { start: temple.start_of(from), end: temple.start_of(to + 1) }
   padded = years.widened(scope.month_padding * seconds_per_day)
   tithis = moon.lunar_days(padded)
@@ -108,16 +113,18 @@ pub fn Almanac.new(observatory: Observatory, batch: Batch, scope: Scope) -> Alma
   starts =
     List.filled_by(month_names.size, i => tithis.start_of((first_lunation + i) * tithis_per_month))
   new_moons = Marks { first: first_lunation, times: starts }
-  (first_day, end_day) = (temple.first_day_of(from), temple.first_day_of(to + 1))
+  share = batch.share(temple)
   Almanac {
-    is_first,
     years,
-    first_day,
-    end_day,
-    first_midnight: temple.place.mean_noon(first_day) - daylight.half_day,
+    share,
+    first_midnight: temple.place.mean_noon(share.first) - daylight.half_day,
     tithis,
     solar_months,
-    days: sun.days(first_day - scope.day_padding, end_day + scope.day_padding, scope.checkpoints),
+    days: sun.days(
+      share.first - scope.day_padding,
+      share.end + scope.day_padding,
+      scope.checkpoints,
+    ),
     padded,
     new_moons,
     month_names,
@@ -131,7 +138,7 @@ pub fn Almanac.new_moon(self, lunation: Int) -> Instant {
 
 // Returns the day whose mean noon is nearest.
 pub inline fn Almanac.day_at(self, instant: Instant) -> Int {
-  @first_day + (instant - @first_midnight).floor_div(seconds_per_day)
+  @share.first + (instant - @first_midnight).floor_div(seconds_per_day)
 }
 
 // Which days' checkpoints a span of time could hold, of all that the almanac has.

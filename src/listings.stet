@@ -50,7 +50,7 @@ pub fn tithi_lines(observatory: Observatory, batch: Batch, take sheet: Sheet) ->
 
   almanac = Almanac(observatory, batch, scope)
   (tithis, years) = (almanac.tithis, almanac.years)
-  first = if batch.is_first {
+  first = if batch.years_before == 0 {
     tithis.number_at(years.start)
   } else {
     tithis.number_at(years.start - 1) + 1

@@ -152,7 +152,7 @@ fn Search.add_occurrences(edit self, position: Size, festival: Festival) {
 inline fn Search.add_in_lunation(edit self, position: Size, festival: Festival, lunation: Int) {
   almanac = @almanac
   if settle(almanac, position, festival, lunation) is some(settled) {
-    if not almanac.first_day <= settled.day < almanac.end_day { return }
+    if not almanac.share.has(settled.day) { return }
     @entries.push(:settled(settled))
     @first_days.push(settled.day)
   } else {
@@ -183,10 +183,9 @@ inline fn settle(almanac: Almanac, position: Size, festival: Festival, lunation:
 }
 
 fn Search.add_proposal(edit self, take proposal: Proposal) {
-  (almanac, days) = (@almanac, proposal.outcome.options)
+  days = proposal.outcome.options
   first_day = days.min() else panic("it has a date")
-  if first_day < almanac.first_day and not almanac.is_first { return }
-  if not days.any(day => almanac.first_day <= day < almanac.end_day) { return }
+  if not @almanac.share.prints(days) { return }
   @entries.push(:involved(Box.of(proposal)))
   @first_days.push(first_day)
 }

@@ -32,7 +32,7 @@ spec fn could_fall_on(almanac: Almanac, festival: Festival, lunation: Int, day: 
 
   if lacks_time(almanac, festival, lunation) {
     number = lunar_day_in(festival, lunation)
-    midnight = almanac.first_midnight + (day - almanac.first_day) * 86_400
+    midnight = almanac.first_midnight + (day - almanac.share.first) * 86_400
     return boundary(almanac.tithis, number) < midnight + 86_400
       and midnight <= boundary(almanac.tithis, number + 1)
   }
