@@ -7,6 +7,7 @@ import ./names { tithis_per_month, tithis_per_paksha }
 import ./observance {
   Leeway, Marks, Outcome, Reading, Rule, could_be_open, could_change, could_choose, has_no_repeats,
 }
+import ./ordering { order_of }
 import ./series { seconds_per_day }
 import ./temple { Festival, Temple }
 import ./timeline { Span, Timeline }
@@ -56,23 +57,6 @@ pub inline fn propose(almanac: Almanac, visit: fn(Entry)) {
   var search = Search(almanac)
   for position, festival in festivals { search.add_occurrences(position, festival) }
   for at in order_of(search.first_days) { visit(search.entries[at]) }
-}
-
-// Returns the days' positions, in a stable order of day. It counts them, since they're close
-// together.
-fn order_of(days: [Int]) -> List<Size> {
-  (some(lowest), some(highest)) = (days.min(), days.max()) else return []
-  var starts = List<Size>.filled(highest - lowest + 2, 0)
-  for day in days { starts[day - lowest + 1] += 1 }
-  for i in 1..starts.size { starts[i] += starts[i - 1] }
-
-  var order = List<Size>.filled(days.size, 0)
-  for at, day in days {
-    order[starts[day - lowest]] = at
-    starts[day - lowest] += 1
-  }
-
-  order
 }
 
 type Search {

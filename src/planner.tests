@@ -75,7 +75,3 @@ test "a festival under the midnight sun is left open" {
   tromso = samples.temple_at(69.65, 18.96, "Europe/Oslo")
   expect dates_of(tromso, "Guru Purnima", 2027, 2027) == ["2027-07-17 2027-07-18 open"]
 }
-
-test "counting the days puts them in the order that a stable sort does" (days: List<i8>) {
-  expect order_of(days.map(day => Int(day))) == days.sorted_indexes((a, b) => a < b)
-}
