@@ -5,7 +5,8 @@ import ./almanac { Almanac, Scope, days_beside_tithi, longest_lunation }
 import ./daylight { Checkpoint }
 import ./names { tithis_per_month, tithis_per_paksha }
 import ./observance {
-  Leeway, Marks, Outcome, Reading, Rule, could_be_open, could_change, could_choose, has_no_repeats,
+  Leeway, Marks, Outcome, Pick, Reading, Rule, could_be_open, could_change, could_choose,
+  has_no_repeats,
 }
 import ./ordering { order_of }
 import ./series { seconds_per_day }
@@ -79,13 +80,10 @@ fn Search.new(almanac: Almanac) -> Search {
   reach = almanac.years.widened(festival_reach * seconds_per_day)
   months = almanac.solar_months
   first_month = months.number_at(reach.start) + 1
-  new_moons = almanac.new_moons
-  var near = new_moons.first
+  var near = almanac.new_moons.first
   sole_new_moons = List.filled_by(months.number_at(reach.end) + 1 - first_month, i => {
-    span = months.span(first_month + i)
-    while almanac.new_moon(near) < span.start { near += 1 }
-    reading = try new_moons.clear_reading(span, almanac.temple.file.sankranti_margin_seconds, near)
-    if reading.end == reading.first + 1 { reading.first } else { none }
+    while almanac.new_moon(near) < months.start_of(first_month + i) { near += 1 }
+    sole_new_moon(almanac, first_month + i, near)
   })
 
   expected = (almanac.temple.entries_a_year() + 6) * (sole_new_moons.size / 12 + 1)
@@ -125,10 +123,8 @@ fn Search.add_occurrences(edit self, position: Size, festival: Festival) {
     }
 
     choice = month_choice(almanac, festival, @first_month + i)
-    lunations = choice.outcome.options.sorted().map(new_moon => new_moon - shift)
-    if not lunations.any(lunation => first <= lunation <= last) { continue }
-    cases = lunations.map(lunation => day_case(almanac, festival, lunation))
-    @add_proposal(Proposal.of(position, choice, cases))
+    if not choice.outcome.options.any(new_moon => first <= new_moon - shift <= last) { continue }
+    @add_proposal(proposal_in_month(almanac, position, festival, choice))
   }
 }
 
@@ -179,11 +175,16 @@ fn day_in_lunation(festival: Festival) -> Int {
 }
 
 fn Proposal.of(festival: Size, take month: MonthChoice?, take cases: List<Case>) -> Proposal {
-  // No possible date is dropped, and neither is any doubt about the month or the day.
+  // No possible date is dropped or added, and neither is any doubt about the month or the day.
   claim every case in old cases {
     every day in case.outcome.options { result.outcome.options.has(day) }
   }
 
+  claim every day in result.outcome.options {
+    any case in old cases { case.outcome.options.has(day) }
+  }
+
+  claim has_no_repeats(result.outcome.options) and result.festival == festival
   claim result.outcome.is_open
     == ((old month)?.outcome.is_open == true or any case in old cases { case.outcome.is_open })
   claim result.outcome.is_close
@@ -200,15 +201,48 @@ fn precedes_its_new_moon(almanac: Almanac, festival: Festival) -> Bool {
   almanac.temple.file.months is :purnimanta and festival.paksha is :krishna
 }
 
+// The shortcut for a solar month that clearly has one new moon. `near` is about its number.
+inline fn sole_new_moon(almanac: Almanac, solar_month: Int, near: Int) -> Int? {
+  claim if result is some(new_moon) { is_sole_new_moon(almanac, solar_month, new_moon) }
+
+  span = almanac.solar_months.span(solar_month)
+  reading =
+    try almanac.new_moons.clear_reading(span, almanac.temple.file.sankranti_margin_seconds, near)
+  if reading.end == reading.first + 1 { reading.first } else { none }
+}
+
+// Follows a festival into each lunation that's possible.
+fn proposal_in_month(
+  almanac: Almanac,
+  position: Size,
+  festival: Festival,
+  take choice: MonthChoice,
+) -> Proposal {
+  spec number = (old choice).solar_month
+  proved require festival.month is not none
+  proved require is_month_outcome(choice.outcome, almanac, festival, choice.solar_month)
+
+  claim result.festival == position and is_full_outcome(result.outcome, almanac, festival, number)
+
+  shift = Int(precedes_its_new_moon(almanac, festival))
+  lunations = choice.outcome.options.sorted().map(new_moon => new_moon - shift)
+  prove every lunation: Int {
+    lunations.has(lunation) == could_be_in(almanac, festival, number, lunation)
+  }
+
+  cases = lunations.map(lunation => day_case(almanac, festival, lunation))
+  proof cases_make_the_occurrence(almanac, festival, number, lunations, cases)
+  Proposal.of(position, choice, cases)
+}
+
 fn month_choice(almanac: Almanac, festival: Festival, solar_month: Int) -> MonthChoice {
+  claim result.solar_month == solar_month
+    and is_month_outcome(result.outcome, almanac, festival, solar_month)
+
   // A leap month lies between its solar month's two new moons. So it follows the earlier, and
   // precedes the later.
-  if_twice: observance.Pick? = festival.if_leap_month.map(pick => {
-    if (pick is :leap) == precedes_its_new_moon(almanac, festival) {
-      observance.Pick.later
-    } else {
-      :earlier
-    }
+  if_twice: Pick? = festival.if_leap_month.map(pick => {
+    if (pick is :leap) == precedes_its_new_moon(almanac, festival) { Pick.later } else { :earlier }
   })
 
   rule = Rule { if_twice, if_missed: festival.if_lost_month }

@@ -77,6 +77,137 @@ spec fn is_settled_in(almanac: Almanac, festival: Festival, lunation: Int, day: 
     and not is_day_close(almanac, festival, lunation)
 }
 
+// How many lunations a festival is before the new moon that names its month. By purnimanta, a month
+// begins with its dark fortnight.
+spec fn lunations_early(almanac: Almanac, festival: Festival) -> Int {
+  Int(almanac.temple.file.months is :purnimanta and festival.paksha is :krishna)
+}
+
+spec fn month_leeway(almanac: Almanac, solar_month: Int) -> Leeway {
+  observance.leeway(
+    almanac.new_moons,
+    boundary(almanac.solar_months, solar_month),
+    boundary(almanac.solar_months, solar_month + 1),
+    almanac.temple.file.sankranti_margin_seconds,
+  )
+}
+
+spec fn rule_for_month(almanac: Almanac, festival: Festival) -> Rule {
+  if_twice: Pick? = match (festival.if_leap_month, lunations_early(almanac, festival) == 1) {
+    (some(:leap), false) | (some(:regular), true) => :earlier
+    (some(:regular), false) | (some(:leap), true) => :later
+    (none, _) => none
+  }
+
+  Rule { if_twice, if_missed: festival.if_lost_month }
+}
+
+spec fn is_month_outcome(
+  outcome: Outcome,
+  almanac: Almanac,
+  festival: Festival,
+  number: Int,
+) -> Bool {
+  observance.is_outcome(outcome, rule_for_month(almanac, festival), month_leeway(almanac, number))
+}
+
+spec fn is_sole_new_moon(almanac: Almanac, solar_month: Int, new_moon: Int) -> Bool {
+  opaque
+
+  room = month_leeway(almanac, solar_month)
+  room.low_first == new_moon == room.high_first and room.low_end == new_moon + 1 == room.high_end
+}
+
+spec fn could_be_in(almanac: Almanac, festival: Festival, number: Int, lunation: Int) -> Bool {
+  opaque
+
+  if festival.month is none { return lunation == number }
+  new_moon = lunation + lunations_early(almanac, festival)
+  could_choose(rule_for_month(almanac, festival), month_leeway(almanac, number), new_moon)
+}
+
+spec fn is_month_open(almanac: Almanac, festival: Festival, number: Int) -> Bool {
+  opaque
+
+  festival.month is not none
+    and could_be_open(rule_for_month(almanac, festival), month_leeway(almanac, number))
+}
+
+spec fn is_month_close(almanac: Almanac, festival: Festival, number: Int) -> Bool {
+  opaque
+
+  festival.month is not none
+    and could_change(rule_for_month(almanac, festival), month_leeway(almanac, number))
+}
+
+// Whether an occurrence has one possible lunation, and its month has no flag.
+spec fn is_surely_in(almanac: Almanac, festival: Festival, number: Int, lunation: Int) -> Bool {
+  (every other: Int {
+    could_be_in(almanac, festival, number, other) == (other == lunation)
+  })
+    and not is_month_open(almanac, festival, number)
+    and not is_month_close(almanac, festival, number)
+}
+
+spec fn could_be_kept_on(almanac: Almanac, festival: Festival, number: Int, day: Int) -> Bool {
+  opaque
+
+  any lunation: Int {
+    could_be_in(almanac, festival, number, lunation)
+      and could_fall_on(almanac, festival, lunation, day)
+  }
+}
+
+spec fn is_left_open(almanac: Almanac, festival: Festival, number: Int) -> Bool {
+  opaque
+
+  is_month_open(almanac, festival, number) or any lunation: Int {
+    could_be_in(almanac, festival, number, lunation) and is_day_open(almanac, festival, lunation)
+  }
+}
+
+spec fn is_too_close(almanac: Almanac, festival: Festival, number: Int) -> Bool {
+  opaque
+
+  is_month_close(almanac, festival, number) or any lunation: Int {
+    could_be_in(almanac, festival, number, lunation) and is_day_close(almanac, festival, lunation)
+  }
+}
+
+// Whether an outcome has just the dates and the flags of an occurrence, and no date twice.
+spec fn is_full_outcome(
+  outcome: Outcome,
+  almanac: Almanac,
+  festival: Festival,
+  number: Int,
+) -> Bool {
+  (every day: Int {
+    outcome.options.has(day) == could_be_kept_on(almanac, festival, number, day)
+  })
+    and has_no_repeats(outcome.options)
+    and outcome.is_open == is_left_open(almanac, festival, number)
+    and outcome.is_close == is_too_close(almanac, festival, number)
+}
+
+// The harm would be to keep a festival in a leap month that the committee ruled out, or the other
+// way round. A leap month is a lunation in which the sun enters no sign.
+pub proof fn a_doubled_month_goes_by_its_rule(
+  almanac: Almanac,
+  festival: Festival,
+  solar_month: Int,
+  first: Int,
+  lunation: Int,
+) {
+  require festival.month is not none and festival.if_leap_month is not none
+  require month_leeway(almanac, solar_month)
+    == Leeway { low_first: first, high_first: first, low_end: first + 2, high_end: first + 2 }
+  require could_be_in(almanac, festival, solar_month, lunation)
+
+  // Lunation `first` runs from one of the solar month's new moons to the other.
+  claim (lunation == first) == (festival.if_leap_month == :leap)
+  claim first - 1 <= lunation <= first + 1
+}
+
 // The shortcut's date is the one that the rule in full settles on.
 pub proof fn the_shortcut_changes_no_date(
   almanac: Almanac,
@@ -92,5 +223,60 @@ pub proof fn the_shortcut_changes_no_date(
   prove if settle(almanac, position, festival, lunation) returns some(settled)
       and day_case(almanac, festival, lunation) returns case {
     case.outcome.options.has(settled.day)
+  }
+}
+
+// And the shortcut's month is the one that the rule in full settles on, whatever that rule is.
+pub proof fn a_sole_new_moon_settles_the_month(
+  almanac: Almanac,
+  festival: Festival,
+  solar_month: Int,
+  new_moon: Int,
+) {
+  require festival.month is not none and is_sole_new_moon(almanac, solar_month, new_moon)
+
+  claim is_surely_in(almanac, festival, solar_month, new_moon - lunations_early(almanac, festival))
+}
+
+proof fn cases_make_the_occurrence(
+  almanac: Almanac,
+  festival: Festival,
+  number: Int,
+  lunations: [Int],
+  cases: [Case],
+) {
+  require every lunation: Int {
+    lunations.has(lunation) == could_be_in(almanac, festival, number, lunation)
+  }
+
+  require every lunation in lunations { Int.min_value() <= lunation <= Int.max_value() }
+  require cases.size == lunations.size
+  require every i, case in cases {
+    is_day_outcome(case.outcome, almanac, festival, lunations[i])
+  }
+
+  claim every day: Int {
+    could_be_kept_on(almanac, festival, number, day)
+      == any case in cases { case.outcome.options.has(day) }
+  }
+
+  claim is_left_open(almanac, festival, number)
+    == (is_month_open(almanac, festival, number) or any case in cases { case.outcome.is_open })
+  claim is_too_close(almanac, festival, number)
+    == (is_month_close(almanac, festival, number) or any case in cases { case.outcome.is_close })
+
+  prove every lunation in lunations { could_be_in(almanac, festival, number, lunation) }
+  prove every case in cases {
+    every day in case.outcome.options { could_be_kept_on(almanac, festival, number, day) }
+  }
+
+  prove every lunation: Int {
+    if could_be_in(almanac, festival, number, lunation) {
+      any case in cases { is_day_outcome(case.outcome, almanac, festival, lunation) }
+    }
+  } by {
+    if lunations.find(lunation) is some(i) {
+      prove is_day_outcome(cases[i].outcome, almanac, festival, lunation)
+    }
   }
 }
