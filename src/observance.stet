@@ -42,8 +42,8 @@ pub fn Marks.around(self, span: Span, margin: Margin) -> Marks {
   claim result.times == @times[room.low_first - 1 - @first..room.high_end + 1 - @first]
   claim leeway(result, span.start, span.end, margin) == room
 
-  before = @count_before(span.start - margin) - 1
-  after = @count_before(span.end + margin + 1)
+  before = @next_from(span.start - margin) - 1 - @first
+  after = @next_from(span.end + margin + 1) - @first
   gathered = Marks { first: @first + before, times: @times[before..after + 1] }
   proof count_cuts(@times, span.start - margin)
   proof count_cuts(@times, span.end + margin + 1)
@@ -54,11 +54,12 @@ pub fn Marks.around(self, span: Span, margin: Margin) -> Marks {
   gathered
 }
 
-fn Marks.count_before(self, instant: Instant) -> Size {
-  claim @first + result == first_mark_from(self, instant)
+// Returns the number of the first mark from an instant on.
+pub fn Marks.next_from(self, instant: Instant) -> Int {
+  claim result == first_mark_from(self, instant)
 
   proof count_cuts(@times, instant)
-  @times.partition_point(time => time < instant)
+  @first + @times.partition_point(time => time < instant)
 }
 
 // Returns the lowest and highest numbers that the first mark from a boundary on could have.

@@ -248,6 +248,10 @@ pub proof fn a_clear_reading_is_the_only_one(
   }
 }
 
+pub proof fn a_choice_is_beside_its_span(rule: Rule, room: Leeway, mark: Int) {
+  claim if could_choose(rule, room, mark) { room.low_first - 1 <= mark <= room.high_end }
+}
+
 pub proof fn one_reading_has_one_answer(rule: Rule, reading: Reading, room: Leeway) {
   require is_only(reading, room)
 

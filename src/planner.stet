@@ -1,5 +1,5 @@
 // Finds each festival's month and then its day, and keeps the evidence for the priest.
-part planner_claims
+part planner_claims, planner_reach
 
 import ./almanac { Almanac, Scope, days_beside_tithi, longest_lunation }
 import ./daylight { Checkpoint }
@@ -54,10 +54,47 @@ pub data Settled { festival: Size, lunar_day: Int, reading: Reading, day: Int }
 // Passes on every occurrence that has a possible date in the almanac's years, apart from those that
 // an earlier batch has. They come in order of their first date, and then of the temple's file.
 pub inline fn propose(almanac: Almanac, visit: fn(Entry)) {
-  festivals = almanac.temple.file.festivals
-  var search = Search(almanac)
-  for position, festival in festivals { search.add_occurrences(position, festival) }
-  for at in order_of(search.first_days) { visit(search.entries[at]) }
+  plan = Plan.of(almanac)
+  for at in order_of(plan.first_days) { visit(plan.entries[at]) }
+}
+
+// A festival's position in the temple's file, and the number of its solar month, or of its lunation
+// if it's kept every month.
+data Occurrence { festival: Int, number: Int }
+
+// Each list has an item for each entry.
+type Plan {
+  entries: List<Entry> = [],
+  first_days: List<Int> = [],
+  occurrences: ProofOnly<List<Occurrence>> = proof_only([]),
+}
+
+fn Plan.of(almanac: Almanac) -> Plan {
+  spec festivals = almanac.temple.file.festivals
+
+  // No festival is left out, however far its lunar day or its month is from the years.
+  claim every position, festival in festivals {
+    every number: Int {
+      result.occurrences.has(Occurrence { festival: position, number })
+        == is_due(almanac, festival, number)
+    }
+  }
+
+  // Each has one entry, with the dates and flags of the rule in full.
+  claim is_in_order(result.occurrences) and result.has_right_entries(almanac)
+
+  search = Search(almanac)
+  expected = (almanac.temple.entries_a_year() + 6) * (search.sole_new_moons.size / 12 + 1)
+  var plan = Plan {}
+  plan.entries.reserve(expected)
+  plan.first_days.reserve(expected)
+  for position, festival in almanac.temple.file.festivals {
+    invariant plan.is_done_before(almanac, position, Int.min_value())
+
+    search.add_occurrences(edit plan, position, festival)
+  }
+
+  plan
 }
 
 type Search {
@@ -70,74 +107,262 @@ type Search {
   // For each solar month within reach, its new moon if it clearly has just one.
   first_month: Int,
   sole_new_moons: List<Int?>,
-
-  entries: List<Entry>,
-  first_days: List<Int>,  // one for each entry
 }
+  claim every i, sole in @sole_new_moons {
+    if sole is some(new_moon) { is_sole_new_moon(@almanac, @first_month + i, new_moon) }
+  }
 
 fn Search.new(almanac: Almanac) -> Search {
+  claim identical(result.almanac, almanac)
+
   beside = almanac.years.widened(days_beside_tithi * seconds_per_day)
   reach = almanac.years.widened(festival_reach * seconds_per_day)
   months = almanac.solar_months
   first_month = months.number_at(reach.start) + 1
-  var near = almanac.new_moons.first
-  sole_new_moons = List.filled_by(months.number_at(reach.end) + 1 - first_month, i => {
-    while almanac.new_moon(near) < months.start_of(first_month + i) { near += 1 }
-    sole_new_moon(almanac, first_month + i, near)
-  })
+  var near = almanac.new_moons.first, sole_new_moons = List<Int?>()
+  for month in first_month..months.number_at(reach.end) + 1 {
+    invariant sole_new_moons.size == month - first_month
+    invariant every i, sole in sole_new_moons {
+      if sole is some(new_moon) { is_sole_new_moon(almanac, first_month + i, new_moon) }
+    }
 
-  expected = (almanac.temple.entries_a_year() + 6) * (sole_new_moons.size / 12 + 1)
-  var entries = List<Entry>(), first_days = List<Int>()
-  entries.reserve(expected)
-  first_days.reserve(expected)
+    while almanac.new_moon(near) < months.start_of(month) { near += 1 }
+    sole_new_moons.push(sole_new_moon(almanac, month, near))
+  }
+
   Search {
     almanac,
     first_tithi: almanac.tithis.number_at(beside.start),
     last_tithi: almanac.tithis.number_at(beside.end),
     first_month,
     sole_new_moons,
-    entries,
-    first_days,
   }
 }
 
-fn Search.add_occurrences(edit self, position: Size, festival: Festival) {
+// Returns the first and last lunations in which a festival is beside the years.
+fn Search.lunations(self, festival: Festival) -> (Int, Int) {
+  claim result.0 <= result.1 + 1
+  claim every lunation: Int {
+    if not result.0 <= lunation <= result.1 { is_outside(@almanac, festival, lunation) }
+  }
+
   almanac = @almanac
+  (marks, margin) = (almanac.days.at(festival.at).marks, almanac.temple.file.tithi_margin_seconds)
+  (start, end) = (almanac.tithis.start_of(@first_tithi), almanac.tithis.start_of(@last_tithi + 1))
+  is_far_enough = marks.next_from(start + margin + 1) < almanac.share.first
+    and almanac.day_at(start) < almanac.share.first
+    and marks.next_from(end - margin) > almanac.share.end
+    and almanac.day_at(end) >= almanac.share.end
+  if not is_far_enough {
+    panic("days_beside_tithi reaches every lunar day that has a date in the years")
+  }
+
   offset = day_in_lunation(festival)
   first = (@first_tithi - offset).ceil_div(tithis_per_month)
   last = (@last_tithi - offset).floor_div(tithis_per_month)
-  month = festival.month else {
-    for lunation in first..last + 1 { @add_in_lunation(position, festival, lunation) }
-    return
+  prove every lunation: Int {
+    if lunation < first { is_outside(almanac, festival, lunation) }
+  } by {
+    is_too_early(almanac, festival, lunation, @first_tithi)
   }
 
-  shift = if precedes_its_new_moon(almanac, festival) { 1 } else { 0 }
-  skipped = (Int(month) - Int(names.month_named_by(@first_month))).floor_mod(12)
-  for i in skipped..@sole_new_moons.size by 12 {
-    if @sole_new_moons[i] is some(new_moon) {
-      if first <= new_moon - shift <= last {
-        @add_in_lunation(position, festival, new_moon - shift)
-      }
+  prove every lunation: Int {
+    if lunation > last { is_outside(almanac, festival, lunation) }
+  } by {
+    is_too_late(almanac, festival, lunation, @last_tithi + 1)
+  }
 
-      continue
+  (first, last)
+}
+
+// Makes sure that no solar month beyond the search could lead to one of those lunations.
+fn Search.check_months(self, festival: Festival, first: Int, last: Int) {
+  proved require festival.month is not none
+  proved require every lunation: Int {
+    if not first <= lunation <= last { is_outside(@almanac, festival, lunation) }
+  }
+
+  claim every number: Int {
+    if not @first_month <= number < @first_month + @sole_new_moons.size {
+      not is_due(@almanac, festival, number)
     }
+  }
 
-    choice = month_choice(almanac, festival, @first_month + i)
-    if not choice.outcome.options.any(new_moon => first <= new_moon - shift <= last) { continue }
-    @add_proposal(proposal_in_month(almanac, position, festival, choice))
+  almanac = @almanac
+  (months, margin) = (almanac.solar_months, almanac.temple.file.sankranti_margin_seconds)
+  end_month = @first_month + @sole_new_moons.size
+  is_far_enough = almanac.new_moons.next_from(months.start_of(@first_month) + margin + 1) < first
+    and almanac.new_moons.next_from(months.start_of(end_month) - margin) - 2 > last
+  if not is_far_enough {
+    panic("festival_reach reaches every month that has a date in the years")
+  }
+
+  prove every number: Int {
+    if not @first_month <= number < end_month { not is_due(almanac, festival, number) }
+  } by {
+    is_beyond_the_months(almanac, festival, number, @first_month, end_month, first, last)
   }
 }
 
-// Adds an occurrence whose month isn't in question.
-inline fn Search.add_in_lunation(edit self, position: Size, festival: Festival, lunation: Int) {
+fn Search.add_occurrences(self, edit plan: Plan, position: Size, festival: Festival) {
+  proved require is_at(@almanac, position, festival)
+    and plan.is_done_before(@almanac, position, Int.min_value())
+  claim plan.is_done_before(@almanac, position + 1, Int.min_value())
+
   almanac = @almanac
-  if settle(almanac, position, festival, lunation) is some(settled) {
-    if not almanac.share.has(settled.day) { return }
-    @entries.push(:settled(settled))
-    @first_days.push(settled.day)
-  } else {
-    @add_proposal(Proposal.of(position, none, [day_case(almanac, festival, lunation)]))
+  (first, last) = @lunations(festival)
+  month = festival.month else {
+    prove every number: Int {
+      if not first <= number <= last { not is_due(almanac, festival, number) }
+    } by {
+      is_not_due_outside(almanac, festival, number)
+    }
+
+    proof skip_to(plan, almanac, position, festival, Int.min_value(), first)
+    for lunation in first..last + 1 {
+      invariant plan.is_done_before(almanac, position, lunation)
+
+      prove is_surely_in(almanac, festival, lunation, lunation)
+      plan.add_in_lunation(almanac, position, festival, lunation, lunation)
+    }
+
+    proof skip_the_rest(plan, almanac, position, festival, last + 1)
+    return
   }
+
+  @check_months(festival, first, last)
+  var number = @first_month + (Int(month) - Int(names.month_named_by(@first_month))).floor_mod(12)
+  prove names_its_month(festival, number)
+  prove every other in @first_month..number { not names_its_month(festival, other) }
+  proof skip_to(plan, almanac, position, festival, Int.min_value(), number)
+  while number < @first_month + @sole_new_moons.size {
+    invariant number >= @first_month and names_its_month(festival, number)
+    invariant plan.is_done_before(almanac, position, number)
+
+    @add_in_month(edit plan, position, festival, number, first, last)
+    prove every other in number + 1..number + 12 { not names_its_month(festival, other) }
+    proof skip_to(plan, almanac, position, festival, number + 1, number + 12)
+    number += 12
+  }
+
+  proof skip_the_rest(plan, almanac, position, festival, number)
+}
+
+// Adds a solar month's occurrence, if it could be in one of the lunations from `first` to `last`.
+inline fn Search.add_in_month(
+  self,
+  edit plan: Plan,
+  position: Size,
+  festival: Festival,
+  number: Int,
+  first: Int,
+  last: Int,
+) {
+  proved require is_at(@almanac, position, festival)
+    and festival.month is not none
+    and names_its_month(festival, number)
+  proved require plan.is_done_before(@almanac, position, number)
+  proved require every lunation: Int {
+    if not first <= lunation <= last { is_outside(@almanac, festival, lunation) }
+  }
+
+  claim plan.is_done_before(@almanac, position, number + 1)
+
+  almanac = @almanac
+  shift = Int(precedes_its_new_moon(almanac, festival))
+  if @sole_new_moons[number - @first_month] is some(new_moon) {
+    proof a_sole_new_moon_settles_the_month(almanac, festival, number, new_moon)
+    if first <= new_moon - shift <= last {
+      return plan.add_in_lunation(almanac, position, festival, number, new_moon - shift)
+    }
+  } else {
+    choice = month_choice(almanac, festival, number)
+    if choice.outcome.options.any(new_moon => first <= new_moon - shift <= last) {
+      return plan.add_proposal(
+        almanac,
+        festival,
+        number,
+        proposal_in_month(almanac, position, festival, choice),
+      )
+    }
+  }
+
+  prove every lunation: Int {
+    if could_be_in(almanac, festival, number, lunation) { not first <= lunation <= last }
+  }
+
+  proof is_not_due_outside(almanac, festival, number)
+  proof skip_to(plan, almanac, position, festival, number, number + 1)
+}
+
+// Adds an occurrence whose month isn't in question.
+inline fn Plan.add_in_lunation(
+  edit self,
+  almanac: Almanac,
+  position: Size,
+  festival: Festival,
+  number: Int,
+  lunation: Int,
+) {
+  proved require is_at(almanac, position, festival) and names_its_month(festival, number)
+  proved require is_surely_in(almanac, festival, number, lunation)
+  proved require @is_done_before(almanac, position, number)
+  claim @is_done_before(almanac, position, number + 1)
+
+  proof one_lunation_is_the_occurrence(almanac, festival, number, lunation)
+  settled = settle(almanac, position, festival, lunation) else {
+    proposal = Proposal.of(position, none, [day_case(almanac, festival, lunation)])
+    return @add_proposal(almanac, festival, number, proposal)
+  }
+
+  prove is_entry_for(:settled(settled), settled.day, almanac, festival, number)
+  prove is_due(almanac, festival, number) == almanac.share.has(settled.day)
+  if almanac.share.has(settled.day) {
+    @push(almanac, festival, number, :settled(settled), settled.day)
+  } else {
+    proof skip_to(self, almanac, position, festival, number, number + 1)
+  }
+}
+
+fn Plan.add_proposal(
+  edit self,
+  almanac: Almanac,
+  festival: Festival,
+  number: Int,
+  take proposal: Proposal,
+) {
+  proved require is_at(almanac, proposal.festival, festival) and names_its_month(festival, number)
+  proved require is_full_outcome(proposal.outcome, almanac, festival, number)
+  proved require @is_done_before(almanac, proposal.festival, number)
+  claim @is_done_before(almanac, (old proposal).festival, number + 1)
+
+  days = proposal.outcome.options
+  first_day = days.min() else panic("it has a date")
+  prove is_due(almanac, festival, number) == almanac.share.prints(days)
+  if almanac.share.prints(days) {
+    @push(almanac, festival, number, :involved(Box.of(proposal)), first_day)
+  } else {
+    proof skip_to(self, almanac, proposal.festival, festival, number, number + 1)
+  }
+}
+
+inline fn Plan.push(
+  edit self,
+  almanac: Almanac,
+  festival: Festival,
+  number: Int,
+  take entry: Entry,
+  first_day: Int,
+) {
+  spec position = position_of(old entry)
+  proved require is_at(almanac, position_of(entry), festival) and is_due(almanac, festival, number)
+  proved require is_entry_for(entry, first_day, almanac, festival, number)
+  proved require @is_done_before(almanac, position_of(entry), number)
+  claim @is_done_before(almanac, position, number + 1)
+
+  @occurrences = proof_only(@occurrences + [Occurrence { festival: position_of(entry), number }])
+  @entries.push(entry)
+  @first_days.push(first_day)
 }
 
 // The shortcut, for a lunar day that has one reading and a rule for it.
@@ -160,14 +385,6 @@ inline fn settle(almanac: Almanac, position: Size, festival: Festival, lunation:
     day_leeway(almanac, festival, lunation),
   )
   Settled { festival: position, lunar_day, reading, day }
-}
-
-fn Search.add_proposal(edit self, take proposal: Proposal) {
-  days = proposal.outcome.options
-  first_day = days.min() else panic("it has a date")
-  if not @almanac.share.prints(days) { return }
-  @entries.push(:involved(Box.of(proposal)))
-  @first_days.push(first_day)
 }
 
 fn day_in_lunation(festival: Festival) -> Int {

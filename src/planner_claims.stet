@@ -189,6 +189,81 @@ spec fn is_full_outcome(
     and outcome.is_close == is_too_close(almanac, festival, number)
 }
 
+// Chaitra is named by solar month -1, which is Mina, and by every twelfth from that.
+spec fn names_its_month(festival: Festival, number: Int) -> Bool {
+  if festival.month is some(month) { (number + 1).floor_mod(12) == Int(month) } else { true }
+}
+
+// Whether the almanac's batch is the one to print an occurrence.
+spec fn is_due(almanac: Almanac, festival: Festival, number: Int) -> Bool {
+  opaque
+
+  share = almanac.share
+  names_its_month(festival, number)
+    and (any day in share.first..share.end { could_be_kept_on(almanac, festival, number, day) })
+    and not any day in share.run_start..share.first {
+      could_be_kept_on(almanac, festival, number, day)
+    }
+}
+
+// Whether an entry has just an occurrence's dates and flags, and `first_day` is the first of those.
+spec fn is_entry_for(
+  entry: Entry,
+  first_day: Int,
+  almanac: Almanac,
+  festival: Festival,
+  number: Int,
+) -> Bool {
+  opaque
+
+  match entry {
+    :settled(settled) => first_day == settled.day
+      and (every day: Int {
+        could_be_kept_on(almanac, festival, number, day) == (day == settled.day)
+      })
+      and not is_left_open(almanac, festival, number)
+      and not is_too_close(almanac, festival, number)
+    :involved(proposal) => proposal.outcome.options.has(first_day)
+      and (every day in proposal.outcome.options { first_day <= day })
+      and is_full_outcome(proposal.outcome, almanac, festival, number)
+  }
+}
+
+spec fn position_of(entry: Entry) -> Int {
+  match entry {
+    :settled(settled) => settled.festival
+    :involved(proposal) => proposal.festival
+  }
+}
+
+spec fn Plan.has_right_entries(self, almanac: Almanac) -> Bool {
+  festivals = almanac.temple.file.festivals
+  @entries.size == @occurrences.size
+    and @first_days.size == @occurrences.size
+    and every i, occurrence in @occurrences {
+      0 <= occurrence.festival < festivals.size
+        and position_of(@entries[i]) == occurrence.festival
+        and is_entry_for(
+          @entries[i],
+          @first_days[i],
+          almanac,
+          festivals[occurrence.festival],
+          occurrence.number,
+        )
+    }
+}
+
+spec fn precedes(occurrence: Occurrence, festival: Int, number: Int) -> Bool {
+  occurrence.festival < festival or (occurrence.festival == festival and occurrence.number < number)
+}
+
+// They go by the temple's file and then by time, so none is there twice.
+spec fn is_in_order(occurrences: [Occurrence]) -> Bool {
+  every j, later in occurrences {
+    every i in 0..j { precedes(occurrences[i], later.festival, later.number) }
+  }
+}
+
 // The harm would be to keep a festival in a leap month that the committee ruled out, or the other
 // way round. A leap month is a lunation in which the sun enters no sign.
 pub proof fn a_doubled_month_goes_by_its_rule(

@@ -1,0 +1,170 @@
+// Why a search that only looks near the years leaves nothing out.
+part of planner
+
+spec fn is_at(almanac: Almanac, position: Int, festival: Festival) -> Bool {
+  0 <= position < almanac.temple.file.festivals.size
+    and identical(almanac.temple.file.festivals[position], festival)
+}
+
+// Whether a plan has what's due before one festival's occurrence, and nothing else.
+spec fn Plan.is_done_before(self, almanac: Almanac, position: Int, number: Int) -> Bool {
+  opaque
+
+  @has_right_entries(almanac)
+    and is_in_order(@occurrences)
+    and (every occurrence in @occurrences { precedes(occurrence, position, number) })
+    and every at, festival in almanac.temple.file.festivals {
+      every other: Int {
+        if at < position or (at == position and other < number) {
+          @occurrences.has(Occurrence { festival: at, number: other })
+            == is_due(almanac, festival, other)
+        }
+      }
+    }
+}
+
+proof fn skip_to(
+  plan: Plan,
+  almanac: Almanac,
+  position: Int,
+  festival: Festival,
+  from: Int,
+  to: Int,
+) {
+  require is_at(almanac, position, festival) and plan.is_done_before(almanac, position, from)
+  require from <= to and every number: Int {
+    if from <= number < to { not is_due(almanac, festival, number) }
+  }
+
+  claim plan.is_done_before(almanac, position, to)
+}
+
+proof fn skip_the_rest(plan: Plan, almanac: Almanac, position: Int, festival: Festival, from: Int) {
+  require is_at(almanac, position, festival) and plan.is_done_before(almanac, position, from)
+  require every number: Int {
+    if from <= number { not is_due(almanac, festival, number) }
+  }
+
+  claim plan.is_done_before(almanac, position + 1, Int.min_value())
+}
+
+proof fn one_lunation_is_the_occurrence(
+  almanac: Almanac,
+  festival: Festival,
+  number: Int,
+  lunation: Int,
+) {
+  require Int.min_value() <= lunation <= Int.max_value()
+    and is_surely_in(almanac, festival, number, lunation)
+
+  claim every day: Int {
+    could_be_kept_on(almanac, festival, number, day)
+      == could_fall_on(almanac, festival, lunation, day)
+  }
+
+  claim is_left_open(almanac, festival, number) == is_day_open(almanac, festival, lunation)
+  claim is_too_close(almanac, festival, number) == is_day_close(almanac, festival, lunation)
+
+  prove could_be_in(almanac, festival, number, lunation)
+}
+
+// Whether a festival has no possible date in the years, if it's in this lunation.
+spec fn is_outside(almanac: Almanac, festival: Festival, lunation: Int) -> Bool {
+  opaque
+
+  every day in almanac.share.first..almanac.share.end {
+    not could_fall_on(almanac, festival, lunation, day)
+  }
+}
+
+proof fn is_not_due_outside(almanac: Almanac, festival: Festival, number: Int) {
+  require every lunation: Int {
+    if could_be_in(almanac, festival, number, lunation) { is_outside(almanac, festival, lunation) }
+  }
+
+  claim not is_due(almanac, festival, number)
+}
+
+proof fn boundaries_are_in_order(timeline: Timeline, earlier: Int, later: Int) {
+  require earlier <= later
+
+  claim boundary(timeline, earlier) <= boundary(timeline, later)
+}
+
+proof fn is_too_early(almanac: Almanac, festival: Festival, lunation: Int, first_tithi: Int) {
+  spec start = boundary(almanac.tithis, first_tithi)
+
+  require lunar_day_in(festival, lunation) < first_tithi and start < almanac.first_midnight
+  require almanac.day_leeway(start, start, festival.at).high_end < almanac.share.first
+
+  claim is_outside(almanac, festival, lunation)
+
+  boundaries_are_in_order(almanac.tithis, lunar_day_in(festival, lunation) + 1, first_tithi)
+  room = day_leeway(almanac, festival, lunation)
+  prove room.high_end < almanac.share.first
+  prove every day in almanac.share.first..almanac.share.end {
+    not could_fall_on(almanac, festival, lunation, day)
+  } by {
+    observance.a_choice_is_beside_its_span(rule_for_day(festival), room, day)
+  }
+}
+
+proof fn is_too_late(almanac: Almanac, festival: Festival, lunation: Int, end_tithi: Int) {
+  spec end = boundary(almanac.tithis, end_tithi)
+
+  require lunar_day_in(festival, lunation) >= end_tithi
+  require end >= almanac.first_midnight + (almanac.share.end - almanac.share.first) * 86_400
+  require almanac.day_leeway(end, end, festival.at).low_first > almanac.share.end
+
+  claim is_outside(almanac, festival, lunation)
+
+  boundaries_are_in_order(almanac.tithis, end_tithi, lunar_day_in(festival, lunation))
+  room = day_leeway(almanac, festival, lunation)
+  prove room.low_first > almanac.share.end
+  prove every day in almanac.share.first..almanac.share.end {
+    not could_fall_on(almanac, festival, lunation, day)
+  } by {
+    observance.a_choice_is_beside_its_span(rule_for_day(festival), room, day)
+  }
+}
+
+proof fn is_beyond_the_months(
+  almanac: Almanac,
+  festival: Festival,
+  number: Int,
+  first_month: Int,
+  end_month: Int,
+  first: Int,
+  last: Int,
+) {
+  require festival.month is not none and not first_month <= number < end_month
+  require every lunation: Int {
+    if not first <= lunation <= last { is_outside(almanac, festival, lunation) }
+  }
+
+  require month_leeway(almanac, first_month).high_first < first
+  require month_leeway(almanac, end_month).low_first - 2 > last
+
+  claim not is_due(almanac, festival, number)
+
+  room = month_leeway(almanac, number)
+  if number < first_month {
+    boundaries_are_in_order(almanac.solar_months, number + 1, first_month)
+    prove room.high_end < first
+  } else {
+    boundaries_are_in_order(almanac.solar_months, end_month, number)
+    prove room.low_first - 2 > last
+  }
+
+  prove every lunation: Int {
+    if could_be_in(almanac, festival, number, lunation) { not first <= lunation <= last }
+  } by {
+    observance.a_choice_is_beside_its_span(
+      rule_for_month(almanac, festival),
+      room,
+      lunation + lunations_early(almanac, festival),
+    )
+  }
+
+  is_not_due_outside(almanac, festival, number)
+}
