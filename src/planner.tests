@@ -1,3 +1,5 @@
+import random
+import ./formulas { Formulas, Year }
 import ./samples
 import ./temple { TempleFile }
 
@@ -74,4 +76,25 @@ test "a sankranti that's close to a new moon gives a date in both months" {
 test "a festival under the midnight sun is left open" {
   tromso = samples.temple_at(69.65, 18.96, "Europe/Oslo")
   expect dates_of(tromso, "Guru Purnima", 2027, 2027) == ["2027-07-17 2027-07-18 open"]
+}
+
+// This is quick enough to try many more phases than the plain version can.
+test "each festival is kept about once a year, with formulas at every limit" (
+  year: Year,
+  months: names.MonthSystem,
+  rules: samples.Rules,
+  seed: u32,
+) {
+  set_time_limit(120s)
+  var rng = random.new(seed)
+  for _ in 0..8 {
+    sky = Formulas.of(samples.extreme_formulas_file(year, edit rng))
+    file = samples.temple_in(:london, months, 21_600, rules)
+    almanac = samples.almanac_of(file, year, year, sky)
+    var entries = 0
+    propose(almanac, _ => entries += 1)
+
+    // There are 15 monthly festivals and 12 yearly ones, in 8 to 19 lunations.
+    expect 15 * 8 + 9 <= entries <= 15 * 19 + 17
+  }
 }

@@ -1,3 +1,4 @@
+import random
 import ./formulas { Formulas, Year }
 import ./names { MonthSystem }
 import ./observance { Margin }
@@ -91,4 +92,19 @@ test "the slowest and fastest moons that are accepted give the plain version's d
   file = temple_in(:london, months, margin, rules)
   headlines = entries_of(file, 2027, 2027, Formulas.of(sky)).map(text => "{text.cut('\n').0}")
   expect headlines == plain_planner.headlines(sky, file, 2027)
+}
+
+// A search that didn't reach far enough, or an almanac with too little padding, would panic here.
+test "so do formulas at every limit at once, in any place" (
+  year: Year,
+  months: MonthSystem,
+  rules: Rules,
+  seed: u32,
+) {
+  set_time_limit(120s)
+  var rng = random.new(seed)
+  sky = samples.extreme_formulas_file(year, edit rng)
+  file = samples.moved_anywhere(temple_in(:london, months, 21_600, rules), edit rng)
+  headlines = entries_of(file, year, year, Formulas.of(sky)).map(text => "{text.cut('\n').0}")
+  expect headlines == plain_planner.headlines(sky, file, year)
 }

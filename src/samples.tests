@@ -5,7 +5,7 @@ import time
 import ./almanac { Almanac, Observatory }
 import ./batch { Batch }
 import ./daylight { Checkpoint }
-import ./formulas { Formulas, FormulasFile, WrittenTerm, Year }
+import ./formulas { Formulas, FormulasFile, WrittenSeries, WrittenTerm, Year }
 import ./names { Month, MonthSystem }
 import ./observance { Margin, Pick }
 import ./planner
@@ -152,6 +152,38 @@ pub fn odd_formulas(year: Year, seed: u32) -> Formulas {
   }
 
   Formulas.of(file) catch e { panic("the oddities are within the limits: {e}") }
+}
+
+// Formulas that are only just accepted: the slowest or fastest sun and moon, at any phase, with a
+// clock that's days off and a large slow term for each.
+pub fn extreme_formulas_file(year: Year, edit rng: random.Rng) -> FormulasFile {
+  (sun, gain) = ([0.9011, 1.0989][rng.below(2)], [8.011, 17.989][rng.below(2)])
+  slow_term = WrittenTerm { amplitude: [4.99], sin: Map.of_pairs([("slow", 1)]) }
+  FormulasFile {
+    first_year: year,
+    last_year: year,
+    delta_t: [[-863_000.0, 863_000.0][rng.below(2)]],
+    obliquity: [[20.0, 27.0][rng.below(2)]],
+    ayanamsa: [360.0 * rng.float()],
+    angles: Map.of_pairs([("slow", [360.0 * rng.float(), 30.0])]),
+    sun: WrittenSeries { mean: [360.0 * rng.float(), sun * 36_525.0], terms: [slow_term] },
+    moon: WrittenSeries {
+      mean: [360.0 * rng.float(), (sun + gain) * 36_525.0],
+      terms: [WrittenTerm { ..slow_term, amplitude: [690.0 * rng.float()] }],
+    },
+  }
+}
+
+// Moves a temple to any place and altitude, with a clock that's up to 3.9 hours from its sun.
+pub fn moved_anywhere(file: TempleFile, edit rng: random.Rng) -> TempleFile {
+  hours_west = rng.below(17) - 8
+  TempleFile {
+    ..file,
+    latitude: 180.0 * rng.float() - 90.0,
+    longitude: 15.0 * (7.8 * rng.float() - 3.9 - F64(hours_west)),
+    time_zone: "Etc/GMT{if hours_west < 0 { "" } else { "+" }}{hours_west}",
+    sunrise_altitude: 89.0 * (2.0 * rng.float() - 1.0).powi(7),
+  }
 }
 
 // Returns a number that's below `most` by up to some powers of ten.
