@@ -57,6 +57,8 @@ pub YearsNotCovered is Shown {
 
 // This comes before any batch is solved, so that a run that's refused prints nothing.
 pub fn check_years(sky: Formulas, temple: Temple, from: Year, to: Year) {
+  claim if succeeds { sky.first_year <= from and to <= sky.last_year }
+
   if from < sky.first_year or to > sky.last_year {
     fail YearsNotCovered { first_year: sky.first_year, last_year: sky.last_year }
   }

@@ -23,6 +23,76 @@ test "formulas that bisection can't be trusted on are refused" {
   expect edited("0.003958", "5000") fails :too_large
 }
 
+// Steady formulas for 2000, which are checked 0.03 centuries each way.
+fn steady(sun: F64 = 1.0, gain: F64 = 12.0) -> FormulasFile {
+  FormulasFile {
+    first_year: 2000,
+    last_year: 2000,
+    delta_t: [0.0],
+    obliquity: [23.0],
+    ayanamsa: [0.0],
+    angles: Map.of_pairs([("radian_a_day", [0.0, 36_525.0.to_degrees()]), ("fixed", [90.0])]),
+    sun: WrittenSeries { mean: [0.0, sun * 36_525.0], terms: [] },
+    moon: WrittenSeries { mean: [0.0, (sun + gain) * 36_525.0], terms: [] },
+  }
+}
+
+fn WrittenSeries.add(edit self, amplitude: Polynomial, angle: Str) {
+  @terms.push(WrittenTerm { amplitude, sin: Map.of_pairs([("{angle}", 1)]) })
+}
+
+// Formulas are accepted just short of a limit, and refused just past it.
+fn expect_limit(problem: Problem, formulas_at: fn(F64) -> FormulasFile) {
+  expect Formulas.of(formulas_at(0.999)) succeeds
+  expect Formulas.of(formulas_at(1.001)) fails e and e == problem
+}
+
+fn steady_but(change: fn(edit FormulasFile)) -> FormulasFile {
+  var file = steady()
+  change(edit file)
+  file
+}
+
+test "the moon's limits count its terms, their drift and its mean's bend" {
+  expect_limit(:odd_moon, x => steady(gain: 18.0 * x))
+  expect_limit(:odd_moon, x => steady(gain: 8.0 / x))
+  expect_limit(:odd_moon, x => steady_but((edit f) => f.moon.add([-4.0 * x], "radian_a_day")))
+  expect_limit(
+    :odd_moon,
+    x => steady_but((edit f) => f.moon.add([0.0, 4.0 * x / 0.03], "radian_a_day")),
+  )
+  expect_limit(:too_large, x => steady_but((edit f) => f.moon.add([1200.0 * x], "fixed")))
+  expect Formulas.of(
+    steady_but((edit f) => f.moon.add([0.0, 4.01 * 36_525.0], "fixed"))
+  ) fails :odd_moon
+  expect_limit(:odd_moon, x => steady_but((edit f) => {
+    f.moon.mean = [0.0, 10.0 * 36_525.0, x * 36_525.0 / 0.06]
+  }))
+}
+
+test "so do the sun's, among the stars too" {
+  expect_limit(:odd_sun, x => steady(sun: 1.1 * x))
+  expect_limit(:odd_sun, x => steady(sun: 0.9 / x))
+  expect_limit(:odd_sun, x => steady_but((edit f) => f.sun.add([0.1 * x], "radian_a_day")))
+  expect_limit(:odd_sun, x => steady_but((edit f) => f.sun.add([5.0 * x], "fixed")))
+  sign = each(-1.0, 1.0)
+  expect_limit(:odd_sun, x => FormulasFile { ..steady(), ayanamsa: [0.0, sign * x * 3652.5] })
+  expect_limit(:odd_sun, x => FormulasFile {
+    ..steady(sun: 1.0 + sign * x * 0.1),
+    ayanamsa: [0.0, sign * 3652.5],
+  })
+}
+
+test "the other limits are where NOTES.md says" {
+  tilt = each(21.0, 26.0)
+  expect_limit(:odd_obliquity, x => FormulasFile { ..steady(), obliquity: [27.0 * x] })
+  expect_limit(:odd_obliquity, x => FormulasFile { ..steady(), obliquity: [20.0 / x] })
+  expect_limit(:odd_obliquity, x => FormulasFile { ..steady(), obliquity: [tilt, x / 0.03] })
+  expect_limit(:delta_t_too_large, x => FormulasFile { ..steady(), delta_t: [-864_000.0 * x] })
+  expect_limit(:delta_t_too_large, x => FormulasFile { ..steady(), delta_t: [0.0, 360_000.0 * x] })
+  expect_limit(:too_large, x => FormulasFile { ..steady(), ayanamsa: [1e9 * x] })
+}
+
 test "a slip in the file is refused" {
   expect edited(`"A2": 1`, `"A3": 1`) fails :unknown_angle("A3")
   expect edited("[64, 15, 30]", "[]") fails json.Error { path: "delta_t", .. }

@@ -43,6 +43,14 @@ fn SpareSheets.put(edit self, take sheet: Sheet) { @sheets.push(sheet) }
 locked port Spares = SpareSheets { get, put }
 
 fn run(options: Options) {
+  // Nothing is printed until both files and the years have been accepted.
+  claim before io.write_stdout(_) {
+    formulas.parse returned _ and temple.parse returned _ and almanac.check_years returned _
+  }
+
+  claim never uses Stdout except [io.write_stdout]
+  claim if fails Refused(_) { io.write_stdout never called }
+
   formulas_text = io.read(options.formulas.path())
   temple_text = io.read(options.temple.path())
   sky = formulas.parse(formulas_text) catch e {
