@@ -177,6 +177,6 @@ simd fn Angle.settle_row(self, positions: [Size], edit out: [Instant]) {
 simd fn Angle.solve_row(self, positions: [Size], edit out: [Instant]) {
   targets = @targets(positions)
   starts = row_of(k => steady_time(@motion.series.mean, targets[k]) - F64(@motion.slack))
-  found = lanes.bisect(starts, 2 * @motion.slack, instants => @excess(targets, instants))
+  found = lanes.bisect(starts, i32(2 * @motion.slack), instants => @excess(targets, instants))
   for k, at in positions { out[at] = lanes.instant(found[k]) }
 }

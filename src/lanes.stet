@@ -76,21 +76,51 @@ pub inline fn terms_at(angle: Series, time: Row) -> Row {
 // Finds, in each lane, the first whole second at which `excess` isn't negative. That has to be
 // after the lane's `start`, by at most `span` seconds. All the brackets shrink alike, so no lane
 // waits.
-pub inline fn bisect(start: Row, span: Int, excess: fn(Row) -> Row) -> Row {
-  var before = start, left = span
+pub inline fn bisect(start: Row, span: Bracket, excess: fn(Row) -> Row) -> Row {
+  claim every k in 0..width {
+    every crossing in 1..=span {
+      if crosses_at(excess, k, start[k], span, crossing) {
+        identical(result[k], start[k] + F64(crossing))
+      }
+    }
+  }
+
+  var before = [i32(0); width], left = span
   while left > 1 {
+    invariant every k in 0..width {
+      every crossing in 1..=span {
+        if crosses_at(excess, k, start[k], span, crossing) {
+          0 <= before[k] < crossing <= before[k] + left
+        }
+      }
+    }
+
+    invariant every k in 0..width { 0 <= before[k] and before[k] + left <= span }
+
     half = left / 2
-    step = F64(half)
-    middle = row_of(k => before[k] + step)
+    middle = row_of(k => start[k] + F64(before[k] + half))
     found = excess(middle)
     for k in 0..width {
-      before[k] = if found[k] < 0.0 { middle[k] } else { before[k] }
+      before[k] += if found[k] < 0.0 { half } else { 0 }
     }
 
     left -= half
   }
 
-  row_of(k => before[k] + 1.0)
+  row_of(k => start[k] + F64(before[k] + 1))
+}
+
+// A number of seconds to search.
+pub type Bracket = i32 where it >= 1
+
+// Whether lane k's excess is negative until so many seconds after `start`, and not from then on,
+// whatever the other lanes hold.
+spec fn crosses_at(excess: fn(Row) -> Row, k: Int, start: F64, span: Int, crossing: Int) -> Bool {
+  0 <= k < width and every row: Row {
+    every offset in 1..span {
+      if identical(row[k], start + F64(offset)) { (excess(row)[k] < 0.0) == (offset < crossing) }
+    }
+  }
 }
 
 pub fn instant(lane: F64) -> Instant {

@@ -14,7 +14,7 @@ test "bisection finds each lane's own second, anywhere in a bracket of any size"
     for shift in 0..span by width {
       start = row_of(k => F64(100 * k - 1000))
       answer = row_of(k => start[k] + F64(1 + (shift + k) % span))
-      expect bisect(start, span, at => row_of(k => at[k] - answer[k])) == answer
+      expect bisect(start, i32(span), at => row_of(k => at[k] - answer[k])) == answer
     }
   }
 }
