@@ -1,3 +1,4 @@
+import random
 import ./lanes { row_of }
 
 // Solves straight lines that cross zero at 1,000 s and so many more.
@@ -33,3 +34,48 @@ test "one that's outside the bracket, or on a curve that's too rough, is lost" {
 test "the tolerance's cubic part only makes a crossing close, on either side of a second" {
   expect solved([99.95, 100.05], Tolerance { base: 0.0, cubic: 1e-7 }).1 == Doubts { close: [0, 1] }
 }
+
+// Each curve crosses zero a hair from a whole second, where single precision can get its sign
+// wrong. The formulas may be anywhere within the tolerance of it, so both extremes have to agree.
+test "an answer is right for any formulas within the tolerance, however the curve rounds" (
+  seed: u32,
+) {
+  var rng = random.new(seed)
+  scale = 10.0.pow(-3.0 - 4.0 * rng.float())
+  tolerance = each(
+    Tolerance { base: 0.0, cubic: 0.0 },
+    Tolerance { base: 0.01 * scale, cubic: 0.0 },
+    Tolerance { base: 0.0, cubic: 1e-8 * scale },
+    Tolerance { base: 0.0, cubic: 1e-3 * scale },
+  )
+
+  var curves = Curves {
+    centers: [0.0; width],
+    values: [0.0; width],
+    slopes: [0.0; width],
+    bends: [0.0; width],
+  }
+
+  for k in 0..width {
+    second = (250.0 * (2.0 * rng.float() - 1.0).powi(3)).round()
+    crossing = second + (2.0 * rng.float() - 1.0).powi(9)
+    (slope, bend) = (scale * (1.0 + rng.float()), scale * (rng.float() - 0.5) * 1e-3)
+    (curves.values[k], curves.slopes[k], curves.bends[k]) =
+      (-(slope + bend * crossing) * crossing, slope, bend)
+  }
+
+  var found = List.filled(width, 0), doubts = Doubts {}
+  curves.solve(tolerance, first_lanes(width), edit found, 0, edit doubts)
+  for k in 0..width {
+    if doubts.lost.has(k) { continue }
+    (early, late) = (F64(found[k] - 1), F64(found[k] + Int(doubts.close.has(k))))
+    expect curves.exactly_at(k, early) < -tolerance.exactly_at(early)
+    expect curves.exactly_at(k, late) >= tolerance.exactly_at(late)
+  }
+}
+
+fn Curves.exactly_at(self, k: Size, x: F64) -> F64 {
+  @values[k] + @slopes[k] * x + @bends[k] * x * x
+}
+
+fn Tolerance.exactly_at(self, x: F64) -> F64 { @base + @cubic * x.abs().powi(3) }
