@@ -96,9 +96,16 @@ simd fn Moon.solve_block(
   edit out: [Instant],
   edit doubts: Doubts,
 ) {
+  @each_row(first + at, count, (start, row) => {
+    row.solve(@tolerance, curves.first_lanes(count - start), edit out, at + start, edit doubts)
+  })
+}
+
+// Passes on the curves for `count` boundaries from number `first` on, with each row's position.
+inline fn Moon.each_row(self, first: Int, count: Size, visit: fn(Size, Curves)) {
   require count <= block_size
 
-  target = F64(first + at) * tithi_degrees
+  target = F64(first) * tithi_degrees
   center = @mean_time(target + F64(count / 2) * tithi_degrees) - count / 2 * @step
   block = Block(@delta_t, center - stencil.side * @step, @step, count + stencil.size - 1)
   var terms: Samples = [0.0; block_size + width]
@@ -137,13 +144,7 @@ simd fn Moon.solve_block(
       }
     }
 
-    Curves { centers, values, slopes, bends }.solve(
-      @tolerance,
-      curves.first_lanes(count - start),
-      edit out,
-      at + start,
-      edit doubts,
-    )
+    visit(start, Curves { centers, values, slopes, bends })
   }
 }
 

@@ -1,6 +1,7 @@
 import ./formulas { FormulasFile, Year }
 import ./plain_sky
 import ./samples { at }
+import ./strains { Strain }
 
 // The new and full moons of eclipses, as almanacs publish them.
 const published_phases: [(Str, Int); 6] = [
@@ -100,4 +101,57 @@ test "the curves settle nearly all of the sample's boundaries" {
   var found = List.filled(block_size, 0), doubts = Doubts {}
   moon.solve_block(each(-740_000, 0, 2_900_000), 0, block_size, edit found, edit doubts)
   expect doubts.lost.is_empty() and doubts.close.size < block_size / 16
+}
+
+// Returns the largest part of their tolerance by which a block's curves miss the formulas.
+fn tolerance_used(sky: Formulas, start: Instant) -> F64 {
+  moon = Moon(sky)
+  first = steady_number(sky.elongation, tithi_degrees, start)
+  angle = Angle { motion: sky.elongation, delta_t: sky.delta_t, first, degrees: tithi_degrees }
+  var most = 0.0
+  moon.each_row(first, block_size, (position, row) => {
+    for half in 0..curves.width by width {
+      targets = angle.targets(List.filled_by(width, k => position + half + k))
+      for x in [-257.0, 0.0, 257.0] {
+        excess = angle.excess(targets, row_of(k => row.centers[half + k] + x))
+        for k in 0..width {
+          curve = row.values[half + k] + row.slopes[half + k] * x + row.bends[half + k] * x * x
+          allowed = moon.tolerance.base + moon.tolerance.cubic * x.abs().powi(3)
+          most = max(most, (curve - excess[k]).abs() / allowed)
+        }
+      }
+    }
+  })
+
+  most
+}
+
+// The lower limit shows that the strain is a hard one, so a bound can't shrink much unnoticed.
+test "each part of the moon's tolerance holds, for the formulas that strain it most" {
+  (strain, least) = each(
+    (Strain.rounding, 0.05),
+    (Strain.bent_mean, 0.9),
+    (Strain.bent_clock, 0.9),
+    (Strain.bent_angle, 0.9),
+    (Strain.bent_amplitude, 0.9),
+    (Strain.still_wave, 0.1),
+    (Strain.quick_wave, 0.7),
+  )
+
+  expect least < tolerance_used(strains.accepted(strain.file(:moon)), strain.start()) <= 1.0
+}
+
+test "the moon's tolerance holds for odd formulas" (year: Year, seed: u32) {
+  set_time_limit(120s)
+  start = samples.days_from_before(year, 1).start
+  expect tolerance_used(samples.odd_formulas(year, seed), start) <= 1.0
+}
+
+// A curve leaves out a sixth of the third derivative, times the distance cubed. That's too small to
+// measure beside the rest of the tolerance.
+test "the cubic part covers the quickest wave that samples can follow" {
+  var file = Strain.bent_mean.file(:moon)
+  strains.add_term(edit file, :moon, [1.0], [0.0, 180.0 * 36_525.0])
+  radians_a_second = 180.0.to_radians() / 86_400.0
+  expect Moon(Formulas.of(file)).tolerance.cubic >= radians_a_second.powi(3) / 6.0
 }

@@ -51,7 +51,7 @@ inline fn sun_direction(sky: Formulas, longitude: F64, instants: Row) -> Directi
 
 // Returns a number that's positive while the sun is up, and negative while it's down. With a `sign`
 // of -1 it's the other way round, so that it grows through a sunset.
-inline fn Site.heights(self, sky: Formulas, instants: Row, sign: F64 = 1.0) -> Row {
+pub inline fn Site.heights(self, sky: Formulas, instants: Row, sign: F64 = 1.0) -> Row {
   sun = sun_direction(sky, @place.longitude, instants)
   row_of(
     k => sign * (@sin_latitude * sun.polar[k] + @cos_latitude * sun.meridian[k] - @sin_horizon)

@@ -15,3 +15,33 @@ test "an expansion is good to within the cubic factor" (a: Hundredths, b: Hundre
   error = (value + slope * away + bend * away * away - expand(coefficients, y).0).abs()
   expect error <= cubic_factor * away.abs().powi(3) + 1e-12
 }
+
+// A curve's bracket goes a hundredth of a step beyond the reach, at most.
+const farthest = reach + 0.01
+
+expect farthest <= bounded_reach
+
+// An 11th power has the same 11th derivative everywhere, so it has the largest error.
+test "the error factor holds as far as a curve can reach" {
+  coefficients = polynomial(i => F64(i - side).powi(size) / 39_916_800.0)
+  errors = List.filled_by(201, i => {
+    x = farthest * F64(i - 100) / 100.0
+    (expand(coefficients, x).0 - x.powi(size) / 39_916_800.0).abs()
+  })
+
+  expect errors.max() is some(most) and 0.9 * error_factor < most <= error_factor
+}
+
+test "so does the cubic factor, for samples of every sign" {
+  var most = 0.0
+  for signs in 0..1 << size {
+    coefficients = polynomial(i => if (signs >> i) & 1 == 1 { 1.0 } else { -1.0 })
+    for x in [0.0, 0.5, farthest] {
+      (value, slope, bend) = expand(coefficients, x - 0.01)
+      error = (value + slope * 0.01 + bend * 0.0001 - expand(coefficients, x).0).abs()
+      most = max(most, error / 0.01.powi(3))
+    }
+  }
+
+  expect 0.1 * cubic_factor < most <= cubic_factor
+}

@@ -4,6 +4,7 @@ import ./formulas { Year }
 import ./horizon { Daylight }
 import ./plain_sky
 import ./samples { at }
+import ./strains { Strain }
 
 fn place_at(latitude: Latitude, longitude: Longitude) -> Place {
   Place { latitude, longitude, horizon: -0.833 }
@@ -88,14 +89,7 @@ test "the curves give the seconds that the formulas do, from the equator to the 
 
 test "so they do for odd formulas, at any place and altitude" (year: Year, seed: u32) {
   set_time_limit(120s)
-  var rng = random.new(seed)
-  place = Place {
-    latitude: 180.0 * rng.float() - 90.0,
-    longitude: 360.0 * rng.float() - 180.0,
-    horizon: 89.0 * (2.0 * rng.float() - 1.0).powi(5),
-  }
-
-  expect_whole_bisection(samples.odd_formulas(year, seed), place, year)
+  expect_whole_bisection(samples.odd_formulas(year, seed), any_place(seed), year)
 }
 
 // Leaving every day to the formulas would be right, and slow.
@@ -111,5 +105,123 @@ test "the small sine and cosine agree with the library's" {
     x = F64(degrees).to_radians()
     (sin, cos) = small_sine_and_cosine(x)
     expect (sin - x.sin()).abs() < 4e-9 and (cos - x.cos()).abs() < 4e-9
+  }
+}
+
+// Returns the largest part of their tolerance by which a block's curves miss the formulas. A curve
+// may be centered up to 0.6 days from noon.
+fn tolerance_used(sky: Formulas, place: Place, start: Instant) -> F64 {
+  (sun, first) = (Sun(sky, place), place.day_at(start))
+  var levels: Samples = [0.0; block_size + width]
+  var meridians: Samples = [0.0; block_size + width], wests: Samples = [0.0; block_size + width]
+  sun.sample(place.mean_noon(first - 1), block_size + 2, edit levels, edit meridians, edit wests)
+
+  var most = 0.0
+  for row in 0..block_size by width {
+    for center in [-49_884, -21_600, 0, 36_000, 51_839] {
+      for away in [-257, 0, 257] {
+        instants = lanes.row_of(k => F64(place.mean_noon(first + row + k) + center + away))
+        heights = sun.site.heights(sky, instants)
+        (x, dx) = (F64(center) / day_seconds, F64(away) / day_seconds)
+        allowed = sun.tolerance.base + sun.tolerance.cubic * F64(away.abs()).powi(3)
+        for k in 0..width {
+          (value, slope, bend) = height_near(
+            x,
+            parabola_near(x, i => levels[row + k + i]),
+            parabola_near(x, i => meridians[row + k + i]),
+            parabola_near(x, i => wests[row + k + i]),
+          )
+
+          most = max(most, (value + slope * dx + bend * dx * dx - heights[k]).abs() / allowed)
+        }
+      }
+    }
+  }
+
+  most
+}
+
+// The lower limit shows that the strain is a hard one, so a bound can't shrink much unnoticed.
+test "each part of the sun's tolerance holds, for the formulas that strain it most" {
+  (strain, least) = each(
+    (Strain.rounding, 0.8),
+    (Strain.bent_mean, 0.15),
+    (Strain.bent_clock, 0.15),
+    (Strain.bent_obliquity, 0.5),
+    (Strain.bent_angle, 0.9),
+    (Strain.bent_amplitude, 0.9),
+    (Strain.still_wave, 0.8),
+    (Strain.quick_wave, 0.8),
+  )
+
+  sky = strains.accepted(strain.file(:sun))
+  used = [0.0, 45.0, 90.0].map(north => tolerance_used(sky, place_at(north, 0.002), strain.start()))
+  expect used.all(part => part <= 1.0) and used.any(part => part > least)
+}
+
+fn any_place(seed: u32) -> Place {
+  var rng = random.new(seed)
+  Place {
+    latitude: 180.0 * rng.float() - 90.0,
+    longitude: 360.0 * rng.float() - 180.0,
+    horizon: 89.0 * (2.0 * rng.float() - 1.0).powi(5),
+  }
+}
+
+test "the sun's tolerance holds for odd formulas, at any place" (year: Year, seed: u32) {
+  set_time_limit(120s)
+  start = samples.days_from_before(year, 1).start
+  expect tolerance_used(samples.odd_formulas(year, seed), any_place(seed), start) <= 1.0
+}
+
+// At a sample the parabola has no error, so none of its allowance can make up for the rest.
+test "a sample is off by no more than the allowance for rounding" {
+  sky = strains.accepted(each(Strain.rounding, Strain.still_wave).file(:sun))
+  place = place_at(each(0.0, 90.0), 0.002)
+  (sun, first) = (Sun(sky, place), place.day_at(samples.days_from_before(sky.first_year, 1).start))
+  var levels: Samples = [0.0; block_size + width]
+  var meridians: Samples = [0.0; block_size + width], wests: Samples = [0.0; block_size + width]
+  sun.sample(place.mean_noon(first), block_size, edit levels, edit meridians, edit wests)
+
+  bounds = Bounds { delta_t: sky.delta_t, reach: sky.reach, step: seconds_per_day }
+  allowed = sun.tolerance.base - drift_bounds(sky, sun.site, bounds).1 * parabola_error
+  for row in 0..block_size by width {
+    heights = sun.site.heights(sky, lanes.row_of(k => F64(place.mean_noon(first + row + k))))
+    for k in 0..width {
+      expect (levels[row + k] + meridians[row + k] - heights[k]).abs() <= allowed
+    }
+  }
+}
+
+test "the height at a fixed hour drifts within its bounds" {
+  var file = Strain.quick_wave.file(:sun)
+  match each(0..5) {
+    0 => {}
+    1 => file.sun.terms = []
+    2 => file.sun.terms[0].amplitude = [0.12]
+    3 => (file.sun.terms[0].amplitude, file.angles["angle 0"]) = ([1.6], [0.0, 2.9 * 36_525.0])
+    else => (file.sun.terms, file.obliquity) = ([], [23.5, 116.0])
+  }
+
+  (sky, site) = (Formulas.of(file), Site(place_at(each(0.0, 60.0, 90.0), 0.0)))
+  bounds = Bounds { delta_t: sky.delta_t, reach: sky.reach, step: seconds_per_day }
+  (first, third) = drift_bounds(sky, site, bounds)
+  expect Sun(sky, site.place).clearance > 1.3 * first
+  start = at("2001-01-01T00:00:00Z") + each(6, 12) * 3600
+  for day in 0..730 by width - 3 {
+    heights = site.heights(sky, lanes.row_of(k => F64(start + (day + k) * seconds_per_day)))
+    for k in 3..width {
+      expect (heights[k] - heights[k - 1]).abs() <= first
+      expect (heights[k] - 3.0 * (heights[k - 1] - heights[k - 2]) - heights[k - 3]).abs() <= third
+    }
+  }
+}
+
+// Here the sun's drift in half a day decides whether it rises, so too little clearance would show.
+test "the curves leave the days in doubt to the formulas, close to the poles" {
+  set_time_limit(120s)
+  sky = strains.accepted(Strain.still_wave.file(:sun))
+  for hundredths in 8000..9000 by 37 {
+    expect_whole_bisection(sky, place_at(F64(hundredths) / 100.0, 0.0), 2000)
   }
 }
