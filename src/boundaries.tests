@@ -66,7 +66,7 @@ test "the brackets hold in the first and last years that formulas can have" {
 
 test "formulas with no terms have the narrowest brackets" {
   var file = samples.formulas_file()
-  file.delta_t = [0.0]
+  (file.delta_t, file.ayanamsa) = ([0.0], each(copy file.ayanamsa, [23.86]))
   file.sun = formulas.WrittenSeries { mean: [280.46, 36_000.77], terms: [] }
   file.moon = formulas.WrittenSeries { mean: [218.32, 481_267.88], terms: [] }
   expect_plain_boundaries(file, Span { start: 0, end: 400 * 86_400 })

@@ -19,6 +19,7 @@ test "formulas that bisection can't be trusted on are refused" {
   expect edited("23.439291", "0.409") fails :odd_obliquity
   expect edited("[64, 15, 30]", "[64, 15, 3e6]") fails :delta_t_too_large
   expect edited("297.8501921", "1e300") fails :too_large
+  expect edited("218.3164477", "1e300") fails :too_large
   expect edited("23.85709", "1e300") fails :too_large
   expect edited("0.003958", "5000") fails :too_large
 }

@@ -4,7 +4,7 @@ import ./batch { Batch }
 import ./page { Page, Sheet }
 import ./calendar { Calendar }
 import ./observance { Reading }
-import ./timeline { Span }
+import ./timeline { Span, Timeline }
 
 // Few lines are longer than these, so a page seldom has to grow.
 const day_line_bytes = 88
@@ -49,15 +49,8 @@ pub fn tithi_lines(observatory: Observatory, batch: Batch, take sheet: Sheet) ->
   }
 
   almanac = Almanac(observatory, batch, scope)
-  (tithis, years) = (almanac.tithis, almanac.years)
-  first = if batch.years_before == 0 {
-    tithis.number_at(years.start)
-  } else {
-    tithis.number_at(years.start - 1) + 1
-  }
-
-  end = tithis.number_at(years.end - 1) + 1
-
+  tithis = almanac.tithis
+  (first, end) = tithis_to_list(tithis, almanac.years, is_first: batch.years_before == 0)
   calendar = Calendar(almanac.temple, almanac.padded)
   var page = Page(calendar, sheet, (end - first) * tithi_line_bytes), aside = Page(calendar)
   var start_time = page.stamp(tithis.start_of(first))
@@ -80,6 +73,26 @@ pub fn tithi_lines(observatory: Observatory, batch: Batch, take sheet: Sheet) ->
   }
 
   page.finish()
+}
+
+// Returns the lunar days `first..end` that a batch lists.
+fn tithis_to_list(tithis: Timeline, years: Span, is_first: Bool) -> (Int, Int) {
+  // Each is listed by the batch that it starts in, or by the first if it's under way by then. So
+  // the batches' lists follow one another without gaps or overlaps.
+  claim every number in tithis.first..tithis.end() {
+    (start, end) =
+      (tithis.boundaries[number - tithis.first], tithis.boundaries[number - tithis.first + 1])
+    (result.0 <= number < result.1)
+      == (years.start <= start < years.end or (is_first and start < years.start < end))
+  }
+
+  first = if is_first {
+    tithis.number_at(years.start)
+  } else {
+    tithis.number_at(years.start - 1) + 1
+  }
+
+  (first, tithis.number_at(years.end - 1) + 1)
 }
 
 fn write_sunrises(edit page: Page, almanac: Almanac, tithi: Span) {

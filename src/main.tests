@@ -195,6 +195,19 @@ test "so it is where batches meet" with scenarios {
   with_tool(() => expect_plain_output(samples.formulas_file(), file, 1981, 1984))
 }
 
+// The cores share the spare sheets, and finish their batches in any order.
+test "so it is whichever core is quickest" with scenarios {
+  set_time_limit(120s)
+  var file = samples.temple_file()
+  file.festivals = file.festivals.repeat(1400 / temple.Temple.of(file).entries_a_year())
+  plain = plain_report.Years(samples.sample_formulas(), temple.Temple.of(file), 2027, 2032)
+  expected = CommandResult { exit_code: 0, stdout: plain.festival_report() }
+  with_tool(() => {
+    write_file("temple", json.encode(file))
+    expect simulate(only: [], () => run_command("sky temple --from 2027 --to 2032")) == expected
+  })
+}
+
 // The almanacs have to reach far enough for the longest lunations, and the widest margins.
 test "so it is for the slowest and fastest moons" (
   months: MonthSystem,

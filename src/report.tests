@@ -108,3 +108,18 @@ test "so do formulas at every limit at once, in any place" (
   headlines = entries_of(file, year, year, Formulas.of(sky)).map(text => "{text.cut('\n').0}")
   expect headlines == plain_planner.headlines(sky, file, year)
 }
+
+// It takes the slowest moon, the widest margin, and sunrises that come earlier each day.
+test "a lunar day that may hold three sunrises is said to have no rule" {
+  here = Temple.of(samples.temple_at(0.0, 0.0, "UTC"))
+  calendar = Calendar(here, Span { start: 0, end: 300_000 })
+  marks = Marks { first: 0, times: [21_600, 107_000, 192_400] }
+  rule = Rule { if_twice: :earlier, if_missed: :earlier }
+  var page = Page(calendar)
+  Question { subject: :day(:sunrise), marks, rule }.write_reading(edit page, Reading {
+    first: 0,
+    end: 3,
+  })
+
+  expect page.finish().text().ends_with("on 1970-01-03 (05:26:40 UTC), which no rule covers.\n")
+}

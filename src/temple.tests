@@ -11,6 +11,13 @@ test "a slip in the place is refused" {
   expect edited("-79.81", "79.81").check_clock(2027) fails :noon_is_far_off(2027)
 }
 
+test "noon may be up to four hours from 12:00, either way" {
+  east = each(1.0, -1.0)
+  expect Temple.of(samples.temple_at(0.0, east * 59.9, "UTC")).check_clock(2027) succeeds
+  expect Temple.of(samples.temple_at(0.0, east * 60.1, "UTC"))
+    .check_clock(2027) fails :noon_is_far_off(2027)
+}
+
 test "a name is one line, in any script" {
   expect edited("A temple", "ஸ்ரீ கோவில்").file.name == "ஸ்ரீ கோவில் in Pittsburgh"
   expect edited("A temple", each(`\n`, `\r`, `\u001b`)) fails json.Error { path: "name", .. }
