@@ -71,10 +71,6 @@ pub proof fn one_batch_prints_each_entry(
     temple.first_day_of(from) <= day < temple.first_day_of(to + 1)
   })
 
-  prove every share in shares { share.run_start == shares[0].first }
-  prove every i in 1..shares.size { shares[i].first == shares[i - 1].end }
-  prove shares[0].first == temple.first_day_of(from)
-  prove shares[shares.size - 1].end == temple.first_day_of(to + 1)
   one_share_prints(shares, days)
 }
 

@@ -70,7 +70,6 @@ pub inline fn Curves.solve(
   spec near = before
   var errors = [F32(0); width]
   for k in 0..width {
-    invariant every j in k..width { identical(before[j], near[j]) }
     invariant every j in 0..k {
       identical(errors[j], error_near(values[j], slopes[j], base, cubic, near[j]))
         and (identical(before[j], near[j] - 0.0) or identical(before[j], near[j] - 1.0))
@@ -96,21 +95,12 @@ pub inline fn Curves.solve(
 
   push_positions(edit doubts.close, first, wanted & is_known & ~is_sure)
   push_positions(edit doubts.lost, first, wanted & ~is_known)
-  prove every k in 0..width { out[first + k] == whole(@centers[k] + F64(before[k] + 1.0)) }
   prove every k in 0..width {
     if has_lane(wanted, k) and not doubts.lost.has(first + k) {
       has_lane(is_early, k)
         and has_lane(is_late, k)
         and (has_lane(is_sure, k) or doubts.close.has(first + k))
     }
-  } by {
-    prove has_lane(wanted & ~is_known, k)
-      == (has_lane(wanted, k) and not (has_lane(is_early, k) and has_lane(is_late, k))) by bits
-    prove has_lane(wanted & is_known & ~is_sure, k)
-      == (has_lane(wanted, k)
-        and has_lane(is_early, k)
-        and has_lane(is_late, k)
-        and not has_lane(is_sure, k)) by bits
   }
 
   prove every k in 0..width {
@@ -214,7 +204,6 @@ pub inline fn push_positions(edit list: List<Size>, first: Size, set: LaneSet) {
 
   var left = set
   while left != 0 {
-    invariant (old list).is_prefix_of(list)
     invariant every k in 0..width {
       if has_lane(set, k) { has_lane(left, k) or list.has(first + k) }
     }

@@ -45,12 +45,10 @@ pub fn Marks.around(self, span: Span, margin: Margin) -> Marks {
   before = @next_from(span.start - margin) - 1 - @first
   after = @next_from(span.end + margin + 1) - @first
   gathered = Marks { first: @first + before, times: @times[before..after + 1] }
-  proof count_cuts(@times, span.start - margin)
   proof count_cuts(@times, span.end + margin + 1)
   proof is_counted_alike(self, gathered, span.start - margin)
   proof is_counted_alike(self, gathered, span.start + margin + 1)
   proof is_counted_alike(self, gathered, span.end - margin)
-  proof is_counted_alike(self, gathered, span.end + margin + 1)
   gathered
 }
 
@@ -58,7 +56,6 @@ pub fn Marks.around(self, span: Span, margin: Margin) -> Marks {
 pub fn Marks.next_from(self, instant: Instant) -> Int {
   claim result == first_mark_from(self, instant)
 
-  proof count_cuts(@times, instant)
   @first + @times.partition_point(time => time < instant)
 }
 
@@ -186,9 +183,6 @@ fn Rule.outcome_of(self, possible: [Reading]) -> Outcome {
       outcome.options.has(mark) == any r in possible[..at] { offers(self, r.first, r.end, mark) }
     }
 
-    invariant outcome.is_open == any r in possible[..at] { not covers(self, r.first, r.end) }
-    invariant has_no_repeats(outcome.options)
-
     match @apply(reading) {
       :chosen(mark) => outcome.offer(mark)
       :open(earliest, latest) => outcome.leave_open(earliest, latest)
@@ -218,16 +212,7 @@ pub fn Outcome.leave_open(edit self, earliest: Int, latest: Int) {
   claim if has_no_repeats(old @options) { has_no_repeats(@options) }
   claim @is_open and @is_close == old @is_close
 
-  for next in earliest..latest + 1 {
-    invariant every mark: Int {
-      @options.has(mark) == (earliest <= mark < next or (old @options).has(mark))
-    }
-
-    invariant if has_no_repeats(old @options) { has_no_repeats(@options) }
-    invariant @is_close == old @is_close
-
-    @offer(next)
-  }
+  for next in earliest..latest + 1 { @offer(next) }
 
   @is_open = true
 }

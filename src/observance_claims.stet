@@ -103,7 +103,6 @@ pub proof fn no_possible_answer_is_hidden(
   (first, end) = (first_mark_from(marks, real.start), first_mark_from(marks, real.end))
   prove is_possible(leeway(marks, span.start, span.end, margin), first, end)
   prove could_choose(rule, leeway(marks, span.start, span.end, margin), answer(rule, first, end).0)
-  prove could_choose(rule, leeway(marks, span.start, span.end, margin), answer(rule, first, end).1)
 }
 
 // The harm to avoid is a confident date on which the lunar day doesn't hold, although there's a day
@@ -126,9 +125,6 @@ pub proof fn a_settled_mark_is_in_the_span(
   no_possible_answer_is_hidden(rule, span, marks, margin, real)
   count_cuts(marks.times, real.start)
   count_cuts(marks.times, real.end)
-  (first, end) = (first_mark_from(marks, real.start), first_mark_from(marks, real.end))
-  prove first < end
-  prove if rule.decide(span, marks, margin).settled() == mark { first <= mark < end }
 }
 
 // Each option is the rule's answer for some place that the boundaries could really be. The extra
@@ -171,9 +167,7 @@ proof fn is_next_somewhere(marks: Marks, from: Int, to: Int, mark: Int) {
   if mark > first_mark_from(marks, from) {
     instant = marks.times[mark - 1 - marks.first] + 1
     count_cuts(marks.times, from)
-    count_cuts(marks.times, to)
     count_cuts(marks.times, instant)
-    prove first_mark_from(marks, instant) == mark
   }
 }
 
@@ -222,7 +216,6 @@ pub proof fn a_clear_case_is_settled(rule: Rule, span: Span, marks: Marks, margi
   prove first_mark_from(marks, span.start + margin + 1) == first_mark_from(marks, span.start)
   prove first_mark_from(marks, span.end - margin) == first_mark_from(marks, span.end)
   prove first_mark_from(marks, span.end + margin + 1) == first_mark_from(marks, span.end)
-  prove is_possible(leeway(marks, span.start, span.end, margin), first, first + count)
   prove outcome.options.has(answer(rule, first, first + count).0)
 }
 

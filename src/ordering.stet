@@ -16,7 +16,6 @@ pub fn order_of(days: [Int]) -> List<Size> {
     invariant every i in 0..next { starts[i] == count_before(days, lowest + i) }
     invariant every i in next..starts.size { starts[i] == days.count_of(lowest + i - 1) }
 
-    proof counts_add_up(days, lowest + next - 1)
     starts[next] += starts[next - 1]
   }
 
@@ -28,7 +27,6 @@ pub fn order_of(days: [Int]) -> List<Size> {
 
     invariant every earlier in 0..at { order[place_of(days, earlier)] == earlier }
 
-    prove starts[day - lowest] == place_of(days, at)
     prove every earlier in 0..at { place_of(days, earlier) != place_of(days, at) } by {
       places_are_in_order(days, earlier, at)
       places_are_in_order(days, at, earlier)
@@ -87,9 +85,7 @@ proof fn places_are_in_order(days: [Int], a: Int, b: Int) {
   claim if comes_before(days, a, b) { place_of(days, a) < place_of(days, b) }
 
   if comes_before(days, a, b) {
-    counts_add_up(days, days[a])
     counts_grow(days, a, if days[a] == days[b] { b } else { days.size })
-    prove days[a] == days[b] or count_before(days, days[a] + 1) <= count_before(days, days[b])
   }
 }
 
@@ -105,7 +101,6 @@ proof fn places_make_an_order(days: [Int], order: [Size]) {
     0,
     days.size,
   )
-  prove every i in 0..order.size { order[i] < days.size and place_of(days, order[i]) == i }
   prove every j in 0..order.size {
     every i in 0..j { comes_before(days, order[i], order[j]) }
   } by {

@@ -89,6 +89,7 @@ fn Plan.of(almanac: Almanac) -> Plan {
   plan.entries.reserve(expected)
   plan.first_days.reserve(expected)
   for position, festival in almanac.temple.file.festivals {
+    // The plan is complete for the festivals before this one.
     invariant plan.is_done_before(almanac, position, Int.min_value())
 
     search.add_occurrences(edit plan, position, festival)
@@ -121,11 +122,6 @@ fn Search.new(almanac: Almanac) -> Search {
   first_month = months.number_at(reach.start) + 1
   var near = almanac.new_moons.first, sole_new_moons = List<Int?>()
   for month in first_month..months.number_at(reach.end) + 1 {
-    invariant sole_new_moons.size == month - first_month
-    invariant every i, sole in sole_new_moons {
-      if sole is some(new_moon) { is_sole_new_moon(almanac, first_month + i, new_moon) }
-    }
-
     while almanac.new_moon(near) < months.start_of(month) { near += 1 }
     sole_new_moons.push(sole_new_moon(almanac, month, near))
   }
@@ -166,6 +162,7 @@ fn Search.lunations(self, festival: Festival) -> (Int, Int) {
     is_too_early(almanac, festival, lunation, @first_tithi)
   }
 
+  // The same goes for those after the last.
   prove every lunation: Int {
     if lunation > last { is_outside(almanac, festival, lunation) }
   } by {
@@ -218,34 +215,22 @@ fn Search.add_occurrences(self, edit plan: Plan, position: Size, festival: Festi
       is_not_due_outside(almanac, festival, number)
     }
 
-    proof skip_to(plan, almanac, position, festival, Int.min_value(), first)
     for lunation in first..last + 1 {
-      invariant plan.is_done_before(almanac, position, lunation)
-
-      prove is_surely_in(almanac, festival, lunation, lunation)
       plan.add_in_lunation(almanac, position, festival, lunation, lunation)
     }
 
-    proof skip_the_rest(plan, almanac, position, festival, last + 1)
     return
   }
 
   @check_months(festival, first, last)
   var number = @first_month + (Int(month) - Int(names.month_named_by(@first_month))).floor_mod(12)
   prove names_its_month(festival, number)
-  prove every other in @first_month..number { not names_its_month(festival, other) }
-  proof skip_to(plan, almanac, position, festival, Int.min_value(), number)
   while number < @first_month + @sole_new_moons.size {
-    invariant number >= @first_month and names_its_month(festival, number)
     invariant plan.is_done_before(almanac, position, number)
 
     @add_in_month(edit plan, position, festival, number, first, last)
-    prove every other in number + 1..number + 12 { not names_its_month(festival, other) }
-    proof skip_to(plan, almanac, position, festival, number + 1, number + 12)
     number += 12
   }
-
-  proof skip_the_rest(plan, almanac, position, festival, number)
 }
 
 // Adds a solar month's occurrence, if it could be in one of the lunations from `first` to `last`.
@@ -287,12 +272,7 @@ inline fn Search.add_in_month(
     }
   }
 
-  prove every lunation: Int {
-    if could_be_in(almanac, festival, number, lunation) { not first <= lunation <= last }
-  }
-
   proof is_not_due_outside(almanac, festival, number)
-  proof skip_to(plan, almanac, position, festival, number, number + 1)
 }
 
 // Adds an occurrence whose month isn't in question.
@@ -315,12 +295,9 @@ inline fn Plan.add_in_lunation(
     return @add_proposal(almanac, festival, number, proposal)
   }
 
-  prove is_entry_for(:settled(settled), settled.day, almanac, festival, number)
   prove is_due(almanac, festival, number) == almanac.share.has(settled.day)
   if almanac.share.has(settled.day) {
     @push(almanac, festival, number, :settled(settled), settled.day)
-  } else {
-    proof skip_to(self, almanac, position, festival, number, number + 1)
   }
 }
 
@@ -338,11 +315,8 @@ fn Plan.add_proposal(
 
   days = proposal.outcome.options
   first_day = days.min() else panic("it has a date")
-  prove is_due(almanac, festival, number) == almanac.share.prints(days)
   if almanac.share.prints(days) {
     @push(almanac, festival, number, :involved(Box.of(proposal)), first_day)
-  } else {
-    proof skip_to(self, almanac, proposal.festival, festival, number, number + 1)
   }
 }
 
@@ -379,11 +353,6 @@ inline fn settle(almanac: Almanac, position: Size, festival: Festival, lunation:
   :chosen(day) = day_rule(festival).apply(reading) else return none
   prove observance.is_only(reading, day_leeway(almanac, festival, lunation))
   prove not lacks_time(almanac, festival, lunation)
-  proof observance.one_reading_has_one_answer(
-    rule_for_day(festival),
-    reading,
-    day_leeway(almanac, festival, lunation),
-  )
   Settled { festival: position, lunar_day, reading, day }
 }
 

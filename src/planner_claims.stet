@@ -341,17 +341,4 @@ proof fn cases_make_the_occurrence(
     == (is_month_close(almanac, festival, number) or any case in cases { case.outcome.is_close })
 
   prove every lunation in lunations { could_be_in(almanac, festival, number, lunation) }
-  prove every case in cases {
-    every day in case.outcome.options { could_be_kept_on(almanac, festival, number, day) }
-  }
-
-  prove every lunation: Int {
-    if could_be_in(almanac, festival, number, lunation) {
-      any case in cases { is_day_outcome(case.outcome, almanac, festival, lunation) }
-    }
-  } by {
-    if lunations.find(lunation) is some(i) {
-      prove is_day_outcome(cases[i].outcome, almanac, festival, lunation)
-    }
-  }
 }

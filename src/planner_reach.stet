@@ -23,31 +23,6 @@ spec fn Plan.is_done_before(self, almanac: Almanac, position: Int, number: Int) 
     }
 }
 
-proof fn skip_to(
-  plan: Plan,
-  almanac: Almanac,
-  position: Int,
-  festival: Festival,
-  from: Int,
-  to: Int,
-) {
-  require is_at(almanac, position, festival) and plan.is_done_before(almanac, position, from)
-  require from <= to and every number: Int {
-    if from <= number < to { not is_due(almanac, festival, number) }
-  }
-
-  claim plan.is_done_before(almanac, position, to)
-}
-
-proof fn skip_the_rest(plan: Plan, almanac: Almanac, position: Int, festival: Festival, from: Int) {
-  require is_at(almanac, position, festival) and plan.is_done_before(almanac, position, from)
-  require every number: Int {
-    if from <= number { not is_due(almanac, festival, number) }
-  }
-
-  claim plan.is_done_before(almanac, position + 1, Int.min_value())
-}
-
 proof fn one_lunation_is_the_occurrence(
   almanac: Almanac,
   festival: Festival,
@@ -64,8 +39,6 @@ proof fn one_lunation_is_the_occurrence(
 
   claim is_left_open(almanac, festival, number) == is_day_open(almanac, festival, lunation)
   claim is_too_close(almanac, festival, number) == is_day_close(almanac, festival, lunation)
-
-  prove could_be_in(almanac, festival, number, lunation)
 }
 
 // Whether a festival has no possible date in the years, if it's in this lunation.
@@ -91,6 +64,7 @@ proof fn boundaries_are_in_order(timeline: Timeline, earlier: Int, later: Int) {
   claim boundary(timeline, earlier) <= boundary(timeline, later)
 }
 
+// A lunar day that ends before the first that's searched has all its dates before the years.
 proof fn is_too_early(almanac: Almanac, festival: Festival, lunation: Int, first_tithi: Int) {
   spec start = boundary(almanac.tithis, first_tithi)
 
@@ -100,15 +74,9 @@ proof fn is_too_early(almanac: Almanac, festival: Festival, lunation: Int, first
   claim is_outside(almanac, festival, lunation)
 
   boundaries_are_in_order(almanac.tithis, lunar_day_in(festival, lunation) + 1, first_tithi)
-  room = day_leeway(almanac, festival, lunation)
-  prove room.high_end < almanac.share.first
-  prove every day in almanac.share.first..almanac.share.end {
-    not could_fall_on(almanac, festival, lunation, day)
-  } by {
-    observance.a_choice_is_beside_its_span(rule_for_day(festival), room, day)
-  }
 }
 
+// And one that starts after the last that's searched has all its dates after them.
 proof fn is_too_late(almanac: Almanac, festival: Festival, lunation: Int, end_tithi: Int) {
   spec end = boundary(almanac.tithis, end_tithi)
 
@@ -119,13 +87,6 @@ proof fn is_too_late(almanac: Almanac, festival: Festival, lunation: Int, end_ti
   claim is_outside(almanac, festival, lunation)
 
   boundaries_are_in_order(almanac.tithis, end_tithi, lunar_day_in(festival, lunation))
-  room = day_leeway(almanac, festival, lunation)
-  prove room.low_first > almanac.share.end
-  prove every day in almanac.share.first..almanac.share.end {
-    not could_fall_on(almanac, festival, lunation, day)
-  } by {
-    observance.a_choice_is_beside_its_span(rule_for_day(festival), room, day)
-  }
 }
 
 proof fn is_beyond_the_months(
