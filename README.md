@@ -79,26 +79,50 @@ counts Julian centuries from noon on 1 January 2000.
 For sidereal formulas, add the ayanamsa to both means, or the sunrises will be wrong.
 
 ## What's proved, and what isn't
-**Proved,** for whatever boundaries and sunrises were found:
+**Proved,** for whatever boundaries and times of day were found, in any run that doesn't panic.
+src/planner_claims.stet and src/observance_claims.stet state the rules that the code is held to.
 - Each lunar day starts when the one before it ends, no two overlap, and every instant between the
-  first and last boundaries is in one. That the boundaries are in order is checked on every run.
-- Wherever a lunar day's boundaries really are within the margin, the rule's answer there is among
-  the dates that are kept. If the rule has no answer there, the case is left open. The same goes for
-  the choice of month, and putting the month and the day together drops no date and no flag.
-- If a lunar day holds at any of the sunrises around it, a single date is only chosen if it holds at
-  that one, even if its boundaries are off by the margin.
-- A lunar day that holds at one sunrise, with no boundary near any, gets that date with no flag.
-- Those three are about the rule in full. Most lunar days and months take a shortcut, which finds
-  the sunrises or new moons that they hold. Whenever it gives an answer, that's the only one that's
-  possible within the margin, and the only one that the full rule would consider.
-
-**Only tested:** the solving itself and the curves' error bounds, gathering the sunrises around a
-lunar day, finding each festival's lunar day and month, making an entry from the shortcut's answer,
-joining the batches, naming, and all that's printed. Boundaries and sunrises have to match a plain
-version's to the second, and for generated formulas, those that bisection finds without curves. The
-printed dates and flags have to match the plain version's too, for generated temples and rules, and
-every printed byte has to match a plain wording that uses no shortcut and no batches.
-The sample formulas are compared with a few well-known eclipse times, sunrises and festival dates.
+  first and last boundaries is in one. Each is listed by the batch of years that it starts in.
+- An entry has just the dates that the committee's rules could give, wherever the boundaries really
+  are within the margins. None is hidden, and each one is possible. That covers finding its month
+  and its lunar day, and holds for the shortcut that most entries take as well as the rule in full.
+- It's too close to call if, and only if, such an error could change what the rules say of its month
+  or its day. It's left to the committee if, and only if, such a case has no rule, or a day in or
+  next to its lunar day has no such time of day. In that last case the day isn't called close, and
+  the dates are the days that the lunar day touches.
+- So a clear case that the rules cover gets one date and no flag, including one that `if_twice` or
+  `if_missed` settles. And if a lunar day holds at any of the sunrises around it, a single date is
+  only chosen if it holds at that one, even if its boundaries are off by the margin.
+- A month is taken to be adhika just when the sun enters no sign in it, and `if_leap_month` picks
+  that month or one beside it, as it says, by either system of months.
+- A batch has one entry for each occurrence that's its to print, and no others. Sorting them by date
+  loses and repeats none. The batches have each year once, and if they agree on an entry's dates,
+  exactly one of them prints it if it has a date in the years asked for. That they do agree is only
+  tested.
+- Nothing is printed until both files and the years have been accepted. Which ones are accepted is
+  only tested, on both sides of the limits on the formulas' motion and on the temple's clock.
+- Bisection on the formulas finds the first second at which they aren't negative, if they change
+  sign just once in its bracket. That they do is only tested.
+- A curve's answer only stands if the curve, as it's worked out in single precision, clears its
+  error bound on both sides. Any other lane is listed for the formulas to settle. Settling those is
+  only tested.
 
 **Checked on every run:** that the formulas make the moon gain on the sun at all times, so that
-bisection has just one boundary to find.
+bisection has just one boundary to find. That the boundaries and the times of day are in order. And
+that the search for each festival reaches far enough beyond the years, which the proof that none is
+left out relies on. The first is a refusal, and the others would be a panic.
+
+**Only tested:**
+- The astronomy, midday and midnight, and the dates of the days. Boundaries and sunrises have to
+  match a plain version's to the second, and for generated formulas, those that bisection finds
+  without curves. The sample formulas are compared with a few well-known eclipse times, sunrises and
+  festival dates.
+- The curves' error bounds, which were worked out by hand. The curves are measured against the
+  formulas, including formulas that are made to strain one part of a bound at a time. Three small
+  terms in the sun's bounds, two for a drifting obliquity and one cross term, are covered by the
+  slack in the others, so no test would notice if one were lost.
+- That a run doesn't panic, which needs each batch to solve far enough beyond its years. That's
+  tried with formulas at every limit at once, in any place.
+- Everything from the sorted entries to the output: names, reasons, the summary and joining the
+  batches. The printed dates and flags have to match a plain version's, for generated temples and
+  rules, and every printed byte has to match a plain wording that uses no shortcut and no batches.
