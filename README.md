@@ -82,10 +82,12 @@ For sidereal formulas, add the ayanamsa to both means, or the sunrises will be w
 **Proved,** for whatever boundaries and times of day were found, in any run that doesn't panic.
 src/planner_claims.stet and src/observance_claims.stet state the rules that the code is held to.
 - Each lunar day starts when the one before it ends, no two overlap, and every instant between the
-  first and last boundaries is in one. Each is listed by the batch of years that it starts in.
+  first and last boundaries is in one. Each is listed by the batch of years that it starts in, or by
+  the first if it's already under way.
 - An entry has just the dates that the committee's rules could give, wherever the boundaries really
-  are within the margins. None is hidden, and each one is possible. That covers finding its month
-  and its lunar day, and holds for the shortcut that most entries take as well as the rule in full.
+  are within the margins, counting a tie to the second either way. None is hidden, and each one is
+  possible. That covers finding its month and its lunar day, and holds for the shortcut that most
+  entries take as well as the rule in full.
 - It's too close to call if, and only if, such an error could change what the rules say of its month
   or its day. It's left to the committee if, and only if, such a case has no rule, or a day in or
   next to its lunar day has no such time of day. In that last case the day isn't called close, and
@@ -93,8 +95,8 @@ src/planner_claims.stet and src/observance_claims.stet state the rules that the 
 - So a clear case that the rules cover gets one date and no flag, including one that `if_twice` or
   `if_missed` settles. And if a lunar day holds at any of the sunrises around it, a single date is
   only chosen if it holds at that one, even if its boundaries are off by the margin.
-- A month is taken to be adhika just when the sun enters no sign in it, and `if_leap_month` picks
-  that month or one beside it, as it says, by either system of months.
+- A lunation is taken to be adhika just when the sun enters no sign in it. In a month that's clearly
+  doubled, `if_leap_month` picks that lunation or one beside it, as it says, by either system.
 - A batch has one entry for each occurrence that's its to print, and no others. Sorting them by date
   loses and repeats none. The batches have each year once, and if they agree on an entry's dates,
   exactly one of them prints it if it has a date in the years asked for. That they do agree is only
