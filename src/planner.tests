@@ -73,6 +73,15 @@ test "a sankranti that's close to a new moon gives a date in both months" {
   expect dates_of(file, "Maha Shivaratri", 1983, 1983) == ["1983-02-11 1983-03-12 close"]
 }
 
+// The new moon of 13 April 2029 is 42 minutes before a sankranti. After it, there's no leap
+// Chaitra.
+test "so does a new moon that's within a lunar day's margin of a sankranti" {
+  var file = samples.temple_file()
+  expect dates_of(file, "Rama Navami", 2029, 2029) == ["2029-04-22"]
+  file.tithi_margin_seconds = 3600
+  expect dates_of(file, "Rama Navami", 2029, 2029) == ["2029-03-24 2029-04-22 close"]
+}
+
 test "a festival under the midnight sun is left open" {
   tromso = samples.temple_at(69.65, 18.96, "Europe/Oslo")
   expect dates_of(tromso, "Guru Purnima", 2027, 2027) == ["2027-07-17 2027-07-18 open"]
