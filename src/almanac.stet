@@ -203,7 +203,7 @@ pub inline fn Almanac.write_name(self, edit page: Page, lunar_day: Int) {
 // A month is adhika, or a leap month, if the sun enters no sign during it.
 fn month_name(temple: Temple, solar_months: Timeline, lunation: Span) -> MonthName {
   spec sankrantis = solar_months.boundaries
-  spec within = temple.file.sankranti_margin_seconds
+  spec within = max(temple.file.sankranti_margin_seconds, temple.file.tithi_margin_seconds)
   claim result.is_leap == not any at in sankrantis { lunation.start < at <= lunation.end }
   claim result.is_close == any at in sankrantis {
     (at - lunation.start).abs() <= within or (at - lunation.end).abs() <= within

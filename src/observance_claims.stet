@@ -256,6 +256,24 @@ pub proof fn one_reading_has_one_answer(rule: Rule, reading: Reading, room: Leew
   claim not could_change(rule, room)
 }
 
+pub proof fn moving_marks_is_like_moving_an_instant(
+  times: [Instant],
+  moved: [Instant],
+  margin: Int,
+  instant: Int,
+) {
+  require moved.size == times.size and every i, time in moved { (time - times[i]).abs() <= margin }
+
+  claim times.count(time => time < instant - margin)
+    <= moved.count(time => time < instant)
+    <= times.count(time => time < instant + margin)
+
+  if times.size > 0 {
+    last = times.size - 1
+    moving_marks_is_like_moving_an_instant(times[..last], moved[..last], margin, instant)
+  }
+}
+
 // Some of the marks give an instant the same next mark as all of them do, if they reach past it.
 proof fn is_counted_alike(whole: Marks, piece: Marks, instant: Int) {
   spec skipped = piece.first - whole.first

@@ -6,7 +6,7 @@ import ./daylight { Checkpoint }
 import ./names { tithis_per_month, tithis_per_paksha }
 import ./observance {
   Leeway, Marks, Outcome, Pick, Reading, Rule, could_be_open, could_change, could_choose,
-  has_no_repeats,
+  first_mark_from, has_no_repeats, offers,
 }
 import ./ordering { order_of }
 import ./series { seconds_per_day }

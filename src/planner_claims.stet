@@ -283,6 +283,38 @@ pub proof fn a_doubled_month_goes_by_its_rule(
   claim first - 1 <= lunation <= first + 1
 }
 
+// Another harm would be a date that's a month out, with no flag. A new moon is a lunar day's
+// boundary, so it may be off by as much as any other. Wherever the new moons really are, each month
+// that the rule offers there is among the festival's.
+pub proof fn no_month_is_hidden_by_a_new_moon_that_is_off(
+  almanac: Almanac,
+  festival: Festival,
+  solar_month: Int,
+  real: Marks,
+  new_moon: Int,
+) {
+  spec (found, margin) = (almanac.new_moons, almanac.temple.file.tithi_margin_seconds)
+  spec start = boundary(almanac.solar_months, solar_month)
+  spec end = boundary(almanac.solar_months, solar_month + 1)
+  spec rule = rule_for_month(almanac, festival)
+
+  require festival.month is not none
+  require real.first == found.first and real.times.size == found.times.size
+  require every i, time in real.times { (time - found.times[i]).abs() <= margin }
+  require offers(rule, first_mark_from(real, start), first_mark_from(real, end), new_moon)
+
+  claim could_be_in(almanac, festival, solar_month, new_moon - lunations_early(almanac, festival))
+
+  observance.moving_marks_is_like_moving_an_instant(found.times, real.times, margin, start)
+  observance.moving_marks_is_like_moving_an_instant(found.times, real.times, margin, end)
+  boundaries_are_in_order(almanac.solar_months, solar_month, solar_month + 1)
+  room = month_leeway(almanac, solar_month)
+  prove room.low_first <= first_mark_from(real, start) <= room.high_first
+  prove room.low_end <= first_mark_from(real, end) <= room.high_end
+  prove first_mark_from(real, start) <= first_mark_from(real, end)
+  prove could_choose(rule, room, new_moon)
+}
+
 // The shortcut's date is the one that the rule in full settles on.
 pub proof fn the_shortcut_changes_no_date(
   almanac: Almanac,
