@@ -27,7 +27,8 @@
 - Times are whole seconds. A boundary is the first second of its lunar day, and one in the same
   second as a sunrise is too close to call even with a margin of 0.
 - The two ends of a lunar day may each be off by the margin, in either direction. The margin has to
-  allow for error in the sunrise too.
+  allow for error in the sunrise too. In the same way, the sankranti's margin has to allow for error
+  in the new moon, and the two margins are never added together.
 - Midday is halfway from sunrise to sunset. A date's midnight is halfway from its sunset to the next
   sunrise, so the clock may already show the next date.
 - A festival is left to the committee if its time of day doesn't happen on a day in or next to its

@@ -46,7 +46,7 @@ Start from [examples/pittsburgh.json](examples/pittsburgh.json). Its rules are o
 | `time_zone` | An IANA name, such as `America/New_York` |
 | `sunrise_altitude` | The height of the sun's center at sunrise and sunset: -0.833 for its upper edge as it's seen, or 0 for its center without refraction |
 | `tithi_margin_seconds` | A lunar day's boundary this near a sunrise is too close to call. At most 21600 |
-| `sankranti_margin_seconds` | The same for a sankranti near a new moon, which decides a month's name |
+| `sankranti_margin_seconds` | The same for a sankranti near a new moon, which decides a month's name. If `tithi_margin_seconds` is larger, that's used |
 | `months` | `amanta` or `purnimanta` |
 | `festivals` | A list, with the fields below |
 

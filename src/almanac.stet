@@ -210,7 +210,7 @@ fn month_name(temple: Temple, solar_months: Timeline, lunation: Span) -> MonthNa
   }
 
   (own, next) = (solar_months.number_at(lunation.start), solar_months.number_at(lunation.end))
-  margin = temple.file.sankranti_margin_seconds
+  margin = temple.month_margin()
   MonthName {
     bright: names.month_named_by(own),
     dark: names.month_named_by(if temple.file.months is :purnimanta { next } else { own }),

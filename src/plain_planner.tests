@@ -97,12 +97,13 @@ fn Calendar.new(sky: FormulasFile, temple: TempleFile, year: Int) -> Calendar {
 
   start = noon_of(clock, dates[0])
   first_lunation = lunar_day_at(sky, start).floor_div(30) + 1
+  month_margin = max(temple.sankranti_margin_seconds, margin)
   var new_moons = List<Sighting?>()
   for lunation in first_lunation..lunar_day_at(sky, start + 660 * day).floor_div(30) {
     at = lunar_day_start(sky, lunation * 30, start)
     new_moons.push(Sighting {
-      low: solar_month_at(sky, at - temple.sankranti_margin_seconds - 1),
-      high: solar_month_at(sky, at + temple.sankranti_margin_seconds),
+      low: solar_month_at(sky, at - month_margin - 1),
+      high: solar_month_at(sky, at + month_margin),
     })
   }
 

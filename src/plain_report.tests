@@ -62,7 +62,7 @@ fn Years.name_of(self, lunar_day: Int) -> Text {
   new_moons = [@tithis.start_of(first), @tithis.start_of(first + 30)]
   signs = new_moons.map(at => @solar_months.number_at(at))
   by_next = @temple.file.months is :purnimanta and lunar_day - first >= 15
-  margin = @temple.file.sankranti_margin_seconds
+  margin = max(@temple.file.sankranti_margin_seconds, @temple.file.tithi_margin_seconds)
   is_close = @solar_months.boundaries.any(at => new_moons.any(moon => (moon - at).abs() <= margin))
 
   leap = if signs[0] == signs[1] { "Adhika " } else { "" }
@@ -192,7 +192,7 @@ fn Years.entries(self, festival: Festival) -> List<Entry> {
   })
 
   rule = Rule { if_twice, if_missed: festival.if_lost_month }
-  margin = @temple.file.sankranti_margin_seconds
+  margin = max(@temple.file.sankranti_margin_seconds, @temple.file.tithi_margin_seconds)
   for sign in @solar_months.number_at(from) + 1..=@solar_months.number_at(to) {
     if names.month_named_by(sign) != month { continue }
     span = @solar_months.span(sign)

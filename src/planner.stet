@@ -186,7 +186,7 @@ fn Search.check_months(self, festival: Festival, first: Int, last: Int) {
   }
 
   almanac = @almanac
-  (months, margin) = (almanac.solar_months, almanac.temple.file.sankranti_margin_seconds)
+  (months, margin) = (almanac.solar_months, almanac.temple.month_margin())
   end_month = @first_month + @sole_new_moons.size
   is_far_enough = almanac.new_moons.next_from(months.start_of(@first_month) + margin + 1) < first
     and almanac.new_moons.next_from(months.start_of(end_month) - margin) - 2 > last
@@ -392,8 +392,7 @@ inline fn sole_new_moon(almanac: Almanac, solar_month: Int, near: Int) -> Int? {
   claim if result is some(new_moon) { is_sole_new_moon(almanac, solar_month, new_moon) }
 
   span = almanac.solar_months.span(solar_month)
-  reading =
-    try almanac.new_moons.clear_reading(span, almanac.temple.file.sankranti_margin_seconds, near)
+  reading = try almanac.new_moons.clear_reading(span, almanac.temple.month_margin(), near)
   if reading.end == reading.first + 1 { reading.first } else { none }
 }
 
@@ -433,7 +432,7 @@ fn month_choice(almanac: Almanac, festival: Festival, solar_month: Int) -> Month
 
   rule = Rule { if_twice, if_missed: festival.if_lost_month }
   span = almanac.solar_months.span(solar_month)
-  margin = almanac.temple.file.sankranti_margin_seconds
+  margin = almanac.temple.month_margin()
   new_moons = almanac.new_moons.around(span, margin)
   outcome = rule.decide(span, new_moons, margin)
   MonthChoice { solar_month, new_moons, rule, outcome }

@@ -88,7 +88,7 @@ spec fn month_leeway(almanac: Almanac, solar_month: Int) -> Leeway {
     almanac.new_moons,
     boundary(almanac.solar_months, solar_month),
     boundary(almanac.solar_months, solar_month + 1),
-    almanac.temple.file.sankranti_margin_seconds,
+    almanac.temple.month_margin(),
   )
 }
 

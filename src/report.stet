@@ -119,7 +119,7 @@ fn write_headline(edit page: Page, festival: Festival, outcome: Outcome) {
 // An ordinary month, with one new moon that's clear of both its ends, needs no explaining.
 fn explain_month(edit page: Page, almanac: Almanac, month: MonthChoice) {
   span = almanac.solar_months.span(month.solar_month)
-  margin = almanac.temple.file.sankranti_margin_seconds
+  margin = almanac.temple.month_margin()
   readings = observance.readings(span, month.new_moons, margin)
   if readings is [only] and only.end - only.first == 1 { return }
 

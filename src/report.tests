@@ -61,9 +61,15 @@ test "so are any temple's" (
   expect_plain_dates(temple_in(town, months, margin, rules), year)
 }
 
-test "so are those around a lost month" (months: MonthSystem, margin: Margin, rules: Rules) {
+test "so are those around a lost month" (
+  months: MonthSystem,
+  margin: Margin,
+  sankranti_margin_seconds: Margin,
+  rules: Rules,
+) {
   set_time_limit(120s)
-  expect_plain_dates(temple_in(:london, months, margin, rules), 1983)
+  file = TempleFile { ..temple_in(:london, months, margin, rules), sankranti_margin_seconds }
+  expect_plain_dates(file, 1983)
 }
 
 test "years planned apart have the entries that they have together" (

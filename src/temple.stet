@@ -82,6 +82,12 @@ pub fn Temple.entries_a_year(self) -> Size {
   @file.festivals.sum(festival => if festival.month is none { 12 } else { 1 })
 }
 
+// How near a sankranti and a new moon are too close to call. A new moon is a lunar day's boundary,
+// so it's in at least as much doubt as any other.
+pub fn Temple.month_margin(self) -> Margin {
+  max(@file.sankranti_margin_seconds, @file.tithi_margin_seconds)
+}
+
 // Catches a longitude with the wrong sign. It also keeps noon far from a change of date.
 pub fn Temple.check_clock(self, year: Year) {
   if not 8 <= @noon_on(@first_day_of(year)).time.hour < 16 { fail Problem.noon_is_far_off(year) }
