@@ -18,6 +18,13 @@ test "noon may be up to four hours from 12:00, either way" {
     .check_clock(2027) fails :noon_is_far_off(2027)
 }
 
+// With this slip, Helsinki's mean noon is at 15:39 in winter, and at 16:39 in summer.
+test "a longitude with the wrong sign is refused, even if only summer time shows it" {
+  expect Temple.of(samples.temple_at(60.17, 24.94, "Europe/Helsinki")).check_clock(2027) succeeds
+  expect Temple.of(samples.temple_at(60.17, -24.94, "Europe/Helsinki"))
+    .check_clock(2027) fails :noon_is_far_off(2027)
+}
+
 test "a name is one line, in any script" {
   expect edited("A temple", "ஸ்ரீ கோவில்").file.name == "ஸ்ரீ கோவில் in Pittsburgh"
   expect edited("A temple", each(`\n`, `\r`, `\u001b`)) fails json.Error { path: "name", .. }
