@@ -1,3 +1,4 @@
+import random
 import ./samples
 
 // Reads the sample with one piece of its text replaced.
@@ -23,6 +24,34 @@ test "a longitude with the wrong sign is refused, even if only summer time shows
   expect Temple.of(samples.temple_at(60.17, 24.94, "Europe/Helsinki")).check_clock(2027) succeeds
   expect Temple.of(samples.temple_at(60.17, -24.94, "Europe/Helsinki"))
     .check_clock(2027) fails :noon_is_far_off(2027)
+}
+
+type RecentYear = Int where 1850 <= it <= 2100
+
+// The places are about four hours from their clocks, so that any change of the clocks may matter.
+test "a year is accepted just if each of its days has noon within four hours of 12:00" (
+  year: RecentYear,
+  seed: u32,
+) {
+  var rng = random.new(seed)
+  zones = tzdata.names()
+  for _ in 0..20 {
+    var here = Temple.of(samples.temple_at(0.0, 0.0, zones[rng.below(zones.size)]))
+    offset = here.zone.offset_at(Moment.from_seconds(here.start_of(year))).seconds
+    hours = [-1.0, 1.0][rng.below(2)] * (2.9 + 1.2 * rng.float())
+    here.place.longitude = (F64(offset) / 240.0 + 15.0 * hours + 180.0).floor_mod(360.0) - 180.0
+
+    var is_near = true
+    for day in here.first_day_of(year)..here.first_day_of(year + 1) {
+      if not 8 <= here.noon_on(day).time.hour < 16 { is_near = false }
+    }
+
+    if is_near {
+      expect here.check_clock(year) succeeds
+    } else {
+      expect here.check_clock(year) fails :noon_is_far_off(_)
+    }
+  }
 }
 
 test "a name is one line, in any script" {
