@@ -43,8 +43,8 @@
   1.1 and stays within 5 of its mean, the obliquity is 20 to 27, and delta_t is under 10 days and
   changes by under an hour a year. So are polynomials that pass a billion degrees, or stray 100 days
   from steady motion. Years outside the formulas' own are refused.
-- A temple is refused if its clock puts mean noon over four hours from 12:00, which usually means
-  that the longitude has the wrong sign.
+- A temple is refused if its clock puts mean noon over four hours from 12:00 on any day of the
+  years asked for, which usually means that the longitude has the wrong sign.
 - Clock times follow the time zone data that was built into the program, and assume that today's
   daylight saving rules go on. A change to those rules wouldn't move any date.
 - An unknown field in either file is refused, so that a misspelled rule isn't taken for a missing one.

@@ -229,7 +229,7 @@ test "the first year in which noon is far off is reported, before anything is pr
     write_file("temple", json.encode(samples.temple_at(1.87, 148.0, "Pacific/Kiritimati")))
     expect run_command("sky temple --from 1400 --to 2500") == refusal(
       1,
-      "longitude and time_zone put noon over four hours from 12:00 in 1980. West is negative",
+      "longitude and time_zone put noon over four hours from 12:00 in 1979. West is negative",
     )
   })
 }

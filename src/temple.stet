@@ -7,7 +7,7 @@ import ./daylight { Altitude, Checkpoint, Latitude, Longitude, Place }
 import ./formulas { Year }
 import ./names { Month, MonthSystem, Paksha }
 import ./observance { Margin, Pick }
-import ./series { Instant }
+import ./series { Instant, seconds_per_day }
 
 // Names are printed as they are, so one mustn't be able to pass for another line of the report.
 pub type Name = Text where is_one_line(it), "must be one line of text"
@@ -90,7 +90,16 @@ pub fn Temple.month_margin(self) -> Margin {
 
 // Catches a longitude with the wrong sign. It also keeps noon far from a change of date.
 pub fn Temple.check_clock(self, year: Year) {
-  if not 8 <= @noon_on(@first_day_of(year)).time.hour < 16 { fail Problem.noon_is_far_off(year) }
+  var day = @first_day_of(year)
+  loop {
+    noon = @noon_on(day)
+    if noon.date.year > year { return }
+    if not 8 <= noon.time.hour < 16 { fail Problem.noon_is_far_off(year) }
+
+    // Noon keeps its time until the clocks change.
+    change = @zone.next_change(Moment.from_seconds(@place.mean_noon(day))) else return
+    day = (change.seconds() - @place.mean_noon(0)).ceil_div(seconds_per_day)
+  }
 }
 
 fn Temple.noon_on(self, day: Int) -> zone.LocalTime {
