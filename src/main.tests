@@ -126,6 +126,18 @@ test "a day with no sunrise is left to the committee" with scenarios {
   })
 }
 
+// Tromsø's sun rises and sets on 27 November 2027, and doesn't rise on the 28th.
+test "a midnight that's missing is put down to the day with no sunrise" with scenarios {
+  var file = samples.temple_at(69.65, 18.96, "Europe/Oslo")
+  file.festivals[0].month = :kartika
+  with_tool(() => {
+    write_file("temple", json.encode(file))
+    expect entry_in(2027, "Shivaratri").ends_with(
+      "The sun doesn't rise and set as usual on 2027-11-28, so there's no midnight to go by."
+    )
+  })
+}
+
 test "the summary counts each entry once" with scenarios {
   with_tool(() => {
     output = run_command("sky temple --from 2034").stdout
