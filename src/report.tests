@@ -1,5 +1,6 @@
 import random
 import ./formulas { Formulas, Year }
+import ./listings
 import ./names { MonthSystem }
 import ./observance { Margin }
 import ./plain_planner
@@ -113,6 +114,32 @@ test "so do formulas at every limit at once, in any place" (
   file = samples.moved_anywhere(temple_in(:london, months, 21_600, rules), edit rng)
   headlines = entries_of(file, year, year, Formulas.of(sky)).map(text => "{text.cut('\n').0}")
   expect headlines == plain_planner.headlines(sky, file, year)
+}
+
+type PolarTenths = Int where 680 <= it <= 900
+
+test "a day that's said not to rise and set as usual lacks a sunrise or a sunset" (
+  tenths: PolarTenths,
+  year: SampleYear,
+  rules: Rules,
+) {
+  set_time_limit(120s)
+  var file = temple_in(:tromso, :amanta, 120, Rules { ..rules, at: each(Checkpoint.all) })
+  file.latitude = F64(tenths) / 10.0
+  observatory = Observatory(samples.sample_formulas(), Temple.of(file))
+  listed = listings.day_lines(observatory, Batch { from: year - 1, to: year + 1 }, Sheet.blank())
+  lines = listed.text().utf8_lossy()
+  unusual =
+    Set.of(lines.lines().filter(line => line.contains("no sun")).map(line => "{line[..10]}"))
+
+  var named = 0
+  for entry in entries_of(file, year, year) {
+    (_, some(rest)) = entry.cut_text("as usual on ") else continue
+    expect unusual.has(rest[..10])
+    named += 1
+  }
+
+  expect named > 0
 }
 
 // It takes the slowest moon, the widest margin, and sunrises that come earlier each day.
