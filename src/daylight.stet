@@ -71,3 +71,9 @@ pub fn Days.new(take sunrises: Times, take sunsets: Times, wanted: [Checkpoint])
 pub inline fn Days.at(self, checkpoint: Checkpoint) -> read Times {
   @by_checkpoint[Int(checkpoint)]
 }
+
+// For a day that has no such time, returns the day whose sunrise or sunset is missing. A midnight
+// needs the next day's sunrise.
+pub fn Days.cause_of_gap(self, checkpoint: Checkpoint, day: Int) -> Int {
+  if checkpoint is :midnight and @at(:sunset).on(day) is not none { day + 1 } else { day }
+}

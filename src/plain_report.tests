@@ -221,7 +221,9 @@ fn Years.add_day(self, edit entry: Entry, festival: Festival, lunation: Int) {
   entry.reasons.add("    {@name_of(number)} runs from {@span_text(span)}.\n")
   marks = @checkpoints(span, festival.at) catch e {
     entry.outcome.leave_open(@temple.place.day_at(span.start), @temple.place.day_at(span.end))
-    entry.reasons.add("    The sun doesn't rise and set as usual on {@date(e.number)}, ")
+    is_next_day = festival.at is :midnight and @time_of(e.number, :sunset) is not none
+    date = @date(e.number + Int(is_next_day))
+    entry.reasons.add("    The sun doesn't rise and set as usual on {date}, ")
     return entry.reasons.add("so there's no {festival.at.name} to go by.\n")
   }
 

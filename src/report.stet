@@ -144,7 +144,7 @@ fn explain_day(edit page: Page, almanac: Almanac, festival: Festival, case: Case
     }
     :lacks_checkpoint(day) => {
       page.add("    The sun doesn't rise and set as usual on ")
-      page.add_date(page.date_of(day))
+      page.add_date(page.date_of(almanac.days.cause_of_gap(festival.at, day)))
       page.add(", so there's no ")
       page.add(festival.at.name)
       page.add(" to go by.\n")
