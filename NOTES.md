@@ -9,6 +9,18 @@
 - **Is sunrise the only time that counts?** The spec names no other, but temples keep Deepavali by
   sunset and Shivaratri by midnight. So a festival may name midday, sunset or midnight, and a
   boundary that's close to that time is flagged in the same way.
+- **May `if_lost_month` lead into a leap month?** It takes the very next month on its side, even if
+  that's adhika and `if_leap_month` says `regular`. So with `later`, Magha's festivals of 1983 get
+  one date in Adhika Phalguna, with no flag. It could go on to the regular month, or be left open.
+- **Should the two margins be added for a month?** The larger is used. If a sankranti and a new moon
+  could each be off by a whole margin at once, the temple has to give the sum as the sankranti's.
+- **Which dates should be shown beside polar day or night?** They're the days that the lunar day
+  touches, by the sun. In Tromsø, one that runs from 00:51 on 27 July 2031 shows only that date,
+  though it holds at the 26th's midnight. The days on each side could be shown too.
+- **Should more wrong longitudes be refused?** Four hours from 12:00 lets the wrong sign through near
+  Greenwich or the date line. In Johannesburg, that changes 7 of the sample's 34 entries for 2027. A
+  tighter limit would refuse real places, whose noon can be three hours off, so the report could
+  print the place for the priest to check.
 
 ## Rules that must always hold
 1. Lunar days follow one another without gaps or overlaps.
@@ -32,7 +44,10 @@
 - Midday is halfway from sunrise to sunset. A date's midnight is halfway from its sunset to the next
   sunrise, so the clock may already show the next date.
 - A festival is left to the committee if its time of day doesn't happen on a day in or next to its
-  lunar day, as near the poles. The dates shown are the days that the lunar day touches.
+  lunar day, as near the poles. The dates shown are the days that the lunar day touches. Those run
+  from one mean midnight to the next, which may be hours from 00:00 on the clock.
+- A sunrise is looked for in the twelve hours before noon, and a sunset in the twelve after. Very
+  close to a pole, as at 89.9 degrees, the sun may rise or set on a day when it's said not to.
 - A festival with no month is kept in leap months too.
 - An entry is printed if any of its possible dates is in the years asked for, so one that's in doubt
   across a new year is in both years' reports. Entries are in order of their first date, and then of

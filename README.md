@@ -87,11 +87,13 @@ src/planner_claims.stet and src/observance_claims.stet state the rules that the 
 - An entry has just the dates that the committee's rules could give, wherever the boundaries really
   are within the margins, counting a tie to the second either way. None is hidden, and each one is
   possible. That covers finding its month and its lunar day, and holds for the shortcut that most
-  entries take as well as the rule in full.
+  entries take as well as the rule in full. A new moon may be off by a lunar day's margin, or a
+  sankranti by its own, but two errors that add up to more than the larger margin aren't covered.
 - It's too close to call if, and only if, such an error could change what the rules say of its month
   or its day. It's left to the committee if, and only if, such a case has no rule, or a day in or
-  next to its lunar day has no such time of day. In that last case the day isn't called close, and
-  the dates are the days that the lunar day touches.
+  next to its lunar day has no such time of day. In that last case the rules aren't applied, and
+  the day isn't called close. The dates are just the days that the lunar day touches, so they may
+  leave out one that a rule could give.
 - So a clear case that the rules cover gets one date and no flag, including one that `if_twice` or
   `if_missed` settles. And if a lunar day holds at any of the sunrises around it, a single date is
   only chosen if it holds at that one, even if its boundaries are off by the margin.
@@ -104,7 +106,8 @@ src/planner_claims.stet and src/observance_claims.stet state the rules that the 
 - Nothing is printed until both files and the years have been accepted. Which ones are accepted is
   only tested, on both sides of the limits on the formulas' motion and on the temple's clock.
 - Bisection on the formulas finds the first second at which they aren't negative, if they change
-  sign just once in its bracket. That they do is only tested.
+  sign just once in its bracket. That they do is only tested, and the sun's height may not, very
+  close to a pole.
 - A curve's answer only stands if the curve, as it's worked out in single precision, clears its
   error bound on both sides. Any other lane is listed for the formulas to settle. Settling those is
   only tested.
