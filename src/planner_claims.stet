@@ -305,6 +305,7 @@ pub proof fn no_month_is_hidden_by_a_new_moon_that_is_off(
 
   claim could_be_in(almanac, festival, solar_month, new_moon - lunations_early(almanac, festival))
 
+  // At both ends of the solar month, moving the new moons is like moving the sankranti.
   observance.moving_marks_is_like_moving_an_instant(found.times, real.times, margin, start)
   observance.moving_marks_is_like_moving_an_instant(found.times, real.times, margin, end)
   boundaries_are_in_order(almanac.solar_months, solar_month, solar_month + 1)
