@@ -1,26 +1,9 @@
 # Notes
 
 ## Open questions about the spec
-- **What are the committee's formulas and rules?** The spec doesn't give them, so they are two files
-  that the committee writes. The files in examples/ are samples, and nobody's ruling.
-- **How close is too close to call?** It depends on the formulas, so the temple's file has to say.
-- **What if a close boundary leads to the same date either way?** That date is proposed, and its
-  reasons say that the boundary is close.
-- **Is sunrise the only time that counts?** The spec names no other, but temples keep Deepavali by
-  sunset and Shivaratri by midnight. So a festival may name midday, sunset or midnight, and a
-  boundary that's close to that time is flagged in the same way.
-- **May `if_lost_month` lead into a leap month?** It takes the very next month on its side, even if
-  that's adhika and `if_leap_month` says `regular`. So with `later`, Magha's festivals of 1983 get
-  one date in Adhika Phalguna, with no flag. It could go on to the regular month, or be left open.
-- **Should the two margins be added for a month?** The larger is used. If a sankranti and a new moon
-  could each be off by a whole margin at once, the temple has to give the sum as the sankranti's.
-- **Which dates should be shown beside polar day or night?** They're the days that the lunar day
-  touches, by the sun. In Tromsø, one that runs from 00:51 on 27 July 2031 shows only that date,
-  though it holds at the 26th's midnight. The days on each side could be shown too.
-- **Should more wrong longitudes be refused?** Four hours from 12:00 lets the wrong sign through near
-  Greenwich or the date line. In Johannesburg, that changes 7 of the sample's 34 entries for 2027. A
-  tighter limit would refuse real places, whose noon can be three hours off, so the report could
-  print the place for the priest to check.
+- **How near may a missing stretch be?** As for a time of day, a festival is left to the committee
+  if the stretch is missing on the date before or after those that its lunar day could overlap. On
+  the first and last dates of polar night or day, the rules could sometimes do without that one.
 
 ## Rules that must always hold
 1. Lunar days follow one another without gaps or overlaps.
@@ -34,32 +17,61 @@
    printed.
 7. A shortcut changes no answer. Every boundary and sunrise is the second that bisection on the
    formulas themselves gives, and how the years are split among the cores changes no byte.
+8. An entry by a stretch shows just the dates that the rules could give, wherever the boundaries
+   really are within the margin. It's too close to call if, and only if, such an error could change
+   what the rules say.
 
 ## Other rules that a user would notice
+- The formulas and the rules are two files that the committee writes, and the temple's file says how
+  close is too close to call. The files in examples/ are samples, and nobody's ruling.
+- If a close boundary leads to the same date either way, that date is proposed, and its reasons say
+  that the boundary is close.
+- A festival may go by midday, sunset or midnight as well as sunrise, and a boundary that's close to
+  that time is flagged in the same way.
 - Times are whole seconds. A boundary is the first second of its lunar day, and one in the same
   second as a sunrise is too close to call even with a margin of 0.
 - The two ends of a lunar day may each be off by the margin, in either direction. The margin has to
   allow for error in the sunrise too. In the same way, the sankranti's margin has to allow for error
-  in the new moon, and the two margins are never added together.
+  in the new moon. A month goes by the larger of the two margins, and never their sum. If both could
+  be off by a whole margin at once, the temple has to give the sum as the sankranti's.
+- `if_lost_month` takes the very next month on its side, even if that's adhika and `if_leap_month`
+  says `regular`. So with `later`, Magha's festivals of 1983 get one date in Adhika Phalguna.
 - Midday is halfway from sunrise to sunset. A date's midnight is halfway from its sunset to the next
   sunrise, so the clock may already show the next date.
 - A festival is left to the committee if its time of day doesn't happen on a day in or next to its
   lunar day, as near the poles. The dates shown are the days that the lunar day touches. Those run
-  from one mean midnight to the next, which may be hours from 00:00 on the clock.
+  from one mean midnight to the next, which may be hours from 00:00 on the clock. So they may leave
+  out a date that a rule would give, such as one whose midnight or night the lunar day holds.
+- A stretch that lacks its sunrise or sunset, or has no length, is missing in the same way. The
+  reason names the stretch, and the date of the first sunrise or sunset that it lacks. If it only
+  lacks length, that's its own date.
+- A stretch is some of the equal parts of a date's day, its night or the night before, and each cut
+  is rounded down to a second. None is built in, and one that's wrong is refused even if it's unused.
+- A festival has either `at`, or `during` and `covering`. A date counts if the lunar day overlaps its
+  stretch (`any` and `most`), or covers the whole of it (`all`). One date is proposed, two go to
+  `if_twice`, and more to the committee. With none, `if_missed` chooses between the last date whose
+  stretch begins before the lunar day does, and the next.
+- By `most`, of two dates the one with fewer seconds uncovered wins, and `if_twice` only applies if
+  both are wholly covered. Any other tie is too close to call, even with a margin of 0.
+- A boundary in the same second as a stretch's start or end may be on either side of it. So a
+  stretch that's covered to the very second may not be wholly covered.
+- A stretch's readings are in order of the first date that could count, and then of how many do. By
+  `most`, the one that goes to `if_twice` comes between those that the earlier and the later win.
 - A sunrise is looked for in the twelve hours before noon, and a sunset in the twelve after. Very
   close to a pole, as at 89.9 degrees, the sun may rise or set on a day when it's said not to.
 - A festival with no month is kept in leap months too.
 - An entry is printed if any of its possible dates is in the years asked for, so one that's in doubt
   across a new year is in both years' reports. Entries are in order of their first date, and then of
   the temple's file.
-- Rules go by the lunar day at one time of day. There are none for nakshatras, for how long a lunar
-  day lasts after sunrise, or for solar festivals such as Makara Sankranti.
+- Rules go by the lunar day at one time of day, or in one stretch. There are none for nakshatras, or
+  for solar festivals such as Makara Sankranti.
 - Formulas are refused unless, at worst, the moon gains 8 to 18 degrees a day, the sun moves 0.9 to
   1.1 and stays within 5 of its mean, the obliquity is 20 to 27, and delta_t is under 10 days and
   changes by under an hour a year. So are polynomials that pass a billion degrees, or stray 100 days
   from steady motion. Years outside the formulas' own are refused.
 - A temple is refused if its clock puts mean noon over four hours from 12:00 on any day of the
-  years asked for, which usually means that the longitude has the wrong sign.
+  years asked for, which usually means that the longitude has the wrong sign. Near Greenwich or the
+  date line, the wrong sign isn't noticed, since real places' noons can be three hours off.
 - Clock times follow the time zone data that was built into the program, and assume that today's
   daylight saving rules go on. A change to those rules wouldn't move any date.
 - An unknown field in either file is refused, so that a misspelled rule isn't taken for a missing one.
