@@ -8,6 +8,7 @@ import ./formulas { Year }
 import ./names { Month, MonthSystem, Paksha }
 import ./observance { Margin, Pick }
 import ./series { Instant, seconds_per_day }
+import ./stretch { Stretch }
 
 // Names are printed as they are, so one mustn't be able to pass for another line of the report.
 pub type Name = Text where is_one_line(it), "must be one line of text"
@@ -26,6 +27,7 @@ pub data TempleFile is Json {
   tithi_margin_seconds: Margin,
   sankranti_margin_seconds: Margin,
   months: MonthSystem,
+  stretches: Map<Name, Stretch> = Map(),
   festivals: List<Festival>,
 }
 

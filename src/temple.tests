@@ -84,3 +84,40 @@ test "a rule that can't be followed is refused" {
   expect edited(`"tithi": 14`, `"tithi": 16`) fails json.Error { path: "festivals[0].tithi", .. }
   expect edited(`"month": "magha",`, "") fails json.Error { path: "festivals[0]", .. }
 }
+
+// Reads the sample with these stretches added.
+fn with_stretches(members: Str) -> Temple {
+  edited(`"festivals"`, `"stretches": {` + members + `}, "festivals"`)
+}
+
+fn night(parts: Str, first: Str, last: Str) -> Text {
+  `{"of": "night", ` + "\"parts\": {parts}, \"first\": {first}, \"last\": {last}}"
+}
+
+test "a stretch has to be some of its period's parts, even if it's not used" {
+  (parts, first, last) = (each(0, 1, 2, 60, 61), each(0, 1, 2, 60, 61), each(0, 1, 2, 60, 61))
+  member = `"nishita": ` + night("{parts}", "{first}", "{last}")
+  if 1 <= first <= last <= parts <= 60 {
+    expect with_stretches(member).file.stretches.get("nishita")
+      == Stretch { of: :night, parts, first, last }
+  } else {
+    expect with_stretches(member) fails json.Error { .. }
+  }
+}
+
+test "a stretch's parts are whole numbers of a period that's known" {
+  expect with_stretches(`"a": ` + night("7.5", "1", "1")) fails json.Error { .. }
+  expect with_stretches(`"a": ` + night("5", "1.5", "2")) fails json.Error { .. }
+  expect with_stretches(`"a": ` + night("5", "1", "1").replace("night", "dusk")) fails json.Error {
+    ..,
+  }
+}
+
+test "a stretch's name is one line, and isn't repeated" {
+  fifth = night("5", "1", "1")
+  expect with_stretches("\"प्रदोष\": {fifth}, \"a\": {fifth}").file.stretches.size == 2
+  expect with_stretches("\"{each("", " ", `a\nb`, `\u001b`)}\": {fifth}") fails json.Error { .. }
+  expect with_stretches("\"a\": {fifth}, \"{each("a", `\u0061`)}\": {fifth}") fails json.Error {
+    ..,
+  }
+}
