@@ -183,14 +183,18 @@ fn Rule.outcome_of(self, possible: [Reading]) -> Outcome {
       outcome.options.has(mark) == any r in possible[..at] { offers(self, r.first, r.end, mark) }
     }
 
-    match @apply(reading) {
-      :chosen(mark) => outcome.offer(mark)
-      :open(earliest, latest) => outcome.leave_open(earliest, latest)
-    }
+    outcome.allow(@apply(reading))
   }
 
   outcome.is_close = possible.any(reading => @apply(reading) != @apply(possible[0]))
   outcome
+}
+
+pub fn Outcome.allow(edit self, ruling: Ruling) {
+  match ruling {
+    :chosen(mark) => @offer(mark)
+    :open(earliest, latest) => @leave_open(earliest, latest)
+  }
 }
 
 fn Outcome.offer(edit self, mark: Int) {

@@ -1,0 +1,80 @@
+// Applies a committee's rule to a lunar day and a stretch of each date, such as its pradosha.
+import json { Json }
+import ./observance { Margin, Marks, Outcome, Pick, Reading, Rule, Ruling }
+import ./series { Instant }
+import ./timeline { Span }
+
+// How much of a date's stretch the lunar day has to cover.
+pub type Covering = any | all | most
+pub Covering is Json
+
+// One stretch's start and end on each day. They have to reach past both ends of a lunar day and its
+// margin.
+pub data Stretches { starts: Marks, ends: Marks }
+  where starts.first == ends.first
+    and starts.times.size == ends.times.size
+    and (every i in 0..starts.times.size { starts.times[i] <= ends.times[i] })
+    and every i in 1..starts.times.size { ends.times[i - 1] < starts.times[i] }
+
+// One way that things may stand: the days that count, and by `most`, which of two has less of its
+// stretch uncovered. That's none if both are wholly covered.
+pub data Coverage { days: Reading, misses_less: Pick? = none }
+
+pub fn Stretches.start_on(self, day: Int) -> Instant { @starts.times[day - @starts.first] }
+pub fn Stretches.end_on(self, day: Int) -> Instant { @ends.times[day - @ends.first] }
+
+// Returns each reading that's possible if either boundary is off by up to the margin, earliest
+// first. A tie to the second could go either way, even with no margin.
+pub fn Stretches.readings(self, span: Span, covering: Covering, margin: Margin) -> List<Coverage> {
+  // To be covered, a stretch has to start after the lunar day does, and end before it does. To be
+  // overlapped, it only has to end after the lunar day starts, and start before it ends.
+  for_start = if covering is :all { @starts } else { @ends }
+  for_end = if covering is :all { @ends } else { @starts }
+  (low_first, high_first) =
+    (for_start.next_from(span.start - margin), for_start.next_from(span.start + margin + 1))
+  (low_end, high_end) =
+    (for_end.next_from(span.end - margin), for_end.next_from(span.end + margin + 1))
+
+  var found = List<Coverage>()
+  for first in low_first..high_first + 1 {
+    // A lunar day that's inside one stretch covers none.
+    for end in max(first, low_end)..max(first, high_end) + 1 {
+      if covering is :most and end == first + 2 {
+        found.append(@weighings(span, margin, first))
+      } else {
+        found.push(Coverage { days: Reading { first, end } })
+      }
+    }
+  }
+
+  found
+}
+
+// Returns each way that `first` and the next day could compare, while both of them count.
+fn Stretches.weighings(self, span: Span, margin: Margin, first: Int) -> List<Coverage> {
+  // How long after the earlier stretch the lunar day could start, and how long before the later one
+  // it could end. Those are the seconds uncovered, unless they're negative.
+  least_late = span.start - margin - @start_on(first)
+  most_late = min(span.start + margin, @end_on(first)) - @start_on(first)
+  least_early = @end_on(first + 1) - (span.end + margin)
+  most_early = @end_on(first + 1) - max(span.end - margin, @start_on(first + 1))
+
+  days = Reading { first, end: first + 2 }
+  var found = List<Coverage>()
+  if max(least_late, 0) <= most_early { found.push(Coverage { days, misses_less: :earlier }) }
+  if least_late <= 0 and least_early <= 0 { found.push(Coverage { days }) }
+  if max(least_early, 0) <= most_late { found.push(Coverage { days, misses_less: :later }) }
+  found
+}
+
+// The day that misses less wins, whatever `if_twice` says.
+pub fn Coverage.ruling(self, rule: Rule) -> Ruling {
+  Rule { ..rule, if_twice: @misses_less else rule.if_twice }.apply(@days)
+}
+
+pub fn outcome_of(rule: Rule, possible: [Coverage]) -> Outcome {
+  var outcome = Outcome {}
+  for reading in possible { outcome.allow(reading.ruling(rule)) }
+  outcome.is_close = possible.any(reading => reading.ruling(rule) != possible[0].ruling(rule))
+  outcome
+}
