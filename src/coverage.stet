@@ -1,6 +1,10 @@
 // Applies a committee's rule to a lunar day and a stretch of each date, such as its pradosha.
+part coverage_claims
+
 import json { Json }
-import ./observance { Margin, Marks, Outcome, Pick, Reading, Rule, Ruling }
+import ./observance {
+  Margin, Marks, Outcome, Pick, Reading, Rule, Ruling, count_cuts, first_mark_from, has_no_repeats,
+}
 import ./series { Instant }
 import ./timeline { Span }
 
@@ -26,6 +30,9 @@ pub fn Stretches.end_on(self, day: Int) -> Instant { @ends.times[day - @ends.fir
 // Returns each reading that's possible if either boundary is off by up to the margin, earliest
 // first. A tie to the second could go either way, even with no margin.
 pub fn Stretches.readings(self, span: Span, covering: Covering, margin: Margin) -> List<Coverage> {
+  spec asked = trial(self, covering, span, margin)
+  claim every reading: Coverage { result.has(reading) == is_possible(asked, reading) }
+
   // To be covered, a stretch has to start after the lunar day does, and end before it does. To be
   // overlapped, it only has to end after the lunar day starts, and start before it ends.
   for_start = if covering is :all { @starts } else { @ends }
@@ -37,8 +44,19 @@ pub fn Stretches.readings(self, span: Span, covering: Covering, margin: Margin) 
 
   var found = List<Coverage>()
   for first in low_first..high_first + 1 {
+    invariant every reading: Coverage {
+      found.has(reading) == (is_in_reach(asked, reading) and reading.days.first < first)
+    }
+
     // A lunar day that's inside one stretch covers none.
     for end in max(first, low_end)..max(first, high_end) + 1 {
+      invariant every reading: Coverage {
+        found.has(reading)
+          == (is_in_reach(asked, reading)
+            and (reading.days.first < first
+              or (reading.days.first == first and reading.days.end < end)))
+      }
+
       if covering is :most and end == first + 2 {
         found.append(@weighings(span, margin, first))
       } else {
@@ -47,11 +65,22 @@ pub fn Stretches.readings(self, span: Span, covering: Covering, margin: Margin) 
     }
   }
 
+  prove every reading: Coverage { is_possible(asked, reading) == is_in_reach(asked, reading) } by {
+    possible_is_in_reach(asked, reading)
+  }
+
   found
 }
 
 // Returns each way that `first` and the next day could compare, while both of them count.
 fn Stretches.weighings(self, span: Span, margin: Margin, first: Int) -> List<Coverage> {
+  claim every reading: Coverage {
+    result.has(reading)
+      == (reading.days.first == first
+        and reading.days.end == first + 2
+        and could_weigh(self, span.start, span.end, margin, first, reading.misses_less))
+  }
+
   // How long after the earlier stretch the lunar day could start, and how long before the later one
   // it could end. Those are the seconds uncovered, unless they're negative.
   least_late = span.start - margin - @start_on(first)
@@ -69,12 +98,52 @@ fn Stretches.weighings(self, span: Span, margin: Margin, first: Int) -> List<Cov
 
 // The day that misses less wins, whatever `if_twice` says.
 pub fn Coverage.ruling(self, rule: Rule) -> Ruling {
+  claim if @days.first <= @days.end {
+    (earliest, latest) = answer(rule, self)
+    match result {
+      :chosen(day) => earliest == day and day == latest
+      :open(from, to) => from == earliest and to == latest and from < to
+    }
+  }
+
   Rule { ..rule, if_twice: @misses_less else rule.if_twice }.apply(@days)
 }
 
-pub fn outcome_of(rule: Rule, possible: [Coverage]) -> Outcome {
+// Returns what a rule comes to, and the readings that it comes from.
+pub fn Stretches.decide(
+  self,
+  rule: Rule,
+  span: Span,
+  covering: Covering,
+  margin: Margin,
+) -> (Outcome, List<Coverage>) {
+  claim is_outcome(result.0, rule, trial(self, covering, span, margin))
+
+  possible = @readings(span, covering, margin)
+  (outcome_of(rule, possible), possible)
+}
+
+fn outcome_of(rule: Rule, possible: [Coverage]) -> Outcome {
+  proved require every reading in possible { reading.days.first <= reading.days.end }
+
+  claim every day: Int {
+    result.options.has(day) == any r in possible { answer(rule, r).0 <= day <= answer(rule, r).1 }
+  }
+
+  claim result.is_open == any r in possible { answer(rule, r).0 != answer(rule, r).1 }
+  claim result.is_close == any r in possible { answer(rule, r) != answer(rule, possible[0]) }
+  claim has_no_repeats(result.options)
+
   var outcome = Outcome {}
-  for reading in possible { outcome.allow(reading.ruling(rule)) }
+  for at, reading in possible {
+    invariant every day: Int {
+      outcome.options.has(day)
+        == any r in possible[..at] { answer(rule, r).0 <= day <= answer(rule, r).1 }
+    }
+
+    outcome.allow(reading.ruling(rule))
+  }
+
   outcome.is_close = possible.any(reading => reading.ruling(rule) != possible[0].ruling(rule))
   outcome
 }

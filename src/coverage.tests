@@ -11,7 +11,7 @@ fn decide(covering: Covering, rule: Rule, start: Int, end: Int, margin: Margin =
     ends: Marks { first: 0, times: [40, 140, 240, 340, 440] },
   }
 
-  outcome_of(rule, stretches.readings(Span { start, end }, covering, margin))
+  stretches.decide(rule, Span { start, end }, covering, margin).0
 }
 
 const either = Outcome { options: [1, 2], is_close: true }

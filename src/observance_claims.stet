@@ -291,7 +291,7 @@ proof fn is_counted_alike(whole: Marks, piece: Marks, instant: Int) {
   prove whole.times[skipped + next - 1] < instant <= whole.times[skipped + next]
 }
 
-proof fn count_cuts(times: [Instant], instant: Int) {
+pub proof fn count_cuts(times: [Instant], instant: Int) {
   require every i in 1..times.size { times[i - 1] < times[i] }
 
   claim every i, time in times {
