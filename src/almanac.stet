@@ -2,14 +2,16 @@
 import cores
 import ./batch { Batch, Share }
 import ./boundaries { Moon }
+import ./coverage { Covering, Stretches }
 import ./page { Page }
 import ./daylight { Checkpoint, Days }
 import ./formulas { Formulas, Year }
 import ./names { MonthName, tithis_per_month }
-import ./observance { Leeway, Marks, Reading }
+import ./observance { Leeway, Marks, Reading, first_mark_from }
 import ./series { Instant, seconds_per_day }
+import ./stretch { StretchTimes }
 import ./sun { Sun }
-import ./temple { Problem, Temple }
+import ./temple { Problem, Temple, Timing }
 import ./timeline { Span, Timeline }
 
 // What all the batches of a run share.
@@ -20,7 +22,13 @@ pub fn Observatory.new(take sky: Formulas, take temple: Temple) -> Observatory {
 }
 
 // How many days beyond the years an almanac's months and its days go on, and which times it has.
-pub data Scope { month_padding: Int, day_padding: Int, checkpoints: List<Checkpoint> }
+// Stretches need sunsets among the checkpoints.
+pub data Scope {
+  month_padding: Int,
+  day_padding: Int,
+  checkpoints: List<Checkpoint>,
+  stretches: List<Text> = [],
+}
 
 // The most days that a lunation can last, with any formulas that are accepted.
 pub const longest_lunation = 46
@@ -41,6 +49,7 @@ pub data Almanac {
   tithis: Timeline,
   solar_months: Timeline,
   days: Days,
+  stretches: Map<Text, StretchTimes>,
 
   // The start and the name of each lunation that lies wholly in the padded years.
   new_moons: Marks,
@@ -116,17 +125,17 @@ pub fn Almanac.new(observatory: Observatory, batch: Batch, scope: Scope) -> Alma
     List.filled_by(month_names.size, i => tithis.start_of((first_lunation + i) * tithis_per_month))
   new_moons = Marks { first: first_lunation, times: starts }
   share = batch.share(temple)
+  days = sun.days(share.first - scope.day_padding, share.end + scope.day_padding, scope.checkpoints)
+  stretches =
+    Map.of(scope.stretches, name => (name, temple.stretch(name).times(days, temple.place)))
   Almanac {
     years,
     share,
     first_midnight: temple.place.mean_noon(share.first) - daylight.half_day,
     tithis,
     solar_months,
-    days: sun.days(
-      share.first - scope.day_padding,
-      share.end + scope.day_padding,
-      scope.checkpoints,
-    ),
+    days,
+    stretches,
     padded,
     new_moons,
     month_names,
@@ -143,6 +152,47 @@ pub inline fn Almanac.day_at(self, instant: Instant) -> Int {
   @share.first + (instant - @first_midnight).floor_div(seconds_per_day)
 }
 
+pub fn Almanac.stretch_times(self, name: Str) -> read StretchTimes {
+  claim result == @times_of(name)
+
+  @stretches.get(name) else panic("the scope has each stretch that a festival goes by")
+}
+
+// A stretch that's not in the scope counts as having no days.
+pub spec fn Almanac.times_of(self, name: Str) -> StretchTimes {
+  no_marks = Marks { first: 0, times: [] }
+  @stretches.get(name)
+    else StretchTimes { stretches: Stretches { starts: no_marks, ends: no_marks }, gaps: [] }
+}
+
+// Returns the last day whose checkpoint or stretch is wholly before some time and its margin, and
+// the first whose is wholly after.
+pub fn Almanac.days_beside(self, start: Instant, end: Instant, timing: Timing) -> (Int, Int) {
+  claim result == @reach(start, end, timing)
+
+  (from, to) = (start - @temple.file.tithi_margin_seconds, end + @temple.file.tithi_margin_seconds)
+  match timing {
+    :at(checkpoint) => {
+      marks = @days.at(checkpoint).marks
+      (marks.next_from(from) - 1, marks.next_from(to + 1))
+    }
+    :during(name, _) => {
+      Stretches { starts, ends } = @stretch_times(name).stretches
+      (ends.next_from(from) - 1, starts.next_from(to + 1))
+    }
+  }
+}
+
+pub spec fn Almanac.reach(self, start: Int, end: Int, timing: Timing) -> (Int, Int) {
+  margin = @temple.file.tithi_margin_seconds
+  (starts, ends) = match timing {
+    :at(checkpoint) => (@days.at(checkpoint).marks, @days.at(checkpoint).marks)
+    :during(name, _) => (@times_of(name).stretches.starts, @times_of(name).stretches.ends)
+  }
+
+  (first_mark_from(ends, start - margin) - 1, first_mark_from(starts, end + margin + 1))
+}
+
 // Which days' checkpoints a span of time could hold, of all that the almanac has.
 pub spec fn Almanac.day_leeway(self, start: Int, end: Int, checkpoint: Checkpoint) -> Leeway {
   observance.leeway(@days.at(checkpoint).marks, start, end, @temple.file.tithi_margin_seconds)
@@ -157,7 +207,18 @@ pub spec fn Almanac.lacks(self, room: Leeway, checkpoint: Checkpoint) -> Bool {
   any day in @days.at(checkpoint).gaps { room.low_first - 1 <= day <= room.high_end }
 }
 
-// A day on which a checkpoint doesn't happen, such as a sunrise in polar night.
+pub spec fn Almanac.lacks_stretch(
+  self,
+  start: Int,
+  end: Int,
+  name: Str,
+  covering: Covering,
+) -> Bool {
+  (first, last) = @reach(start, end, :during(name, covering))
+  any day in @times_of(name).gaps { first <= day <= last }
+}
+
+// A day on which a checkpoint or a stretch doesn't happen, such as a sunrise in polar night.
 pub data NoSuchTime { day: Int }
 
 // Fails if a day in or next to the lunar day has no such time.
@@ -171,14 +232,33 @@ pub fn Almanac.checkpoints_around(self, tithi: Span, checkpoint: Checkpoint) -> 
 
   (times, margin) = (@days.at(checkpoint), @temple.file.tithi_margin_seconds)
   marks = times.marks.around(tithi, margin)
-  last = marks.first + marks.times.size - 1
-  if not times.has_gap(marks.first, last) { return marks }
+  @check_gaps(tithi, times.gaps, marks.first, marks.first + marks.times.size - 1)
+  marks
+}
+
+// Fails if a day has no such stretch, and it's one whose stretch the lunar day could overlap, or
+// next to one.
+pub fn Almanac.stretches_for(self, tithi: Span, name: Str, covering: Covering) -> read Stretches {
+  claim fails == @lacks_stretch(tithi.start, tithi.end, name, covering)
+  claim if succeeds { result == @times_of(name).stretches }
+
+  (first, last) = @days_beside(tithi.start, tithi.end, :during(name, covering))
+  times = @stretch_times(name)
+  @check_gaps(tithi, times.gaps, first, last)
+  times.stretches
+}
+
+// Fails if any of the days from `first` to `last` is a gap.
+fn Almanac.check_gaps(self, tithi: Span, gaps: [Int], first: Int, last: Int) {
+  proved require gaps.is_sorted()
+  claim fails == any day in gaps { first <= day <= last }
+  claim if fails NoSuchTime { day } { gaps.has(day) and first <= day <= last }
 
   // The day to name is the one on which the lunar day may begin, or the nearest before or after.
-  start = @day_at(tithi.start - margin).clamp(marks.first, last)
-  split = times.gaps.partition_point(day => day <= start)
-  is_before = split > 0 and times.gaps[split - 1] >= marks.first
-  fail NoSuchTime { day: times.gaps[if is_before { split - 1 } else { split }] }
+  start = @day_at(tithi.start - @temple.file.tithi_margin_seconds).clamp(first, last)
+  split = gaps.partition_point(day => day <= start)
+  if split > 0 and gaps[split - 1] >= first { fail NoSuchTime { day: gaps[split - 1] } }
+  if split < gaps.size and gaps[split] <= last { fail NoSuchTime { day: gaps[split] } }
 }
 
 // Returns which days' checkpoints a lunar day holds, if that's beyond doubt and none is missing.

@@ -27,6 +27,11 @@ pub data Coverage { days: Reading, misses_less: Pick? = none }
 pub fn Stretches.start_on(self, day: Int) -> Instant { @starts.times[day - @starts.first] }
 pub fn Stretches.end_on(self, day: Int) -> Instant { @ends.times[day - @ends.first] }
 
+// Returns how many seconds of a day's stretch a span covers.
+pub fn Stretches.covered(self, day: Int, span: Span) -> Int {
+  max(min(span.end, @end_on(day)) - max(span.start, @start_on(day)), 0)
+}
+
 // Returns each reading that's possible if either boundary is off by up to the margin, earliest
 // first. A tie to the second could go either way, even with no margin.
 pub fn Stretches.readings(self, span: Span, covering: Covering, margin: Margin) -> List<Coverage> {

@@ -245,3 +245,260 @@ test "the first year in which noon is far off is reported, before anything is pr
     )
   })
 }
+
+const stretches_text = """
+  "stretches": \{
+    "aparahna": \{"of": "day", "parts": 5, "first": 4, "last": 4},
+    "pradosha": \{"of": "night", "parts": 5, "first": 1, "last": 1},
+    "nishita": \{"of": "night", "parts": 15, "first": 8, "last": 8},
+    "arunodaya": \{"of": "night_before", "parts": 15, "first": 14, "last": 15}
+  }
+  """
+
+const pittsburgh =
+  `"name": "Pittsburgh", "latitude": 40.44, "longitude": -79.81, "time_zone": "America/New_York"`
+
+const delhi = `"name": "Delhi", "latitude": 28.61, "longitude": 77.21, "time_zone": "Asia/Kolkata"`
+
+// Plans a year for a temple with those stretches. Each festival is the members of an object.
+fn run_with_stretches(place: Str, year: Int, festivals: [Str]) -> CommandResult {
+  members = [
+    place,
+    `"sunrise_altitude": -0.833, "months": "amanta"`,
+    `"tithi_margin_seconds": 120, "sankranti_margin_seconds": 900`,
+    stretches_text,
+  ]
+
+  objects = festivals.map(festival => "\{{festival}}")
+  write_file("temple", "\{{members.join(", ")}, \"festivals\": [{objects.join(", ")}]}")
+  run_command("sky temple --from {year}")
+}
+
+test "any, all and most can each give another date" with scenarios {
+  with_tool(() => {
+    printed = run_with_stretches(delhi, 2018, [
+      `"name": "Shivaratri by any", "month": "magha", "paksha": "krishna", "tithi": 14, "during": "nishita", "covering": "any", "if_twice": "later"`,
+      `"name": "Shivaratri by all", "month": "magha", "paksha": "krishna", "tithi": 14, "during": "nishita", "covering": "all", "if_twice": "later"`,
+      `"name": "Shivaratri by most", "month": "magha", "paksha": "krishna", "tithi": 14, "during": "nishita", "covering": "most", "if_twice": "later"`,
+    ])
+
+    expected = """
+      Delhi: proposed festival dates for 2018, for the priest to review
+
+      2018-02-13 Tue  Shivaratri by all
+          Magha Krishna Chaturdashi runs from 2018-02-13 22:34:55 IST to 2018-02-15 00:46:50 IST.
+          It covers 3083 of 3083 s of nishita on 2018-02-13 (2018-02-14 00:09:26 IST to 2018-02-14 01:00:49 IST).
+          It counts on 2018-02-13.
+
+      2018-02-13 Tue  Shivaratri by most
+          Magha Krishna Chaturdashi runs from 2018-02-13 22:34:55 IST to 2018-02-15 00:46:50 IST.
+          It covers 3083 of 3083 s of nishita on 2018-02-13 (2018-02-14 00:09:26 IST to 2018-02-14 01:00:49 IST).
+          It covers 2243 of 3077 s of nishita on 2018-02-14 (2018-02-15 00:09:27 IST to 2018-02-15 01:00:44 IST).
+          It counts on 2018-02-13 and 2018-02-14, and misses less of the earlier.
+
+      2018-02-14 Wed  Shivaratri by any
+          Magha Krishna Chaturdashi runs from 2018-02-13 22:34:55 IST to 2018-02-15 00:46:50 IST.
+          It covers 3083 of 3083 s of nishita on 2018-02-13 (2018-02-14 00:09:26 IST to 2018-02-14 01:00:49 IST).
+          It covers 2243 of 3077 s of nishita on 2018-02-14 (2018-02-15 00:09:27 IST to 2018-02-15 01:00:44 IST).
+          It counts on 2018-02-13 and 2018-02-14, and if_twice takes the later.
+
+      3 proposed, 0 too close to call, 0 more for the committee to decide
+
+      """
+    expect printed == CommandResult { exit_code: 0, stdout: expected }
+  })
+}
+
+test "by most, two stretches that are wholly covered go to if_twice" with scenarios {
+  with_tool(() => {
+    printed = run_with_stretches(pittsburgh, 2027, [
+      `"name": "Pausha Pradosha", "month": "pausha", "paksha": "shukla", "tithi": 13, "during": "pradosha", "covering": "most"`,
+      `"name": "Shravana Pradosha", "month": "shravana", "paksha": "shukla", "tithi": 13, "during": "pradosha", "covering": "most"`,
+      `"name": "Shravana Pradosha, ruled", "month": "shravana", "paksha": "shukla", "tithi": 13, "during": "pradosha", "covering": "most", "if_twice": "earlier"`,
+    ])
+
+    expected = """
+      Pittsburgh: proposed festival dates for 2027, for the priest to review
+
+      2027-01-19 Tue  Pausha Pradosha
+          Pausha Shukla Trayodashi runs from 2027-01-19 18:11:47 EST to 2027-01-20 14:42:00 EST.
+          It covers 7270 of 10275 s of pradosha on 2027-01-19 (2027-01-19 17:21:42 EST to 2027-01-19 20:12:57 EST).
+          It counts on 2027-01-19.
+
+      2027-08-13 Fri or 2027-08-14 Sat  Shravana Pradosha  [for the committee to decide]
+          Shravana Shukla Trayodashi runs from 2027-08-13 19:51:39 EDT to 2027-08-14 22:24:15 EDT.
+          It covers 7312 of 7312 s of pradosha on 2027-08-13 (2027-08-13 20:19:36 EDT to 2027-08-13 22:21:28 EDT).
+          It covers 7340 of 7340 s of pradosha on 2027-08-14 (2027-08-14 20:18:16 EDT to 2027-08-14 22:20:36 EDT).
+          It counts on 2027-08-13 and 2027-08-14, and there's no if_twice rule.
+
+      2027-08-13 Fri  Shravana Pradosha, ruled
+          Shravana Shukla Trayodashi runs from 2027-08-13 19:51:39 EDT to 2027-08-14 22:24:15 EDT.
+          It covers 7312 of 7312 s of pradosha on 2027-08-13 (2027-08-13 20:19:36 EDT to 2027-08-13 22:21:28 EDT).
+          It covers 7340 of 7340 s of pradosha on 2027-08-14 (2027-08-14 20:18:16 EDT to 2027-08-14 22:20:36 EDT).
+          It counts on 2027-08-13 and 2027-08-14, and if_twice takes the earlier.
+
+      2 proposed, 0 too close to call, 1 more for the committee to decide
+
+      """
+    expect printed == CommandResult { exit_code: 0, stdout: expected }
+  })
+}
+
+test "a lunar day that covers no whole stretch goes to if_missed" with scenarios {
+  with_tool(() => {
+    printed = run_with_stretches(pittsburgh, 2029, [
+      `"name": "Jaya Ekadashi", "month": "magha", "paksha": "shukla", "tithi": 11, "during": "arunodaya", "covering": "all", "if_missed": "later"`,
+      `"name": "Jaya Ekadashi, unruled", "month": "magha", "paksha": "shukla", "tithi": 11, "during": "arunodaya", "covering": "all"`,
+      `"name": "Jaya Ekadashi by any", "month": "magha", "paksha": "shukla", "tithi": 11, "during": "arunodaya", "covering": "any"`,
+    ])
+
+    expected = """
+      Pittsburgh: proposed festival dates for 2029, for the priest to review
+
+      2029-01-25 Thu or 2029-01-26 Fri  Jaya Ekadashi, unruled  [for the committee to decide]
+          Magha Shukla Ekadashi runs from 2029-01-25 06:20:52 EST to 2029-01-26 06:43:39 EST.
+          It covers 4407 of 6769 s of arunodaya on 2029-01-25 (2029-01-25 05:41:30 EST to 2029-01-25 07:34:19 EST).
+          It covers 3759 of 6753 s of arunodaya on 2029-01-26 (2029-01-26 05:41:00 EST to 2029-01-26 07:33:33 EST).
+          It counts on neither 2029-01-25 nor 2029-01-26, and there's no if_missed rule.
+
+      2029-01-25 Thu or 2029-01-26 Fri  Jaya Ekadashi by any  [for the committee to decide]
+          Magha Shukla Ekadashi runs from 2029-01-25 06:20:52 EST to 2029-01-26 06:43:39 EST.
+          It covers 4407 of 6769 s of arunodaya on 2029-01-25 (2029-01-25 05:41:30 EST to 2029-01-25 07:34:19 EST).
+          It covers 3759 of 6753 s of arunodaya on 2029-01-26 (2029-01-26 05:41:00 EST to 2029-01-26 07:33:33 EST).
+          It counts on 2029-01-25 and 2029-01-26, and there's no if_twice rule.
+
+      2029-01-26 Fri  Jaya Ekadashi
+          Magha Shukla Ekadashi runs from 2029-01-25 06:20:52 EST to 2029-01-26 06:43:39 EST.
+          It covers 4407 of 6769 s of arunodaya on 2029-01-25 (2029-01-25 05:41:30 EST to 2029-01-25 07:34:19 EST).
+          It covers 3759 of 6753 s of arunodaya on 2029-01-26 (2029-01-26 05:41:00 EST to 2029-01-26 07:33:33 EST).
+          It counts on neither 2029-01-25 nor 2029-01-26, and if_missed takes the later.
+
+      1 proposed, 0 too close to call, 2 more for the committee to decide
+
+      """
+    expect printed == CommandResult { exit_code: 0, stdout: expected }
+  })
+}
+
+test "uncovered times within twice the margin are too close to call" with scenarios {
+  with_tool(() => {
+    printed = run_with_stretches(pittsburgh, 2044, [
+      `"name": "Deepavali", "month": "ashvina", "paksha": "krishna", "tithi": 15, "during": "pradosha", "covering": "most"`,
+      `"name": "Vijayadashami", "month": "ashvina", "paksha": "shukla", "tithi": 10, "during": "aparahna", "covering": "most", "if_twice": "earlier"`,
+    ])
+
+    expected = """
+      Pittsburgh: proposed festival dates for 2044, for the priest to review
+
+      2044-10-01 Sat  Vijayadashami
+          Ashvina Shukla Dashami runs from 2044-09-30 15:11:59 EDT to 2044-10-01 17:26:33 EDT.
+          It covers 5314 of 8477 s of aparahna on 2044-09-30 (2044-09-30 14:19:16 EDT to 2044-09-30 16:40:33 EDT).
+          It covers 8446 of 8446 s of aparahna on 2044-10-01 (2044-10-01 14:18:41 EDT to 2044-10-01 16:39:27 EDT).
+          It counts on 2044-09-30 and 2044-10-01, and misses less of the later.
+
+      2044-10-19 Wed or 2044-10-20 Thu  Deepavali  [too close to call]
+          Ashvina Amavasya runs from 2044-10-19 20:01:25 EDT to 2044-10-20 19:36:30 EDT.
+          It covers 4060 of 9409 s of pradosha on 2044-10-19 (2044-10-19 18:32:16 EDT to 2044-10-19 21:09:05 EDT).
+          It covers 3940 of 9439 s of pradosha on 2044-10-20 (2044-10-20 18:30:50 EDT to 2044-10-20 21:08:09 EDT).
+          The margin of 120 s allows more than one reading.
+          Either it counts on 2044-10-19 and 2044-10-20, and misses less of the earlier.
+          Or it counts on 2044-10-19 and 2044-10-20, and misses less of the later.
+
+      1 proposed, 1 too close to call, 0 more for the committee to decide
+
+      """
+    expect printed == CommandResult { exit_code: 0, stdout: expected }
+  })
+}
+
+test "a stretch that's barely missed is listed, though it can't change the date" with scenarios {
+  with_tool(() => {
+    printed = run_with_stretches(pittsburgh, 2031, [
+      `"name": "Kartika Pradosha", "month": "kartika", "paksha": "shukla", "tithi": 13, "during": "pradosha", "covering": "most"`,
+    ])
+
+    expected = """
+      Pittsburgh: proposed festival dates for 2031, for the priest to review
+
+      2031-11-25 Tue  Kartika Pradosha
+          Kartika Shukla Trayodashi runs from 2031-11-25 16:51:40 EST to 2031-11-26 16:54:29 EST.
+          It covers 10346 of 10346 s of pradosha on 2031-11-25 (2031-11-25 16:55:30 EST to 2031-11-25 19:47:56 EST).
+          It covers 0 of 10364 s of pradosha on 2031-11-26 (2031-11-26 16:55:02 EST to 2031-11-26 19:47:46 EST).
+          The margin of 120 s allows more than one reading.
+          Either it counts on 2031-11-25.
+          Or it counts on 2031-11-25 and 2031-11-26, and misses less of the earlier.
+          The outcome is the same either way.
+
+      1 proposed, 0 too close to call, 0 more for the committee to decide
+
+      """
+    expect printed == CommandResult { exit_code: 0, stdout: expected }
+  })
+}
+
+test "a stretch that's barely covered may leave the date to the committee" with scenarios {
+  with_tool(() => {
+    printed = run_with_stretches(pittsburgh, 2034, [
+      `"name": "Prabodhini Ekadashi", "month": "kartika", "paksha": "shukla", "tithi": 11, "during": "arunodaya", "covering": "all"`,
+      `"name": "Deepavali", "month": "ashvina", "paksha": "krishna", "tithi": 15, "during": "pradosha", "covering": "most"`,
+    ])
+
+    expected = """
+      Pittsburgh: proposed festival dates for 2034, for the priest to review
+
+      2034-11-10 Fri  Deepavali
+          Ashvina Amavasya runs from 2034-11-09 17:50:18 EST to 2034-11-10 20:16:04 EST.
+          It covers 7401 of 9991 s of pradosha on 2034-11-09 (2034-11-09 17:07:08 EST to 2034-11-09 19:53:39 EST).
+          It covers 10017 of 10017 s of pradosha on 2034-11-10 (2034-11-10 17:06:09 EST to 2034-11-10 19:53:06 EST).
+          It counts on 2034-11-09 and 2034-11-10, and misses less of the later.
+
+      2034-11-21 Tue or 2034-11-22 Wed  Prabodhini Ekadashi  [too close to call]  [for the committee to decide]
+          Kartika Shukla Ekadashi runs from 2034-11-21 09:18:38 EST to 2034-11-22 07:14:33 EST.
+          It covers 0 of 6835 s of arunodaya on 2034-11-21 (2034-11-21 05:18:32 EST to 2034-11-21 07:12:27 EST).
+          It covers 6849 of 6849 s of arunodaya on 2034-11-22 (2034-11-22 05:19:25 EST to 2034-11-22 07:13:34 EST).
+          The margin of 120 s allows more than one reading.
+          Either it counts on neither 2034-11-21 nor 2034-11-22, and there's no if_missed rule.
+          Or it counts on 2034-11-22.
+
+      1 proposed, 1 too close to call, 0 more for the committee to decide
+
+      """
+    expect printed == CommandResult { exit_code: 0, stdout: expected }
+  })
+}
+
+test "a festival needs a time of day, or else a stretch that's defined and how to cover it"
+    with scenarios {
+  one_time = `"festivals[0]": needs either at or during, and not both`
+  a_pair = `"festivals[0]": needs both during and covering, or neither`
+  (members, reason) = each(
+    (
+      `, "during": "pradosa", "covering": "most"`,
+      `during "pradosa" isn't one of the temple's stretches`,
+    ),
+    (`, "during": "pradosha", "covering": "most", "at": "sunset"`, one_time),
+    ("", one_time),
+    (`, "covering": "most"`, one_time),
+    (`, "during": "pradosha"`, a_pair),
+    (`, "covering": "most", "at": "sunset"`, a_pair),
+  )
+
+  festival = `"name": "Deepavali", "month": "ashvina", "paksha": "krishna", "tithi": 15` + members
+  with_tool(() => {
+    expect run_with_stretches(pittsburgh, 2027, [festival]) == refusal(1, "temple: {reason}")
+  })
+}
+
+test "a stretch that lacks its sunset is left to the committee, by name" with scenarios {
+  with_tool(() => {
+    printed = run_with_stretches(pittsburgh.replace("40.44", "75"), 2027, [
+      `"name": "Guru Purnima", "month": "ashadha", "paksha": "shukla", "tithi": 15, "during": "pradosha", "covering": "any"`,
+    ])
+
+    expect printed.stdout.split_text("\n\n").get(1) == """
+      2027-07-17 Sat or 2027-07-18 Sun  Guru Purnima  [for the committee to decide]
+          Ashadha Purnima runs from 2027-07-17 09:18:44 EDT to 2027-07-18 11:44:59 EDT.
+          The sun doesn't rise and set as usual on 2027-07-17, so there's no pradosha to go by.
+      """
+  })
+}

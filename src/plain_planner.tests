@@ -86,7 +86,7 @@ fn Calendar.new(sky: FormulasFile, temple: TempleFile, year: Int) -> Calendar {
 
   var sightings = Map<Checkpoint, List<Sighting?>>()
   margin = temple.tithi_margin_seconds
-  for checkpoint in Set.of(temple.festivals.map(festival => festival.at)) {
+  for checkpoint in Set.of(temple.festivals.filter_map(festival => festival.at)) {
     sightings[checkpoint] = List.filled_by(dates.size - 1, n => {
       checkpoint_time(checkpoint, light[n], light[n + 1]).map(at => Sighting {
         low: lunar_day_at(sky, at - margin - 1),
@@ -126,7 +126,8 @@ fn Calendar.date_at(self, instant: Int) -> Date {
 
 fn Calendar.add_dates(self, edit entry: Entry, festival: Festival, lunation: Int) {
   number = lunation * 30 + festival.tithi + if festival.paksha is :krishna { 14 } else { -1 }
-  seen = @sightings.get(festival.at) else panic("each festival's are there")
+  seen = @sightings.get(festival.at else panic("it has no stretch"))
+    else panic("each festival's are there")
   if answers(seen, number, festival.if_twice, festival.if_missed) is some(found) {
     entry.note(found)
     for answer in found {

@@ -219,18 +219,19 @@ fn Years.add_day(self, edit entry: Entry, festival: Festival, lunation: Int) {
   number = 30 * lunation + festival.tithi + if festival.paksha is :krishna { 14 } else { -1 }
   span = @tithis.span(number)
   entry.reasons.add("    {@name_of(number)} runs from {@span_text(span)}.\n")
-  marks = @checkpoints(span, festival.at) catch e {
+  at = festival.at else panic("it has no stretch")
+  marks = @checkpoints(span, at) catch e {
     entry.outcome.leave_open(@temple.place.day_at(span.start), @temple.place.day_at(span.end))
-    is_next_day = festival.at is :midnight and @time_of(e.number, :sunset) is not none
+    is_next_day = at is :midnight and @time_of(e.number, :sunset) is not none
     date = @date(e.number + Int(is_next_day))
     entry.reasons.add("    The sun doesn't rise and set as usual on {date}, ")
-    return entry.reasons.add("so there's no {festival.at.name} to go by.\n")
+    return entry.reasons.add("so there's no {at.name} to go by.\n")
   }
 
   rule = Rule { if_twice: festival.if_twice, if_missed: festival.if_missed }
   margin = @temple.file.tithi_margin_seconds
   entry.outcome.include(rule.decide(span, marks, margin))
-  entry.reasons.add(@reasons(Question { at: festival.at, span, marks, margin, rule }))
+  entry.reasons.add(@reasons(Question { at, span, marks, margin, rule }))
 }
 
 // One with no time of day is about the month.

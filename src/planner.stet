@@ -2,6 +2,7 @@
 part planner_claims, planner_reach
 
 import ./almanac { Almanac, Scope, days_beside_tithi, longest_lunation }
+import ./coverage { Coverage, Covering, Trial }
 import ./daylight { Checkpoint }
 import ./names { tithis_per_month, tithis_per_paksha }
 import ./observance {
@@ -27,7 +28,10 @@ pub data MonthChoice { solar_month: Int, new_moons: Marks, rule: Rule, outcome: 
 
 pub data Case { lunar_day: Int, evidence: Evidence, outcome: Outcome }
 
-pub type Evidence = checkpoints(Marks) | lacks_checkpoint(day: Int)
+pub type Evidence =
+  | checkpoints(Checkpoint, Marks)
+  | coverage(stretch: Text, List<Coverage>)
+  | lacks_time(day: Int)
 
 // How many days a festival can be from the start of its solar month: that month, two lunations, and
 // the days beside its lunar day.
@@ -37,19 +41,22 @@ const festival_reach = 34 + 2 * longest_lunation + days_beside_tithi
 // A festival is only followed up if it's beside the years, but its other month may be a lunation
 // off.
 pub fn scope_for(temple: Temple) -> Scope {
+  festivals = temple.file.festivals
+  stretches = Set.of(festivals.filter_map(festival => festival.during)).keys()
   Scope {
     month_padding: 2 * festival_reach,
     day_padding: longest_lunation + 3 * days_beside_tithi,
-    checkpoints: Checkpoint.all.filter(
-      at => temple.file.festivals.any(festival => festival.at == at)
-    ),
+    checkpoints: Checkpoint.all.filter(at => {
+      festivals.any(festival => festival.at == at) or (at is :sunset and not stretches.is_empty())
+    }),
+    stretches,
   }
 }
 
 // Most occurrences have one possible month, one reading of their lunar day and a rule for it.
 // That's all the evidence there is, so they need no lists.
 pub type Entry = settled(Settled) | involved(Box<Proposal>)
-pub data Settled { festival: Size, lunar_day: Int, reading: Reading, day: Int }
+pub data Settled { festival: Size, lunar_day: Int, at: Checkpoint, reading: Reading, day: Int }
 
 // Passes on every occurrence that has a possible date in the almanac's years, apart from those that
 // an earlier batch has. They come in order of their first date, and then of the temple's file.
@@ -143,11 +150,10 @@ fn Search.lunations(self, festival: Festival) -> (Int, Int) {
   }
 
   almanac = @almanac
-  (marks, margin) = (almanac.days.at(festival.at).marks, almanac.temple.file.tithi_margin_seconds)
   (start, end) = (almanac.tithis.start_of(@first_tithi), almanac.tithis.start_of(@last_tithi + 1))
-  is_far_enough = marks.next_from(start + margin + 1) < almanac.share.first
+  is_far_enough = almanac.days_beside(start, start, festival.timing()).1 < almanac.share.first
     and almanac.day_at(start) < almanac.share.first
-    and marks.next_from(end - margin) > almanac.share.end
+    and almanac.days_beside(end, end, festival.timing()).0 >= almanac.share.end
     and almanac.day_at(end) >= almanac.share.end
   if not is_far_enough {
     panic("days_beside_tithi reaches every lunar day that has a date in the years")
@@ -339,21 +345,23 @@ inline fn Plan.push(
   @first_days.push(first_day)
 }
 
-// The shortcut, for a lunar day that has one reading and a rule for it.
+// The shortcut, for a lunar day that has one reading at a time of day, and a rule for it.
 inline fn settle(almanac: Almanac, position: Size, festival: Festival, lunation: Int) -> Settled? {
   claim if result is some(settled) {
     is_settled_in(almanac, festival, lunation, settled.day)
       and settled.festival == position
       and settled.lunar_day == lunar_day_in(festival, lunation)
-      and observance.is_only(settled.reading, day_leeway(almanac, festival, lunation))
+      and festival.at == settled.at
+      and observance.is_only(settled.reading, day_leeway(almanac, festival, lunation, settled.at))
   }
 
   lunar_day = lunation * tithis_per_month + day_in_lunation(festival)
-  reading = try almanac.clear_reading(almanac.tithis.span(lunar_day), festival.at)
+  at = try festival.at
+  reading = try almanac.clear_reading(almanac.tithis.span(lunar_day), at)
   :chosen(day) = day_rule(festival).apply(reading) else return none
-  prove observance.is_only(reading, day_leeway(almanac, festival, lunation))
+  prove observance.is_only(reading, day_leeway(almanac, festival, lunation, at))
   prove not lacks_time(almanac, festival, lunation)
-  Settled { festival: position, lunar_day, reading, day }
+  Settled { festival: position, lunar_day, at, reading, day }
 }
 
 fn day_in_lunation(festival: Festival) -> Int {
@@ -449,16 +457,33 @@ fn day_case(almanac: Almanac, festival: Festival, lunation: Int) -> Case {
 
   lunar_day = lunation * tithis_per_month + day_in_lunation(festival)
   span = almanac.tithis.span(lunar_day)
-  checkpoints = almanac.checkpoints_around(span, festival.at) catch e {
-    return Case {
-      lunar_day,
-      evidence: :lacks_checkpoint(e.day),
-      outcome: days_touched(almanac, span),
+  (rule, margin) = (day_rule(festival), almanac.temple.file.tithi_margin_seconds)
+  match festival.timing() {
+    :at(at) => {
+      marks = almanac.checkpoints_around(span, at) catch e {
+        return Case {
+          lunar_day,
+          evidence: :lacks_time(e.day),
+          outcome: days_touched(almanac, span),
+        }
+      }
+
+      outcome = rule.decide(span, marks, margin)
+      Case { lunar_day, evidence: :checkpoints(at, marks), outcome }
+    }
+    :during(name, covering) => {
+      stretches = almanac.stretches_for(span, name, covering) catch e {
+        return Case {
+          lunar_day,
+          evidence: :lacks_time(e.day),
+          outcome: days_touched(almanac, span),
+        }
+      }
+
+      (outcome, readings) = stretches.decide(rule, span, covering, margin)
+      Case { lunar_day, evidence: :coverage(name, readings), outcome }
     }
   }
-
-  outcome = day_rule(festival).decide(span, checkpoints, almanac.temple.file.tithi_margin_seconds)
-  Case { lunar_day, evidence: :checkpoints(checkpoints), outcome }
 }
 
 // With no sunrise to go by, the committee chooses among the days that the lunar day touches.

@@ -13,10 +13,27 @@ spec fn lunar_day_in(festival: Festival, lunation: Int) -> Int {
   30 * lunation + festival.tithi + if festival.paksha is :krishna { 14 } else { -1 }
 }
 
-spec fn day_leeway(almanac: Almanac, festival: Festival, lunation: Int) -> Leeway {
+spec fn day_leeway(almanac: Almanac, festival: Festival, lunation: Int, at: Checkpoint) -> Leeway {
   number = lunar_day_in(festival, lunation)
   (start, end) = (boundary(almanac.tithis, number), boundary(almanac.tithis, number + 1))
-  almanac.day_leeway(start, end, festival.at)
+  almanac.day_leeway(start, end, at)
+}
+
+spec fn stretch_trial(
+  almanac: Almanac,
+  festival: Festival,
+  lunation: Int,
+  name: Str,
+  covering: Covering,
+) -> Trial {
+  number = lunar_day_in(festival, lunation)
+  Trial {
+    stretches: almanac.times_of(name).stretches,
+    covering,
+    start: boundary(almanac.tithis, number),
+    end: boundary(almanac.tithis, number + 1),
+    margin: almanac.temple.file.tithi_margin_seconds,
+  }
 }
 
 spec fn rule_for_day(festival: Festival) -> Rule {
@@ -24,7 +41,12 @@ spec fn rule_for_day(festival: Festival) -> Rule {
 }
 
 spec fn lacks_time(almanac: Almanac, festival: Festival, lunation: Int) -> Bool {
-  almanac.lacks(day_leeway(almanac, festival, lunation), festival.at)
+  number = lunar_day_in(festival, lunation)
+  (start, end) = (boundary(almanac.tithis, number), boundary(almanac.tithis, number + 1))
+  match festival.timing() {
+    :at(at) => almanac.lacks(day_leeway(almanac, festival, lunation, at), at)
+    :during(name, covering) => almanac.lacks_stretch(start, end, name, covering)
+  }
 }
 
 spec fn could_fall_on(almanac: Almanac, festival: Festival, lunation: Int, day: Int) -> Bool {
@@ -37,21 +59,34 @@ spec fn could_fall_on(almanac: Almanac, festival: Festival, lunation: Int, day: 
       and midnight <= boundary(almanac.tithis, number + 1)
   }
 
-  could_choose(rule_for_day(festival), day_leeway(almanac, festival, lunation), day)
+  rule = rule_for_day(festival)
+  match festival.timing() {
+    :at(at) => could_choose(rule, day_leeway(almanac, festival, lunation, at), day)
+    :during(name, covering) =>
+      coverage.could_choose(rule, stretch_trial(almanac, festival, lunation, name, covering), day)
+  }
 }
 
 spec fn is_day_open(almanac: Almanac, festival: Festival, lunation: Int) -> Bool {
   opaque
 
-  lacks_time(almanac, festival, lunation)
-    or could_be_open(rule_for_day(festival), day_leeway(almanac, festival, lunation))
+  rule = rule_for_day(festival)
+  lacks_time(almanac, festival, lunation) or match festival.timing() {
+    :at(at) => could_be_open(rule, day_leeway(almanac, festival, lunation, at))
+    :during(name, covering) =>
+      coverage.could_be_open(rule, stretch_trial(almanac, festival, lunation, name, covering))
+  }
 }
 
 spec fn is_day_close(almanac: Almanac, festival: Festival, lunation: Int) -> Bool {
   opaque
 
-  not lacks_time(almanac, festival, lunation)
-    and could_change(rule_for_day(festival), day_leeway(almanac, festival, lunation))
+  rule = rule_for_day(festival)
+  not lacks_time(almanac, festival, lunation) and match festival.timing() {
+    :at(at) => could_change(rule, day_leeway(almanac, festival, lunation, at))
+    :during(name, covering) =>
+      coverage.could_change(rule, stretch_trial(almanac, festival, lunation, name, covering))
+  }
 }
 
 // Whether an outcome has just the dates and the flags that a festival gets in one lunation.

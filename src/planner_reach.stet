@@ -69,7 +69,7 @@ proof fn is_too_early(almanac: Almanac, festival: Festival, lunation: Int, first
   spec start = boundary(almanac.tithis, first_tithi)
 
   require lunar_day_in(festival, lunation) < first_tithi and start < almanac.first_midnight
-  require almanac.day_leeway(start, start, festival.at).high_end < almanac.share.first
+  require almanac.reach(start, start, festival.timing()).1 < almanac.share.first
 
   claim is_outside(almanac, festival, lunation)
 
@@ -82,7 +82,7 @@ proof fn is_too_late(almanac: Almanac, festival: Festival, lunation: Int, end_ti
 
   require lunar_day_in(festival, lunation) >= end_tithi
   require end >= almanac.first_midnight + (almanac.share.end - almanac.share.first) * 86_400
-  require almanac.day_leeway(end, end, festival.at).low_first > almanac.share.end
+  require almanac.reach(end, end, festival.timing()).0 >= almanac.share.end
 
   claim is_outside(almanac, festival, lunation)
 

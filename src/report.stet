@@ -3,13 +3,14 @@ import ./almanac { Almanac, Observatory }
 import ./batch { Batch }
 import ./page { DateNumber, Page, Sheet }
 import ./calendar { Calendar }
+import ./coverage { Coverage, Stretches }
 import ./daylight { Checkpoint }
 import ./names
 import ./observance { Margin, Marks, Outcome, Reading, Rule }
 import ./phrase { Phrase }
 import ./planner { Case, MonthChoice, Proposal, Settled }
 import ./series { Instant }
-import ./temple { Festival, Temple }
+import ./temple { Festival, Temple, Timing }
 import ./timeline { Span }
 
 pub fn heading(temple: Temple, from: Int, to: Int) -> Text {
@@ -73,22 +74,22 @@ inline fn write_settled(
   title: Phrase<32>,
   settled: Settled,
 ) {
-  Settled { festival: position, lunar_day, reading, day } = settled
-  festival = almanac.temple.file.festivals[position]
+  Settled { festival: position, lunar_day, at, reading, day } = settled
   date = page.date_of(day)
   page.add_day(date)
   page.add_phrase(title)
   almanac.write_name(edit page, lunar_day)
   write_runs(edit page, almanac.tithis.span(lunar_day))
-  marks = almanac.days.at(festival.at).marks
+  marks = almanac.days.at(at).marks
   if reading.end == reading.first + 1 {
     page.add("    It holds at ")
-    write_checkpoint(edit page, festival.at, date, marks.times[day - marks.first])
+    write_checkpoint(edit page, at, date, marks.times[day - marks.first])
     return page.add(".\n\n")
   }
 
   page.add("    It ")
-  question = Question { subject: :day(festival.at), marks, rule: planner.day_rule(festival) }
+  festival = almanac.temple.file.festivals[position]
+  question = Question { subject: :day(at), marks, rule: planner.day_rule(festival) }
 
   question.write_reading(edit aside, reading)
   page.move_from(edit aside)
@@ -136,20 +137,98 @@ fn explain_day(edit page: Page, almanac: Almanac, festival: Festival, case: Case
   page.add("    ")
   almanac.write_name(edit page, case.lunar_day)
   write_runs(edit page, span)
+  (rule, margin) = (planner.day_rule(festival), almanac.temple.file.tithi_margin_seconds)
   match case.evidence {
-    :checkpoints(marks) => {
-      question = Question { subject: :day(festival.at), marks, rule: planner.day_rule(festival) }
-
-      question.explain(edit page, span, almanac.temple.file.tithi_margin_seconds, case.outcome)
+    :checkpoints(at, marks) =>
+      Question { subject: :day(at), marks, rule }.explain(edit page, span, margin, case.outcome)
+    :coverage(name, readings) => {
+      write_covers(edit page, name, almanac.stretch_times(name).stretches, span, readings)
+      explain_coverage(edit page, rule, readings, margin, case.outcome)
     }
-    :lacks_checkpoint(day) => {
-      page.add("    The sun doesn't rise and set as usual on ")
-      page.add_date(page.date_of(almanac.days.cause_of_gap(festival.at, day)))
-      page.add(", so there's no ")
-      page.add(festival.at.name)
-      page.add(" to go by.\n")
-    }
+    :lacks_time(day) => explain_gap(edit page, almanac, festival.timing(), day)
   }
+}
+
+fn explain_gap(edit page: Page, almanac: Almanac, timing: Timing, day: Int) {
+  (missing, cause) = match timing {
+    :at(at) => (at.name, almanac.days.cause_of_gap(at, day))
+    :during(name, _) => (name, almanac.temple.stretch(name).cause_of_gap(almanac.days, day))
+  }
+
+  page.add("    The sun doesn't rise and set as usual on ")
+  page.add_date(page.date_of(cause))
+  page.add(", so there's no ")
+  page.add(missing)
+  page.add(" to go by.\n")
+}
+
+// Writes a line for each day that any of the readings names.
+fn write_covers(
+  edit page: Page,
+  name: Str,
+  stretches: Stretches,
+  span: Span,
+  readings: [Coverage],
+) {
+  var days = readings.flat_map(reading => named_days(reading.days)).sorted()
+  days.dedup()
+  for day in days {
+    (start, end) = (stretches.start_on(day), stretches.end_on(day))
+    page.add("    It covers {stretches.covered(day, span)} of {end - start} s of {name} on ")
+    page.add_date(page.date_of(day))
+    page.add(" (")
+    page.add_span(page.stamp(start), page.stamp(end))
+    page.add(").\n")
+  }
+}
+
+// Returns the days that count, or if none does, the two that `if_missed` chooses between.
+fn named_days(days: Reading) -> List<Int> {
+  if days.first == days.end { return [days.first - 1, days.first] }
+  List.filled_by(days.end - days.first, i => days.first + i)
+}
+
+fn explain_coverage(
+  edit page: Page,
+  rule: Rule,
+  readings: [Coverage],
+  margin: Margin,
+  outcome: Outcome,
+) {
+  if readings is [only] {
+    page.add("    It ")
+    return write_coverage(edit page, rule, only)
+  }
+
+  page.add("    The margin of {margin} s allows more than one reading.\n")
+  for i, reading in readings {
+    page.add(if i == 0 { "    Either it " } else { "    Or it " })
+    write_coverage(edit page, rule, reading)
+  }
+
+  if not outcome.is_close { page.add("    The outcome is the same either way.\n") }
+}
+
+// Ends a sentence about the lunar day.
+fn write_coverage(edit page: Page, rule: Rule, reading: Coverage) {
+  count = reading.days.end - reading.days.first
+  page.add(if count == 0 { "counts on neither " } else { "counts on " })
+  for i, day in named_days(reading.days) {
+    if i > 0 {
+      page.add(if count == 0 { " nor " } else { " and " })
+    }
+
+    page.add_date(page.date_of(day))
+  }
+
+  if reading.misses_less is some(pick) {
+    page.add(", and misses less of the ")
+    page.add(pick.name)
+  } else if count != 1 {
+    write_ruling(edit page, rule, reading.days, is_month: false)
+  }
+
+  page.add(".\n")
 }
 
 inline fn write_runs(edit page: Page, span: Span) {
@@ -206,14 +285,17 @@ fn Question.write_reading(self, edit page: Page, reading: Reading) {
     @write_mark(edit page, number)
   }
 
-  if count != 1 { @write_ruling(edit page, reading) }
+  if count != 1 {
+    write_ruling(edit page, @rule, reading, is_month: @subject is :month)
+  }
+
   page.add(".\n")
 }
 
-fn Question.write_ruling(self, edit page: Page, reading: Reading) {
+fn write_ruling(edit page: Page, rule: Rule, reading: Reading, is_month: Bool) {
   count = reading.end - reading.first
-  name = rule_name(@subject, is_missed: count == 0)
-  match @rule.apply(reading) {
+  name = rule_name(is_month, is_missed: count == 0)
+  match rule.apply(reading) {
     :chosen(mark) => {
       later = if count == 0 { reading.first } else { reading.first + 1 }
       page.add(", and ")
@@ -229,11 +311,11 @@ fn Question.write_ruling(self, edit page: Page, reading: Reading) {
   }
 }
 
-table rule_name(subject: Subject, is_missed: Bool) -> Str {
-  :month  | false => "if_leap_month"
-  :month  | true  => "if_lost_month"
-  :day(_) | false => "if_twice"
-  :day(_) | true  => "if_missed"
+table rule_name(is_month: Bool, is_missed: Bool) -> Str {
+  true  | false => "if_leap_month"
+  true  | true  => "if_lost_month"
+  false | false => "if_twice"
+  false | true  => "if_missed"
 }
 
 fn Question.write_mark(self, edit page: Page, number: Int) {

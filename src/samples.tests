@@ -82,6 +82,8 @@ fn festivals_with(rules: Rules) -> List<Festival> {
     paksha: rules.paksha,
     tithi: rules.tithi,
     at: rules.at,
+    during: none,
+    covering: none,
     if_twice: rules.if_twice,
     if_missed: rules.if_missed,
     if_leap_month: none,

@@ -3,6 +3,7 @@ import json { Json }
 import time { Date }
 import tzdata
 import zone { Zone }
+import ./coverage { Covering }
 import ./daylight { Altitude, Checkpoint, Latitude, Longitude, Place }
 import ./formulas { Year }
 import ./names { Month, MonthSystem, Paksha }
@@ -37,14 +38,27 @@ pub data Festival is Json {
   month: Month?,
   paksha: Paksha,
   tithi: TithiNumber,
-  at: Checkpoint,
+  at: Checkpoint?,
+  during: Text?,
+  covering: Covering?,
   if_twice: Pick?,
   if_missed: Pick?,
   if_leap_month: LeapPick?,
   if_lost_month: Pick?,
 }
   where month is not none or (if_leap_month is none and if_lost_month is none),
-    "has a rule for a leap or lost month, but no month"
+    "has a rule for a leap or lost month, but no month",
+    (at is none) != (during is none), "needs either at or during, and not both",
+    (during is none) == (covering is none), "needs both during and covering, or neither"
+
+// What a festival's lunar day is held against: a time of day, or the stretch with this name.
+pub type Timing = at(Checkpoint) | during(Str, Covering)
+
+pub inline fn Festival.timing(self) -> Timing {
+  if @at is some(at) { return :at(at) }
+  (some(name), some(covering)) = (@during, @covering) else panic("it has at, or both of these")
+  :during(name, covering)
+}
 
 pub type TithiNumber = Int where 1 <= it <= 15
 pub type LeapPick = leap | regular
@@ -52,12 +66,13 @@ pub LeapPick is Json
 
 pub data Temple { file: TempleFile, place: Place, zone: Zone }
 
-pub type Problem = unknown_zone(Text) | noon_is_far_off(Year)
+pub type Problem = unknown_zone(Text) | unknown_stretch(Text) | noon_is_far_off(Year)
 
 pub Problem is Shown {
   fn text(self) -> Text {
     match self {
       :unknown_zone(name) => "time_zone \"{name}\" isn't an IANA name, such as America/New_York"
+      :unknown_stretch(name) => "during \"{name}\" isn't one of the temple's stretches"
       :noon_is_far_off(year) =>
         "longitude and time_zone put noon over four hours from 12:00 in {year}. West is negative"
     }
@@ -70,6 +85,12 @@ pub fn parse(text: [u8]) -> Temple {
 
 pub fn Temple.of(take file: TempleFile) -> Temple {
   clock = tzdata.load(file.time_zone) else fail Problem.unknown_zone(file.time_zone)
+  for festival in file.festivals {
+    if festival.during is some(name) and not file.stretches.has(name) {
+      fail Problem.unknown_stretch(name)
+    }
+  }
+
   place = Place {
     latitude: file.latitude,
     longitude: file.longitude,
@@ -77,6 +98,10 @@ pub fn Temple.of(take file: TempleFile) -> Temple {
   }
 
   Temple { file, place, zone: clock }
+}
+
+pub fn Temple.stretch(self, name: Str) -> Stretch {
+  @file.stretches.get(name) else panic("a stretch that isn't defined is refused")
 }
 
 // Roughly how many entries a year's report has.
