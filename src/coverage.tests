@@ -80,8 +80,9 @@ test "the readings are the plain version's, in its order" (
     for from in spans[5].start..spans[7].start {
       for to in from + 2 * margin + 1..from + 24 {
         span = Span { start: from, end: to }
-        expect stretches.readings(span, covering, margin)
-          == plain_coverage.readings_by_every_error(span, spans, covering, margin)
+        plain = plain_coverage.readings_by_every_error(span, spans, covering, margin)
+        expect stretches.readings(span, covering, margin) == plain
+        expect plain_coverage.readings(span, spans, covering, margin) == plain
       }
     }
   }

@@ -7,6 +7,7 @@ import ./observance { Margin }
 import ./plain_report
 import ./samples { Rules, Town }
 import ./temple { TempleFile }
+import ./stretch
 
 fn with_tool(scene: fn()) {
   files = [("sky", samples.formulas_text), ("temple", samples.temple_text)]
@@ -501,4 +502,52 @@ test "a stretch that lacks its sunset is left to the committee, by name" with sc
           The sun doesn't rise and set as usual on 2027-07-17, so there's no pradosha to go by.
       """
   })
+}
+
+// It takes a long lunar day, and nights as short as Akureyri's.
+test "three dates that count are left to the committee" with scenarios {
+  var file = samples.temple_at(65.68, -18.09, "Atlantic/Reykjavik")
+  file.stretches["daytime"] = stretch.Stretch { of: :day, parts: 1, first: 1, last: 1 }
+  file.festivals[9] = temple.Festival {
+    ..file.festivals[9],
+    at: none,
+    during: "daytime",
+    covering: :most,
+  }
+
+  with_tool(() => {
+    write_file("temple", json.encode(file))
+    expect entry_in(2051, "2051-06-18") == """
+      2051-06-18 Sun or 2051-06-19 Mon or 2051-06-20 Tue  Shukla Ekadashi  [for the committee to decide]
+          Jyeshtha Shukla Ekadashi runs from 2051-06-19 00:06:29 GMT to 2051-06-20 02:22:08 GMT.
+          It covers 2900 of 84008 s of daytime on 2051-06-18 (2051-06-18 01:34:41 GMT to 2051-06-19 00:54:49 GMT).
+          It covers 84253 of 84253 s of daytime on 2051-06-19 (2051-06-19 01:32:32 GMT to 2051-06-20 00:56:45 GMT).
+          It covers 3065 of 84407 s of daytime on 2051-06-20 (2051-06-20 01:31:03 GMT to 2051-06-21 00:57:50 GMT).
+          It counts on 2051-06-18 and 2051-06-19 and 2051-06-20, which no rule covers.
+      """
+  })
+}
+
+test "every byte that's printed for any stretches is the plain version's" (
+  town: Town,
+  year: FirstYear,
+  months: MonthSystem,
+  margin: Margin,
+  rules: Rules,
+  seed: u32,
+) with scenarios {
+  set_time_limit(120s)
+  file = samples.with_stretches(samples.temple_in(town, months, margin, rules), seed)
+  with_tool(() => expect_plain_output(samples.formulas_file(), file, year, year + 1))
+}
+
+// Each year is a batch, and Tromsø goes into and out of polar night and day.
+test "so it is for stretches where batches meet, and near the pole" with scenarios {
+  set_time_limit(120s)
+  var file = json.decode<TempleFile>(samples.busy_temple_text)
+  (file.latitude, file.longitude, file.time_zone) = (each(60.0, 69.65), 18.96, "Europe/Oslo")
+  file.tithi_margin_seconds = each(120, 21_600)
+  file.festivals = file.festivals.repeat(4)
+  mixed = samples.with_stretches(file, 1)
+  with_tool(() => expect_plain_output(samples.formulas_file(), mixed, 1981, 1984))
 }

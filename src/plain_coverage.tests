@@ -3,7 +3,9 @@
 //
 // The ends are in tenths of a second, and just off the whole ones, so that each tie goes both ways.
 import ./coverage { Coverage, Covering }
+import ./horizon { Daylight }
 import ./observance { Pick, Reading }
+import ./stretch { Stretch }
 import ./timeline { Span }
 
 // The days are positions among the stretches.
@@ -67,4 +69,79 @@ pub fn readings_by_every_error(
   starts = List.filled_by(2 * margin + 1, i => span.start - margin + i)
   ends = List.filled_by(2 * margin + 1, i => span.end - margin + i)
   readings_at(starts, ends, stretches, covering)
+}
+
+// A real margin has too many seconds to try. This tries its limits, and each stretch's ends.
+pub fn readings(span: Span, stretches: [Span], covering: Covering, margin: Int) -> List<Coverage> {
+  cuts = stretches.flat_map(stretch => [stretch.start, stretch.end])
+  places = [span.start, span.end].map(at => {
+    cuts.filter(cut => (cut - at).abs() <= margin) + [at - margin, at + margin]
+  })
+
+  readings_at(places[0], places[1], stretches, covering)
+}
+
+// A day that has no such stretch, and the one to blame.
+pub data NoStretch { cause: Int }
+
+pub fn stretch_on(stretch: Stretch, day: Int, light: fn(Int) -> Daylight) -> Span {
+  date = if stretch.of is :night_before { day - 1 } else { day }
+  (start, end) = if stretch.of is :day {
+    (light(date).sunrise, light(date).sunset)
+  } else {
+    (light(date).sunset, light(date + 1).sunrise)
+  }
+
+  from = start else fail NoStretch { cause: date }
+  to = end else fail NoStretch { cause: date + Int(stretch.of is not :day) }
+  cuts = [stretch.first - 1, stretch.last].map(k => from + (to - from) * k / stretch.parts)
+  if cuts[0] >= cuts[1] { fail NoStretch { cause: day } }
+  Span { start: cuts[0], end: cuts[1] }
+}
+
+// Walks out from a day that's close to the span's start, until it's past both ends and the margin.
+// Returns the first day, and each one's stretch.
+pub fn stretches_around(
+  stretch: Stretch,
+  span: Span,
+  margin: Int,
+  near: Int,
+  light: fn(Int) -> Daylight,
+) -> (Int, List<Span>) {
+  var first = near
+  loop {
+    next = stretch_on(stretch, first + 1, light) catch _ { break }
+    if next.end >= span.start - margin { break }
+    first += 1
+  }
+
+  while stretch_on(stretch, first, light).end >= span.start - margin { first -= 1 }
+
+  var found = List<Span>()
+  loop {
+    next = stretch_on(stretch, first + found.size, light)
+    found.push(next)
+    if next.start > span.end + margin { return (first, found) }
+  }
+}
+
+// The days that a reading names.
+pub fn named(reading: Coverage) -> List<Int> {
+  Reading { first, end } = reading.days
+  if first == end { [first - 1, first] } else { List.filled_by(end - first, i => first + i) }
+}
+
+// Returns the day that the rules give, or those that the committee has to choose from.
+pub fn answer(reading: Coverage, if_twice: Pick?, if_missed: Pick?) -> List<Int> {
+  count = reading.days.end - reading.days.first
+  pick = if count == 0 {
+    if_missed
+  } else if count == 2 {
+    reading.misses_less else if_twice
+  } else {
+    none
+  }
+
+  days = named(reading)
+  if pick is some(side) { [days[Int(side is :later)]] } else { days }
 }

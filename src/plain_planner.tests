@@ -7,8 +7,10 @@ import ./daylight { Checkpoint, Place }
 import ./formulas { FormulasFile }
 import ./horizon { Daylight }
 import ./observance { Pick }
+import ./plain_coverage
 import ./plain_sky { first_second, lunar_day_at, solar_month_at }
 import ./temple { Festival, TempleFile }
+import ./timeline { Span }
 
 const day = 86_400
 
@@ -49,6 +51,7 @@ data Calendar {
   temple: TempleFile,
   clock: Zone,
   dates: List<Date>,
+  light: List<Daylight>,
   sightings: Map<Checkpoint, List<Sighting?>>,  // one for each date
   first_lunation: Int,
   new_moons: List<Sighting?>,
@@ -107,7 +110,7 @@ fn Calendar.new(sky: FormulasFile, temple: TempleFile, year: Int) -> Calendar {
     })
   }
 
-  Calendar { sky, temple, clock, dates, sightings, first_lunation, new_moons }
+  Calendar { sky, temple, clock, dates, light, sightings, first_lunation, new_moons }
 }
 
 data Entry { dates: List<Date> = [], is_close: Bool = false, is_open: Bool = false }
@@ -124,11 +127,39 @@ fn Calendar.date_at(self, instant: Int) -> Date {
   @clock.to_local(Moment.from_seconds(noon)).date
 }
 
+fn Calendar.day_answers(self, festival: Festival, number: Int) -> List<List<Int>>? {
+  if festival.at is some(at) {
+    seen = @sightings.get(at) else panic("each festival's are there")
+    return answers(seen, number, festival.if_twice, festival.if_missed)
+  }
+
+  (some(name), some(covering)) = (festival.during, festival.covering) else panic("it has both")
+  stretch = @temple.stretches.get(name) else panic("it's defined")
+  (noon, margin) = (noon_of(@clock, @dates[0]), @temple.tithi_margin_seconds)
+  span = Span {
+    start: lunar_day_start(@sky, number, noon),
+    end: lunar_day_start(@sky, number + 1, noon),
+  }
+
+  near = try @dates.find(@date_at(span.start - margin))
+  (first, stretches) = plain_coverage.stretches_around(stretch, span, margin, near, at => {
+    @light.get(at) else Daylight { sunrise: none, sunset: none }
+  }) catch _ {
+    return none
+  }
+
+  var found = List<List<Int>>()
+  for reading in plain_coverage.readings(span, stretches, covering, margin) {
+    answer = plain_coverage.answer(reading, festival.if_twice, festival.if_missed)
+    found.push_unique(answer.map(at => first + at))
+  }
+
+  found
+}
+
 fn Calendar.add_dates(self, edit entry: Entry, festival: Festival, lunation: Int) {
   number = lunation * 30 + festival.tithi + if festival.paksha is :krishna { 14 } else { -1 }
-  seen = @sightings.get(festival.at else panic("it has no stretch"))
-    else panic("each festival's are there")
-  if answers(seen, number, festival.if_twice, festival.if_missed) is some(found) {
+  if @day_answers(festival, number) is some(found) {
     entry.note(found)
     for answer in found {
       for at in answer { entry.dates.push_unique(@dates[at]) }

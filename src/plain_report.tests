@@ -3,12 +3,14 @@
 // proved rule with the program, and plain_sky and plain_planner check those.
 import time { Date }
 import ./boundaries
+import ./coverage { Coverage }
 import ./daylight { Checkpoint }
 import ./formulas { Formulas }
 import ./horizon { Daylight, Site }
 import ./lanes
 import ./names
 import ./observance { Marks, Outcome, Pick, Reading, Rule }
+import ./plain_coverage
 import ./plain_planner
 import ./temple { Festival, Temple }
 import ./timeline { Span, Timeline }
@@ -219,19 +221,78 @@ fn Years.add_day(self, edit entry: Entry, festival: Festival, lunation: Int) {
   number = 30 * lunation + festival.tithi + if festival.paksha is :krishna { 14 } else { -1 }
   span = @tithis.span(number)
   entry.reasons.add("    {@name_of(number)} runs from {@span_text(span)}.\n")
-  at = festival.at else panic("it has no stretch")
+  at = festival.at else return @add_by_stretch(edit entry, festival, span)
   marks = @checkpoints(span, at) catch e {
-    entry.outcome.leave_open(@temple.place.day_at(span.start), @temple.place.day_at(span.end))
     is_next_day = at is :midnight and @time_of(e.number, :sunset) is not none
-    date = @date(e.number + Int(is_next_day))
-    entry.reasons.add("    The sun doesn't rise and set as usual on {date}, ")
-    return entry.reasons.add("so there's no {at.name} to go by.\n")
+    return @add_gap(edit entry, span, at.name, e.number + Int(is_next_day))
   }
 
   rule = Rule { if_twice: festival.if_twice, if_missed: festival.if_missed }
   margin = @temple.file.tithi_margin_seconds
   entry.outcome.include(rule.decide(span, marks, margin))
   entry.reasons.add(@reasons(Question { at, span, marks, margin, rule }))
+}
+
+fn Years.add_gap(self, edit entry: Entry, span: Span, missing: Str, cause: Int) {
+  entry.outcome.leave_open(@temple.place.day_at(span.start), @temple.place.day_at(span.end))
+  entry.reasons.add("    The sun doesn't rise and set as usual on {@date(cause)}, ")
+  entry.reasons.add("so there's no {missing} to go by.\n")
+}
+
+fn Years.add_by_stretch(self, edit entry: Entry, festival: Festival, span: Span) {
+  (some(name), some(covering)) = (festival.during, festival.covering) else panic("it has both")
+  stretch = @temple.file.stretches.get(name) else panic("it's defined")
+  margin = @temple.file.tithi_margin_seconds
+  near = @temple.place.day_at(span.start - margin)
+  (first, stretches) = plain_coverage.stretches_around(
+    stretch,
+    span,
+    margin,
+    near,
+    day => @daylight[day - @first_day],
+  ) catch e {
+    return @add_gap(edit entry, span, name, e.cause)
+  }
+
+  readings = plain_coverage.readings(span, stretches, covering, margin)
+  answers = readings.map(each => plain_coverage.answer(each, festival.if_twice, festival.if_missed))
+  is_close = answers.any(answer => answer != answers[0])
+  entry.outcome.include(Outcome {
+    options: answers.flat_map(answer => answer.map(at => first + at)),
+    is_open: answers.any(answer => answer.size > 1),
+    is_close,
+  })
+
+  for at, times in stretches {
+    if not readings.any(reading => plain_coverage.named(reading).has(at)) { continue }
+    covered = times.end.clamp(span.start, span.end) - times.start.clamp(span.start, span.end)
+    entry.reasons.add("    It covers {covered} of {times.end - times.start} s of {name} on ")
+    entry.reasons.add("{@date(first + at)} ({@span_text(times)}).\n")
+  }
+
+  texts = readings.map(reading => @coverage_text(festival, first, reading))
+  if texts is [only] { return entry.reasons.add("    It {only}.\n") }
+  entry.reasons.add("    The margin of {margin} s allows more than one reading.\n")
+  entry.reasons.add("    Either it {texts.join(".\n    Or it ")}.\n")
+  if not is_close {
+    entry.reasons.add("    The outcome is the same either way.\n")
+  }
+}
+
+fn Years.coverage_text(self, festival: Festival, first_day: Int, reading: Coverage) -> Text {
+  dates = plain_coverage.named(reading).map(at => "{@date(first_day + at)}")
+  both = "counts on {dates.join(" and ")}"
+  if reading.misses_less is some(pick) { return "{both}, and misses less of the {pick.name}" }
+  match reading.days.end - reading.days.first {
+    0 => "counts on neither {dates[0]} nor {dates[1]}, and {rule_text("if_missed", festival.if_missed)}"
+    1 => both
+    2 => "{both}, and {rule_text("if_twice", festival.if_twice)}"
+    else => "{both}, which no rule covers"
+  }
+}
+
+fn rule_text(name: Str, rule: Pick?) -> Text {
+  if rule is some(pick) { "{name} takes the {pick.name}" } else { "there's no {name} rule" }
 }
 
 // One with no time of day is about the month.

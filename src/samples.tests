@@ -4,11 +4,13 @@ import random
 import time
 import ./almanac { Almanac, Observatory }
 import ./batch { Batch }
+import ./coverage { Covering }
 import ./daylight { Checkpoint }
 import ./formulas { Formulas, FormulasFile, WrittenSeries, WrittenTerm, Year }
 import ./names { Month, MonthSystem }
 import ./observance { Margin, Pick }
 import ./planner
+import ./stretch { Period, Stretch }
 import ./temple { Festival, LeapPick, Temple, TempleFile, TithiNumber }
 import ./timeline { Span }
 
@@ -116,6 +118,27 @@ pub fn temple_in(town: Town, months: MonthSystem, margin: Margin, rules: Rules) 
     sankranti_margin_seconds: margin,
     festivals: festivals_with(rules),
   }
+}
+
+// Gives each festival a twin that goes by a stretch of its own. Many of those are long, so that a
+// lunar day can overlap three, or lie inside one.
+pub fn with_stretches(file: TempleFile, seed: u32) -> TempleFile {
+  var rng = random.new(seed), mixed = file
+  for position, festival in file.festivals {
+    parts = 1 + rng.below([2, 5, 60][rng.below(3)])
+    (a, b) = (1 + rng.below(parts), 1 + rng.below(parts))
+    (name, period) = ("stretch {position}", Period.all[rng.below(3)])
+    mixed.stretches[name] = Stretch { of: period, parts, first: min(a, b), last: max(a, b) }
+    mixed.festivals.push(Festival {
+      ..festival,
+      name: "{festival.name} by {name}",
+      at: none,
+      during: name,
+      covering: [Covering.any, :all, :most][rng.below(3)],
+    })
+  }
+
+  mixed
 }
 
 // Formulas for a year and those around it, which are the sample with one oddity or several: quick
