@@ -64,6 +64,48 @@ proof fn boundaries_are_in_order(timeline: Timeline, earlier: Int, later: Int) {
   claim boundary(timeline, earlier) <= boundary(timeline, later)
 }
 
+// Unless a time is missing, no date is beyond the days on each side of the lunar day, or of any
+// span that it's in.
+proof fn dates_are_within_reach(
+  almanac: Almanac,
+  festival: Festival,
+  lunation: Int,
+  from: Int,
+  to: Int,
+) {
+  spec number = lunar_day_in(festival, lunation)
+  spec (start, end) = (boundary(almanac.tithis, number), boundary(almanac.tithis, number + 1))
+
+  require not lacks_time(almanac, festival, lunation)
+
+  claim every day: Int {
+    if could_fall_on(almanac, festival, lunation, day) {
+      (if from <= start { almanac.reach(from, to, festival.timing()).0 <= day })
+        and (if end <= to { day <= almanac.reach(from, to, festival.timing()).1 })
+    }
+  }
+
+  boundaries_are_in_order(almanac.tithis, number, number + 1)
+  rule = rule_for_day(festival)
+  (first, last) = almanac.reach(start, end, festival.timing())
+  prove every day: Int {
+    if could_fall_on(almanac, festival, lunation, day) { first <= day <= last }
+  } by {
+    match festival.timing() {
+      :at(at) => observance.a_choice_is_beside_its_span(
+        rule,
+        day_leeway(almanac, festival, lunation, at),
+        day,
+      )
+      :during(name, covering) => coverage.a_choice_is_beside_its_span(
+        rule,
+        stretch_trial(almanac, festival, lunation, name, covering),
+        day,
+      )
+    }
+  }
+}
+
 // A lunar day that ends before the first that's searched has all its dates before the years.
 proof fn is_too_early(almanac: Almanac, festival: Festival, lunation: Int, first_tithi: Int) {
   spec start = boundary(almanac.tithis, first_tithi)
@@ -74,6 +116,9 @@ proof fn is_too_early(almanac: Almanac, festival: Festival, lunation: Int, first
   claim is_outside(almanac, festival, lunation)
 
   boundaries_are_in_order(almanac.tithis, lunar_day_in(festival, lunation) + 1, first_tithi)
+  if not lacks_time(almanac, festival, lunation) {
+    dates_are_within_reach(almanac, festival, lunation, start, start)
+  }
 }
 
 // And one that starts after the last that's searched has all its dates after them.
@@ -87,6 +132,9 @@ proof fn is_too_late(almanac: Almanac, festival: Festival, lunation: Int, end_ti
   claim is_outside(almanac, festival, lunation)
 
   boundaries_are_in_order(almanac.tithis, end_tithi, lunar_day_in(festival, lunation))
+  if not lacks_time(almanac, festival, lunation) {
+    dates_are_within_reach(almanac, festival, lunation, end, end)
+  }
 }
 
 proof fn is_beyond_the_months(

@@ -55,6 +55,11 @@ pub data Festival is Json {
 pub type Timing = at(Checkpoint) | during(Str, Covering)
 
 pub inline fn Festival.timing(self) -> Timing {
+  claim match result {
+    :at(checkpoint) => @at == checkpoint
+    :during(stretch, how) => @during == stretch and @covering == how
+  }
+
   if @at is some(at) { return :at(at) }
   (some(name), some(covering)) = (@during, @covering) else panic("it has at, or both of these")
   :during(name, covering)
