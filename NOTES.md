@@ -46,9 +46,10 @@
   reason names the stretch, and the date of the first sunrise or sunset that it lacks. If it only
   lacks length, that's its own date.
 - A stretch is some of the equal parts of a date's day, its night or the night before, and each cut
-  is rounded down to a second. None is built in, and one that's wrong is refused even if it's unused.
-- A festival has either `at`, or `during` and `covering`. A date counts if the lunar day overlaps its
-  stretch (`any` and `most`), or covers the whole of it (`all`). One date is proposed, two go to
+  is rounded down to a second. None is built in, and one that's wrong is refused even if it's
+  unused.
+- A festival has either `at`, or `during` and `covering`. A date counts if the lunar day overlaps
+  its stretch (`any` and `most`), or covers the whole of it (`all`). One date is proposed, two go to
   `if_twice`, and more to the committee. With none, `if_missed` chooses between the last date whose
   stretch begins before the lunar day does, and the next.
 - By `most`, of two dates the one with fewer seconds uncovered wins, and `if_twice` only applies if
@@ -74,4 +75,5 @@
   date line, the wrong sign isn't noticed, since real places' noons can be three hours off.
 - Clock times follow the time zone data that was built into the program, and assume that today's
   daylight saving rules go on. A change to those rules wouldn't move any date.
-- An unknown field in either file is refused, so that a misspelled rule isn't taken for a missing one.
+- An unknown field in either file is refused, so that a misspelled rule isn't taken for a missing
+  one.

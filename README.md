@@ -27,7 +27,8 @@ It exits with 0 even if some entries are flagged, with 1 if it refuses a file or
 ## Speed
 On four cores, a century of 60 observances takes about 4 ms. All 9,996 years take 0.05 to 0.1 s for
 any of the three lists, or as long as it takes to write their 300 MB, and about 10 MB of memory.
-`bench/load.py tmp/panchang` times that.
+`bench/load.py tmp/panchang` times that. Festivals that go by stretches take about four times as
+long.
 
 The years are solved and printed in batches. The formulas are sampled once for each day and lunar
 day, and each lane bisects a short curve through those samples. Its second only counts if the curve
@@ -48,6 +49,7 @@ Start from [examples/pittsburgh.json](examples/pittsburgh.json). Its rules are o
 | `tithi_margin_seconds` | A lunar day's boundary this near a sunrise is too close to call. At most 21600 |
 | `sankranti_margin_seconds` | The same for a sankranti near a new moon, which decides a month's name. If `tithi_margin_seconds` is larger, that's used |
 | `months` | `amanta` or `purnimanta` |
+| `stretches` | Optional. Named stretches of the day, as [below](#stretches-of-the-day) |
 | `festivals` | A list, with the fields below |
 
 | Field | Meaning |
@@ -56,12 +58,59 @@ Start from [examples/pittsburgh.json](examples/pittsburgh.json). Its rules are o
 | `month` | `chaitra`, `vaishakha`, `jyeshtha`, `ashadha`, `shravana`, `bhadrapada`, `ashvina`, `kartika`, `margashirsha`, `pausha`, `magha` or `phalguna`. Leave it out for every month |
 | `paksha`, `tithi` | `shukla` or `krishna`, and 1 to 15. Purnima is shukla 15, and Amavasya is krishna 15 |
 | `at` | When the lunar day has to hold: `sunrise`, `midday`, `sunset` or `midnight` |
+| `during`, `covering` | In place of `at`: a stretch's name, and `any`, `all` or `most` of it |
 | `if_twice` | If it holds at that time on two days, the `earlier` or the `later` |
 | `if_missed` | If it holds on none, the `earlier` or the `later` of the days that it falls between |
 | `if_leap_month` | If the month is doubled (adhika), the `leap` or the `regular` one |
 | `if_lost_month` | If the month is lost (kshaya), the `earlier` or the `later` of those on each side |
 
 Any of the `if_` rules may be left out, and that case is then left for the committee to decide.
+
+### Stretches of the day
+A committee may go by a stretch, such as pradosha, and by how much of it the lunar day covers. None
+is built in. [examples/pittsburgh_stretches.json](examples/pittsburgh_stretches.json) defines five,
+and mixes `at` and `during`. Its rules are only an illustration too.
+
+    "stretches": {"arunodaya": {"of": "night_before", "parts": 15, "first": 14, "last": 15}}
+
+| Field | Meaning |
+|-|-|
+| `of` | A date's `day` (sunrise to sunset), its `night` (sunset to the next sunrise), or its `night_before` (the previous date's night) |
+| `parts` | How many equal parts that's cut into, up to 60. Each cut is rounded down to a second |
+| `first`, `last` | The first and last parts in the stretch, counting from 1 |
+
+| `covering` | A date counts if |
+|-|-|
+| `any` | The lunar day overlaps its stretch |
+| `all` | The lunar day covers its whole stretch |
+| `most` | As `any`, but of two dates, the one with fewer seconds uncovered wins. `if_twice` only applies if both are wholly covered, and any other tie is too close to call |
+
+If one date counts, it's proposed. Two go to `if_twice`, and three or more to the committee. If none
+counts, `if_missed` chooses between the last date whose stretch begins before the lunar day does,
+and the next. Near the poles, a stretch may lack its sunrise or sunset, or have no length, and the
+festival is then left to the committee.
+
+The sample's arunodaya is the last two fifteenths of the night, which end at sunrise. It's of the
+`night_before`, so that it belongs to the date that's dawning. Ekadashi has to cover `all` of it, so
+a date on which Dashami lasts into arunodaya is passed over, even if Ekadashi holds at its sunrise:
+
+    2029-01-26 Fri  Shukla Ekadashi
+        Magha Shukla Ekadashi runs from 2029-01-25 06:20:52 EST to 2029-01-26 06:43:39 EST.
+        It covers 4407 of 6769 s of arunodaya on 2029-01-25 (2029-01-25 05:41:30 EST to 2029-01-25 07:34:19 EST).
+        It covers 3759 of 6753 s of arunodaya on 2029-01-26 (2029-01-26 05:41:00 EST to 2029-01-26 07:33:33 EST).
+        It counts on neither 2029-01-25 nor 2029-01-26, and if_missed takes the later.
+
+Its Deepavali goes by `most` of pradosha, the first fifth of the night. Each end of the lunar day
+may be off by the margin, so uncovered times that differ by twice the margin can be too close to
+call. Here they're 5349 s and 5499 s:
+
+    2044-10-19 Wed or 2044-10-20 Thu  Deepavali  [too close to call]
+        Ashvina Amavasya runs from 2044-10-19 20:01:25 EDT to 2044-10-20 19:36:30 EDT.
+        It covers 4060 of 9409 s of pradosha on 2044-10-19 (2044-10-19 18:32:16 EDT to 2044-10-19 21:09:05 EDT).
+        It covers 3940 of 9439 s of pradosha on 2044-10-20 (2044-10-20 18:30:50 EDT to 2044-10-20 21:08:09 EDT).
+        The margin of 120 s allows more than one reading.
+        Either it counts on 2044-10-19 and 2044-10-20, and misses less of the earlier.
+        Or it counts on 2044-10-19 and 2044-10-20, and misses less of the later.
 
 ## The formulas file
 [examples/formulas.json](examples/formulas.json) follows Jean Meeus's series, with the Lahiri
@@ -79,24 +128,29 @@ counts Julian centuries from noon on 1 January 2000.
 For sidereal formulas, add the ayanamsa to both means, or the sunrises will be wrong.
 
 ## What's proved, and what isn't
-**Proved,** for whatever boundaries and times of day were found, in any run that doesn't panic.
-src/planner_claims.stet and src/observance_claims.stet state the rules that the code is held to.
+**Proved,** for whatever boundaries, times of day and stretches were found, in any run that doesn't
+panic. src/planner_claims.stet, src/observance_claims.stet and src/coverage_claims.stet state the
+rules that the code is held to.
 - Each lunar day starts when the one before it ends, no two overlap, and every instant between the
   first and last boundaries is in one. Each is listed by the batch of years that it starts in, or by
   the first if it's already under way.
 - An entry has just the dates that the committee's rules could give, wherever the boundaries really
   are within the margins, counting a tie to the second either way. None is hidden, and each one is
-  possible. That covers finding its month and its lunar day, and holds for the shortcut that most
-  entries take as well as the rule in full. A new moon may be off by a lunar day's margin, or a
-  sankranti by its own, but two errors that add up to more than the larger margin aren't covered.
+  possible. That covers finding its month and its lunar day, by a time of day or by a stretch, and
+  holds for the shortcut that most entries take as well as the rule in full. A new moon may be off
+  by a lunar day's margin, or a sankranti by its own, but two errors that add up to more than the
+  larger margin aren't covered.
 - It's too close to call if, and only if, such an error could change what the rules say of its month
   or its day. It's left to the committee if, and only if, such a case has no rule, or a day in or
-  next to its lunar day has no such time of day. In that last case the rules aren't applied, and
-  the day isn't called close. The dates are just the days that the lunar day touches, so they may
-  leave out one that a rule could give.
+  next to its lunar day has no such time of day or stretch. In that last case the rules aren't
+  applied, and the day isn't called close. The dates are just the days that the lunar day touches,
+  so they may leave out one that a rule could give.
 - So a clear case that the rules cover gets one date and no flag, including one that `if_twice` or
   `if_missed` settles. And if a lunar day holds at any of the sunrises around it, a single date is
   only chosen if it holds at that one, even if its boundaries are off by the margin.
+- By a stretch, if any date counts, a single date is only chosen if it counts too, and by `most`, if
+  no other that counts has fewer seconds uncovered. That holds even if the boundaries are off by the
+  margin.
 - A lunation is taken to be adhika just when the sun enters no sign in it. In a month that's clearly
   doubled, `if_leap_month` picks that lunation or one beside it, as it says, by either system.
 - A batch has one entry for each occurrence that's its to print, and no others. Sorting them by date
@@ -113,15 +167,17 @@ src/planner_claims.stet and src/observance_claims.stet state the rules that the 
   only tested.
 
 **Checked on every run:** that the formulas make the moon gain on the sun at all times, so that
-bisection has just one boundary to find. That the boundaries and the times of day are in order. And
-that the search for each festival reaches far enough beyond the years, which the proof that none is
-left out relies on. The first is a refusal, and the others would be a panic.
+bisection has just one boundary to find. That the boundaries, the times of day and the stretches are
+in order. And that the search for each festival reaches far enough beyond the years, which the proof
+that none is left out relies on. The first is a refusal, and the others would be a panic.
 
 **Only tested:**
 - The astronomy, midday and midnight, and the dates of the days. Boundaries and sunrises have to
   match a plain version's to the second, and for generated formulas, those that bisection finds
   without curves. The sample formulas are compared with a few well-known eclipse times, sunrises and
   festival dates.
+- Cutting a stretch out of its day or night, finding the dates that lack one, and the order of its
+  readings. They have to match a plain version's, for generated stretches in any place.
 - The curves' error bounds, which were worked out by hand. The curves are measured against the
   formulas, including formulas that are made to strain one part of a bound at a time. Three small
   terms in the sun's bounds, two for a drifting obliquity and one cross term, are covered by the

@@ -1,3 +1,4 @@
+import json
 import random
 import ./formulas { Formulas, Year }
 import ./listings
@@ -32,6 +33,11 @@ fn expect_plain_dates(file: TempleFile, year: Year) {
 test "the sample's dates are the plain version's" {
   set_time_limit(120s)
   expect_plain_dates(samples.temple_file(), each(1950, 1983, 2027, 2029, 2034, 2199))
+}
+
+test "so are those of the sample with stretches" {
+  set_time_limit(120s)
+  expect_plain_dates(json.decode<TempleFile>(samples.stretches_temple_text), each(1983, 2029, 2044))
 }
 
 test "so are those of Apia, which skipped 30 December 2011" {

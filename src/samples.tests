@@ -32,6 +32,7 @@ pub fn sample_formulas() -> Formulas {
 pub fn at(text: Str) -> Int { (time.parse(text) else panic("a valid time")).seconds() }
 
 pub const temple_text: [u8] = embed "../examples/pittsburgh.json"
+pub const stretches_temple_text: [u8] = embed "../examples/pittsburgh_stretches.json"
 pub const busy_temple_text: [u8] = embed "../bench/temple.json"
 
 pub fn temple_file() -> TempleFile {

@@ -31,6 +31,15 @@ awk -v RS= '/^2034-/' out > among_others
 plan --from 2034
 awk -v RS= '/^2034-/' out | diff - among_others
 grep -qxF '    It ends 59 s after sunrise on 2034-11-22 (07:13:34 EST), which is within the margin of 120 s.' out
+
+# The same goes for festivals that are kept by stretches.
+plan_by_stretches() { "$PROGRAM" formulas.json "$examples/pittsburgh_stretches.json" "$@" > out; }
+plan_by_stretches --from 2 --to 9997
+expect_equal "Ganesha Chaturthis" "$(grep -c '  Ganesha Chaturthi' out)" 9996
+awk -v RS= '/^2044-/' out > among_others
+plan_by_stretches --from 2044
+awk -v RS= '/^2044-/' out | diff - among_others
+grep -qxF '2044-10-19 Wed or 2044-10-20 Thu  Deepavali  [too close to call]' out
 rm out
 
 # A reader that leaves ends the run quietly, and output that's lost is reported.
