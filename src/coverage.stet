@@ -49,10 +49,6 @@ pub fn Stretches.readings(self, span: Span, covering: Covering, margin: Margin) 
 
   var found = List<Coverage>()
   for first in low_first..high_first + 1 {
-    invariant every reading: Coverage {
-      found.has(reading) == (is_in_reach(asked, reading) and reading.days.first < first)
-    }
-
     // A lunar day that's inside one stretch covers none.
     for end in max(first, low_end)..max(first, high_end) + 1 {
       invariant every reading: Coverage {

@@ -189,16 +189,6 @@ pub proof fn no_real_reading_is_hidden(
   count_cuts(ends.times, real.start + 1)
   count_cuts(ends.times, real.end + 1)
   prove are_counted(stretches, covering, real.start, real.end, reading.days)
-  if covering is :most and reading.days.end == reading.days.first + 2 {
-    two_days_miss_only_their_outer_ends(stretches, real.start, real.end, reading.days.first)
-  }
-
-  a_real_reading_is_possible(
-    trial(stretches, covering, span, margin),
-    real.start,
-    real.end,
-    reading,
-  )
 }
 
 // The harm to avoid is a confident date that doesn't count although another does, or by `most`, one
@@ -267,9 +257,6 @@ pub proof fn a_choice_is_beside_its_span(rule: Rule, trial: Trial, day: Int) {
 
   Trial { stretches, covering: _, start, end, margin } = trial
   more_have_started_than_ended(stretches, start - margin)
-  more_have_started_than_ended(stretches, start + margin + 1)
-  more_have_started_than_ended(stretches, end + margin + 1)
-  next_marks_are_in_order(stretches.starts, start + margin + 1, end + margin + 1)
   prove every reading: Coverage {
     if is_possible(trial, reading) { is_in_reach(trial, reading) }
   } by {
@@ -279,9 +266,6 @@ pub proof fn a_choice_is_beside_its_span(rule: Rule, trial: Trial, day: Int) {
 
 proof fn more_have_started_than_ended(stretches: Stretches, instant: Int) {
   claim first_mark_from(stretches.ends, instant) <= first_mark_from(stretches.starts, instant)
-
-  count_cuts(stretches.starts.times, instant)
-  count_cuts(stretches.ends.times, instant)
 }
 
 // What `is_possible` comes to, with no search for the real boundaries.
@@ -368,7 +352,6 @@ proof fn a_reading_in_reach_is_possible(trial: Trial, reading: Coverage) {
   for_end = if covering is :all { stretches.ends } else { stretches.starts }
   (first, next) =
     (reading.days.first, min(reading.days.end, first_mark_from(for_end, found_end + margin + 1)))
-  next_marks_are_in_order(for_end, found_end - margin, found_end + margin + 1)
   starts = places_before(for_start, found_start - margin, found_start + margin, first)
   ends = places_before(for_end, found_end - margin, found_end + margin, next)
   places_are_before(for_start, found_start - margin, found_start + margin, first)
@@ -376,19 +359,6 @@ proof fn a_reading_in_reach_is_possible(trial: Trial, reading: Coverage) {
   start = if reading.misses_less == :later { starts.1 } else { starts.0 }
   end = if reading.misses_less == :earlier { ends.0 } else { ends.1 }
   prove are_counted(stretches, covering, start, end, reading.days)
-  if covering is :most and reading.days.end == first + 2 {
-    two_days_miss_only_their_outer_ends(stretches, start, end, first)
-    prove is_weighed(stretches, start, end, first, reading.misses_less)
-  }
-
-  a_real_reading_is_possible(trial, start, end, reading)
-}
-
-proof fn a_real_reading_is_possible(trial: Trial, start: Int, end: Int, reading: Coverage) {
-  require (start - trial.start).abs() <= trial.margin and (end - trial.end).abs() <= trial.margin
-  require is_reading_at(trial.stretches, trial.covering, start, end, reading)
-
-  claim is_possible(trial, reading)
 }
 
 // The first and last instants from `low` to `high` that have this as their next mark.
@@ -409,6 +379,8 @@ proof fn places_are_before(marks: Marks, low: Int, high: Int, mark: Int) {
 
   count_cuts(marks.times, low)
   count_cuts(marks.times, high + 1)
+
+  // Both lie between this mark and the one before it.
   next_is_between(marks, earliest, mark)
   next_is_between(marks, latest, mark)
 }
@@ -452,6 +424,7 @@ proof fn two_days_miss_only_their_outer_ends(
   claim uncovered(stretches, first, start, end) == max(start - opens, 0)
   claim uncovered(stretches, first + 1, start, end) == max(closes - end, 0)
 
+  // The lunar day starts by the end of the earlier stretch, and lasts until the later one starts.
   next_is_between(stretches.ends, start, first)
   next_is_between(stretches.starts, end, first + 2)
 }
