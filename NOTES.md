@@ -1,9 +1,7 @@
 # Notes
 
 ## Open questions about the spec
-- **How near may a missing stretch be?** As for a time of day, a festival is left to the committee
-  if the stretch is missing on the date before or after those that its lunar day could overlap. On
-  the first and last dates of polar night or day, the rules could sometimes do without that one.
+None.
 
 ## Rules that must always hold
 1. Lunar days follow one another without gaps or overlaps.
@@ -20,6 +18,7 @@
 8. An entry by a stretch shows just the dates that the rules could give, wherever the boundaries
    really are within the margin. It's too close to call if, and only if, such an error could change
    what the rules say.
+9. A festival with `days_after` is exactly that many days later than the same festival without it.
 
 ## Other rules that a user would notice
 - The formulas and the rules are two files that the committee writes, and the temple's file says how
@@ -45,6 +44,9 @@
 - A stretch that lacks its sunrise or sunset, or has no length, is missing in the same way. The
   reason names the stretch, and the date of the first sunrise or sunset that it lacks. If it only
   lacks length, that's its own date.
+- As for a time of day, it's enough that the stretch is missing on the date before or after those
+  that the lunar day could overlap. That's so even on the first and last dates of polar night or
+  day, when the rules could sometimes do without that one.
 - A stretch is some of the equal parts of a date's day, its night or the night before, and each cut
   is rounded down to a second. None is built in, and one that's wrong is refused even if it's
   unused.
@@ -61,9 +63,16 @@
 - A sunrise is looked for in the twelve hours before noon, and a sunset in the twelve after. Very
   close to a pole, as at 89.9 degrees, the sun may rise or set on a day when it's said not to.
 - A festival with no month is kept in leap months too.
+- `days_after` is a whole number from 1 to 30, and anything else is refused. That includes `null`,
+  which the other optional fields take as left out, and `1.0`, as for `tithi`.
+- `days_after` moves every date of an entry that's in doubt, and leaves its flags as they are. The
+  last reason then names each date that the rules could give, joined by "or".
+- `days_after` counts days as they're lived. So where the calendar skipped a date, as Apia's did 30
+  December 2011, the day after the 29th is the 31st. A date that was repeated counts twice.
 - An entry is printed if any of its possible dates is in the years asked for, so one that's in doubt
   across a new year is in both years' reports. Entries are in order of their first date, and then of
-  the temple's file.
+  the temple's file. With `days_after`, both go by the later dates, so a lunar day in December may
+  give an entry in the next year's report alone.
 - Rules go by the lunar day at one time of day, or in one stretch. There are none for nakshatras, or
   for solar festivals such as Makara Sankranti.
 - Formulas are refused unless, at worst, the moon gains 8 to 18 degrees a day, the sun moves 0.9 to
