@@ -551,3 +551,16 @@ test "so it is for stretches where batches meet, and near the pole" with scenari
   mixed = samples.with_stretches(file, 1)
   with_tool(() => expect_plain_output(samples.formulas_file(), mixed, 1981, 1984))
 }
+
+const purnima_by_pradosha =
+  `"month": "phalguna", "paksha": "shukla", "tithi": 15, "during": "pradosha", "covering": "most"`
+
+test "any days_after but a whole number from 1 to 30 is refused, by name" with scenarios {
+  value = each("0", "31", "-1", "1.5", "1.0", "99999999999999999999", `"1"`, "true", "[1]", "null")
+  holi = "\"name\": \"Holi\", {purnima_by_pradosha}, \"days_after\": {value}"
+  with_tool(() => {
+    printed = run_with_stretches(delhi, 2025, [holi])
+    expect printed.exit_code == 1 and printed.stdout == ""
+    expect printed.stderr.contains("days_after")
+  })
+}

@@ -91,6 +91,7 @@ fn festivals_with(rules: Rules) -> List<Festival> {
     if_missed: rules.if_missed,
     if_leap_month: none,
     if_lost_month: none,
+    days_after: none,
   }
 
   var festivals = List<Festival>()

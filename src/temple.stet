@@ -45,11 +45,13 @@ pub data Festival is Json {
   if_missed: Pick?,
   if_leap_month: LeapPick?,
   if_lost_month: Pick?,
+  days_after: DaysAfter??,  // the inner none is a null, which is refused
 }
   where month is not none or (if_leap_month is none and if_lost_month is none),
     "has a rule for a leap or lost month, but no month",
     (at is none) != (during is none), "needs either at or during, and not both",
-    (during is none) == (covering is none), "needs both during and covering, or neither"
+    (during is none) == (covering is none), "needs both during and covering, or neither",
+    days_after is not some(none), "days_after must be 1 to 30, or left out"
 
 // What a festival's lunar day is held against: a time of day, or the stretch with this name.
 pub type Timing = at(Checkpoint) | during(Str, Covering)
@@ -65,6 +67,13 @@ pub inline fn Festival.timing(self) -> Timing {
   :during(name, covering)
 }
 
+// How many days a festival is kept after the date that its rules give.
+pub inline fn Festival.delay(self) -> Delay {
+  if @days_after is some(some(days)) { days } else { 0 }
+}
+
+pub type DaysAfter = Int where 1 <= it <= 30
+pub type Delay = Int where 0 <= it <= 30
 pub type TithiNumber = Int where 1 <= it <= 15
 pub type LeapPick = leap | regular
 pub LeapPick is Json

@@ -85,6 +85,12 @@ test "a rule that can't be followed is refused" {
   expect edited(`"month": "magha",`, "") fails json.Error { path: "festivals[0]", .. }
 }
 
+test "a festival may be kept 1 to 30 days later" {
+  days = each(1..=30)
+  festivals = edited(`"tithi": 14`, "\"tithi\": 14, \"days_after\": {days}").file.festivals
+  expect festivals[0].delay() == days and festivals[1].delay() == 0
+}
+
 // Reads the sample with these stretches added.
 fn with_stretches(members: Str) -> Temple {
   edited(`"festivals"`, `"stretches": {` + members + `}, "festivals"`)
