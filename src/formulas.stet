@@ -61,7 +61,7 @@ pub Problem is Shown {
 // Below this many degrees, rounding is about a thousandth of what the moon gains in a second.
 const max_degrees = 1e9
 
-// The checks cover two years on each side of the committee's. Planning looks 262 days out, and its
+// The checks cover two years on each side of the committee's. Planning looks 292 days out, and its
 // brackets go up to three times this beyond that.
 const max_slack = 100 * series.seconds_per_day
 

@@ -11,11 +11,12 @@ import ./observance {
 }
 import ./ordering { order_of }
 import ./series { seconds_per_day }
-import ./temple { Festival, Temple }
+import ./temple { Delay, Festival, Temple }
 import ./timeline { Span, Timeline }
 
 // One occurrence of a festival. It has a case for each lunation that's still possible, and the
-// outcome's options are solar days.
+// outcome's options are the solar days on which it may be kept. A case's are those that the rules
+// give, before any `days_after`.
 pub data Proposal {
   festival: Size,  // its position in the temple's file
   month: MonthChoice?,
@@ -39,13 +40,14 @@ const festival_reach = 34 + 2 * longest_lunation + days_beside_tithi
 
 // Every solar month within reach of the years is looked at, and so is all that's within its reach.
 // A festival is only followed up if it's beside the years, but its other month may be a lunation
-// off.
+// off. One that's kept days later may come from that much further back.
 pub fn scope_for(temple: Temple) -> Scope {
   festivals = temple.file.festivals
   stretches = Set.of(festivals.filter_map(festival => festival.during)).keys()
+  delay = temple.longest_delay()
   Scope {
-    month_padding: 2 * festival_reach,
-    day_padding: longest_lunation + 3 * days_beside_tithi,
+    month_padding: 2 * festival_reach + delay,
+    day_padding: longest_lunation + 3 * days_beside_tithi + delay,
     checkpoints: Checkpoint.all.filter(at => {
       festivals.any(festival => festival.at == at) or (at is :sunset and not stretches.is_empty())
     }),
@@ -108,7 +110,7 @@ fn Plan.of(almanac: Almanac) -> Plan {
 type Search {
   almanac: read Almanac,
 
-  // The lunar days that are in or beside the years.
+  // The lunar days that are in or beside the years, or that a delay could carry into them.
   first_tithi: Int,
   last_tithi: Int,
 
@@ -123,8 +125,10 @@ type Search {
 fn Search.new(almanac: Almanac) -> Search {
   claim identical(result.almanac, almanac)
 
-  beside = almanac.years.widened(days_beside_tithi * seconds_per_day)
-  reach = almanac.years.widened(festival_reach * seconds_per_day)
+  delay = almanac.temple.longest_delay() * seconds_per_day
+  searched = Span { start: almanac.years.start - delay, end: almanac.years.end }
+  beside = searched.widened(days_beside_tithi * seconds_per_day)
+  reach = searched.widened(festival_reach * seconds_per_day)
   months = almanac.solar_months
   first_month = months.number_at(reach.start) + 1
   var near = almanac.new_moons.first, sole_new_moons = List<Int?>()
@@ -151,8 +155,9 @@ fn Search.lunations(self, festival: Festival) -> (Int, Int) {
 
   almanac = @almanac
   (start, end) = (almanac.tithis.start_of(@first_tithi), almanac.tithis.start_of(@last_tithi + 1))
-  is_far_enough = almanac.days_beside(start, start, festival.timing()).1 < almanac.share.first
-    and almanac.day_at(start) < almanac.share.first
+  first_day = almanac.share.first - festival.delay()
+  is_far_enough = almanac.days_beside(start, start, festival.timing()).1 < first_day
+    and almanac.day_at(start) < first_day
     and almanac.days_beside(end, end, festival.timing()).0 >= almanac.share.end
     and almanac.day_at(end) >= almanac.share.end
   if not is_far_enough {
@@ -297,7 +302,8 @@ inline fn Plan.add_in_lunation(
 
   proof one_lunation_is_the_occurrence(almanac, festival, number, lunation)
   settled = settle(almanac, position, festival, lunation) else {
-    proposal = Proposal.of(position, none, [day_case(almanac, festival, lunation)])
+    proposal =
+      Proposal.of(position, none, [day_case(almanac, festival, lunation)], festival.delay())
     return @add_proposal(almanac, festival, number, proposal)
   }
 
@@ -345,7 +351,7 @@ inline fn Plan.push(
   @first_days.push(first_day)
 }
 
-// The shortcut, for a lunar day that has one reading at a time of day, and a rule for it.
+// The shortcut, for a lunar day that has one reading at a time of day, a rule for it and no delay.
 inline fn settle(almanac: Almanac, position: Size, festival: Festival, lunation: Int) -> Settled? {
   claim if result is some(settled) {
     is_settled_in(almanac, festival, lunation, settled.day)
@@ -355,6 +361,7 @@ inline fn settle(almanac: Almanac, position: Size, festival: Festival, lunation:
       and observance.is_only(settled.reading, day_leeway(almanac, festival, lunation, settled.at))
   }
 
+  if festival.delay() > 0 { return none }
   lunar_day = lunation * tithis_per_month + day_in_lunation(festival)
   at = try festival.at
   reading = try almanac.clear_reading(almanac.tithis.span(lunar_day), at)
@@ -368,14 +375,19 @@ fn day_in_lunation(festival: Festival) -> Int {
   festival.tithi - 1 + if festival.paksha is :krishna { tithis_per_paksha } else { 0 }
 }
 
-fn Proposal.of(festival: Size, take month: MonthChoice?, take cases: List<Case>) -> Proposal {
+fn Proposal.of(
+  festival: Size,
+  take month: MonthChoice?,
+  take cases: List<Case>,
+  delay: Delay,
+) -> Proposal {
   // No possible date is dropped or added, and neither is any doubt about the month or the day.
   claim every case in old cases {
-    every day in case.outcome.options { result.outcome.options.has(day) }
+    every day in case.outcome.options { result.outcome.options.has(day + delay) }
   }
 
   claim every day in result.outcome.options {
-    any case in old cases { case.outcome.options.has(day) }
+    any case in old cases { case.outcome.options.has(day - delay) }
   }
 
   claim has_no_repeats(result.outcome.options) and result.festival == festival
@@ -387,6 +399,7 @@ fn Proposal.of(festival: Size, take month: MonthChoice?, take cases: List<Case>)
   var outcome = Outcome {}
   if month is some(choice) { outcome = Outcome { ..choice.outcome, options: [] } }
   for case in cases { outcome.include(case.outcome) }
+  outcome.postpone(delay)
   Proposal { festival, month, cases, outcome }
 }
 
@@ -425,7 +438,7 @@ fn proposal_in_month(
 
   cases = lunations.map(lunation => day_case(almanac, festival, lunation))
   proof cases_make_the_occurrence(almanac, festival, number, lunations, cases)
-  Proposal.of(position, choice, cases)
+  Proposal.of(position, choice, cases, festival.delay())
 }
 
 fn month_choice(almanac: Almanac, festival: Festival, solar_month: Int) -> MonthChoice {

@@ -3,17 +3,20 @@ import ./formulas { Formulas, Year }
 import ./samples
 import ./temple { TempleFile }
 
+fn outcome_of(entry: Entry) -> Outcome {
+  match entry {
+    :settled(settled) => Outcome { options: [settled.day] }
+    :involved(proposal) => proposal.outcome
+  }
+}
+
 // Returns a line for each occurrence of a festival, such as "2024-10-31 2024-11-01 open".
 fn dates_of(file: TempleFile, name: Str, from: Int, to: Int) -> List<Text> {
   only = TempleFile { ..file, festivals: file.festivals.filter(festival => festival.name == name) }
   almanac = samples.almanac_of(only, from, to)
   var lines = List<Text>()
   propose(almanac, entry => {
-    outcome = match entry {
-      :settled(settled) => Outcome { options: [settled.day] }
-      :involved(proposal) => proposal.outcome
-    }
-
+    outcome = outcome_of(entry)
     var words = outcome.options.sorted().map(day => "{almanac.temple.date_of(day)}")
     if outcome.is_open { words.push("open") }
     if outcome.is_close { words.push("close") }
@@ -106,4 +109,40 @@ test "each festival is kept about once a year, with formulas at every limit" (
     // There are 15 monthly festivals and 12 yearly ones, in 8 to 19 lunations.
     expect 15 * 8 + 9 <= entries <= 15 * 19 + 17
   }
+}
+
+fn outcomes_of(almanac: Almanac) -> List<Outcome> {
+  var outcomes = List<Outcome>()
+  propose(almanac, entry => outcomes.push(outcome_of(entry)))
+  outcomes
+}
+
+type LaterYear = Int where 1950 < it <= 2199
+
+// Some of the year's entries come from the December before, and some of its own December's leave.
+test "days_after makes each festival that many days later, and changes nothing else" (
+  town: samples.Town,
+  year: LaterYear,
+  months: names.MonthSystem,
+  margin: observance.Margin,
+  rules: samples.Rules,
+  days: temple.DaysAfter,
+) {
+  var file = samples.temple_in(town, months, margin, rules)
+  before = outcomes_of(samples.almanac_of(file, year - 1, year))
+  for edit festival in file.festivals { festival.days_after = days }
+  almanac = samples.almanac_of(file, year, year)
+  expect outcomes_of(almanac)
+    == before
+      .map(outcome => Outcome { ..outcome, options: outcome.options.map(day => day + days) })
+      .filter(outcome => outcome.options.any(day => almanac.temple.date_of(day).year == year))
+}
+
+// By sunrise, Pausha Shukla Panchami was on 28 December 2011, and Apia had no 30th.
+test "a date that the calendar skipped isn't counted" {
+  (days, date) = each((1, "2011-12-29"), (2, "2011-12-31"), (3, "2012-01-01"))
+  var file = samples.temple_at(-13.83, -171.76, "Pacific/Apia")
+  ugadi = file.festivals.first_where(festival => festival.name == "Ugadi") else panic("it's there")
+  file.festivals = [Festival { ..ugadi, month: :pausha, tithi: 5, days_after: days }]
+  expect dates_of(file, "Ugadi", 2011, 2012).last() == date
 }

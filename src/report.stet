@@ -10,7 +10,7 @@ import ./observance { Margin, Marks, Outcome, Reading, Rule }
 import ./phrase { Phrase }
 import ./planner { Case, MonthChoice, Proposal, Settled }
 import ./series { Instant }
-import ./temple { Festival, Temple, Timing }
+import ./temple { Delay, Festival, Temple, Timing }
 import ./timeline { Span }
 
 pub fn heading(temple: Temple, from: Int, to: Int) -> Text {
@@ -101,6 +101,7 @@ fn write_proposal(edit page: Page, almanac: Almanac, proposal: Proposal) {
   write_headline(edit page, festival, proposal.outcome)
   if proposal.month is some(month) { explain_month(edit page, almanac, month) }
   for case in proposal.cases { explain_day(edit page, almanac, festival, case) }
+  if festival.delay() > 0 { explain_delay(edit page, festival.delay(), proposal.outcome) }
   page.add("\n")
 }
 
@@ -115,6 +116,16 @@ fn write_headline(edit page: Page, festival: Festival, outcome: Outcome) {
   if outcome.is_close { page.add("  [too close to call]") }
   if outcome.is_open { page.add("  [for the committee to decide]") }
   page.add("\n")
+}
+
+fn explain_delay(edit page: Page, delay: Delay, outcome: Outcome) {
+  page.add("    The festival is kept {delay.with_noun("day", "days")} after ")
+  for i, day in outcome.options.sorted() {
+    if i > 0 { page.add(" or ") }
+    page.add_date(page.date_of(day - delay))
+  }
+
+  page.add(".\n")
 }
 
 // An ordinary month, with one new moon that's clear of both its ends, needs no explaining.

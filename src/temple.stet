@@ -118,6 +118,10 @@ pub fn Temple.stretch(self, name: Str) -> Stretch {
   @file.stretches.get(name) else panic("a stretch that isn't defined is refused")
 }
 
+pub fn Temple.longest_delay(self) -> Delay {
+  @file.festivals.map(festival => festival.delay()).max() else 0
+}
+
 // Roughly how many entries a year's report has.
 pub fn Temple.entries_a_year(self) -> Size {
   @file.festivals.sum(festival => if festival.month is none { 12 } else { 1 })
