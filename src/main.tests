@@ -793,3 +793,17 @@ test "an entry that's in doubt has each of its dates moved, and keeps its flags"
     expect printed == CommandResult { exit_code: 0, stdout: expected }
   })
 }
+
+// Each year is a batch. 1983 has a lost month, and Apia repeated a date in 1892 and skipped one in
+// 2011.
+test "every byte that's printed with days_after is the plain version's" with scenarios {
+  set_time_limit(120s)
+  (town, year) =
+    each((Town.tromso, 1982), (:apia, 1891), (:apia, 2010), (:london, 2), (:sydney, 9995))
+  var file = json.decode<TempleFile>(samples.busy_temple_text)
+  (file.latitude, file.longitude, file.time_zone) = (town.latitude, town.longitude, town.time_zone)
+  file.tithi_margin_seconds = each(120, 21_600)
+  file.festivals = file.festivals.repeat(4)
+  delayed = samples.with_delays(samples.with_stretches(file, 1), u32(year))
+  with_tool(() => expect_plain_output(samples.widened_formulas_file(), delayed, year, year + 2))
+}

@@ -59,6 +59,17 @@ data Calendar {
 
 fn noon_of(clock: Zone, date: Date) -> Int { clock.start_of_day(date).seconds() + day / 2 }
 
+fn is_on_calendar(clock: Zone, date: Date) -> Bool {
+  clock.to_local(clock.start_of_day(date)).date == date
+}
+
+// Turns the calendar's pages, one at a time.
+fn date_after(clock: Zone, date: Date, days: Int) -> Date {
+  if days == 0 { return date }
+  next = date.plus_days(1) else panic("a date")
+  date_after(clock, next, days - Int(is_on_calendar(clock, next)))
+}
+
 fn lunar_day_start(sky: FormulasFile, number: Int, near: Int) -> Int {
   first_second(near - 900 * day, near + 900 * day, at => lunar_day_at(sky, at) >= number)
     else panic("the lunar day is near")
@@ -73,7 +84,7 @@ pub fn checkpoint_time(checkpoint: Checkpoint, today: Daylight, tomorrow: Daylig
   }
 }
 
-// Covers the year and 150 days on each side.
+// Covers the year, 180 days before it and 150 after.
 fn Calendar.new(sky: FormulasFile, temple: TempleFile, year: Int) -> Calendar {
   clock = tzdata.load(temple.time_zone) else panic("a known zone")
   place = Place {
@@ -83,8 +94,8 @@ fn Calendar.new(sky: FormulasFile, temple: TempleFile, year: Int) -> Calendar {
   }
 
   dates = List
-    .filled_by(667, n => Date.of(year, 1, 1)?.plus_days(n - 150) else panic("a date"))
-    .filter(date => clock.to_local(clock.start_of_day(date)).date == date)
+    .filled_by(697, n => Date.of(year, 1, 1)?.plus_days(n - 180) else panic("a date"))
+    .filter(date => is_on_calendar(clock, date))
   light = dates.map(date => plain_sky.daylight_around(sky, place, noon_of(clock, date)))
 
   var sightings = Map<Checkpoint, List<Sighting?>>()
@@ -102,7 +113,7 @@ fn Calendar.new(sky: FormulasFile, temple: TempleFile, year: Int) -> Calendar {
   first_lunation = lunar_day_at(sky, start).floor_div(30) + 1
   month_margin = max(temple.sankranti_margin_seconds, margin)
   var new_moons = List<Sighting?>()
-  for lunation in first_lunation..lunar_day_at(sky, start + 660 * day).floor_div(30) {
+  for lunation in first_lunation..lunar_day_at(sky, start + 690 * day).floor_div(30) {
     at = lunar_day_start(sky, lunation * 30, start)
     new_moons.push(Sighting {
       low: solar_month_at(sky, at - month_margin - 1),
@@ -198,7 +209,7 @@ fn Calendar.entries(self, festival: Festival) -> List<Entry> {
   }
 
   first = solar_month_at(@sky, noon_of(@clock, @dates[0]))
-  for solar_month in first..first + 24 {
+  for solar_month in first..first + 25 {
     // Vaishakha, the second month, begins while the sun is in the first sign.
     if (solar_month - Int(month) + 1).floor_mod(12) != 0 { continue }
     found = answers(@new_moons, solar_month, if_twice, festival.if_lost_month) else continue
@@ -222,10 +233,11 @@ pub fn headlines(sky: FormulasFile, temple: TempleFile, year: Int) -> List<Text>
   weekdays = ["Mon", "Tue", "Wed", "Thu", "Fri", "Sat", "Sun"]
   var lines = List<Text>()
   for festival in temple.festivals {
+    days = if festival.days_after is some(some(given)) { given } else { 0 }
     for entry in calendar.entries(festival) {
-      if not entry.dates.any(date => date.year == year) { continue }
-      var line =
-        entry.dates.sorted().map(date => "{date} {weekdays[date.weekday() - 1]}").join(" or ")
+      dates = entry.dates.map(date => date_after(calendar.clock, date, days))
+      if not dates.any(date => date.year == year) { continue }
+      var line = dates.sorted().map(date => "{date} {weekdays[date.weekday() - 1]}").join(" or ")
       line.add("  {festival.name}")
       if entry.is_close { line.add("  [too close to call]") }
       if entry.is_open { line.add("  [for the committee to decide]") }

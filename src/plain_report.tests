@@ -30,7 +30,7 @@ pub type Years {
 
 pub fn Years.new(sky: Formulas, temple: Temple, from: Int, to: Int) -> Years {
   span = Span { start: temple.start_of(from), end: temple.start_of(to + 1) }
-  padded = Span { start: span.start - 260 * day_seconds, end: span.end + 260 * day_seconds }
+  padded = Span { start: span.start - 290 * day_seconds, end: span.end + 260 * day_seconds }
   first_day = temple.place.day_at(padded.start)
   days = lanes.positions(temple.place.day_at(padded.end) - first_day).chunks(lanes.width).list()
   Years {
@@ -152,7 +152,7 @@ data Entry { name: Text, outcome: Outcome = Outcome {}, reasons: Text = "" }
 pub fn Years.festival_report(self) -> Text {
   (first, end) = (@temple.first_day_of(@from), @temple.first_day_of(@to + 1))
   entries = @temple.file.festivals
-    .flat_map(festival => @entries(festival))
+    .flat_map(festival => @entries(festival).map(entry => @as_kept(entry, festival)))
     .filter(entry => entry.outcome.options.any(day => first <= day < end))
     .sorted_by(entry => entry.outcome.options.sorted()[0])
 
@@ -173,10 +173,19 @@ pub fn Years.festival_report(self) -> Text {
   text + "{settled} proposed, {close} too close to call, {open} more for the committee to decide\n"
 }
 
+fn Years.as_kept(self, take entry: Entry, festival: Festival) -> Entry {
+  some(some(days)) = festival.days_after else return entry
+  dates = entry.outcome.options.sorted().map(day => "{@date(day)}").join(" or ")
+  count = if days == 1 { "1 day" } else { "{days} days" }
+  entry.reasons.add("    The festival is kept {count} after {dates}.\n")
+  entry.outcome.options = entry.outcome.options.map(day => day + days)
+  entry
+}
+
 fn Years.lunation_at(self, at: Int) -> Int { @tithis.number_at(at).floor_div(30) }
 
 fn Years.entries(self, festival: Festival) -> List<Entry> {
-  (from, to) = (@span.start - 130 * day_seconds, @span.end + 130 * day_seconds)
+  (from, to) = (@span.start - 160 * day_seconds, @span.end + 130 * day_seconds)
   var entries = List<Entry>()
   month = festival.month else {
     for lunation in @lunation_at(from)..=@lunation_at(to) {

@@ -152,6 +152,37 @@ test "so they are with formulas at every limit at once, in any place" (
   expect headlines == plain_planner.headlines(sky, file, year)
 }
 
+test "the dates with days_after are the plain version's, whichever years are asked for" (
+  town: Town,
+  year: SampleYear,
+  months: MonthSystem,
+  margin: Margin,
+  rules: Rules,
+  seed: u32,
+) {
+  set_time_limit(120s)
+  mixed = samples.with_stretches(temple_in(town, months, margin, rules), seed)
+  file = samples.with_delays(mixed, seed)
+  expect_plain_dates(file, year)
+  apart = entries_of(file, year, year) + entries_of(file, year + 1, year + 1)
+  expect Set.of(apart) == Set.of(entries_of(file, year, year + 1))
+}
+
+test "the search reaches far enough back for days_after, with formulas at every limit" (
+  year: Year,
+  months: MonthSystem,
+  rules: Rules,
+  seed: u32,
+) {
+  set_time_limit(120s)
+  var rng = random.new(seed)
+  sky = samples.extreme_formulas_file(year, edit rng)
+  moved = samples.moved_anywhere(temple_in(:london, months, 21_600, rules), edit rng)
+  file = samples.with_delays(samples.with_stretches(moved, seed), seed)
+  headlines = entries_of(file, year, year, Formulas.of(sky)).map(text => "{text.cut('\n').0}")
+  expect headlines == plain_planner.headlines(sky, file, year)
+}
+
 type PolarTenths = Int where 680 <= it <= 900
 
 test "a day that's said not to rise and set as usual lacks a sunrise or a sunset" (

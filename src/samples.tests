@@ -143,6 +143,18 @@ pub fn with_stretches(file: TempleFile, seed: u32) -> TempleFile {
   mixed
 }
 
+// Keeps most of the festivals some days later, and many of them as late as can be.
+pub fn with_delays(file: TempleFile, seed: u32) -> TempleFile {
+  var rng = random.new(seed), delayed = file
+  longest = [30, 1 + rng.below(30)][rng.below(2)]
+  for edit festival in delayed.festivals {
+    days = [0, rng.below(longest + 1), longest][rng.below(3)]
+    if days > 0 { festival.days_after = days }
+  }
+
+  delayed
+}
+
 // Formulas for a year and those around it, which are the sample with one oddity or several: quick
 // or slow terms, amplitudes that drift, and polynomials that bend. Some strain the curves that
 // stand in for the formulas, and some defeat them.
