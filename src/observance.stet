@@ -236,6 +236,10 @@ pub fn Outcome.include(edit self, other: Outcome) {
 }
 
 pub fn Outcome.postpone(edit self, marks: Int) {
+  claim every mark: Int { @options.has(mark) == (old @options).has(mark - marks) }
+  claim if has_no_repeats(old @options) { has_no_repeats(@options) }
+  claim @is_open == old @is_open and @is_close == old @is_close
+
   for edit mark in @options { mark += marks }
 }
 

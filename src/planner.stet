@@ -11,12 +11,11 @@ import ./observance {
 }
 import ./ordering { order_of }
 import ./series { seconds_per_day }
-import ./temple { Delay, Festival, Temple }
+import ./temple { Festival, Temple }
 import ./timeline { Span, Timeline }
 
 // One occurrence of a festival. It has a case for each lunation that's still possible, and the
-// outcome's options are the solar days on which it may be kept. A case's are those that the rules
-// give, before any `days_after`.
+// outcome's options are the solar days on which it may be kept.
 pub data Proposal {
   festival: Size,  // its position in the temple's file
   month: MonthChoice?,
@@ -302,8 +301,7 @@ inline fn Plan.add_in_lunation(
 
   proof one_lunation_is_the_occurrence(almanac, festival, number, lunation)
   settled = settle(almanac, position, festival, lunation) else {
-    proposal =
-      Proposal.of(position, none, [day_case(almanac, festival, lunation)], festival.delay())
+    proposal = Proposal.of(position, none, [day_case(almanac, festival, lunation)])
     return @add_proposal(almanac, festival, number, proposal)
   }
 
@@ -375,19 +373,14 @@ fn day_in_lunation(festival: Festival) -> Int {
   festival.tithi - 1 + if festival.paksha is :krishna { tithis_per_paksha } else { 0 }
 }
 
-fn Proposal.of(
-  festival: Size,
-  take month: MonthChoice?,
-  take cases: List<Case>,
-  delay: Delay,
-) -> Proposal {
+fn Proposal.of(festival: Size, take month: MonthChoice?, take cases: List<Case>) -> Proposal {
   // No possible date is dropped or added, and neither is any doubt about the month or the day.
   claim every case in old cases {
-    every day in case.outcome.options { result.outcome.options.has(day + delay) }
+    every day in case.outcome.options { result.outcome.options.has(day) }
   }
 
   claim every day in result.outcome.options {
-    any case in old cases { case.outcome.options.has(day - delay) }
+    any case in old cases { case.outcome.options.has(day) }
   }
 
   claim has_no_repeats(result.outcome.options) and result.festival == festival
@@ -399,7 +392,6 @@ fn Proposal.of(
   var outcome = Outcome {}
   if month is some(choice) { outcome = Outcome { ..choice.outcome, options: [] } }
   for case in cases { outcome.include(case.outcome) }
-  outcome.postpone(delay)
   Proposal { festival, month, cases, outcome }
 }
 
@@ -438,7 +430,7 @@ fn proposal_in_month(
 
   cases = lunations.map(lunation => day_case(almanac, festival, lunation))
   proof cases_make_the_occurrence(almanac, festival, number, lunations, cases)
-  Proposal.of(position, choice, cases, festival.delay())
+  Proposal.of(position, choice, cases)
 }
 
 fn month_choice(almanac: Almanac, festival: Festival, solar_month: Int) -> MonthChoice {
@@ -466,6 +458,22 @@ pub fn day_rule(festival: Festival) -> Rule {
 fn day_case(almanac: Almanac, festival: Festival, lunation: Int) -> Case {
   claim result.lunar_day == lunar_day_in(festival, lunation)
   claim is_day_outcome(result.outcome, almanac, festival, lunation)
+  claim has_no_repeats(result.outcome.options)
+
+  var case = apply_rules(almanac, festival, lunation)
+  case.outcome.postpone(festival.delay())
+  case
+}
+
+// The outcome has the dates that the rules give, before any delay.
+fn apply_rules(almanac: Almanac, festival: Festival, lunation: Int) -> Case {
+  claim result.lunar_day == lunar_day_in(festival, lunation)
+  claim every day: Int {
+    result.outcome.options.has(day) == rules_could_give(almanac, festival, lunation, day)
+  }
+
+  claim result.outcome.is_open == is_day_open(almanac, festival, lunation)
+  claim result.outcome.is_close == is_day_close(almanac, festival, lunation)
   claim has_no_repeats(result.outcome.options)
 
   lunar_day = lunation * tithis_per_month + day_in_lunation(festival)

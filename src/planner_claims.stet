@@ -49,7 +49,7 @@ spec fn lacks_time(almanac: Almanac, festival: Festival, lunation: Int) -> Bool 
   }
 }
 
-spec fn could_fall_on(almanac: Almanac, festival: Festival, lunation: Int, day: Int) -> Bool {
+spec fn rules_could_give(almanac: Almanac, festival: Festival, lunation: Int, day: Int) -> Bool {
   opaque
 
   if lacks_time(almanac, festival, lunation) {
@@ -65,6 +65,17 @@ spec fn could_fall_on(almanac: Almanac, festival: Festival, lunation: Int, day: 
     :during(name, covering) =>
       coverage.could_choose(rule, stretch_trial(almanac, festival, lunation, name, covering), day)
   }
+}
+
+// How many days a festival is kept after the date that its rules give.
+spec fn days_later(festival: Festival) -> Int {
+  if festival.days_after is some(some(days)) { days } else { 0 }
+}
+
+spec fn could_fall_on(almanac: Almanac, festival: Festival, lunation: Int, day: Int) -> Bool {
+  opaque
+
+  rules_could_give(almanac, festival, lunation, day - days_later(festival))
 }
 
 spec fn is_day_open(almanac: Almanac, festival: Festival, lunation: Int) -> Bool {
@@ -349,6 +360,27 @@ pub proof fn no_month_is_hidden_by_a_new_moon_that_is_off(
   prove room.low_end <= first_mark_from(real, end) <= room.high_end
   prove first_mark_from(real, start) <= first_mark_from(real, end)
   prove could_choose(rule, room, new_moon)
+}
+
+// A festival with `days_after` is exactly that many days later than the same one without it, and is
+// in just the same doubt.
+pub proof fn days_after_only_moves_the_dates(
+  almanac: Almanac,
+  festival: Festival,
+  days: temple.DaysAfter,
+  number: Int,
+) {
+  spec later = Festival { ..festival, days_after: some(some(days)) }
+
+  require festival.days_after is none
+
+  claim every day: Int {
+    could_be_kept_on(almanac, later, number, day + days)
+      == could_be_kept_on(almanac, festival, number, day)
+  }
+
+  claim is_left_open(almanac, later, number) == is_left_open(almanac, festival, number)
+  claim is_too_close(almanac, later, number) == is_too_close(almanac, festival, number)
 }
 
 // The shortcut's date is the one that the rule in full settles on.

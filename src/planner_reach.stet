@@ -64,8 +64,8 @@ proof fn boundaries_are_in_order(timeline: Timeline, earlier: Int, later: Int) {
   claim boundary(timeline, earlier) <= boundary(timeline, later)
 }
 
-// Unless a time is missing, no date is beyond the days on each side of the lunar day, or of any
-// span that it's in.
+// Unless a time is missing, the rules give no date beyond the days on each side of the lunar day,
+// or of any span that it's in.
 proof fn dates_are_within_reach(
   almanac: Almanac,
   festival: Festival,
@@ -79,7 +79,7 @@ proof fn dates_are_within_reach(
   require not lacks_time(almanac, festival, lunation)
 
   claim every day: Int {
-    if could_fall_on(almanac, festival, lunation, day) {
+    if rules_could_give(almanac, festival, lunation, day) {
       (if from <= start { almanac.reach(from, to, festival.timing()).0 <= day })
         and (if end <= to { day <= almanac.reach(from, to, festival.timing()).1 })
     }
@@ -89,7 +89,7 @@ proof fn dates_are_within_reach(
   rule = rule_for_day(festival)
   (first, last) = almanac.reach(start, end, festival.timing())
   prove every day: Int {
-    if could_fall_on(almanac, festival, lunation, day) { first <= day <= last }
+    if rules_could_give(almanac, festival, lunation, day) { first <= day <= last }
   } by {
     match festival.timing() {
       :at(at) => observance.a_choice_is_beside_its_span(
@@ -109,9 +109,11 @@ proof fn dates_are_within_reach(
 // A lunar day that ends before the first that's searched has all its dates before the years.
 proof fn is_too_early(almanac: Almanac, festival: Festival, lunation: Int, first_tithi: Int) {
   spec start = boundary(almanac.tithis, first_tithi)
+  spec delay = days_later(festival)
 
-  require lunar_day_in(festival, lunation) < first_tithi and start < almanac.first_midnight
-  require almanac.reach(start, start, festival.timing()).1 < almanac.share.first
+  require lunar_day_in(festival, lunation) < first_tithi
+  require start + delay * 86_400 < almanac.first_midnight
+  require almanac.reach(start, start, festival.timing()).1 + delay < almanac.share.first
 
   claim is_outside(almanac, festival, lunation)
 
