@@ -27,8 +27,8 @@ It exits with 0 even if some entries are flagged, with 1 if it refuses a file or
 ## Speed
 On four cores, a century of 60 observances takes about 4 ms. All 9,996 years take 0.05 to 0.1 s for
 any of the three lists, or as long as it takes to write their 300 MB, and about 10 MB of memory.
-`bench/load.py tmp/panchang` times that. Festivals that go by stretches take about four times as
-long.
+`bench/load.py tmp/panchang` times that. Festivals that go by stretches, or have
+`days_after`, take about four times as long.
 
 The years are solved and printed in batches. The formulas are sampled once for each day and lunar
 day, and each lane bisects a short curve through those samples. Its second only counts if the curve
@@ -63,6 +63,7 @@ Start from [examples/pittsburgh.json](examples/pittsburgh.json). Its rules are o
 | `if_missed` | If it holds on none, the `earlier` or the `later` of the days that it falls between |
 | `if_leap_month` | If the month is doubled (adhika), the `leap` or the `regular` one |
 | `if_lost_month` | If the month is lost (kshaya), the `earlier` or the `later` of those on each side |
+| `days_after` | Optional. Keep it 1 to 30 days after the date that those rules give, as [below](#some-days-after-a-lunar-day) |
 
 Any of the `if_` rules may be left out, and that case is then left for the committee to decide.
 
@@ -112,6 +113,21 @@ call. Here they're 5349 s and 5499 s:
         Either it counts on 2044-10-19 and 2044-10-20, and misses less of the earlier.
         Or it counts on 2044-10-19 and 2044-10-20, and misses less of the later.
 
+### Some days after a lunar day
+Holi is the day after Holika Dahan, so the sample that goes by stretches gives it the same rules, and
+`"days_after": 1`. Any festival may have that field, by `at` or by `during`, with or without a month.
+Its rules are applied as usual, and it's kept that many days after the date that they give:
+
+    2027-03-22 Mon  Holi
+        Phalguna Purnima runs from 2027-03-21 08:52:02 EDT to 2027-03-22 06:43:45 EDT.
+        It covers 8488 of 8488 s of pradosha on 2027-03-21 (2027-03-21 19:32:14 EDT to 2027-03-21 21:53:42 EDT).
+        It counts on 2027-03-21.
+        The festival is kept 1 day after 2027-03-21.
+
+The later date decides its place in the report, and which year's report it's in. If the rules leave
+several dates, each is moved, the flags stay, and the last line names them all, as in "1 day after
+2034-11-21 or 2034-11-22".
+
 ## The formulas file
 [examples/formulas.json](examples/formulas.json) follows Jean Meeus's series, with the Lahiri
 ayanamsa. A list of numbers `[a, b, c]` means a + bT + cT², with as many powers as you like, where T
@@ -151,6 +167,10 @@ rules that the code is held to.
 - By a stretch, if any date counts, a single date is only chosen if it counts too, and by `most`, if
   no other that counts has fewer seconds uncovered. That holds even if the boundaries are off by the
   margin.
+- With `days_after`, all of that is true of the dates before they're moved. The entry's dates are
+  exactly that many days later than without it, and its flags are the same. That's for the same
+  boundaries and times of day. A file with `days_after` is solved further beyond its years, and that
+  this changes none of them is only tested.
 - A lunation is taken to be adhika just when the sun enters no sign in it. In a month that's clearly
   doubled, `if_leap_month` picks that lunation or one beside it, as it says, by either system.
 - A batch has one entry for each occurrence that's its to print, and no others. Sorting them by date

@@ -21,6 +21,15 @@
       "if_twice": "later", "if_missed": "earlier", "if_leap_month": "regular"
     },
     {
+      "name": "Holika Dahan",
+      "month": "phalguna", "paksha": "shukla", "tithi": 15, "during": "pradosha", "covering": "most"
+    },
+    {
+      "name": "Holi",
+      "month": "phalguna", "paksha": "shukla", "tithi": 15, "during": "pradosha", "covering": "most",
+      "days_after": 1
+    },
+    {
       "name": "Ugadi",
       "month": "chaitra", "paksha": "shukla", "tithi": 1, "at": "sunrise",
       "if_twice": "earlier", "if_missed": "earlier"

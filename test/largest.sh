@@ -36,10 +36,20 @@ grep -qxF '    It ends 59 s after sunrise on 2034-11-22 (07:13:34 EST), which is
 plan_by_stretches() { "$PROGRAM" formulas.json "$examples/pittsburgh_stretches.json" "$@" > out; }
 plan_by_stretches --from 2 --to 9997
 expect_equal "Ganesha Chaturthis" "$(grep -c '  Ganesha Chaturthi' out)" 9996
+expect_equal "Holis" "$(grep -c '^    The festival is kept 1 day after ' out)" 9996
 awk -v RS= '/^2044-/' out > among_others
 plan_by_stretches --from 2044
 awk -v RS= '/^2044-/' out | diff - among_others
 grep -qxF '2044-10-19 Wed or 2044-10-20 Thu  Deepavali  [too close to call]' out
+
+# Keeping every festival as late as can be leaves none out, and some cross each new year.
+sed 's/"tithi":/"days_after": 30, "tithi":/' "$examples/pittsburgh.json" > later.json
+"$PROGRAM" formulas.json later.json --from 2 --to 9997 > out
+expect_equal "later Guru Purnimas" "$(grep -c '  Guru Purnima' out)" 9996
+awk -v RS= '/^2034-/' out > among_others
+"$PROGRAM" formulas.json later.json --from 2034 > out
+awk -v RS= '/^2034-/' out | diff - among_others
+grep -q '^    The festival is kept 30 days after 2033-12-' out
 rm out
 
 # A reader that leaves ends the run quietly, and output that's lost is reported.
