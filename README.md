@@ -144,66 +144,67 @@ counts Julian centuries from noon on 1 January 2000.
 For sidereal formulas, add the ayanamsa to both means, or the sunrises will be wrong.
 
 ## What's proved, and what isn't
-**Proved,** for whatever boundaries, times of day and stretches were found, in any run that doesn't
-panic. src/planner_claims.stet, src/observance_claims.stet and src/coverage_claims.stet state the
-rules that the code is held to.
-- Each lunar day starts when the one before it ends, no two overlap, and every instant between the
-  first and last boundaries is in one. Each is listed by the batch of years that it starts in, or by
-  the first if it's already under way.
-- An entry has just the dates that the committee's rules could give, wherever the boundaries really
-  are within the margins, counting a tie to the second either way. None is hidden, and each one is
-  possible. That covers finding its month and its lunar day, by a time of day or by a stretch, and
-  holds for the shortcut that most entries take as well as the rule in full. A new moon may be off
-  by a lunar day's margin, or a sankranti by its own, but two errors that add up to more than the
-  larger margin aren't covered.
-- It's too close to call if, and only if, such an error could change what the rules say of its month
-  or its day. It's left to the committee if, and only if, such a case has no rule, or a day in or
-  next to its lunar day has no such time of day or stretch. In that last case the rules aren't
-  applied, and the day isn't called close. The dates are just the days that the lunar day touches,
-  so they may leave out one that a rule could give.
-- So a clear case that the rules cover gets one date and no flag, including one that `if_twice` or
-  `if_missed` settles. And if a lunar day holds at any of the sunrises around it, a single date is
-  only chosen if it holds at that one, even if its boundaries are off by the margin.
-- By a stretch, if any date counts, a single date is only chosen if it counts too, and by `most`, if
-  no other that counts has fewer seconds uncovered. That holds even if the boundaries are off by the
-  margin.
-- With `days_after`, all of that is true of the dates before they're moved. The entry's dates are
-  exactly that many days later than without it, and its flags are the same. That's for the same
-  boundaries and times of day. A file with `days_after` is solved further beyond its years, and that
-  this changes none of them is only tested.
-- A lunation is taken to be adhika just when the sun enters no sign in it. In a month that's clearly
-  doubled, `if_leap_month` picks that lunation or one beside it, as it says, by either system.
-- A batch has one entry for each occurrence that's its to print, and no others. Sorting them by date
-  loses and repeats none. The batches have each year once, and if they agree on an entry's dates,
-  exactly one of them prints it if it has a date in the years asked for. That they do agree is only
-  tested.
-- Nothing is printed until both files and the years have been accepted. Which ones are accepted is
-  only tested, on both sides of the limits on the formulas' motion and on the temple's clock.
-- Bisection on the formulas finds the first second at which they aren't negative, if they change
-  sign just once in its bracket. That they do is only tested, and the sun's height may not, very
-  close to a pole.
-- A curve's answer only stands if the curve, as it's worked out in single precision, clears its
-  error bound on both sides. Any other lane is listed for the formulas to settle. Settling those is
-  only tested.
+The proofs are about applying the committee's rules. They take the temple's file as it was read, and
+the boundaries, sankrantis, times of day and stretches as they were found. They stop before anything
+is worded or printed, and say nothing of a run that panics. The years are worked out in batches of
+up to eight. That two batches find the same times where they meet is only tested.
 
-**Checked on every run:** that the formulas make the moon gain on the sun at all times, so that
-bisection has just one boundary to find. That the boundaries, the times of day and the stretches are
-in order. And that the search for each festival reaches far enough beyond the years, which the proof
-that none is left out relies on. The first is a refusal, and the others would be a panic.
+**Proved.** src/planner_claims.stet, src/observance_claims.stet and src/coverage_claims.stet state
+the rules that the code is held to.
+- **Lunar days** follow one another without gaps or overlaps, given that their boundaries are in
+  order, which is checked on every run. Each is listed by just one batch.
+- **An entry has just the dates that the rules could give,** wherever the boundaries really are
+  within the margins. A tie to the second counts either way. That covers its month and its day, by a
+  time of day or by a stretch. For the month, a new moon and a sankranti may together be off by the
+  larger of the two margins, but not by their sum.
+- **It's too close to call** if, and only if, such an error could change what the rules say.
+- **It's left to the committee** if, and only if, one of its possible cases has no rule. So a clear
+  case that the rules cover gets one date and no flag, even if it takes `if_twice` or `if_missed`.
+- **Near the poles, those three have an exception.** If a day in or next to the lunar day lacks the
+  festival's time of day or stretch, the entry is left to the committee, and its day isn't called
+  close. It shows the days that the lunar day touches, which may leave out one that a rule would
+  give.
+- **If any date fits, a proposed date does,** even with the boundaries off by the margin. A date
+  fits if the lunar day holds at its time of day, or if it counts by its stretch. By `most`, no
+  other date that fits has fewer seconds uncovered.
+- **`days_after` only moves the dates.** The rules above are about the dates before they're moved.
+  Each is then exactly that many days later, and the flags are the same. Days are counted as they're
+  lived, so a date that the calendar skipped isn't counted.
+- **A month is adhika** just when the sun enters no sign between its two new moons. If a month is
+  clearly doubled, `if_leap_month` takes the one that it says, by either system.
+- **No festival is left out or repeated,** given that the search reaches far enough beyond the
+  years, which is checked on every run. Each occurrence gets one entry if any of its dates is in the
+  years asked for, and otherwise none.
+- **No report is begun** until both files and the years have been accepted.
+- **Bisection** finds the first second at which a formula isn't negative, if it changes sign just
+  once in the time that's searched. An answer from one of the [short curves](#speed) only stands if
+  the curve clears its error bound on both sides. Any other is set aside for the formulas to settle.
+
+**Checked on every run.** Formulas are refused unless the moon gains on the sun at all times, so
+that bisection has just one boundary to find. The program panics if the boundaries, times of day or
+stretches are out of order, or if the search doesn't reach far enough.
 
 **Only tested:**
-- The astronomy, midday and midnight, and the dates of the days. Boundaries and sunrises have to
-  match a plain version's to the second, and for generated formulas, those that bisection finds
-  without curves. The sample formulas are compared with a few well-known eclipse times, sunrises and
-  festival dates.
+- Reading the two files, and which files and years are accepted. That's tried on both sides of the
+  limits on the formulas' motion and on the temple's clock.
+- The astronomy, which days have no sunrise or sunset, midday and midnight, and each day's date on
+  the calendar. Boundaries and sunrises have to match a plain version's to the second, and for
+  generated formulas, those that bisection finds without curves. The sample formulas are compared
+  with a few well-known eclipse times, sunrises and festival dates.
+- That a formula changes sign just once where it's searched. Very close to a pole, the sun's height
+  may not.
+- That `days_after`, which makes the program solve further beyond the years, changes no boundary or
+  time of day.
 - Cutting a stretch out of its day or night, finding the dates that lack one, and the order of its
   readings. They have to match a plain version's, for generated stretches in any place.
-- The curves' error bounds, which were worked out by hand. The curves are measured against the
-  formulas, including formulas that are made to strain one part of a bound at a time. Three small
-  terms in the sun's bounds, two for a drifting obliquity and one cross term, are covered by the
-  slack in the others, so no test would notice if one were lost.
+- The curves' error bounds, which were worked out by hand, and settling the answers that are set
+  aside. The curves are measured against the formulas, including formulas that are made to strain
+  one part of a bound at a time. Three small terms in the sun's bounds, two for a drifting obliquity
+  and one cross term, are covered by the slack in the others, so no test would notice if one were
+  lost.
 - That a run doesn't panic, which needs each batch to solve far enough beyond its years. That's
   tried with formulas at every limit at once, in any place.
-- Everything from the sorted entries to the output: names, reasons, the summary and joining the
-  batches. The printed dates and flags have to match a plain version's, for generated temples and
-  rules, and every printed byte has to match a plain wording that uses no shortcut and no batches.
+- All that's printed: the headlines, names, reasons and summary, the two `--list` tables, and
+  joining the batches. The printed dates and flags have to match a plain version's, for generated
+  temples and rules, and every printed byte has to match a plain wording that uses no shortcut and
+  no batches.
