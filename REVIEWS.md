@@ -48,3 +48,52 @@ The owner has settled the next three, and they still behave as NOTES.md says.
   20,000 more small terms for the moon, all the years take 4 s. Making those larger and quicker
   defeats the curves, as README.md warns: a century then took 3 s, and all the years 272 s. Those
   terms were made up for the purpose, so that isn't counted as a bug.
+
+## 2027-01-07, at 8830ad5: no bug found in a second look
+
+### For the owner to decide
+The five gaps above still stand. In these three, the program does what the file says, so none counts
+as a bug, but each gives wrong dates with no warning. The runs use the same two samples.
+
+6. **Changing `months` moves the dark fortnights' festivals a month.** README.md says to start from
+   the sample, and lists `amanta` or `purnimanta` without explaining them. Change just that word,
+   and 2027's Deepavali is 09-29 and not 10-28. Maha Shivaratri and Janmashtami move too. That's
+   right for the months as the sample names them. But both reports say "Ashvina Amavasya", and
+   neither says which system it uses. Should the heading say so?
+7. **A slip in the ayanamsa or the sun's altitude is accepted.** With the ayanamsa's rate in the
+   usual seconds of arc a year, as `[23.857, 50.29]`, 52 of the 338 entries for 2027 to 2036 change.
+   Ganesha Chaturthi moves from 2027-09-03 to 2027-10-03. With the wrong sign, 90 change. With a
+   `sunrise_altitude` of 0.833 for -0.833, 4 do. Should unlikely values be refused?
+8. **The sun's `mean` also sets the time of day,** which README.md doesn't say. Take 2 off its
+   constant, and add that back as a term of amplitude `[2]` with an angle of `[90]`. The sun is
+   where it was, and no boundary moves, but sunrise on 2027-04-07 is 07:01:34 and not 06:53:34.
+   Krishna Ekadashi moves from 2033-12-17 to 2033-12-16, with no flag. The error is 4 minutes a
+   degree, so it takes a large correction that's written as a term.
+
+One line of NOTES.md says too much. It says that the other optional fields take `null` as left out.
+A festival's do, but `"stretches": null` is refused, with status 1 and a reason that names it.
+
+### What was tried
+The scripts were written in Python for this review, and aren't committed.
+- **The reasons, which the last review didn't compare.** Every sentence of about 440,000 entries was
+  held against the two tables, the temple's rules and its own headline, and so was each summary.
+  They came from 400 random temples at 17 places, many of them polar, and 73,000 of the reasons were
+  for a missing sunrise or sunset. The names and sunrises of 1.1 million lines of `--list tithis`
+  matched too, by both month systems and through leap and lost months.
+- **Real errors within the margins.** The moon and the ayanamsa were put off by up to about 0.2
+  degrees, in 160 runs of 248 years. None of the 1.8 million entries had a date that the unchanged
+  formulas hadn't shown, with margins of 1800 and 21600.
+- **Sunrises by another method,** scanning five years with textbook sidereal time at nine places.
+  They agree within 5 s up to Reykjavik, and 67 s at Longyearbyen. The scan found no sunrise or
+  sunset that the program lacks. The program has one more day there, 7 minutes long, on which the
+  two suns differ by enough to decide it. At 89.9 degrees, every entry is left to the committee.
+- **The curves,** against the same sky with a quick term and its negative added to defeat them. The
+  sunrises of all 9,996 years at eight latitudes, and Pittsburgh's other two lists, were the same
+  bytes. So were 600 years under valgrind, which has no AVX-512.
+- **Other formulas.** Means that count whole turns from the Kali epoch, and terms that are shuffled
+  or split, gave the same bytes. Meeus's fourth powers, Laskar's obliquity and three published
+  `delta_t` polynomials are accepted, and the first two take 0.5 s for all the years.
+- **Input and output.** A byte order mark, UTF-16, repeated angles and stretches, a `cos` term,
+  joiners in Indic names, and odd zones and options were each followed, or refused with a reason. A
+  reader that waited two minutes, a non-blocking pipe, and stopping and resuming lost no byte.
+  Memory stayed under 9 MB while the reader waited.
