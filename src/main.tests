@@ -47,6 +47,17 @@ test "what can't be planned is refused, with the reason" with scenarios {
   })
 }
 
+test "an ayanamsa in the wrong units, or with the wrong sign, is refused" with scenarios {
+  ayanamsa: List<F64> = each([23.857, 50.29], [-23.857, 1.397])
+  with_tool(() => {
+    write_file("sky", json.encode(FormulasFile { ..samples.formulas_file(), ayanamsa }))
+    expect run_command("sky temple --from 2027") == refusal(
+      1,
+      "sky: ayanamsa must start at 0 to 40 degrees, and grow by 0 or else 1 to 2 degrees a century",
+    )
+  })
+}
+
 test "each printed lunar day starts when the one before it ends" with scenarios {
   with_tool(() => {
     output = run_command("sky temple --from 2027 --to 2028 --list tithis").stdout
