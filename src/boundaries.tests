@@ -64,6 +64,27 @@ test "the brackets hold in the first and last years that formulas can have" {
   expect_plain_boundaries(file, Span { start, end: start + 60 * 86_400 })
 }
 
+// By the tropical signs, Mesha begins at the March equinox. No calendar has it sooner, or in
+// summer.
+test "however the ayanamsa's start or rate is scaled, Mesha begins in spring or it's refused" {
+  (year, power) = (each(1950, 2027, 2199), each(0, 1))
+  spring = Span { start: at("{year}-03-19T00:00:00Z"), end: at("{year}-05-07T00:00:00Z") }
+  var accepted = 0
+  for sign in [1.0, -1.0] {
+    for tenths in -40..=40 {
+      var file = samples.formulas_file()
+      file.ayanamsa[power] *= sign * 10.0.pow(F64(tenths) / 10.0)
+      sky = Formulas.of(file) catch _ { continue }
+      months = solar_months(sky, spring)
+      expect months.number_at(spring.start).floor_mod(12) >= 10
+      expect months.number_at(spring.end).floor_mod(12) <= 1
+      accepted += 1
+    }
+  }
+
+  expect accepted > 0
+}
+
 test "formulas with no terms have the narrowest brackets" {
   var file = samples.formulas_file()
   (file.delta_t, file.ayanamsa) = ([0.0], each(copy file.ayanamsa, [23.86]))

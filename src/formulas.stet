@@ -71,6 +71,12 @@ pub fn parse(text: [u8]) -> Formulas {
 
 // Each test is worded so that a NaN fails it.
 pub fn Formulas.of(file: FormulasFile) -> Formulas {
+  // Nothing else could tell that the months' names are off.
+  claim if succeeds { 0.0 <= file.ayanamsa[0] <= 40.0 }
+  claim if succeeds and file.ayanamsa.size > 1 {
+    file.ayanamsa[1] == 0.0 or 1.0 <= file.ayanamsa[1] <= 2.0
+  }
+
   reach = F64(max(2000 - file.first_year, file.last_year + 1 - 2000) + 2) / 100.0
   sun = resolve(file.sun, file.angles, reach)
   elongation = resolve(file.moon, file.angles, reach).minus(sun)
