@@ -137,7 +137,8 @@ counts Julian centuries from noon on 1 January 2000.
 |-|-|
 | `first_year`, `last_year` | The years for which the committee trusts these formulas, within 2 to 9997 |
 | `delta_t` | Seconds to add to UTC, to get the formulas' uniform time |
-| `obliquity`, `ayanamsa` | In degrees |
+| `obliquity` | In degrees |
+| `ayanamsa` | In degrees. Its first number has to be 0 to 40, and its second, if it has one, 0 or else 1 to 2. That's degrees a century, so 50.29 seconds of arc a year is 1.397. `[0]` gives months by the tropical signs |
 | `angles` | Named angles in degrees, for the terms to use |
 | `sun`, `moon` | Tropical longitudes in degrees: a `mean`, plus `terms`. `{"amplitude": [1.27], "sin": {"D": 2, "M'": -1}}` is 1.27 sin(2D − M'). For a cosine, add an angle of `[90]` |
 

@@ -1,4 +1,5 @@
-// Reads the committee's sun and moon formulas, and checks that bisection can be trusted on them.
+// Reads the committee's sun and moon formulas, and checks that they're likely to be what was meant,
+// and that bisection can be trusted on them.
 import json { Json }
 import ./series { Polynomial, Series, Term, plus_multiple, rate_bound, size_bound }
 
@@ -40,6 +41,7 @@ pub type Problem =
   | unknown_angle(Text)
   | too_large
   | delta_t_too_large
+  | odd_ayanamsa
   | odd_obliquity
   | odd_sun
   | odd_moon
@@ -50,6 +52,8 @@ pub Problem is Shown {
       :unknown_angle(name) => "a term uses the angle \"{name}\", which isn't in angles"
       :too_large => "a polynomial grows too large between first_year and last_year"
       :delta_t_too_large => "delta_t must stay under 10 days, and change by under an hour a year"
+      :odd_ayanamsa =>
+        "ayanamsa must start at 0 to 40 degrees, and grow by 0 or else 1 to 2 degrees a century"
       :odd_obliquity => "obliquity must stay between 20 and 27 degrees"
       :odd_sun => "the sun must move 0.9 to 1.1 degrees a day, and stay within 5 of its mean"
       :odd_moon =>
@@ -75,6 +79,12 @@ pub fn Formulas.of(file: FormulasFile) -> Formulas {
   claim if succeeds { 0.0 <= file.ayanamsa[0] <= 40.0 }
   claim if succeeds and file.ayanamsa.size > 1 {
     file.ayanamsa[1] == 0.0 or 1.0 <= file.ayanamsa[1] <= 2.0
+  }
+
+  // This comes first, since the wrong units can also break the limits on the sun.
+  precession = series.coefficient(file.ayanamsa, 1)
+  if not (0.0 <= file.ayanamsa[0] <= 40.0 and (precession == 0.0 or 1.0 <= precession <= 2.0)) {
+    fail Problem.odd_ayanamsa
   }
 
   reach = F64(max(2000 - file.first_year, file.last_year + 1 - 2000) + 2) / 100.0

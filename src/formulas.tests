@@ -15,12 +15,12 @@ test "formulas that bisection can't be trusted on are refused" {
   expect edited("6.288774", "1e308, 1e308") fails :odd_moon
   expect edited("36000.76953", "360.0076953") fails :odd_sun
   expect edited("0.00178", "4") fails :odd_sun
-  expect edited("1.396888", "13968.88") fails :odd_sun
+  expect edited("0.000307", "3070") fails :odd_sun
   expect edited("23.439291", "0.409") fails :odd_obliquity
   expect edited("[64, 15, 30]", "[64, 15, 3e6]") fails :delta_t_too_large
   expect edited("297.8501921", "1e300") fails :too_large
   expect edited("218.3164477", "1e300") fails :too_large
-  expect edited("23.85709", "1e300") fails :too_large
+  expect edited("0.000307", "1e300") fails :too_large
   expect edited("0.003958", "5000") fails :too_large
 }
 
@@ -77,11 +77,34 @@ test "so do the sun's, among the stars too" {
   expect_limit(:odd_sun, x => steady_but((edit f) => f.sun.add([0.1 * x], "radian_a_day")))
   expect_limit(:odd_sun, x => steady_but((edit f) => f.sun.add([5.0 * x], "fixed")))
   sign = each(-1.0, 1.0)
-  expect_limit(:odd_sun, x => FormulasFile { ..steady(), ayanamsa: [0.0, sign * x * 3652.5] })
-  expect_limit(:odd_sun, x => FormulasFile {
-    ..steady(sun: 1.0 + sign * x * 0.1),
-    ayanamsa: [0.0, sign * 3652.5],
+
+  // The ayanamsa's bend takes the sun to a limit among the stars alone. If the sun's mean has that
+  // bend too, it's steady among the stars, and only its tropical motion is at the limit.
+  is_tropical = each(false, true)
+  expect_limit(:odd_sun, x => {
+    var file = steady(sun: 1.0 + sign * 0.05)
+    bend = 0.05 * x * 36_525.0 / 0.06
+    file.ayanamsa = [0.0, 0.0, bend]
+    if is_tropical { file.sun.mean.push(bend) }
+    file
   })
+}
+
+fn with_ayanamsa(take ayanamsa: Polynomial) -> Formulas {
+  Formulas.of(FormulasFile { ..samples.formulas_file(), ayanamsa })
+}
+
+test "the ayanamsa's ranges include their ends, and nothing beyond" {
+  start = each(0.0, -0.0, 40.0)
+  expect with_ayanamsa([start]) succeeds
+  expect with_ayanamsa([start, each(0.0, -0.0, 1.0, 2.0)]) succeeds
+  expect with_ayanamsa([start, each(-1.397, -1e-9, 1e-9, 0.999_999, 2.000_001)]) fails :odd_ayanamsa
+  expect with_ayanamsa([each(-1e-9, 40.000_001, 383.857)]) fails :odd_ayanamsa
+}
+
+test "the ayanamsa is named even if it breaks another limit too" {
+  expect edited("1.396888", "13968.88") fails :odd_ayanamsa
+  expect edited("23.85709", "1e300") fails :odd_ayanamsa
 }
 
 test "the other limits are where NOTES.md says" {
@@ -91,7 +114,7 @@ test "the other limits are where NOTES.md says" {
   expect_limit(:odd_obliquity, x => FormulasFile { ..steady(), obliquity: [tilt, x / 0.03] })
   expect_limit(:delta_t_too_large, x => FormulasFile { ..steady(), delta_t: [-864_000.0 * x] })
   expect_limit(:delta_t_too_large, x => FormulasFile { ..steady(), delta_t: [0.0, 360_000.0 * x] })
-  expect_limit(:too_large, x => FormulasFile { ..steady(), ayanamsa: [1e9 * x] })
+  expect_limit(:too_large, x => steady_but((edit f) => f.moon.mean[0] = 1e9 * x))
 }
 
 test "a slip in the file is refused" {

@@ -203,7 +203,7 @@ pub fn extreme_formulas_file(year: Year, edit rng: random.Rng) -> FormulasFile {
     last_year: year,
     delta_t: [[-863_000.0, 863_000.0][rng.below(2)]],
     obliquity: [[20.0, 27.0][rng.below(2)]],
-    ayanamsa: [360.0 * rng.float()],
+    ayanamsa: [40.0 * rng.float()],
     angles: Map.of_pairs([("slow", [360.0 * rng.float(), 30.0])]),
     sun: WrittenSeries { mean: [360.0 * rng.float(), sun * 36_525.0], terms: [slow_term] },
     moon: WrittenSeries {
