@@ -58,6 +58,20 @@ test "an ayanamsa in the wrong units, or with the wrong sign, is refused" with s
   })
 }
 
+// These are the sample's means, less its ayanamsa.
+test "sidereal formulas are refused" with scenarios {
+  var sky = FormulasFile { ..samples.formulas_file(), ayanamsa: [0.0] }
+  sky.sun.mean = [256.60312, 35_999.372642, -4.5e-6]
+  sky.moon.mean = [194.4593577, 481_266.48434621, -0.0018856]
+  with_tool(() => {
+    write_file("sky", json.encode(sky))
+    expect run_command("sky temple --from 2027 --list {each(Listing.all).name}") == refusal(
+      1,
+      "sky: the sun's mean must start at 275 to 285 degrees, whole turns aside, so sidereal formulas need the ayanamsa added to both means",
+    )
+  })
+}
+
 test "each printed lunar day starts when the one before it ends" with scenarios {
   with_tool(() => {
     output = run_command("sky temple --from 2027 --to 2028 --list tithis").stdout
