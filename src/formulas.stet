@@ -81,6 +81,9 @@ pub fn Formulas.of(file: FormulasFile) -> Formulas {
     file.ayanamsa[1] == 0.0 or 1.0 <= file.ayanamsa[1] <= 2.0
   }
 
+  // Or that the sunrises are.
+  claim if succeeds { 275.0 <= file.sun.mean[0].floor_mod(360.0) <= 285.0 }
+
   // This comes first, since the wrong units can also break the limits on the sun.
   precession = series.coefficient(file.ayanamsa, 1)
   if not (0.0 <= file.ayanamsa[0] <= 40.0 and (precession == 0.0 or 1.0 <= precession <= 2.0)) {

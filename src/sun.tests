@@ -41,6 +41,25 @@ test "the sample formulas give published sunrises and sunsets to within a minute
   expect is_within_a_minute(new_york.sunset, "2024-11-03T16:49:00-05:00")
 }
 
+// Moving both means together changes no lunar day, so only the sunrises would show it.
+test "wherever the longitudes are counted from, sunrise is within ten minutes or they're refused" {
+  place = place_at(40.44, -79.81)
+  midday = "2027-{each("01", "04", "07", "10")}-07T12:00:00-05:00"
+  (day, expected) = (place.day_at(at(midday)), daylight_near(place, midday).sunrise)
+  var accepted = 0
+  for halves in -1440..=1440 {
+    var file = samples.formulas_file()
+    file.sun.mean[0] += F64(halves) / 2.0
+    file.moon.mean[0] += F64(halves) / 2.0
+    sky = Formulas.of(file) catch _ { continue }
+    found = daylight_on(solve(sky, place, day, day + 1), day).sunrise
+    expect (found, expected) is (some(a), some(b)) and (a - b).abs() <= 600
+    accepted += 1
+  }
+
+  expect accepted > 0
+}
+
 test "Tromsø has no sunrise at either solstice" {
   midday = each("2027-06-21T12:00:00Z", "2027-12-21T12:00:00Z")
   expect daylight_near(place_at(69.65, 18.96), midday) == Daylight { sunrise: none, sunset: none }
