@@ -12,7 +12,7 @@ None.
    default rule of its own.
 5. No festival is silently left out, and its date doesn't depend on which years were asked for.
 6. Formulas or rules that the program can't follow are refused, with the reason, before anything is
-   printed. So are formulas whose ayanamsa is outside the ranges in README.md.
+   printed. So are formulas whose ayanamsa or sun's mean is outside the ranges in README.md.
 7. A shortcut changes no answer. Every boundary and sunrise is the second that bisection on the
    formulas themselves gives, and how the years are split among the cores changes no byte.
 8. An entry by a stretch shows just the dates that the rules could give, wherever the boundaries
@@ -79,7 +79,8 @@ None.
   1.1 and stays within 5 of its mean, the obliquity is 20 to 27, and delta_t is under 10 days and
   changes by under an hour a year. So are polynomials that pass a billion degrees, or stray 100 days
   from steady motion. Years outside the formulas' own are refused.
-- A refusal gives one reason. The ayanamsa's ranges come before those other limits.
+- A refusal gives one reason. The ayanamsa's ranges come first, then the range of the sun's mean,
+  and then those other limits.
 - A temple is refused if its clock puts mean noon over four hours from 12:00 on any day of the
   years asked for, which usually means that the longitude has the wrong sign. Near Greenwich or the
   date line, the wrong sign isn't noticed, since real places' noons can be three hours off.

@@ -140,9 +140,16 @@ counts Julian centuries from noon on 1 January 2000.
 | `obliquity` | In degrees |
 | `ayanamsa` | In degrees. Its first number has to be 0 to 40, and its second, if it has one, 0 or else 1 to 2. That's degrees a century, so 50.29 seconds of arc a year is 1.397. `[0]` gives months by the tropical signs |
 | `angles` | Named angles in degrees, for the terms to use |
-| `sun`, `moon` | Tropical longitudes in degrees: a `mean`, plus `terms`. `{"amplitude": [1.27], "sin": {"D": 2, "M'": -1}}` is 1.27 sin(2D − M'). For a cosine, add an angle of `[90]` |
+| `sun`, `moon` | Tropical longitudes in degrees: a `mean`, plus `terms`. `{"amplitude": [1.27], "sin": {"D": 2, "M'": -1}}` is 1.27 sin(2D − M'). For a cosine, add an angle of `[90]`. The first number of the sun's `mean` has to be 275 to 285, whole turns aside |
 
-For sidereal formulas, add the ayanamsa to both means, or the sunrises will be wrong.
+For sidereal formulas, add the ayanamsa to both means, and give it as `ayanamsa`.
+
+Formulas outside the ranges for the ayanamsa and the sun's `mean` are refused. The ends of each range
+are allowed. That catches a wrong sign, a rate in seconds of arc or sidereal means, but **smaller
+slips pass,** and can still move a date. The ayanamsa's later numbers have no such range.
+
+The sun's `mean` also sets the time of day, at about 4 minutes a degree. So a constant correction to
+the sun belongs there, and not in a term, where it would put every sunrise off by that much.
 
 ## What's proved, and what isn't
 The proofs are about applying the committee's rules. They take the temple's file as it was read, and

@@ -42,6 +42,7 @@ pub type Problem =
   | too_large
   | delta_t_too_large
   | odd_ayanamsa
+  | not_tropical
   | odd_obliquity
   | odd_sun
   | odd_moon
@@ -54,6 +55,7 @@ pub Problem is Shown {
       :delta_t_too_large => "delta_t must stay under 10 days, and change by under an hour a year"
       :odd_ayanamsa =>
         "ayanamsa must start at 0 to 40 degrees, and grow by 0 or else 1 to 2 degrees a century"
+      :not_tropical => "the sun's mean must start at 275 to 285 degrees, whole turns aside, so sidereal formulas need the ayanamsa added to both means"
       :odd_obliquity => "obliquity must stay between 20 and 27 degrees"
       :odd_sun => "the sun must move 0.9 to 1.1 degrees a day, and stay within 5 of its mean"
       :odd_moon =>
@@ -84,11 +86,13 @@ pub fn Formulas.of(file: FormulasFile) -> Formulas {
   // Or that the sunrises are.
   claim if succeeds { 275.0 <= file.sun.mean[0].floor_mod(360.0) <= 285.0 }
 
-  // This comes first, since the wrong units can also break the limits on the sun.
+  // These two come first, since the wrong units can also break the limits on the sun.
   precession = series.coefficient(file.ayanamsa, 1)
   if not (0.0 <= file.ayanamsa[0] <= 40.0 and (precession == 0.0 or 1.0 <= precession <= 2.0)) {
     fail Problem.odd_ayanamsa
   }
+
+  if not (275.0 <= file.sun.mean[0].floor_mod(360.0) <= 285.0) { fail Problem.not_tropical }
 
   reach = F64(max(2000 - file.first_year, file.last_year + 1 - 2000) + 2) / 100.0
   sun = resolve(file.sun, file.angles, reach)

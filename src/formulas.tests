@@ -33,7 +33,7 @@ fn steady(sun: F64 = 1.0, gain: F64 = 12.0) -> FormulasFile {
     obliquity: [23.0],
     ayanamsa: [0.0],
     angles: Map.of_pairs([("radian_a_day", [0.0, 36_525.0.to_degrees()]), ("fixed", [90.0])]),
-    sun: WrittenSeries { mean: [0.0, sun * 36_525.0], terms: [] },
+    sun: WrittenSeries { mean: [280.0, sun * 36_525.0], terms: [] },
     moon: WrittenSeries { mean: [0.0, (sun + gain) * 36_525.0], terms: [] },
   }
 }
@@ -102,7 +102,17 @@ test "the ayanamsa's ranges include their ends, and nothing beyond" {
   expect with_ayanamsa([each(-1e-9, 40.000_001, 383.857)]) fails :odd_ayanamsa
 }
 
-test "the ayanamsa is named even if it breaks another limit too" {
+test "so does the range of the sun's mean, in any turn" {
+  turns = 360.0 * each(-2.0, -1.0, 0.0, 1.0, 5100.0)
+  expect edited("280.46021", "{each(275.0, 285.0) + turns}") succeeds
+  expect edited(
+    "280.46021",
+    "{each(274.999_999, 285.000_001, -280.46) + turns}",
+  ) fails :not_tropical
+}
+
+test "those ranges are the reason, even if another limit is broken too" {
+  expect edited("280.46021, 36000.76953", "4.895, 628.332") fails :not_tropical
   expect edited("1.396888", "13968.88") fails :odd_ayanamsa
   expect edited("23.85709", "1e300") fails :odd_ayanamsa
 }

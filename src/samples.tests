@@ -193,8 +193,8 @@ pub fn odd_formulas(year: Year, seed: u32) -> Formulas {
   Formulas.of(file) catch e { panic("the oddities are within the limits: {e}") }
 }
 
-// Formulas that are only just accepted: the slowest or fastest sun and moon, at any phase, with a
-// clock that's days off and a large slow term for each.
+// Formulas that are only just accepted: the slowest or fastest sun and moon, with a clock that's
+// days off and a large slow term for each. The moon has any phase, and the sun's goes by the year.
 pub fn extreme_formulas_file(year: Year, edit rng: random.Rng) -> FormulasFile {
   (sun, gain) = ([0.9011, 1.0989][rng.below(2)], [8.011, 17.989][rng.below(2)])
   slow_term = WrittenTerm { amplitude: [4.99], sin: Map.of_pairs([("slow", 1)]) }
@@ -205,7 +205,7 @@ pub fn extreme_formulas_file(year: Year, edit rng: random.Rng) -> FormulasFile {
     obliquity: [[20.0, 27.0][rng.below(2)]],
     ayanamsa: [40.0 * rng.float()],
     angles: Map.of_pairs([("slow", [360.0 * rng.float(), 30.0])]),
-    sun: WrittenSeries { mean: [360.0 * rng.float(), sun * 36_525.0], terms: [slow_term] },
+    sun: WrittenSeries { mean: [275.0 + 10.0 * rng.float(), sun * 36_525.0], terms: [slow_term] },
     moon: WrittenSeries {
       mean: [360.0 * rng.float(), (sun + gain) * 36_525.0],
       terms: [WrittenTerm { ..slow_term, amplitude: [690.0 * rng.float()] }],
