@@ -82,6 +82,92 @@ test "each printed lunar day starts when the one before it ends" with scenarios 
   })
 }
 
+// A temple with just some of the sample's festivals.
+fn temple_keeping(festivals: [Str], name: Str, take file: TempleFile) -> TempleFile {
+  file.name = name
+  file.festivals.retain(festival => festivals.has(festival.name))
+  file
+}
+
+test "the report says how its months are named" with scenarios {
+  var file = temple_keeping(["Deepavali"], "Pittsburgh", samples.temple_file())
+  (file.months, file.festivals[0].month) = (:purnimanta, :kartika)
+  with_tool(() => {
+    write_file("temple", json.encode(file))
+    expected = """
+      Pittsburgh: proposed festival dates for 2027, for the priest to review
+      Place: 40.440 north, 79.810 west, America/New_York
+      Sunrise: the sun's center 0.833 degrees below the horizon
+      Months: purnimanta, ending at the full moon
+
+      2027-10-28 Thu  Deepavali
+          Kartika Amavasya runs from 2027-10-28 11:18:29 EDT to 2027-10-29 09:36:28 EDT.
+          It holds at sunset on 2027-10-28 (18:21:11 EDT).
+
+      1 proposed, 0 too close to call, 0 more for the committee to decide
+
+      """
+    expect run_command("sky temple --from 2027") == CommandResult { exit_code: 0, stdout: expected }
+  })
+}
+
+test "the report says where it's for, and what it takes for sunrise" with scenarios {
+  place = samples.temple_at(-26.20413, 28.04731, "Africa/Johannesburg")
+  var file = temple_keeping(["Ugadi", "Ganesha Chaturthi"], "Johannesburg", place)
+  file.sunrise_altitude = 0.833
+  with_tool(() => {
+    write_file("temple", json.encode(file))
+    expected = """
+      Johannesburg: proposed festival dates for 2027, for the priest to review
+      Place: 26.204 south, 28.047 east, Africa/Johannesburg
+      Sunrise: the sun's center 0.833 degrees above the horizon
+      Months: amanta, ending at the new moon
+
+      2027-04-07 Wed  Ugadi
+          Chaitra Shukla Pratipada runs from 2027-04-07 01:51:05 SAST to 2027-04-08 00:58:58 SAST.
+          It holds at sunrise on 2027-04-07 (06:27:10 SAST).
+
+      2027-09-03 Fri  Ganesha Chaturthi
+          Bhadrapada Shukla Chaturthi runs from 2027-09-03 10:49:31 SAST to 2027-09-04 08:56:23 SAST.
+          It holds at midday on 2027-09-03 (12:07:27 SAST).
+
+      2 proposed, 0 too close to call, 0 more for the committee to decide
+
+      """
+    expect run_command("sky temple --from 2027") == CommandResult { exit_code: 0, stdout: expected }
+  })
+}
+
+test "months may go by the tropical signs, and an altitude of 0 is above the horizon"
+    with scenarios {
+  var sky = FormulasFile { ..samples.formulas_file(), ayanamsa: [0.0] }
+  (sky.sun.mean[0], sky.moon.mean[0]) = (-79.53979, -141.6835523)
+  var file = temple_keeping(["Ugadi", "Ganesha Chaturthi"], "Delhi", samples.delhi())
+  file.sunrise_altitude = 0.0
+  with_tool(() => {
+    write_file("sky", json.encode(sky))
+    write_file("temple", json.encode(file))
+    expected = """
+      Delhi: proposed festival dates for 2027, for the priest to review
+      Place: 28.610 north, 77.210 east, Asia/Kolkata
+      Sunrise: the sun's center 0.000 degrees above the horizon
+      Months: amanta, ending at the new moon
+
+      2027-03-09 Tue  Ugadi
+          Chaitra Shukla Pratipada runs from 2027-03-08 14:59:27 IST to 2027-03-09 15:41:11 IST.
+          It holds at sunrise on 2027-03-09 (06:42:01 IST).
+
+      2027-08-05 Thu  Ganesha Chaturthi
+          Bhadrapada Shukla Chaturthi runs from 2027-08-05 05:09:25 IST to 2027-08-06 02:28:02 IST.
+          It holds at midday on 2027-08-05 (12:27:03 IST).
+
+      2 proposed, 0 too close to call, 0 more for the committee to decide
+
+      """
+    expect run_command("sky temple --from 2027") == CommandResult { exit_code: 0, stdout: expected }
+  })
+}
+
 // Returns the report's entry whose first line has this text.
 fn entry_in(year: Int, headline: Str) -> Text {
   output = run_command("sky temple --from {year}").stdout
