@@ -1,5 +1,6 @@
 import json
 import random
+import ./daylight { Altitude, Latitude, Longitude }
 import ./formulas { Formulas, Year }
 import ./listings
 import ./names { MonthSystem }
@@ -222,4 +223,34 @@ test "a lunar day that may hold three sunrises is said to have no rule" {
   })
 
   expect page.finish().text().ends_with("on 1970-01-03 (05:26:40 UTC), which no rule covers.\n")
+}
+
+// Reads a number back from the heading, as the priest would, from its size and the word for its
+// side.
+fn expect_degrees(written: F64, size: Str, side: Str, sides: (Str, Str)) {
+  expect side == if written < 0.0 { sides.0 } else { sides.1 }
+  expect size.cut('.') is (whole, some(decimals))
+    and whole.to_u64() is not none
+    and decimals.size == 3
+  expect size.to_float() is some(shown) and (shown - written.abs()).abs() < 0.000_500_001
+}
+
+test "any temple's place, sunrise and months can be read back from its heading" (
+  latitude: Latitude,
+  longitude: Longitude,
+  sunrise_altitude: Altitude,
+  town: Town,
+  months: MonthSystem,
+) {
+  place = samples.temple_at(latitude, longitude, town.time_zone)
+  text = heading(Temple.of(TempleFile { ..place, sunrise_altitude, months }), 2027, 2036)
+  lines = text.lines()
+  expect lines.size == 5 and lines[4] == ""
+
+  words = lines[1..4].map(line => line.words().list())
+  expect_degrees(latitude, words[0][1], words[0][2], ("south,", "north,"))
+  expect_degrees(longitude, words[0][3], words[0][4], ("west,", "east,"))
+  expect words[0][5] == town.time_zone
+  expect_degrees(sunrise_altitude, words[1][4], words[1][6], ("below", "above"))
+  expect words[2][1] == "{months.name},"
 }
