@@ -84,6 +84,10 @@ None.
 - A temple is refused if its clock puts mean noon over four hours from 12:00 on any day of the
   years asked for, which usually means that the longitude has the wrong sign. Near Greenwich or the
   date line, the wrong sign isn't noticed, since real places' noons can be three hours off.
+- The report's heading gives the place and the sun's altitude to three decimals, with no sign. A
+  negative number is south, west or below, even if it rounds to 0.000, and any other is north, east
+  or above, even -0. One that's written halfway, as 40.4405 is, may round either way. The time zone
+  is as the temple wrote it. The two tables have no heading.
 - Clock times follow the time zone data that was built into the program, and assume that today's
   daylight saving rules go on. A change to those rules wouldn't move any date.
 - An unknown field in either file is refused, so that a misspelled rule isn't taken for a missing

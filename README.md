@@ -9,7 +9,15 @@ bisection, one in each SIMD lane, and then applies the committee's rules.
     tmp/panchang examples/formulas.json examples/pittsburgh.json --from 2027 --list tithis
     tmp/panchang examples/formulas.json examples/pittsburgh.json --from 2027 --list sunrises
 
-The last two print tables to check a proposal against. The first prints entries like these:
+The last two print tables to check a proposal against. The first prints a report, whose heading
+says what it's for. Check that first, since a lost minus sign or the wrong `months` may be accepted:
+
+    A temple in Pittsburgh: proposed festival dates for 2027 to 2036, for the priest to review
+    Place: 40.440 north, 79.810 west, America/New_York
+    Sunrise: the sun's center 0.833 degrees below the horizon
+    Months: amanta, ending at the new moon
+
+Then come entries like these:
 
     2027-04-07 Wed  Ugadi
         Chaitra Shukla Pratipada runs from 2027-04-06 19:51:05 EDT to 2027-04-07 18:58:58 EDT.
@@ -48,7 +56,7 @@ Start from [examples/pittsburgh.json](examples/pittsburgh.json). Its rules are o
 | `sunrise_altitude` | The height of the sun's center at sunrise and sunset: -0.833 for its upper edge as it's seen, or 0 for its center without refraction |
 | `tithi_margin_seconds` | A lunar day's boundary this near a sunrise is too close to call. At most 21600 |
 | `sankranti_margin_seconds` | The same for a sankranti near a new moon, which decides a month's name. If `tithi_margin_seconds` is larger, that's used |
-| `months` | `amanta` or `purnimanta` |
+| `months` | `amanta` or `purnimanta`, as [below](#amanta-and-purnimanta) |
 | `stretches` | Optional. Named stretches of the day, as [below](#stretches-of-the-day) |
 | `festivals` | A list, with the fields below |
 
@@ -66,6 +74,16 @@ Start from [examples/pittsburgh.json](examples/pittsburgh.json). Its rules are o
 | `days_after` | Optional. Keep it 1 to 30 days after the date that those rules give, as [below](#some-days-after-a-lunar-day) |
 
 Any of the `if_` rules may be left out, and that case is then left for the committee to decide.
+
+### Amanta and purnimanta
+An `amanta` month ends at the new moon, so it's a bright (shukla) fortnight and then a dark (krishna)
+one. A `purnimanta` month ends at the full moon, so its dark fortnight comes first. The two give a
+bright fortnight the same name, but by purnimanta, a dark fortnight has the next month's name. So
+Deepavali is krishna 15 of `ashvina` by amanta, and of `kartika` by purnimanta. A leap month runs
+from new moon to new moon by either.
+
+The samples are amanta. If you change `months`, give each krishna festival the next `month` too, or
+it will be a month early: 2027's Deepavali would be on 29 September, and not 28 October.
 
 ### Stretches of the day
 A committee may go by a stretch, such as pradosha, and by how much of it the lunar day covers. None

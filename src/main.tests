@@ -180,8 +180,12 @@ fn entry_in(year: Int, headline: Str) -> Text {
 
 test "a proposed date comes with its reasons" with scenarios {
   with_tool(() => {
-    expect entry_in(2027, "Pittsburgh")
-      == "A temple in Pittsburgh: proposed festival dates for 2027, for the priest to review"
+    expect entry_in(2027, "Pittsburgh") == """
+      A temple in Pittsburgh: proposed festival dates for 2027, for the priest to review
+      Place: 40.440 north, 79.810 west, America/New_York
+      Sunrise: the sun's center 0.833 degrees below the horizon
+      Months: amanta, ending at the new moon
+      """
     expect entry_in(2027, "Shivaratri") == """
       2027-03-06 Sat  Maha Shivaratri
           Magha Krishna Chaturdashi runs from 2027-03-06 01:33:58 EST to 2027-03-07 03:16:49 EST.
@@ -396,6 +400,9 @@ test "any, all and most can each give another date" with scenarios {
 
     expected = """
       Delhi: proposed festival dates for 2018, for the priest to review
+      Place: 28.610 north, 77.210 east, Asia/Kolkata
+      Sunrise: the sun's center 0.833 degrees below the horizon
+      Months: amanta, ending at the new moon
 
       2018-02-13 Tue  Shivaratri by all
           Magha Krishna Chaturdashi runs from 2018-02-13 22:34:55 IST to 2018-02-15 00:46:50 IST.
@@ -431,6 +438,9 @@ test "by most, two stretches that are wholly covered go to if_twice" with scenar
 
     expected = """
       Pittsburgh: proposed festival dates for 2027, for the priest to review
+      Place: 40.440 north, 79.810 west, America/New_York
+      Sunrise: the sun's center 0.833 degrees below the horizon
+      Months: amanta, ending at the new moon
 
       2027-01-19 Tue  Pausha Pradosha
           Pausha Shukla Trayodashi runs from 2027-01-19 18:11:47 EST to 2027-01-20 14:42:00 EST.
@@ -466,6 +476,9 @@ test "a lunar day that covers no whole stretch goes to if_missed" with scenarios
 
     expected = """
       Pittsburgh: proposed festival dates for 2029, for the priest to review
+      Place: 40.440 north, 79.810 west, America/New_York
+      Sunrise: the sun's center 0.833 degrees below the horizon
+      Months: amanta, ending at the new moon
 
       2029-01-25 Thu or 2029-01-26 Fri  Jaya Ekadashi, unruled  [for the committee to decide]
           Magha Shukla Ekadashi runs from 2029-01-25 06:20:52 EST to 2029-01-26 06:43:39 EST.
@@ -501,6 +514,9 @@ test "uncovered times within twice the margin are too close to call" with scenar
 
     expected = """
       Pittsburgh: proposed festival dates for 2044, for the priest to review
+      Place: 40.440 north, 79.810 west, America/New_York
+      Sunrise: the sun's center 0.833 degrees below the horizon
+      Months: amanta, ending at the new moon
 
       2044-10-01 Sat  Vijayadashami
           Ashvina Shukla Dashami runs from 2044-09-30 15:11:59 EDT to 2044-10-01 17:26:33 EDT.
@@ -531,6 +547,9 @@ test "a stretch that's barely missed is listed, though it can't change the date"
 
     expected = """
       Pittsburgh: proposed festival dates for 2031, for the priest to review
+      Place: 40.440 north, 79.810 west, America/New_York
+      Sunrise: the sun's center 0.833 degrees below the horizon
+      Months: amanta, ending at the new moon
 
       2031-11-25 Tue  Kartika Pradosha
           Kartika Shukla Trayodashi runs from 2031-11-25 16:51:40 EST to 2031-11-26 16:54:29 EST.
@@ -557,6 +576,9 @@ test "a stretch that's barely covered may leave the date to the committee" with 
 
     expected = """
       Pittsburgh: proposed festival dates for 2034, for the priest to review
+      Place: 40.440 north, 79.810 west, America/New_York
+      Sunrise: the sun's center 0.833 degrees below the horizon
+      Months: amanta, ending at the new moon
 
       2034-11-10 Fri  Deepavali
           Ashvina Amavasya runs from 2034-11-09 17:50:18 EST to 2034-11-10 20:16:04 EST.
@@ -686,6 +708,9 @@ test "Holi is kept the day after Holika Dahan" with scenarios {
 
     expected = """
       Delhi: proposed festival dates for 2025, for the priest to review
+      Place: 28.610 north, 77.210 east, Asia/Kolkata
+      Sunrise: the sun's center 0.833 degrees below the horizon
+      Months: amanta, ending at the new moon
 
       2025-03-13 Thu  Holika Dahan
           Phalguna Purnima runs from 2025-03-13 10:36:28 IST to 2025-03-14 12:24:47 IST.
@@ -720,6 +745,9 @@ test "a festival that's kept later takes its place by the later date" with scena
 
     expected = """
       Pittsburgh: proposed festival dates for 2027, for the priest to review
+      Place: 40.440 north, 79.810 west, America/New_York
+      Sunrise: the sun's center 0.833 degrees below the horizon
+      Months: amanta, ending at the new moon
 
       2027-09-03 Fri  Ganesha Chaturthi
           Bhadrapada Shukla Chaturthi runs from 2027-09-03 04:49:31 EDT to 2027-09-04 02:56:23 EDT.
@@ -755,6 +783,9 @@ test "the days count from the date that if_missed takes" with scenarios {
 
     expected = """
       Pittsburgh: proposed festival dates for 2035, for the priest to review
+      Place: 40.440 north, 79.810 west, America/New_York
+      Sunrise: the sun's center 0.833 degrees below the horizon
+      Months: amanta, ending at the new moon
 
       2035-04-08 Sun  Ugadi
           Chaitra Shukla Pratipada runs from 2035-04-08 06:57:53 EDT to 2035-04-09 04:22:20 EDT.
@@ -780,6 +811,9 @@ test "a monthly festival is kept later each month" with scenarios {
 
     expected = """
       Pittsburgh: proposed festival dates for 2027, for the priest to review
+      Place: 40.440 north, 79.810 west, America/New_York
+      Sunrise: the sun's center 0.833 degrees below the horizon
+      Months: amanta, ending at the new moon
 
       2027-01-19 Tue  Parana
           Pausha Shukla Ekadashi runs from 2027-01-17 23:57:34 EST to 2027-01-18 21:19:57 EST.
@@ -869,6 +903,9 @@ test "30 days later counts a leap day" with scenarios {
 
     expected = """
       Pittsburgh: proposed festival dates for 2028, for the priest to review
+      Place: 40.440 north, 79.810 west, America/New_York
+      Sunrise: the sun's center 0.833 degrees below the horizon
+      Months: amanta, ending at the new moon
 
       2028-03-01 Wed  Recital ends
           Magha Shukla Panchami runs from 2028-01-30 20:45:08 EST to 2028-01-31 22:58:13 EST.
@@ -890,6 +927,9 @@ test "an entry that's in doubt has each of its dates moved, and keeps its flags"
 
     expected = """
       Pittsburgh: proposed festival dates for 2034, for the priest to review
+      Place: 40.440 north, 79.810 west, America/New_York
+      Sunrise: the sun's center 0.833 degrees below the horizon
+      Months: amanta, ending at the new moon
 
       2034-11-22 Wed or 2034-11-23 Thu  Parana  [too close to call]  [for the committee to decide]
           Kartika Shukla Ekadashi runs from 2034-11-21 09:18:38 EST to 2034-11-22 07:14:33 EST.

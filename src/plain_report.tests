@@ -12,7 +12,7 @@ import ./names
 import ./observance { Marks, Outcome, Pick, Reading, Rule }
 import ./plain_coverage
 import ./plain_planner
-import ./temple { Festival, Temple }
+import ./temple { Festival, Temple, TempleFile }
 import ./timeline { Span, Timeline }
 
 const day_seconds = 86_400
@@ -157,8 +157,8 @@ pub fn Years.festival_report(self) -> Text {
     .sorted_by(entry => entry.outcome.options.sorted()[0])
 
   years = if @from == @to { "{@from}" } else { "{@from} to {@to}" }
-  var text =
-    "{@temple.file.name}: proposed festival dates for {years}, for the priest to review\n\n"
+  var text = "{@temple.file.name}: proposed festival dates for {years}, for the priest to review\n"
+  text.add("{settings_text(@temple.file)}\n")
   for entry in entries {
     text.add(entry.outcome.options.sorted().map(day => @day_text(day)).join(" or "))
     text.add("  {entry.name}")
@@ -171,6 +171,21 @@ pub fn Years.festival_report(self) -> Text {
   close = entries.count(entry => entry.outcome.is_close)
   open = entries.size - settled - close
   text + "{settled} proposed, {close} too close to call, {open} more for the committee to decide\n"
+}
+
+fn settings_text(file: TempleFile) -> Text {
+  numbers = [file.latitude, file.longitude, file.sunrise_altitude]
+  sizes = numbers.map(number => "{number.to_fixed(3).trim_prefix("-")}")
+  signs = numbers.map(number => Int(number >= 0.0))
+  months = match file.months {
+    :amanta => "amanta, ending at the new moon"
+    :purnimanta => "purnimanta, ending at the full moon"
+  }
+
+  "Place: {sizes[0]} {["south", "north"][signs[0]]}, {sizes[1]} {["west", "east"][signs[1]]}, "
+    + "{file.time_zone}\n"
+    + "Sunrise: the sun's center {sizes[2]} degrees {["below", "above"][signs[2]]} the horizon\n"
+    + "Months: {months}\n"
 }
 
 fn Years.as_kept(self, take entry: Entry, festival: Festival) -> Entry {

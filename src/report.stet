@@ -15,7 +15,24 @@ import ./timeline { Span }
 
 pub fn heading(temple: Temple, from: Int, to: Int) -> Text {
   years = if from == to { "{from}" } else { "{from} to {to}" }
-  "{temple.file.name}: proposed festival dates for {years}, for the priest to review\n\n"
+  file = temple.file
+  (latitude, north_or_south) = size_and_side(file.latitude, "north", "south")
+  (longitude, east_or_west) = size_and_side(file.longitude, "east", "west")
+  (altitude, above_or_below) = size_and_side(file.sunrise_altitude, "above", "below")
+  last_moon = if file.months is :amanta { "new" } else { "full" }
+  """
+    {file.name}: proposed festival dates for {years}, for the priest to review
+    Place: {latitude} {north_or_south}, {longitude} {east_or_west}, {file.time_zone}
+    Sunrise: the sun's center {altitude} degrees {above_or_below} the horizon
+    Months: {file.months.name}, ending at the {last_moon} moon
+
+
+    """
+}
+
+// A wrong word is easier to notice than a lost minus sign.
+fn size_and_side(degrees: F64, positive: Str, negative: Str) -> (Text, Str) {
+  (degrees.abs().to_fixed(3), if degrees < 0.0 { negative } else { positive })
 }
 
 // Each entry is counted once, so one that's both close and open counts as close.

@@ -254,3 +254,10 @@ test "any temple's place, sunrise and months can be read back from its heading" 
   expect_degrees(sunrise_altitude, words[1][4], words[1][6], ("below", "above"))
   expect words[2][1] == "{months.name},"
 }
+
+test "the heading's sides go by the numbers before they're rounded" {
+  file = TempleFile { ..samples.temple_at(-0.0004, -0.0, "US/Eastern"), sunrise_altitude: -0.9996 }
+  text = heading(Temple.of(file), 2027, 2027)
+  expect text.lines()[1] == "Place: 0.000 south, 0.000 east, US/Eastern"
+  expect text.lines()[2] == "Sunrise: the sun's center 1.000 degrees below the horizon"
+}
