@@ -958,3 +958,57 @@ test "every byte that's printed with days_after is the plain version's" with sce
   delayed = samples.with_delays(samples.with_stretches(file, 1), u32(year))
   with_tool(() => expect_plain_output(samples.widened_formulas_file(), delayed, year, year + 2))
 }
+
+const tromso = `"name": "Tromso", "latitude": 69.65, "longitude": 18.96, "time_zone": "Europe/Oslo"`
+
+test "beside polar day, the date whose midnight the lunar day holds is shown" with scenarios {
+  with_tool(() => {
+    printed = run_with_stretches(tromso, 2031, [
+      `"name": "Ashtami", "month": "shravana", "paksha": "shukla", "tithi": 8, "at": "midnight"`,
+    ])
+
+    expected = """
+      Tromso: proposed festival dates for 2031, for the priest to review
+      Place: 69.650 north, 18.960 east, Europe/Oslo
+      Sunrise: the sun's center 0.833 degrees below the horizon
+      Months: amanta, ending at the new moon
+
+      2031-07-26 Sat or 2031-07-27 Sun  Ashtami  [for the committee to decide]
+          Shravana Shukla Ashtami runs from 2031-07-27 00:51:05 CEST to 2031-07-28 00:08:31 CEST.
+          The sun doesn't rise and set as usual on 2031-07-25, so there's no midnight to go by.
+
+      0 proposed, 0 too close to call, 1 more for the committee to decide
+
+      """
+    expect printed == CommandResult { exit_code: 0, stdout: expected }
+  })
+}
+
+test "beside polar night, so is the date whose stretch it overlaps" with scenarios {
+  with_tool(() => {
+    printed = run_with_stretches(tromso, 2045, [
+      `"name": "Vigil", "month": "pausha", "paksha": "krishna", "tithi": 14, "during": "nishita", "covering": "any"`,
+      `"name": "Feast", "month": "pausha", "paksha": "krishna", "tithi": 14, "during": "nishita", "covering": "any", "days_after": 1`,
+    ])
+
+    expected = """
+      Tromso: proposed festival dates for 2045, for the priest to review
+      Place: 69.650 north, 18.960 east, Europe/Oslo
+      Sunrise: the sun's center 0.833 degrees below the horizon
+      Months: amanta, ending at the new moon
+
+      2045-01-15 Sun or 2045-01-16 Mon or 2045-01-17 Tue  Vigil  [for the committee to decide]
+          Pausha Krishna Chaturdashi runs from 2045-01-16 00:13:43 CET to 2045-01-17 02:46:10 CET.
+          The sun doesn't rise and set as usual on 2045-01-14, so there's no nishita to go by.
+
+      2045-01-16 Mon or 2045-01-17 Tue or 2045-01-18 Wed  Feast  [for the committee to decide]
+          Pausha Krishna Chaturdashi runs from 2045-01-16 00:13:43 CET to 2045-01-17 02:46:10 CET.
+          The sun doesn't rise and set as usual on 2045-01-14, so there's no nishita to go by.
+          The festival is kept 1 day after 2045-01-15 or 2045-01-16 or 2045-01-17.
+
+      0 proposed, 0 too close to call, 2 more for the committee to decide
+
+      """
+    expect printed == CommandResult { exit_code: 0, stdout: expected }
+  })
+}
