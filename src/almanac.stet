@@ -4,7 +4,7 @@ import ./batch { Batch, Share }
 import ./boundaries { Moon }
 import ./coverage { Covering, Stretches }
 import ./page { Page }
-import ./daylight { Checkpoint, Days }
+import ./daylight { Checkpoint, Days, Times }
 import ./formulas { Formulas, Year }
 import ./names { MonthName, tithis_per_month }
 import ./observance { Leeway, Marks, Reading, first_mark_from }
@@ -216,6 +216,28 @@ pub spec fn Almanac.lacks_stretch(
 ) -> Bool {
   (first, last) = @reach(start, end, :during(name, covering))
   any day in @times_of(name).gaps { first <= day <= last }
+}
+
+// Whether a day has its checkpoint or stretch, and a span could hold the one or overlap the other,
+// within the margin. A tie to the second counts.
+pub spec fn Almanac.could_meet(self, start: Int, end: Int, timing: Timing, day: Int) -> Bool {
+  margin = @temple.file.tithi_margin_seconds
+  match timing {
+    :at(checkpoint) => {
+      Times { marks, gaps } = @days.at(checkpoint)
+      not gaps.has(day)
+        and marks.times.get(day - marks.first) is some(time)
+        and start - margin <= time <= end + margin
+    }
+    :during(name, _) => {
+      StretchTimes { stretches, gaps } = @times_of(name)
+      not gaps.has(day)
+        and stretches.starts.times.get(day - stretches.starts.first) is some(from)
+        and stretches.ends.times.get(day - stretches.ends.first) is some(to)
+        and start - margin <= to
+        and from <= end + margin
+    }
+  }
 }
 
 // A day on which a checkpoint or a stretch doesn't happen, such as a sunrise in polar night.

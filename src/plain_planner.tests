@@ -181,10 +181,38 @@ fn Calendar.add_dates(self, edit entry: Entry, festival: Festival, lunation: Int
 
   entry.is_open = true
   near = noon_of(@clock, @dates[0])
-  first = @date_at(lunar_day_start(@sky, number, near))
-  for date in first.through(@date_at(lunar_day_start(@sky, number + 1, near))) {
-    entry.dates.push_unique(date)
+  span = Span {
+    start: lunar_day_start(@sky, number, near),
+    end: lunar_day_start(@sky, number + 1, near),
   }
+
+  for date in @date_at(span.start).through(@date_at(span.end)) { entry.dates.push_unique(date) }
+  for at in 1..@dates.size - 1 {
+    if could_fit(@temple, festival, span, at, n => @light[n]) {
+      entry.dates.push_unique(@dates[at])
+    }
+  }
+}
+
+// Whether a lunar day could hold a date's time of day, or overlap its stretch, within the margin.
+pub fn could_fit(
+  temple: TempleFile,
+  festival: Festival,
+  span: Span,
+  date: Int,
+  light: fn(Int) -> Daylight,
+) -> Bool {
+  (earliest, latest) =
+    (span.start - temple.tithi_margin_seconds, span.end + temple.tithi_margin_seconds)
+  if festival.at is some(at) {
+    time = checkpoint_time(at, light(date), light(date + 1)) else return false
+    return earliest <= time <= latest
+  }
+
+  stretch =
+    temple.stretches.get(festival.during else panic("it has one")) else panic("it's defined")
+  times = plain_coverage.stretch_on(stretch, date, light) catch _ { return false }
+  max(times.start, earliest) <= min(times.end, latest)
 }
 
 fn Calendar.entries(self, festival: Festival) -> List<Entry> {

@@ -248,7 +248,7 @@ fn Years.add_day(self, edit entry: Entry, festival: Festival, lunation: Int) {
   at = festival.at else return @add_by_stretch(edit entry, festival, span)
   marks = @checkpoints(span, at) catch e {
     is_next_day = at is :midnight and @time_of(e.number, :sunset) is not none
-    return @add_gap(edit entry, span, at.name, e.number + Int(is_next_day))
+    return @add_gap(edit entry, festival, span, at.name, e.number + Int(is_next_day))
   }
 
   rule = Rule { if_twice: festival.if_twice, if_missed: festival.if_missed }
@@ -257,8 +257,22 @@ fn Years.add_day(self, edit entry: Entry, festival: Festival, lunation: Int) {
   entry.reasons.add(@reasons(Question { at, span, marks, margin, rule }))
 }
 
-fn Years.add_gap(self, edit entry: Entry, span: Span, missing: Str, cause: Int) {
-  entry.outcome.leave_open(@temple.place.day_at(span.start), @temple.place.day_at(span.end))
+fn Years.add_gap(
+  self,
+  edit entry: Entry,
+  festival: Festival,
+  span: Span,
+  missing: Str,
+  cause: Int,
+) {
+  (first, last) = (@temple.place.day_at(span.start), @temple.place.day_at(span.end))
+  entry.outcome.leave_open(first, last)
+  for day in first - 5..=last + 5 {
+    if plain_planner.could_fit(@temple.file, festival, span, day, n => @daylight[n - @first_day]) {
+      entry.outcome.options.push_unique(day)
+    }
+  }
+
   entry.reasons.add("    The sun doesn't rise and set as usual on {@date(cause)}, ")
   entry.reasons.add("so there's no {missing} to go by.\n")
 }
@@ -275,7 +289,7 @@ fn Years.add_by_stretch(self, edit entry: Entry, festival: Festival, span: Span)
     near,
     day => @daylight[day - @first_day],
   ) catch e {
-    return @add_gap(edit entry, span, name, e.cause)
+    return @add_gap(edit entry, festival, span, name, e.cause)
   }
 
   readings = plain_coverage.readings(span, stretches, covering, margin)

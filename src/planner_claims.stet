@@ -54,9 +54,10 @@ spec fn rules_could_give(almanac: Almanac, festival: Festival, lunation: Int, da
 
   if lacks_time(almanac, festival, lunation) {
     number = lunar_day_in(festival, lunation)
+    (start, end) = (boundary(almanac.tithis, number), boundary(almanac.tithis, number + 1))
     midnight = almanac.first_midnight + (day - almanac.share.first) * 86_400
-    return boundary(almanac.tithis, number) < midnight + 86_400
-      and midnight <= boundary(almanac.tithis, number + 1)
+    return (start < midnight + 86_400 and midnight <= end)
+      or almanac.could_meet(start, end, festival.timing(), day)
   }
 
   rule = rule_for_day(festival)
@@ -360,6 +361,33 @@ pub proof fn no_month_is_hidden_by_a_new_moon_that_is_off(
   prove room.low_end <= first_mark_from(real, end) <= room.high_end
   prove first_mark_from(real, start) <= first_mark_from(real, end)
   prove could_choose(rule, room, new_moon)
+}
+
+// Near the poles, the harm would be to have the committee choose among dates that leave out the
+// right one. Wherever the lunar day really is within the margin, it's offered each date whose time
+// of day it holds there, or of whose stretch it covers anything.
+pub proof fn a_missing_time_hides_no_date_that_fits(
+  almanac: Almanac,
+  festival: Festival,
+  number: Int,
+  lunation: Int,
+  real: Span,
+  day: Int,
+) {
+  spec lunar_day = lunar_day_in(festival, lunation)
+  spec margin = almanac.temple.file.tithi_margin_seconds
+
+  require could_be_in(almanac, festival, number, lunation)
+    and lacks_time(almanac, festival, lunation)
+  require (real.start - boundary(almanac.tithis, lunar_day)).abs() <= margin
+  require (real.end - boundary(almanac.tithis, lunar_day + 1)).abs() <= margin
+  require match festival.timing() {
+    :at(at) => almanac.days.at(at).on(day) is some(time) and real.start <= time < real.end
+    :during(name, _) => not almanac.times_of(name).gaps.has(day)
+      and almanac.times_of(name).stretches.covered(day, real) > 0
+  }
+
+  claim could_be_kept_on(almanac, festival, number, day + days_later(festival))
 }
 
 // A festival with `days_after` is exactly that many days later than the same one without it, and is

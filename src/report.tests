@@ -186,6 +186,22 @@ test "the search reaches far enough back for days_after, with formulas at every 
 
 type PolarTenths = Int where 680 <= it <= 900
 
+// Every lunar day has a festival, so each way into and out of polar night and day is met.
+test "the dates beside polar night and day are the plain version's" (
+  tenths: PolarTenths,
+  year: SampleYear,
+  margin: Margin,
+  rules: Rules,
+  seed: u32,
+) {
+  set_time_limit(120s)
+  var file = temple_in(:tromso, :amanta, margin, Rules { ..rules, paksha: :shukla })
+  file.latitude = F64(tenths) / 10.0
+  bright = file.festivals.filter(festival => festival.month is none)
+  file.festivals = bright + bright.map(festival => Festival { ..festival, paksha: :krishna })
+  expect_plain_dates(samples.with_stretches(file, seed), year)
+}
+
 test "a day that's said not to rise and set as usual lacks a sunrise or a sunset" (
   tenths: PolarTenths,
   year: SampleYear,
