@@ -15,10 +15,12 @@ None.
    printed. So are formulas whose ayanamsa or sun's mean is outside the ranges in README.md.
 7. A shortcut changes no answer. Every boundary and sunrise is the second that bisection on the
    formulas themselves gives, and how the years are split among the cores changes no byte.
-8. An entry by a stretch shows just the dates that the rules could give, wherever the boundaries
-   really are within the margin. It's too close to call if, and only if, such an error could change
-   what the rules say.
+8. Unless its stretch is missing, an entry by a stretch shows just the dates that the rules could
+   give, wherever the boundaries really are within the margin. It's too close to call if, and only
+   if, such an error could change what the rules say.
 9. A festival with `days_after` is exactly that many days later than the same festival without it.
+10. When a missing time of day or stretch leaves an entry to the committee, it shows each date whose
+    time of day the lunar day could hold, or whose stretch it could overlap, within the margin.
 
 ## Other rules that a user would notice
 - The formulas and the rules are two files that the committee writes, and the temple's file says how
@@ -38,9 +40,10 @@ None.
 - Midday is halfway from sunrise to sunset. A date's midnight is halfway from its sunset to the next
   sunrise, so the clock may already show the next date.
 - A festival is left to the committee if its time of day doesn't happen on a day in or next to its
-  lunar day, as near the poles. The dates shown are the days that the lunar day touches. Those run
-  from one mean midnight to the next, which may be hours from 00:00 on the clock. So they may leave
-  out a date that a rule would give, such as one whose midnight or night the lunar day holds.
+  lunar day, as near the poles. The dates shown are those of rule 10, and the days that the lunar
+  day touches. Those run from one mean midnight to the next, which may be hours from 00:00 on the
+  clock. A tie to the second counts, and so does any overlap, even by `all`. A date that lacks the
+  time is only shown if it's touched, and so is one that only `if_missed` would give.
 - A stretch that lacks its sunrise or sunset, or has no length, is missing in the same way. The
   reason names the stretch, and the date of the first sunrise or sunset that it lacks. If it only
   lacks length, that's its own date.

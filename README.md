@@ -107,7 +107,9 @@ and mixes `at` and `during`. Its rules are only an illustration too.
 If one date counts, it's proposed. Two go to `if_twice`, and three or more to the committee. If none
 counts, `if_missed` chooses between the last date whose stretch begins before the lunar day does,
 and the next. Near the poles, a stretch may lack its sunrise or sunset, or have no length, and the
-festival is then left to the committee.
+festival is then left to the committee, as it is for a missing time of day. The entry shows the days
+that the lunar day touches, and each date whose time of day it could hold, or whose stretch it could
+overlap, within the margin.
 
 The sample's arunodaya is the last two fifteenths of the night, which end at sunrise. It's of the
 `night_before`, so that it belongs to the date that's dawning. Ekadashi has to cover `all` of it, so
@@ -188,8 +190,9 @@ the rules that the code is held to.
   case that the rules cover gets one date and no flag, even if it takes `if_twice` or `if_missed`.
 - **Near the poles, those three have an exception.** If a day in or next to the lunar day lacks the
   festival's time of day or stretch, the entry is left to the committee, and its day isn't called
-  close. It shows the days that the lunar day touches, which may leave out one that a rule would
-  give.
+  close. It shows just the days that the lunar day touches, and each date whose time of day it could
+  hold, or whose stretch it could overlap, within the margin. So no date that fits is left out,
+  though one that only `if_missed` would give may be.
 - **If any date fits, a proposed date does,** even with the boundaries off by the margin. A date
   fits if the lunar day holds at its time of day, or if it counts by its stretch. By `most`, no
   other date that fits has fewer seconds uncovered.

@@ -218,6 +218,31 @@ pub spec fn Almanac.lacks_stretch(
   any day in @times_of(name).gaps { first <= day <= last }
 }
 
+// Returns the days whose checkpoint a lunar day could hold, or whose stretch it could overlap.
+pub fn Almanac.days_met(self, tithi: Span, timing: Timing) -> List<Int> {
+  claim every day: Int {
+    result.has(day) == @could_meet(tithi.start, tithi.end, timing, day)
+  }
+
+  (before, after) = @days_beside(tithi.start, tithi.end, timing)
+  gaps = match timing {
+    :at(checkpoint) => @days.at(checkpoint).gaps[..]
+    :during(name, _) => @stretch_times(name).gaps[..]
+  }
+
+  var days = List<Int>()
+  for day in before + 1..after {
+    invariant every other: Int {
+      days.has(other) == (before < other < day and not gaps.has(other))
+    }
+
+    if gaps.get(gaps.partition_point(gap => gap < day)) != day { days.push(day) }
+  }
+
+  proof days_met_are_within_reach(self, tithi.start, tithi.end, timing)
+  days
+}
+
 // Whether a day has its checkpoint or stretch, and a span could hold the one or overlap the other,
 // within the margin. A tie to the second counts.
 pub spec fn Almanac.could_meet(self, start: Int, end: Int, timing: Timing, day: Int) -> Bool {
@@ -238,6 +263,28 @@ pub spec fn Almanac.could_meet(self, start: Int, end: Int, timing: Timing, day: 
         and from <= end + margin
     }
   }
+}
+
+pub proof fn days_met_are_within_reach(almanac: Almanac, start: Int, end: Int, timing: Timing) {
+  spec beside = almanac.reach(start, end, timing)
+  spec gaps = match timing {
+    :at(checkpoint) => almanac.days.at(checkpoint).gaps
+    :during(name, _) => almanac.times_of(name).gaps
+  }
+
+  claim every day: Int {
+    almanac.could_meet(start, end, timing, day) == (beside.0 < day < beside.1 and not gaps.has(day))
+  }
+
+  margin = almanac.temple.file.tithi_margin_seconds
+  (starts, ends) = match timing {
+    :at(checkpoint) => (almanac.days.at(checkpoint).marks, almanac.days.at(checkpoint).marks)
+    :during(name, _) =>
+      (almanac.times_of(name).stretches.starts, almanac.times_of(name).stretches.ends)
+  }
+
+  observance.count_cuts(ends.times, start - margin)
+  observance.count_cuts(starts.times, end + margin + 1)
 }
 
 // A day on which a checkpoint or a stretch doesn't happen, such as a sunrise in polar night.

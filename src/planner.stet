@@ -1,7 +1,7 @@
 // Finds each festival's month and then its day, and keeps the evidence for the priest.
 part planner_claims, planner_reach
 
-import ./almanac { Almanac, Scope, days_beside_tithi, longest_lunation }
+import ./almanac { Almanac, Scope, days_beside_tithi, days_met_are_within_reach, longest_lunation }
 import ./coverage { Coverage, Covering, Trial }
 import ./daylight { Checkpoint }
 import ./names { tithis_per_month, tithis_per_paksha }
@@ -11,7 +11,7 @@ import ./observance {
 }
 import ./ordering { order_of }
 import ./series { seconds_per_day }
-import ./temple { Festival, Temple }
+import ./temple { Festival, Temple, Timing }
 import ./timeline { Span, Timeline }
 
 // One occurrence of a festival. It has a case for each lunation that's still possible, and the
@@ -485,7 +485,7 @@ fn apply_rules(almanac: Almanac, festival: Festival, lunation: Int) -> Case {
         return Case {
           lunar_day,
           evidence: :lacks_time(e.day),
-          outcome: days_touched(almanac, span),
+          outcome: left_to_committee(almanac, span, festival.timing()),
         }
       }
 
@@ -497,7 +497,7 @@ fn apply_rules(almanac: Almanac, festival: Festival, lunation: Int) -> Case {
         return Case {
           lunar_day,
           evidence: :lacks_time(e.day),
-          outcome: days_touched(almanac, span),
+          outcome: left_to_committee(almanac, span, festival.timing()),
         }
       }
 
@@ -507,9 +507,11 @@ fn apply_rules(almanac: Almanac, festival: Festival, lunation: Int) -> Case {
   }
 }
 
-// With no sunrise to go by, the committee chooses among the days that the lunar day touches.
-fn days_touched(almanac: Almanac, span: Span) -> Outcome {
+// With a time missing, the committee chooses among the days that the lunar day touches, and any
+// others whose time it could meet, such as the day before by its midnight.
+fn left_to_committee(almanac: Almanac, span: Span, timing: Timing) -> Outcome {
   var outcome = Outcome {}
   outcome.leave_open(almanac.day_at(span.start), almanac.day_at(span.end))
+  outcome.include(Outcome { options: almanac.days_met(span, timing) })
   outcome
 }

@@ -64,8 +64,8 @@ proof fn boundaries_are_in_order(timeline: Timeline, earlier: Int, later: Int) {
   claim boundary(timeline, earlier) <= boundary(timeline, later)
 }
 
-// Unless a time is missing, the rules give no date beyond the days on each side of the lunar day,
-// or of any span that it's in.
+// The rules give no date beyond the days on each side of the lunar day, or of any span that it's
+// in. If a time is missing, that leaves aside the days that the lunar day touches.
 proof fn dates_are_within_reach(
   almanac: Almanac,
   festival: Festival,
@@ -75,21 +75,24 @@ proof fn dates_are_within_reach(
 ) {
   spec number = lunar_day_in(festival, lunation)
   spec (start, end) = (boundary(almanac.tithis, number), boundary(almanac.tithis, number + 1))
-
-  require not lacks_time(almanac, festival, lunation)
+  spec is_missing = lacks_time(almanac, festival, lunation)
 
   claim every day: Int {
-    if rules_could_give(almanac, festival, lunation, day) {
+    if (not is_missing and rules_could_give(almanac, festival, lunation, day))
+        or almanac.could_meet(start, end, festival.timing(), day) {
       (if from <= start { almanac.reach(from, to, festival.timing()).0 <= day })
         and (if end <= to { day <= almanac.reach(from, to, festival.timing()).1 })
     }
   }
 
   boundaries_are_in_order(almanac.tithis, number, number + 1)
+  days_met_are_within_reach(almanac, start, end, festival.timing())
   rule = rule_for_day(festival)
   (first, last) = almanac.reach(start, end, festival.timing())
   prove every day: Int {
-    if rules_could_give(almanac, festival, lunation, day) { first <= day <= last }
+    if not is_missing and rules_could_give(almanac, festival, lunation, day) {
+      first <= day <= last
+    }
   } by {
     match festival.timing() {
       :at(at) => observance.a_choice_is_beside_its_span(
@@ -118,9 +121,7 @@ proof fn is_too_early(almanac: Almanac, festival: Festival, lunation: Int, first
   claim is_outside(almanac, festival, lunation)
 
   boundaries_are_in_order(almanac.tithis, lunar_day_in(festival, lunation) + 1, first_tithi)
-  if not lacks_time(almanac, festival, lunation) {
-    dates_are_within_reach(almanac, festival, lunation, start, start)
-  }
+  dates_are_within_reach(almanac, festival, lunation, start, start)
 }
 
 // And one that starts after the last that's searched has all its dates after them.
@@ -134,9 +135,7 @@ proof fn is_too_late(almanac: Almanac, festival: Festival, lunation: Int, end_ti
   claim is_outside(almanac, festival, lunation)
 
   boundaries_are_in_order(almanac.tithis, end_tithi, lunar_day_in(festival, lunation))
-  if not lacks_time(almanac, festival, lunation) {
-    dates_are_within_reach(almanac, festival, lunation, end, end)
-  }
+  dates_are_within_reach(almanac, festival, lunation, end, end)
 }
 
 proof fn is_beyond_the_months(

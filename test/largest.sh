@@ -50,6 +50,13 @@ awk -v RS= '/^2034-/' out > among_others
 "$PROGRAM" formulas.json later.json --from 2034 > out
 awk -v RS= '/^2034-/' out | diff - among_others
 grep -q '^    The festival is kept 30 days after 2033-12-' out
+
+# Tromsø goes into and out of polar day every year, and is offered the date whose midnight fits.
+sed 's/40.44/69.65/; s/-79.81/18.96/; s#America/New_York#Europe/Oslo#; s/"krishna", "tithi": 8/"shukla", "tithi": 8/' \
+  "$examples/pittsburgh.json" > tromso.json
+"$PROGRAM" formulas.json tromso.json --from 2 --to 9997 > out
+expect_equal "polar Janmashtamis" "$(grep -c '  Krishna Janmashtami' out)" 9996
+grep -qxF '2031-07-26 Sat or 2031-07-27 Sun  Krishna Janmashtami  [for the committee to decide]' out
 rm out
 
 # A reader that leaves ends the run quietly, and output that's lost is reported.
