@@ -377,6 +377,7 @@ proof fn places_are_before(marks: Marks, low: Int, high: Int, mark: Int) {
   claim low <= earliest <= latest <= high
   claim is_next(marks, earliest, mark) and is_next(marks, latest, mark)
 
+  // The marks are in order, so each end of the range cuts them in two.
   count_cuts(marks.times, low)
   count_cuts(marks.times, high + 1)
 

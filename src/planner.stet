@@ -221,8 +221,6 @@ fn Search.add_occurrences(self, edit plan: Plan, position: Size, festival: Festi
   month = festival.month else {
     prove every number: Int {
       if not first <= number <= last { not is_due(almanac, festival, number) }
-    } by {
-      is_not_due_outside(almanac, festival, number)
     }
 
     for lunation in first..last + 1 {

@@ -85,7 +85,6 @@ proof fn dates_are_within_reach(
     }
   }
 
-  boundaries_are_in_order(almanac.tithis, number, number + 1)
   days_met_are_within_reach(almanac, start, end, festival.timing())
   rule = rule_for_day(festival)
   (first, last) = almanac.reach(start, end, festival.timing())
@@ -120,6 +119,7 @@ proof fn is_too_early(almanac: Almanac, festival: Festival, lunation: Int, first
 
   claim is_outside(almanac, festival, lunation)
 
+  // It has ended by the time that the first one starts.
   boundaries_are_in_order(almanac.tithis, lunar_day_in(festival, lunation) + 1, first_tithi)
   dates_are_within_reach(almanac, festival, lunation, start, start)
 }
@@ -157,6 +157,7 @@ proof fn is_beyond_the_months(
 
   claim not is_due(almanac, festival, number)
 
+  // On either side, the month's new moons are outside the lunations that are searched.
   room = month_leeway(almanac, number)
   if number < first_month {
     boundaries_are_in_order(almanac.solar_months, number + 1, first_month)
@@ -166,6 +167,7 @@ proof fn is_beyond_the_months(
     prove room.low_first - 2 > last
   }
 
+  // So is any that a rule could choose, and those have no date in the years.
   prove every lunation: Int {
     if could_be_in(almanac, festival, number, lunation) { not first <= lunation <= last }
   } by {
