@@ -67,7 +67,7 @@ None.
   close to a pole, as at 89.9 degrees, the sun may rise or set on a day when it's said not to.
 - A festival with no month is kept in leap months too.
 - `days_after` is a whole number from 1 to 30, and anything else is refused. That includes `null`,
-  which the other optional fields take as left out, and `1.0`, as for `tithi`.
+  which a festival's other optional fields take as left out, and `1.0`, as for `tithi`.
 - `days_after` moves every date of an entry that's in doubt, and leaves its flags as they are. The
   last reason then names each date that the rules could give, joined by "or".
 - `days_after` counts days as they're lived. So where the calendar skipped a date, as Apia's did 30
@@ -85,8 +85,9 @@ None.
 - A refusal gives one reason. The ayanamsa's ranges come first, then the range of the sun's mean,
   and then those other limits.
 - A temple is refused if its clock puts mean noon over four hours from 12:00 on any day of the
-  years asked for, which usually means that the longitude has the wrong sign. Near Greenwich or the
-  date line, the wrong sign isn't noticed, since real places' noons can be three hours off.
+  years asked for, which usually means that the longitude has the wrong sign. As far from Greenwich
+  as Johannesburg, or from the date line as Sydney, the wrong sign is accepted, since real places'
+  noons can be three hours off. So is a wrong sign on the latitude or the sun's altitude.
 - The report's heading gives the place and the sun's altitude to three decimals, with no sign. A
   negative number is south, west or below, even if it rounds to 0.000, and any other is north, east
   or above, even -0. One that's written halfway, as 40.4405 is, may round either way. The time zone

@@ -204,7 +204,8 @@ the rules that the code is held to.
 - **No festival is left out or repeated,** given that the search reaches far enough beyond the
   years, which is checked on every run. Each occurrence gets one entry if any of its dates is in the
   years asked for, and otherwise none.
-- **No report is begun** until both files and the years have been accepted.
+- **No report is begun** until both files and the years have been accepted. Formulas are never
+  accepted if the ayanamsa or the sun's `mean`, as they were read, is outside its range.
 - **Bisection** finds the first second at which a formula isn't negative, if it changes sign just
   once in the time that's searched. An answer from one of the [short curves](#speed) only stands if
   the curve clears its error bound on both sides. Any other is set aside for the formulas to settle.
@@ -214,8 +215,9 @@ that bisection has just one boundary to find. The program panics if the boundari
 stretches are out of order, or if the search doesn't reach far enough.
 
 **Only tested:**
-- Reading the two files, and which files and years are accepted. That's tried on both sides of the
-  limits on the formulas' motion and on the temple's clock.
+- Reading the two files, every other refusal, and that good files and years are accepted. That's
+  tried on both sides of the ranges for the ayanamsa and the sun's `mean`, and of the limits on the
+  formulas' motion and on the temple's clock.
 - The astronomy, which days have no sunrise or sunset, midday and midnight, and each day's date on
   the calendar. Boundaries and sunrises have to match a plain version's to the second, and for
   generated formulas, those that bisection finds without curves. The sample formulas are compared
@@ -233,7 +235,7 @@ stretches are out of order, or if the search doesn't reach far enough.
   lost.
 - That a run doesn't panic, which needs each batch to solve far enough beyond its years. That's
   tried with formulas at every limit at once, in any place.
-- All that's printed: the headlines, names, reasons and summary, the two `--list` tables, and
-  joining the batches. The printed dates and flags have to match a plain version's, for generated
-  temples and rules, and every printed byte has to match a plain wording that uses no shortcut and
-  no batches.
+- All that's printed: the heading, headlines, names, reasons and summary, the two `--list` tables,
+  and joining the batches. The printed dates and flags have to match a plain version's, for
+  generated temples and rules, and every printed byte has to match a plain wording that uses no
+  shortcut and no batches.

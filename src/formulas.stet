@@ -77,13 +77,13 @@ pub fn parse(text: [u8]) -> Formulas {
 
 // Each test is worded so that a NaN fails it.
 pub fn Formulas.of(file: FormulasFile) -> Formulas {
-  // Nothing else could tell that the months' names are off.
+  // A slip in the ayanamsa would rename the months, with no other sign of it.
   claim if succeeds { 0.0 <= file.ayanamsa[0] <= 40.0 }
   claim if succeeds and file.ayanamsa.size > 1 {
     file.ayanamsa[1] == 0.0 or 1.0 <= file.ayanamsa[1] <= 2.0
   }
 
-  // Or that the sunrises are.
+  // And a sun that isn't tropical would move the sunrises.
   claim if succeeds { 275.0 <= file.sun.mean[0].floor_mod(360.0) <= 285.0 }
 
   // These two come first, since the wrong units can also break the limits on the sun.
