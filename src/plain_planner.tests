@@ -187,7 +187,10 @@ fn Calendar.add_dates(self, edit entry: Entry, festival: Festival, lunation: Int
   }
 
   for date in @date_at(span.start).through(@date_at(span.end)) { entry.dates.push_unique(date) }
-  for at in 1..@dates.size - 1 {
+
+  // No date that's a week away has a time in the lunar day.
+  position = (span.start - near).floor_div(day)
+  for at in max(position - 7, 1)..min(position + 9, @dates.size - 1) {
     if could_fit(@temple, festival, span, at, n => @light[n]) {
       entry.dates.push_unique(@dates[at])
     }
