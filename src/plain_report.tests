@@ -156,9 +156,7 @@ pub fn Years.festival_report(self) -> Text {
     .filter(entry => entry.outcome.options.any(day => first <= day < end))
     .sorted_by(entry => entry.outcome.options.sorted()[0])
 
-  years = if @from == @to { "{@from}" } else { "{@from} to {@to}" }
-  var text = "{@temple.file.name}: proposed festival dates for {years}, for the priest to review\n"
-  text.add("{settings_text(@temple.file)}\n")
+  var text = heading(@temple.file, @from, @to)
   for entry in entries {
     text.add(entry.outcome.options.sorted().map(day => @day_text(day)).join(" or "))
     text.add("  {entry.name}")
@@ -173,7 +171,8 @@ pub fn Years.festival_report(self) -> Text {
   text + "{settled} proposed, {close} too close to call, {open} more for the committee to decide\n"
 }
 
-fn settings_text(file: TempleFile) -> Text {
+pub fn heading(file: TempleFile, from: Int, to: Int) -> Text {
+  years = if from == to { "{from}" } else { "{from} to {to}" }
   numbers = [file.latitude, file.longitude, file.sunrise_altitude]
   sizes = numbers.map(number => "{number.to_fixed(3).trim_prefix("-")}")
   signs = numbers.map(number => Int(number >= 0.0))
@@ -182,10 +181,11 @@ fn settings_text(file: TempleFile) -> Text {
     :purnimanta => "purnimanta, ending at the full moon"
   }
 
-  "Place: {sizes[0]} {["south", "north"][signs[0]]}, {sizes[1]} {["west", "east"][signs[1]]}, "
+  "{file.name}: proposed festival dates for {years}, for the priest to review\n"
+    + "Place: {sizes[0]} {["south", "north"][signs[0]]}, {sizes[1]} {["west", "east"][signs[1]]}, "
     + "{file.time_zone}\n"
     + "Sunrise: the sun's center {sizes[2]} degrees {["below", "above"][signs[2]]} the horizon\n"
-    + "Months: {months}\n"
+    + "Months: {months}\n\n"
 }
 
 fn Years.as_kept(self, take entry: Entry, festival: Festival) -> Entry {

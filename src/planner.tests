@@ -87,15 +87,14 @@ test "so does a new moon that's within a lunar day's margin of a sankranti" {
 }
 
 test "a festival under the midnight sun is left open" {
-  tromso = samples.temple_at(69.65, 18.96, "Europe/Oslo")
-  expect dates_of(tromso, "Guru Purnima", 2027, 2027) == ["2027-07-17 2027-07-18 open"]
+  expect dates_of(samples.tromso(), "Guru Purnima", 2027, 2027) == ["2027-07-17 2027-07-18 open"]
 }
 
 // In Tromsø, Vaishakha Krishna Navami begins at 01:57:53 on 17 May 2028. The last night before
 // polar day is the 16th's, whose midnight is 4666 s before that, and whose nishita ends 4557 s
 // before.
 test "a date that's just the margin from a lunar day is offered, even if all has to be covered" {
-  var file = samples.temple_at(69.65, 18.96, "Europe/Oslo")
+  var file = samples.tromso()
   file.stretches["nishita"] = Stretch { of: :night, parts: 15, first: 8, last: 8 }
   by_midnight = Festival { ..file.festivals[0], name: "Navami", month: :vaishakha, tithi: 9 }
   by_nishita = Festival { ..by_midnight, at: none, during: "nishita", covering: :all }

@@ -1,4 +1,3 @@
-import json
 import random
 import ./daylight { Altitude, Latitude, Longitude }
 import ./formulas { Formulas, Year }
@@ -38,7 +37,7 @@ test "the sample's dates are the plain version's" {
 
 test "so are those of the sample with stretches" {
   set_time_limit(120s)
-  expect_plain_dates(json.decode<TempleFile>(samples.stretches_temple_text), each(1983, 2029, 2044))
+  expect_plain_dates(samples.stretches_temple_file(), each(1983, 2029, 2044))
 }
 
 test "so are those of Apia, which skipped 30 December 2011" {

@@ -11,7 +11,7 @@ import ./names { Month, MonthSystem }
 import ./observance { Margin, Pick }
 import ./planner
 import ./stretch { Period, Stretch }
-import ./temple { Festival, LeapPick, Temple, TempleFile, TithiNumber }
+import ./temple { DaysAfter, Festival, LeapPick, Temple, TempleFile, Timing, TithiNumber }
 import ./timeline { Span }
 
 pub const formulas_text: [u8] = embed "../examples/formulas.json"
@@ -32,11 +32,20 @@ pub fn sample_formulas() -> Formulas {
 pub fn at(text: Str) -> Int { (time.parse(text) else panic("a valid time")).seconds() }
 
 pub const temple_text: [u8] = embed "../examples/pittsburgh.json"
-pub const stretches_temple_text: [u8] = embed "../examples/pittsburgh_stretches.json"
-pub const busy_temple_text: [u8] = embed "../bench/temple.json"
+const stretches_temple_text: [u8] = embed "../examples/pittsburgh_stretches.json"
+const busy_temple_text: [u8] = embed "../bench/temple.json"
 
 pub fn temple_file() -> TempleFile {
   json.decode<TempleFile>(temple_text) catch _ { panic("the sample temple is valid") }
+}
+
+pub fn stretches_temple_file() -> TempleFile {
+  json.decode<TempleFile>(stretches_temple_text) catch _ { panic("the sample temple is valid") }
+}
+
+// It has 60 observances.
+pub fn busy_temple_file() -> TempleFile {
+  json.decode<TempleFile>(busy_temple_text) catch _ { panic("the benchmark's temple is valid") }
 }
 
 // The sample temple, with its rules, in another place.
@@ -45,6 +54,35 @@ pub fn temple_at(latitude: F64, longitude: F64, time_zone: Str) -> TempleFile {
 }
 
 pub fn delhi() -> TempleFile { temple_at(28.61, 77.21, "Asia/Kolkata") }
+pub fn tromso() -> TempleFile { temple_at(69.65, 18.96, "Europe/Oslo") }
+
+pub fn festival(
+  name: Str,
+  month: Month?,
+  paksha: names.Paksha,
+  tithi: TithiNumber,
+  timing: Timing,
+  if_twice: Pick? = none,
+  if_missed: Pick? = none,
+  if_leap_month: LeapPick? = none,
+  if_lost_month: Pick? = none,
+  days_after: DaysAfter? = none,
+) -> Festival {
+  Festival {
+    name,
+    month,
+    paksha,
+    tithi,
+    at: if timing is :at(checkpoint) { checkpoint } else { none },
+    during: if timing is :during(stretch_name, _) { stretch_name } else { none },
+    covering: if timing is :during(_, how) { how } else { none },
+    if_twice,
+    if_missed,
+    if_leap_month,
+    if_lost_month,
+    days_after: if days_after is some(days) { some(some(days)) } else { none },
+  }
+}
 
 pub fn almanac_of(
   file: TempleFile,
@@ -79,20 +117,15 @@ pub data Rules {
 // The same rules for a festival in each month, so that a leap month is never missed. And for a
 // monthly one on each lunar day of the fortnight, so that neither is a long or a short lunar day.
 fn festivals_with(rules: Rules) -> List<Festival> {
-  template = Festival {
-    name: "Festival",
-    month: none,
-    paksha: rules.paksha,
-    tithi: rules.tithi,
-    at: rules.at,
-    during: none,
-    covering: none,
-    if_twice: rules.if_twice,
-    if_missed: rules.if_missed,
-    if_leap_month: none,
-    if_lost_month: none,
-    days_after: none,
-  }
+  template = festival(
+    "Festival",
+    none,
+    rules.paksha,
+    rules.tithi,
+    :at(rules.at),
+    rules.if_twice,
+    rules.if_missed,
+  )
 
   var festivals = List<Festival>()
   for tithi in 1..=15 {

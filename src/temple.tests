@@ -78,6 +78,27 @@ test "a year has each of its dates once, on either side of the date line" {
   }
 }
 
+// The command's tests write their files with json.encode, so they don't check these words.
+test "each of a festival's fields is read as README.md spells it" {
+  (word, covering) = each(("any", Covering.any), ("all", :all), ("most", :most))
+  members = `"name": "Vigil", "month": "magha", "paksha": "krishna", "tithi": 14, `
+    + "\"during\": \"nishita\", \"covering\": \"{word}\", "
+    + `"if_twice": "later", "if_missed": "earlier", `
+    + `"if_leap_month": "leap", "if_lost_month": "later", "days_after": 2`
+  expect json.decode_strict<Festival>("\{{members}}") == samples.festival(
+    "Vigil",
+    :magha,
+    :krishna,
+    14,
+    :during("nishita", covering),
+    if_twice: :later,
+    if_missed: :earlier,
+    if_leap_month: :leap,
+    if_lost_month: :later,
+    days_after: 2,
+  )
+}
+
 test "a rule that can't be followed is refused" {
   expect edited(`"if_twice"`, `"if_twise"`) fails json.Error { .. }
   expect edited(`"later"`, `"both"`) fails json.Error { path: "festivals[0].if_twice", .. }
