@@ -111,7 +111,7 @@ test "the curves give the seconds that the formulas do, over several blocks" {
   expect_whole_bisection(sky, samples.days_from_before(each(2, 2027, 9993), 2200))
 }
 
-test "so they do for odd formulas" (year: Year, seed: u32) {
+test "the curves give the boundaries that odd formulas do" (year: Year, seed: u32) {
   set_time_limit(120s)
   expect_whole_bisection(samples.odd_formulas(year, seed), samples.days_from_before(year, 1090))
 }

@@ -71,7 +71,7 @@ test "the moon's limits count its terms, their drift and its mean's bend" {
   }))
 }
 
-test "so do the sun's, among the stars too" {
+test "the sun's limits count its terms, and hold among the stars too" {
   expect_limit(:odd_sun, x => steady(sun: 1.1 * x))
   expect_limit(:odd_sun, x => steady(sun: 0.9 / x))
   expect_limit(:odd_sun, x => steady_but((edit f) => f.sun.add([0.1 * x], "radian_a_day")))
@@ -102,7 +102,7 @@ test "the ayanamsa's ranges include their ends, and nothing beyond" {
   expect with_ayanamsa([each(-1e-9, 40.000_001, 383.857)]) fails :odd_ayanamsa
 }
 
-test "so does the range of the sun's mean, in any turn" {
+test "the range of the sun's mean includes its ends, and nothing beyond, in any turn" {
   turns = 360.0 * each(-2.0, -1.0, 0.0, 1.0, 5100.0)
   expect edited("280.46021", "{each(275.0, 285.0) + turns}") succeeds
   expect edited(
@@ -111,7 +111,7 @@ test "so does the range of the sun's mean, in any turn" {
   ) fails :not_tropical
 }
 
-test "those ranges are the reason, even if another limit is broken too" {
+test "the ayanamsa's or the sun's range is the reason, even if another limit is broken too" {
   expect edited("280.46021, 36000.76953", "4.895, 628.332") fails :not_tropical
   expect edited("1.396888", "13968.88") fails :odd_ayanamsa
   expect edited("23.85709", "1e300") fails :odd_ayanamsa

@@ -33,7 +33,7 @@ test "a boundary within the margin, on either side, gives both marks" {
   expect outcome_of(earlier, 106, 250).settled() == 2
 }
 
-test "so does the end of a span" {
+test "a span's end within the margin, on either side, gives both marks" {
   expect outcome_of(later, 50, each(195..=205)) == Outcome { options: [1, 2], is_close: true }
   expect outcome_of(later, 50, 194).settled() == 1
   expect outcome_of(later, 50, 206).settled() == 2

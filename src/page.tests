@@ -34,7 +34,7 @@ test "dates and times are worded as the library does, in any zone" (pick: u16, y
   expect_library_wording(zones[Int(pick) % zones.size], year, year)
 }
 
-test "so they are through the history of the oddest clocks" {
+test "dates and times are worded as the library does, through the oddest clocks' history" {
   zone_name = each(
     "America/New_York",
     "Africa/Casablanca",

@@ -79,7 +79,7 @@ test "a sankranti that's close to a new moon gives a date in both months" {
 
 // The new moon of 13 April 2029 is 42 minutes before a sankranti. After it, there's no leap
 // Chaitra.
-test "so does a new moon that's within a lunar day's margin of a sankranti" {
+test "a new moon that's within a lunar day's margin of a sankranti gives a date in both months" {
   var file = samples.temple_file()
   expect dates_of(file, "Rama Navami", 2029, 2029) == ["2029-04-22"]
   file.tithi_margin_seconds = 3600

@@ -1,6 +1,6 @@
 import random
 import ./daylight { Altitude, Latitude, Longitude }
-import ./formulas { Formulas, Year }
+import ./formulas { Formulas, FormulasFile, Year }
 import ./listings
 import ./names { MonthSystem }
 import ./observance { Margin }
@@ -24,9 +24,16 @@ fn entries_of(
   found
 }
 
-fn expect_plain_dates(file: TempleFile, year: Year) {
-  headlines = entries_of(file, year, year).map(text => "{text.cut('\n').0}")
-  expect headlines == plain_planner.headlines(samples.formulas_file(), file, year)
+fn expect_plain_dates(file: TempleFile, year: Year, sky: FormulasFile = samples.formulas_file()) {
+  headlines = entries_of(file, year, year, Formulas.of(sky)).map(text => "{text.cut('\n').0}")
+  expect headlines == plain_planner.headlines(sky, file, year)
+}
+
+// A temple with only times of day, the same with stretches too, and that with days_after. Tests
+// loop over these, since `each` would share their generated inputs among the three.
+fn with_each_kind_of_rule(file: TempleFile, seed: u32) -> List<TempleFile> {
+  mixed = samples.with_stretches(file, seed)
+  [file, mixed, samples.with_delays(mixed, seed)]
 }
 
 // 1983 has two leap months and a lost one, 2029 a leap Chaitra, and 2034 a close call.
@@ -35,18 +42,18 @@ test "the sample's dates are the plain version's" {
   expect_plain_dates(samples.temple_file(), each(1950, 1983, 2027, 2029, 2034, 2199))
 }
 
-test "so are those of the sample with stretches" {
+test "the dates of the sample with stretches are the plain version's" {
   set_time_limit(120s)
   expect_plain_dates(samples.stretches_temple_file(), each(1983, 2029, 2044))
 }
 
-test "so are those of Apia, which skipped 30 December 2011" {
+test "the dates in Apia, which skipped 30 December 2011, are the plain version's" {
   expect_plain_dates(samples.temple_at(-13.83, -171.76, "Pacific/Apia"), each(2011, 2012))
 }
 
 // The first sunrise after polar day is at 23:58 on the date before its own, and a lunar day's
 // margin begins a minute later. So the last day with no sunrise has no bearing on that lunar day.
-test "so are those just after polar day, when the sun rises before mean midnight" {
+test "the dates are the plain version's when the sun rises before mean midnight, after polar day" {
   var file = samples.temple_at(83.6, 0.0, "UTC")
   (file.sunrise_altitude, file.tithi_margin_seconds) = (-12.0, 15_540)
   file.festivals = file.festivals.filter(festival => festival.name == "Navaratri begins")
@@ -57,18 +64,21 @@ test "so are those just after polar day, when the sun rises before mean midnight
 
 type SampleYear = Int where 1950 <= it < 2199
 
-test "so are any temple's" (
+test "any temple's dates are the plain version's" (
   town: Town,
   year: SampleYear,
   months: MonthSystem,
   margin: Margin,
   rules: Rules,
+  seed: u32,
 ) {
   set_time_limit(120s)
-  expect_plain_dates(temple_in(town, months, margin, rules), year)
+  for file in with_each_kind_of_rule(temple_in(town, months, margin, rules), seed) {
+    expect_plain_dates(file, year)
+  }
 }
 
-test "so are those around a lost month" (
+test "the dates around a lost month are the plain version's" (
   months: MonthSystem,
   margin: Margin,
   sankranti_margin_seconds: Margin,
@@ -85,11 +95,13 @@ test "years planned apart have the entries that they have together" (
   months: MonthSystem,
   margin: Margin,
   rules: Rules,
+  seed: u32,
 ) {
   set_time_limit(120s)
-  file = temple_in(town, months, margin, rules)
-  apart = entries_of(file, year, year) + entries_of(file, year + 1, year + 1)
-  expect Set.of(apart) == Set.of(entries_of(file, year, year + 1))
+  for file in with_each_kind_of_rule(temple_in(town, months, margin, rules), seed) {
+    apart = entries_of(file, year, year) + entries_of(file, year + 1, year + 1)
+    expect Set.of(apart) == Set.of(entries_of(file, year, year + 1))
+  }
 }
 
 // The almanac has to reach far enough for the longest lunations. Lost and leap months are common
@@ -103,41 +115,11 @@ test "the slowest and fastest moons that are accepted give the plain version's d
   var sky = samples.formulas_file()
   sky.moon = formulas.WrittenSeries { mean: [218.0, each(9.03, 18.94) * 36_525.0], terms: [] }
   file = temple_in(:london, months, margin, rules)
-  headlines = entries_of(file, 2027, 2027, Formulas.of(sky)).map(text => "{text.cut('\n').0}")
-  expect headlines == plain_planner.headlines(sky, file, 2027)
+  expect_plain_dates(file, 2027, sky)
 }
 
 // A search that didn't reach far enough, or an almanac with too little padding, would panic here.
-test "so do formulas at every limit at once, in any place" (
-  year: Year,
-  months: MonthSystem,
-  rules: Rules,
-  seed: u32,
-) {
-  set_time_limit(120s)
-  var rng = random.new(seed)
-  sky = samples.extreme_formulas_file(year, edit rng)
-  file = samples.moved_anywhere(temple_in(:london, months, 21_600, rules), edit rng)
-  headlines = entries_of(file, year, year, Formulas.of(sky)).map(text => "{text.cut('\n').0}")
-  expect headlines == plain_planner.headlines(sky, file, year)
-}
-
-test "the dates by stretches are the plain version's, whichever years are asked for" (
-  town: Town,
-  year: SampleYear,
-  months: MonthSystem,
-  margin: Margin,
-  rules: Rules,
-  seed: u32,
-) {
-  set_time_limit(120s)
-  file = samples.with_stretches(temple_in(town, months, margin, rules), seed)
-  expect_plain_dates(file, year)
-  apart = entries_of(file, year, year) + entries_of(file, year + 1, year + 1)
-  expect Set.of(apart) == Set.of(entries_of(file, year, year + 1))
-}
-
-test "so they are with formulas at every limit at once, in any place" (
+test "formulas at every limit at once give the plain version's dates, in any place" (
   year: Year,
   months: MonthSystem,
   rules: Rules,
@@ -147,40 +129,7 @@ test "so they are with formulas at every limit at once, in any place" (
   var rng = random.new(seed)
   sky = samples.extreme_formulas_file(year, edit rng)
   moved = samples.moved_anywhere(temple_in(:london, months, 21_600, rules), edit rng)
-  file = samples.with_stretches(moved, seed)
-  headlines = entries_of(file, year, year, Formulas.of(sky)).map(text => "{text.cut('\n').0}")
-  expect headlines == plain_planner.headlines(sky, file, year)
-}
-
-test "the dates with days_after are the plain version's, whichever years are asked for" (
-  town: Town,
-  year: SampleYear,
-  months: MonthSystem,
-  margin: Margin,
-  rules: Rules,
-  seed: u32,
-) {
-  set_time_limit(120s)
-  mixed = samples.with_stretches(temple_in(town, months, margin, rules), seed)
-  file = samples.with_delays(mixed, seed)
-  expect_plain_dates(file, year)
-  apart = entries_of(file, year, year) + entries_of(file, year + 1, year + 1)
-  expect Set.of(apart) == Set.of(entries_of(file, year, year + 1))
-}
-
-test "the search reaches far enough back for days_after, with formulas at every limit" (
-  year: Year,
-  months: MonthSystem,
-  rules: Rules,
-  seed: u32,
-) {
-  set_time_limit(120s)
-  var rng = random.new(seed)
-  sky = samples.extreme_formulas_file(year, edit rng)
-  moved = samples.moved_anywhere(temple_in(:london, months, 21_600, rules), edit rng)
-  file = samples.with_delays(samples.with_stretches(moved, seed), seed)
-  headlines = entries_of(file, year, year, Formulas.of(sky)).map(text => "{text.cut('\n').0}")
-  expect headlines == plain_planner.headlines(sky, file, year)
+  for file in with_each_kind_of_rule(moved, seed) { expect_plain_dates(file, year, sky) }
 }
 
 type PolarTenths = Int where 680 <= it <= 900

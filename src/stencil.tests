@@ -32,7 +32,7 @@ test "the error factor holds as far as a curve can reach" {
   expect errors.max() is some(most) and 0.9 * error_factor < most <= error_factor
 }
 
-test "so does the cubic factor, for samples of every sign" {
+test "the cubic factor holds as far as a curve can reach, for samples of every sign" {
   var most = 0.0
   for signs in 0..1 << size {
     coefficients = polynomial(i => if (signs >> i) & 1 == 1 { 1.0 } else { -1.0 })

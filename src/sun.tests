@@ -86,7 +86,7 @@ test "daylight is the plain version's, to the second" (
   expect_plain_daylight(place_at(F64(north) / 10.0, F64(east) / 5.0), first, count)
 }
 
-test "so are the days that lead into and out of polar night and day" {
+test "daylight is the plain version's on the way into and out of polar night and day" {
   expect_plain_daylight(place_at(each(69.65, -77.85, 89.7, 90.0), 18.96), 20_819, 365)
 }
 
@@ -106,7 +106,10 @@ test "the curves give the seconds that the formulas do, from the equator to the 
   expect_whole_bisection(sky, place_at(each(0.0, 40.44, -65.7, 78.2, 89.9), -79.813), each(2, 9997))
 }
 
-test "so they do for odd formulas, at any place and altitude" (year: Year, seed: u32) {
+test "the curves give the daylight that odd formulas do, at any place and altitude" (
+  year: Year,
+  seed: u32,
+) {
   set_time_limit(120s)
   expect_whole_bisection(samples.odd_formulas(year, seed), any_place(seed), year)
 }
