@@ -192,6 +192,33 @@ test "a close boundary that can't change the date is only mentioned" with scenar
   expect entry.ends_with("The outcome is the same either way.")
 }
 
+test "a close sunrise is only flagged if the rules could give another date" with scenarios {
+  ekadashi = festival("Prabodhini Ekadashi", :kartika, :shukla, 11, :at(:sunrise))
+  file = pittsburgh([
+    Festival { ..ekadashi, if_missed: :earlier },
+    Festival { ..ekadashi, name: "Ekadashi, later", if_missed: :later },
+  ])
+
+  expected = """
+    2034-11-21 Tue or 2034-11-22 Wed  Prabodhini Ekadashi  [too close to call]
+        Kartika Shukla Ekadashi runs from 2034-11-21 09:18:38 EST to 2034-11-22 07:14:33 EST.
+        It ends 59 s after sunrise on 2034-11-22 (07:13:34 EST), which is within the margin of 120 s.
+        Either it falls between sunrise on 2034-11-21 (07:12:27 EST) and sunrise on 2034-11-22 (07:13:34 EST), and if_missed takes the earlier.
+        Or it holds at sunrise on 2034-11-22 (07:13:34 EST).
+
+    2034-11-22 Wed  Ekadashi, later
+        Kartika Shukla Ekadashi runs from 2034-11-21 09:18:38 EST to 2034-11-22 07:14:33 EST.
+        It ends 59 s after sunrise on 2034-11-22 (07:13:34 EST), which is within the margin of 120 s.
+        Either it falls between sunrise on 2034-11-21 (07:12:27 EST) and sunrise on 2034-11-22 (07:13:34 EST), and if_missed takes the later.
+        Or it holds at sunrise on 2034-11-22 (07:13:34 EST).
+        The outcome is the same either way.
+
+    1 proposed, 1 too close to call, 0 more for the committee to decide
+
+    """
+  expect_report(file, 2034, 2034, expected)
+}
+
 test "the summary counts each entry once" with scenarios {
   output = run_on(samples.temple_file(), "--from 2034").stdout
   headlines = output.lines().filter(line => line.starts_with("2034-"))

@@ -202,3 +202,27 @@ test "an entry that's in doubt has each of its dates moved, and keeps its flags"
     """
   expect_report(file, 2034, 2034, expected)
 }
+
+test "a delay across the new year puts an entry in the later year" with scenarios {
+  recital = festival("Recital ends", :margashirsha, :shukla, 11, :at(:sunrise), days_after: 21)
+  expected = """
+    2027-01-10 Sun  Recital ends
+        Margashirsha Shukla Ekadashi runs from 2026-12-19 11:39:56 EST to 2026-12-20 09:45:07 EST.
+        It holds at sunrise on 2026-12-20 (07:38:25 EST).
+        The festival is kept 21 days after 2026-12-20.
+
+    2027-12-30 Thu  Recital ends
+        Margashirsha Shukla Ekadashi runs from 2027-12-08 16:29:29 EST to 2027-12-09 16:50:28 EST.
+        It holds at sunrise on 2027-12-09 (07:30:27 EST).
+        The festival is kept 21 days after 2027-12-09.
+
+    2028-12-18 Mon  Recital ends
+        Margashirsha Shukla Ekadashi runs from 2028-11-26 13:29:44 EST to 2028-11-27 15:48:09 EST.
+        It holds at sunrise on 2028-11-27 (07:19:35 EST).
+        The festival is kept 21 days after 2028-11-27.
+
+    3 proposed, 0 too close to call, 0 more for the committee to decide
+
+    """
+  expect_report(pittsburgh([recital]), 2027, 2029, expected)
+}

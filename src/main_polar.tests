@@ -70,3 +70,24 @@ test "beside polar night, the date whose stretch the lunar day overlaps is shown
     """
   expect_report(file, 2045, 2045, expected)
 }
+
+test "the sunrises' table goes into and out of polar night and day" with scenarios {
+  printed = run_on(tromso([]), "--from 2027 --list sunrises")
+  lines = printed.stdout.lines()
+  expect printed.exit_code == 0 and lines.size == 365
+  shown = [0, 13, 14, 136, 137, 138, 205, 206, 207, 330, 331, 364].map(at => lines[at])
+  expect shown.join("\n") == """
+    2027-01-01 Fri  no sunrise  no sunset
+    2027-01-14 Thu  no sunrise  no sunset
+    2027-01-15 Fri  sunrise 2027-01-15 11:34:49 CET  sunset 2027-01-15 12:12:51 CET
+    2027-05-17 Mon  sunrise 2027-05-17 01:21:17 CEST  sunset 2027-05-18 00:19:20 CEST
+    2027-05-18 Tue  sunrise 2027-05-18 01:00:59 CEST  no sunset
+    2027-05-19 Wed  no sunrise  no sunset
+    2027-07-25 Sun  no sunrise  no sunset
+    2027-07-26 Mon  no sunrise  sunset 2027-07-27 00:17:36 CEST
+    2027-07-27 Tue  sunrise 2027-07-27 01:24:42 CEST  sunset 2027-07-28 00:02:14 CEST
+    2027-11-27 Sat  sunrise 2027-11-27 11:11:57 CET  sunset 2027-11-27 11:50:39 CET
+    2027-11-28 Sun  no sunrise  no sunset
+    2027-12-31 Fri  no sunrise  no sunset
+    """
+}

@@ -4,7 +4,7 @@ import server/scenarios { CommandResult, run_command, write_file }
 import ./formulas { FormulasFile }
 import ./main { delhi, listing_names, pittsburgh, run_on, run_on_texts, with_files }
 import ./samples { festival }
-import ./temple { TempleFile }
+import ./temple { Festival, TempleFile }
 
 fn refusal(exit_code: u8, message: Str) -> CommandResult {
   CommandResult { exit_code, stderr: "panchang: {message}\n" }
@@ -52,6 +52,23 @@ test "sidereal formulas are refused" with scenarios {
   expect run_on(samples.temple_file(), options, sky) == refusal(
     1,
     "sky: the sun's mean must start at 275 to 285 degrees, whole turns aside, so sidereal formulas need the ayanamsa added to both means",
+  )
+}
+
+fn with_rama_navami() -> TempleFile {
+  navami = festival("Rama Navami", :chaitra, :shukla, 9, :at(:midday))
+  pittsburgh([Festival { ..navami, if_twice: :earlier, if_missed: :later }])
+}
+
+test "years that run past the formulas' last are refused whole" with scenarios {
+  expect run_on(with_rama_navami(), "--from 2199 --to 2200")
+    == refusal(1, "the formulas only cover the years 1950 to 2199")
+}
+
+test "a longitude that has lost its minus sign is refused" with scenarios {
+  expect run_on(TempleFile { ..with_rama_navami(), longitude: 79.81 }, "--from 2027") == refusal(
+    1,
+    "longitude and time_zone put noon over four hours from 12:00 in 2027. West is negative",
   )
 }
 
