@@ -2,7 +2,7 @@
 import cores
 import ./batch { Batch, Share }
 import ./boundaries { Moon }
-import ./coverage { Covering, Stretches }
+import ./coverage { Covering, Windows }
 import ./page { Page }
 import ./daylight { Checkpoint, Days, Times }
 import ./formulas { Formulas, Year }
@@ -162,13 +162,13 @@ pub fn Almanac.stretch_times(self, name: Str) -> read StretchTimes {
 pub spec fn Almanac.times_of(self, name: Str) -> StretchTimes {
   no_marks = Marks { first: 0, times: [] }
   @stretches.get(name)
-    else StretchTimes { stretches: Stretches { starts: no_marks, ends: no_marks }, gaps: [] }
+    else StretchTimes { windows: Windows { starts: no_marks, ends: no_marks }, gaps: [] }
 }
 
 // Returns the last day whose checkpoint or stretch is wholly before some time and its margin, and
 // the first whose is wholly after.
 pub fn Almanac.days_beside(self, start: Instant, end: Instant, timing: Timing) -> (Int, Int) {
-  claim result == @reach(start, end, timing)
+  claim result == @outer_days(start, end, timing)
 
   (from, to) = (start - @temple.file.tithi_margin_seconds, end + @temple.file.tithi_margin_seconds)
   match timing {
@@ -177,17 +177,17 @@ pub fn Almanac.days_beside(self, start: Instant, end: Instant, timing: Timing) -
       (marks.next_from(from) - 1, marks.next_from(to + 1))
     }
     :during(name, _) => {
-      Stretches { starts, ends } = @stretch_times(name).stretches
+      Windows { starts, ends } = @stretch_times(name).windows
       (ends.next_from(from) - 1, starts.next_from(to + 1))
     }
   }
 }
 
-pub spec fn Almanac.reach(self, start: Int, end: Int, timing: Timing) -> (Int, Int) {
+pub spec fn Almanac.outer_days(self, start: Int, end: Int, timing: Timing) -> (Int, Int) {
   margin = @temple.file.tithi_margin_seconds
   (starts, ends) = match timing {
     :at(checkpoint) => (@days.at(checkpoint).marks, @days.at(checkpoint).marks)
-    :during(name, _) => (@times_of(name).stretches.starts, @times_of(name).stretches.ends)
+    :during(name, _) => (@times_of(name).windows.starts, @times_of(name).windows.ends)
   }
 
   (first_mark_from(ends, start - margin) - 1, first_mark_from(starts, end + margin + 1))
@@ -214,7 +214,7 @@ pub spec fn Almanac.lacks_stretch(
   name: Str,
   covering: Covering,
 ) -> Bool {
-  (first, last) = @reach(start, end, :during(name, covering))
+  (first, last) = @outer_days(start, end, :during(name, covering))
   any day in @times_of(name).gaps { first <= day <= last }
 }
 
@@ -255,10 +255,10 @@ pub spec fn Almanac.could_meet(self, start: Int, end: Int, timing: Timing, day: 
         and start - margin <= time <= end + margin
     }
     :during(name, _) => {
-      StretchTimes { stretches, gaps } = @times_of(name)
+      StretchTimes { windows, gaps } = @times_of(name)
       not gaps.has(day)
-        and stretches.starts.times.get(day - stretches.starts.first) is some(from)
-        and stretches.ends.times.get(day - stretches.ends.first) is some(to)
+        and windows.starts.times.get(day - windows.starts.first) is some(from)
+        and windows.ends.times.get(day - windows.ends.first) is some(to)
         and start - margin <= to
         and from <= end + margin
     }
@@ -266,7 +266,7 @@ pub spec fn Almanac.could_meet(self, start: Int, end: Int, timing: Timing, day: 
 }
 
 pub proof fn days_met_are_within_reach(almanac: Almanac, start: Int, end: Int, timing: Timing) {
-  spec beside = almanac.reach(start, end, timing)
+  spec beside = almanac.outer_days(start, end, timing)
   spec gaps = match timing {
     :at(checkpoint) => almanac.days.at(checkpoint).gaps
     :during(name, _) => almanac.times_of(name).gaps
@@ -279,8 +279,7 @@ pub proof fn days_met_are_within_reach(almanac: Almanac, start: Int, end: Int, t
   margin = almanac.temple.file.tithi_margin_seconds
   (starts, ends) = match timing {
     :at(checkpoint) => (almanac.days.at(checkpoint).marks, almanac.days.at(checkpoint).marks)
-    :during(name, _) =>
-      (almanac.times_of(name).stretches.starts, almanac.times_of(name).stretches.ends)
+    :during(name, _) => (almanac.times_of(name).windows.starts, almanac.times_of(name).windows.ends)
   }
 
   observance.count_cuts(ends.times, start - margin)
@@ -307,14 +306,14 @@ pub fn Almanac.checkpoints_around(self, tithi: Span, checkpoint: Checkpoint) -> 
 
 // Fails if a day has no such stretch, and it's one whose stretch the lunar day could overlap, or
 // next to one.
-pub fn Almanac.stretches_for(self, tithi: Span, name: Str, covering: Covering) -> read Stretches {
+pub fn Almanac.stretches_for(self, tithi: Span, name: Str, covering: Covering) -> read Windows {
   claim fails == @lacks_stretch(tithi.start, tithi.end, name, covering)
-  claim if succeeds { result == @times_of(name).stretches }
+  claim if succeeds { result == @times_of(name).windows }
 
   (first, last) = @days_beside(tithi.start, tithi.end, :during(name, covering))
   times = @stretch_times(name)
   @check_gaps(tithi, times.gaps, first, last)
-  times.stretches
+  times.windows
 }
 
 // Fails if any of the days from `first` to `last` is a gap.

@@ -23,7 +23,7 @@ pub type Moon {
 pub fn Moon.new(sky: Formulas) -> Moon {
   Motion { series: angle, slack: _ } = sky.elongation
   step = lanes.instant((tithi_degrees / angle.mean[1] * series.seconds_per_century).round())
-  bounds = Bounds { delta_t: sky.delta_t, reach: sky.reach, step }
+  bounds = Bounds { delta_t: sky.delta_t, max_centuries: sky.max_centuries, step }
   tolerance = Tolerance {
     base: bounds.line_error(angle.mean)
       + bounds.terms_error(angle.terms)
@@ -36,9 +36,9 @@ pub fn Moon.new(sky: Formulas) -> Moon {
 }
 
 // Lunar day n starts when the moon has gained 12 × n degrees, so every thirtieth starts at a new
-// moon. The timeline covers at least the period.
-pub fn Moon.lunar_days(self, period: Span) -> Timeline {
-  (first, count) = numbers_covering(@motion, tithi_degrees, period)
+// moon. The timeline covers at least the span.
+pub fn Moon.lunar_days(self, span: Span) -> Timeline {
+  (first, count) = numbers_covering(@motion, tithi_degrees, span)
   var found = List.filled(count.round_up(curves.width), 0), doubts = Doubts {}
   for at in 0..count by block_size {
     @solve_block(first, at, min(block_size, count - at), edit found, edit doubts)
@@ -53,18 +53,18 @@ pub fn Moon.lunar_days(self, period: Span) -> Timeline {
 
 // Solar month n starts when the sun reaches 30 × n degrees, so every twelfth starts as it enters
 // Mesha. There are few enough of these to solve on the formulas themselves.
-pub fn solar_months(sky: Formulas, period: Span) -> Timeline {
-  (first, count) = numbers_covering(sky.sidereal_sun, sign_degrees, period)
+pub fn solar_months(sky: Formulas, span: Span) -> Timeline {
+  (first, count) = numbers_covering(sky.sidereal_sun, sign_degrees, span)
   angle = Angle { motion: sky.sidereal_sun, delta_t: sky.delta_t, first, degrees: sign_degrees }
   var found = List.filled(count, 0)
   for positions in lanes.positions(count).chunks(width) { angle.solve_row(positions, edit found) }
   Timeline(first, found)
 }
 
-// Returns the number of a boundary before the period, and how many it takes to get past it.
-fn numbers_covering(motion: Motion, degrees: F64, period: Span) -> (Int, Size) {
-  first = steady_number(motion, degrees, period.start - motion.slack)
-  (first, steady_number(motion, degrees, period.end + motion.slack) + 2 - first)
+// Returns the number of a boundary before the span, and how many it takes to get past it.
+fn numbers_covering(motion: Motion, degrees: F64, span: Span) -> (Int, Size) {
+  first = steady_number(motion, degrees, span.start - motion.slack)
+  (first, steady_number(motion, degrees, span.end + motion.slack) + 2 - first)
 }
 
 // Returns the number of the span that an instant would be in, if the motion were steady.

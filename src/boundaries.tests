@@ -32,18 +32,17 @@ test "the sun enters Makara in mid-January" {
 }
 
 // Each boundary has to be the very second at which the plain version's count goes up.
-fn expect_plain_boundaries(file: FormulasFile, period: Span) {
+fn expect_plain_boundaries(file: FormulasFile, span: Span) {
   sky = Formulas.of(file)
-  days = Moon(sky).lunar_days(period)
-  expect days.start_of(days.first) <= period.start and period.end < days.start_of(days.end())
+  days = Moon(sky).lunar_days(span)
+  expect days.start_of(days.first) <= span.start and span.end < days.start_of(days.end())
   for number in days.first..=days.end() {
     expect plain_sky.lunar_day_at(file, days.start_of(number) - 1) == number - 1
     expect plain_sky.lunar_day_at(file, days.start_of(number)) == number
   }
 
-  months = solar_months(sky, period)
-  expect months.start_of(months.first) <= period.start
-    and period.end < months.start_of(months.end())
+  months = solar_months(sky, span)
+  expect months.start_of(months.first) <= span.start and span.end < months.start_of(months.end())
   for number in months.first..=months.end() {
     expect plain_sky.solar_month_at(file, months.start_of(number) - 1) == number - 1
     expect plain_sky.solar_month_at(file, months.start_of(number)) == number
@@ -94,8 +93,8 @@ test "formulas with no terms have the narrowest brackets" {
 }
 
 // The plain way is to bisect the formulas themselves, from the widest brackets.
-fn expect_whole_bisection(sky: Formulas, period: Span) {
-  days = Moon(sky).lunar_days(period)
+fn expect_whole_bisection(sky: Formulas, span: Span) {
+  days = Moon(sky).lunar_days(span)
   angle = Angle { motion: sky.elongation, delta_t: sky.delta_t, first: days.first, degrees: 12.0 }
   var expected = List.filled(days.boundaries.size, 0)
   for positions in lanes.positions(expected.size).chunks(width) {

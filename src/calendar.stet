@@ -6,14 +6,14 @@ import ./temple { Temple }
 import ./timeline { Span }
 
 // `noon` is the mean noon of solar day 0.
-pub data Calendar { noon: Instant, dates: List<DateText>, periods: List<Period> }
+pub data Calendar { noon: Instant, dates: List<DateText>, offsets: List<ClockOffset> }
 
 // Such as "2027-03-14 Sun  ".
 pub type DateText = [u8; 16]
 
 // From `start` to `end` the clocks keep one offset, by which the first date began at `origin`.
 // `blank` is a time's text with only the zone's name filled in.
-pub data Period {
+pub data ClockOffset {
   start: Instant,
   end: Instant,
   origin: Instant,
@@ -50,7 +50,7 @@ pub fn Calendar.new(temple: Temple, span: Span) -> Calendar {
   end_date = span.end.floor_div(seconds_per_day) + 4
   (first_second, last_second) = (first_date * seconds_per_day, end_date * seconds_per_day)
 
-  var periods = List<Period>(), start = first_second
+  var offsets = List<ClockOffset>(), start = first_second
   while start < last_second {
     moment = Moment.from_seconds(start)
     offset = temple.zone.offset_at(moment)
@@ -58,7 +58,7 @@ pub fn Calendar.new(temple: Temple, span: Span) -> Calendar {
     text = "hh:mm:ss {offset.name}"
     var blank = [u8(0); 16]
     blank[..text.size].copy_from(text)
-    periods.push(Period {
+    offsets.push(ClockOffset {
       start,
       end,
       origin: first_second - offset.seconds,
@@ -69,7 +69,7 @@ pub fn Calendar.new(temple: Temple, span: Span) -> Calendar {
     start = end
   }
 
-  Calendar { noon: temple.place.mean_noon(0), dates: date_texts(first_date, end_date), periods }
+  Calendar { noon: temple.place.mean_noon(0), dates: date_texts(first_date, end_date), offsets }
 }
 
 // Spells whole months, from the one that starts on day number `first` until they reach `end`.

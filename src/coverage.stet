@@ -12,9 +12,9 @@ import ./timeline { Span }
 pub type Covering = any | all | most
 pub Covering is Json
 
-// One stretch's start and end on each day. They have to reach past both ends of a lunar day and its
-// margin.
-pub data Stretches { starts: Marks, ends: Marks }
+// A window is one day's start and end of a stretch. These have one for each day, and have to reach
+// past both ends of a lunar day and its margin.
+pub data Windows { starts: Marks, ends: Marks }
   where starts.first == ends.first
     and starts.times.size == ends.times.size
     and (every i in 0..starts.times.size { starts.times[i] <= ends.times[i] })
@@ -24,17 +24,17 @@ pub data Stretches { starts: Marks, ends: Marks }
 // stretch uncovered. That's none if both are wholly covered.
 pub data Coverage { days: Reading, misses_less: Pick? = none }
 
-pub fn Stretches.start_on(self, day: Int) -> Instant { @starts.times[day - @starts.first] }
-pub fn Stretches.end_on(self, day: Int) -> Instant { @ends.times[day - @ends.first] }
+pub fn Windows.start_on(self, day: Int) -> Instant { @starts.times[day - @starts.first] }
+pub fn Windows.end_on(self, day: Int) -> Instant { @ends.times[day - @ends.first] }
 
 // Returns how many seconds of a day's stretch a span covers.
-pub fn Stretches.covered(self, day: Int, span: Span) -> Int {
+pub fn Windows.covered(self, day: Int, span: Span) -> Int {
   max(min(span.end, @end_on(day)) - max(span.start, @start_on(day)), 0)
 }
 
 // Returns each reading that's possible if either boundary is off by up to the margin, earliest
 // first. A tie to the second could go either way, even with no margin.
-pub fn Stretches.readings(self, span: Span, covering: Covering, margin: Margin) -> List<Coverage> {
+pub fn Windows.readings(self, span: Span, covering: Covering, margin: Margin) -> List<Coverage> {
   spec asked = trial(self, covering, span, margin)
   claim every reading: Coverage { result.has(reading) == is_possible(asked, reading) }
 
@@ -74,7 +74,7 @@ pub fn Stretches.readings(self, span: Span, covering: Covering, margin: Margin) 
 }
 
 // Returns each way that `first` and the next day could compare, while both of them count.
-fn Stretches.weighings(self, span: Span, margin: Margin, first: Int) -> List<Coverage> {
+fn Windows.weighings(self, span: Span, margin: Margin, first: Int) -> List<Coverage> {
   claim every reading: Coverage {
     result.has(reading)
       == (reading.days.first == first
@@ -111,7 +111,7 @@ pub fn Coverage.ruling(self, rule: Rule) -> Ruling {
 }
 
 // Returns what a rule comes to, and the readings that it comes from.
-pub fn Stretches.decide(
+pub fn Windows.decide(
   self,
   rule: Rule,
   span: Span,

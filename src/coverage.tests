@@ -6,12 +6,12 @@ const later = Rule { if_twice: :later, if_missed: :later }
 
 // Day n's stretch runs for 40 s from 100 × n.
 fn decide(covering: Covering, rule: Rule, start: Int, end: Int, margin: Margin = 5) -> Outcome {
-  stretches = Stretches {
+  windows = Windows {
     starts: Marks { first: 0, times: [0, 100, 200, 300, 400] },
     ends: Marks { first: 0, times: [40, 140, 240, 340, 440] },
   }
 
-  stretches.decide(rule, Span { start, end }, covering, margin).0
+  windows.decide(rule, Span { start, end }, covering, margin).0
 }
 
 const either = Outcome { options: [1, 2], is_close: true }
@@ -71,7 +71,7 @@ test "the readings are the plain version's, in its order" (
     start += lengths[day % 4] + pauses[day % 4]
   }
 
-  stretches = Stretches {
+  windows = Windows {
     starts: Marks { first: 0, times: spans.map(span => span.start) },
     ends: Marks { first: 0, times: spans.map(span => span.end) },
   }
@@ -81,7 +81,7 @@ test "the readings are the plain version's, in its order" (
       for to in from + 2 * margin + 1..from + 24 {
         span = Span { start: from, end: to }
         plain = plain_coverage.readings_by_every_error(span, spans, covering, margin)
-        expect stretches.readings(span, covering, margin) == plain
+        expect windows.readings(span, covering, margin) == plain
         expect plain_coverage.readings(span, spans, covering, margin) == plain
       }
     }

@@ -1,18 +1,18 @@
-// What the priest can rely on, for any rule, any lunar day and any stretches.
+// What the priest can rely on, for any rule, any lunar day and any windows.
 part of coverage
 
 // A lunar day as it was found, and what it's held against.
-pub spec data Trial { stretches: Stretches, covering: Covering, start: Int, end: Int, margin: Int }
+pub spec data Trial { windows: Windows, covering: Covering, start: Int, end: Int, margin: Int }
 
-pub spec fn trial(stretches: Stretches, covering: Covering, span: Span, margin: Int) -> Trial {
-  Trial { stretches, covering, start: span.start, end: span.end, margin }
+pub spec fn trial(windows: Windows, covering: Covering, span: Span, margin: Int) -> Trial {
+  Trial { windows, covering, start: span.start, end: span.end, margin }
 }
 
 // A day that's beyond the marks has its time at 0. No reading depends on that.
 spec fn time_on(marks: Marks, day: Int) -> Int { marks.times.get(day - marks.first) else 0 }
 
-spec fn uncovered(stretches: Stretches, day: Int, start: Int, end: Int) -> Int {
-  (from, to) = (time_on(stretches.starts, day), time_on(stretches.ends, day))
+spec fn uncovered(windows: Windows, day: Int, start: Int, end: Int) -> Int {
+  (from, to) = (time_on(windows.starts, day), time_on(windows.ends, day))
   to - from - max(min(end, to) - max(start, from), 0)
 }
 
@@ -23,14 +23,14 @@ spec fn is_next(marks: Marks, instant: Int, mark: Int) -> Bool {
 
 // Whether the days that count could be these, if the lunar day is really from `start` to `end`.
 spec fn are_counted(
-  stretches: Stretches,
+  windows: Windows,
   covering: Covering,
   start: Int,
   end: Int,
   days: Reading,
 ) -> Bool {
-  for_start = if covering is :all { stretches.starts } else { stretches.ends }
-  for_end = if covering is :all { stretches.ends } else { stretches.starts }
+  for_start = if covering is :all { windows.starts } else { windows.ends }
+  for_end = if covering is :all { windows.ends } else { windows.starts }
   is_next(for_start, start, days.first)
     and max(days.first, first_mark_from(for_end, end)) <= days.end
     and days.end <= max(days.first, first_mark_from(for_end, end + 1))
@@ -38,33 +38,27 @@ spec fn are_counted(
 
 // Whether `first` and the next day could compare in this way. A tie goes to either, unless the
 // other is wholly covered with time to spare.
-spec fn is_weighed(
-  stretches: Stretches,
-  start: Int,
-  end: Int,
-  first: Int,
-  misses_less: Pick?,
-) -> Bool {
+spec fn is_weighed(windows: Windows, start: Int, end: Int, first: Int, misses_less: Pick?) -> Bool {
   (earlier, later) =
-    (uncovered(stretches, first, start, end), uncovered(stretches, first + 1, start, end))
+    (uncovered(windows, first, start, end), uncovered(windows, first + 1, start, end))
   match misses_less {
-    some(:earlier) => earlier <= later and end <= time_on(stretches.ends, first + 1)
-    some(:later) => later <= earlier and start >= time_on(stretches.starts, first)
+    some(:earlier) => earlier <= later and end <= time_on(windows.ends, first + 1)
+    some(:later) => later <= earlier and start >= time_on(windows.starts, first)
     none => earlier == 0 and later == 0
   }
 }
 
 // Whether things could stand so, if the lunar day is really from `start` to `end`.
 spec fn is_reading_at(
-  stretches: Stretches,
+  windows: Windows,
   covering: Covering,
   start: Int,
   end: Int,
   reading: Coverage,
 ) -> Bool {
-  are_counted(stretches, covering, start, end, reading.days)
+  are_counted(windows, covering, start, end, reading.days)
     and if covering is :most and reading.days.end == reading.days.first + 2 {
-      is_weighed(stretches, start, end, reading.days.first, reading.misses_less)
+      is_weighed(windows, start, end, reading.days.first, reading.misses_less)
     } else {
       reading.misses_less is none
     }
@@ -76,7 +70,7 @@ pub spec fn is_possible(trial: Trial, reading: Coverage) -> Bool {
 
   any start in trial.start - trial.margin..=trial.start + trial.margin {
     any end in trial.end - trial.margin..=trial.end + trial.margin {
-      is_reading_at(trial.stretches, trial.covering, start, end, reading)
+      is_reading_at(trial.windows, trial.covering, start, end, reading)
     }
   }
 }
@@ -120,9 +114,9 @@ pub spec fn is_outcome(outcome: Outcome, rule: Rule, trial: Trial) -> Bool {
 }
 
 // Whether a date counts, in the temple's words, if the lunar day is really this span.
-spec fn counts(stretches: Stretches, covering: Covering, real: Span, day: Int) -> Bool {
-  (from, to) = (time_on(stretches.starts, day), time_on(stretches.ends, day))
-  0 <= day - stretches.starts.first < stretches.starts.times.size
+spec fn counts(windows: Windows, covering: Covering, real: Span, day: Int) -> Bool {
+  (from, to) = (time_on(windows.starts, day), time_on(windows.ends, day))
+  0 <= day - windows.starts.first < windows.starts.times.size
     and if covering is :all {
       real.start <= from and to <= real.end
     } else {
@@ -132,8 +126,8 @@ spec fn counts(stretches: Stretches, covering: Covering, real: Span, day: Int) -
 
 // The reading of a lunar day that's known exactly, with any tie in the seconds uncovered going to
 // the earlier day.
-spec fn exact_reading(stretches: Stretches, covering: Covering, real: Span) -> Coverage {
-  Stretches { starts, ends } = stretches
+spec fn exact_reading(windows: Windows, covering: Covering, real: Span) -> Coverage {
+  Windows { starts, ends } = windows
   first = if covering is :all {
     first_mark_from(starts, real.start)
   } else {
@@ -147,8 +141,8 @@ spec fn exact_reading(stretches: Stretches, covering: Covering, real: Span) -> C
   }
 
   days = Reading { first, end: max(first, next) }
-  earlier = uncovered(stretches, first, real.start, real.end)
-  later = uncovered(stretches, first + 1, real.start, real.end)
+  earlier = uncovered(windows, first, real.start, real.end)
+  later = uncovered(windows, first + 1, real.start, real.end)
   if covering is not :most or next != first + 2 or (earlier == 0 and later == 0) {
     return Coverage { days }
   }
@@ -160,7 +154,7 @@ spec fn exact_reading(stretches: Stretches, covering: Covering, real: Span) -> C
 // count there. If none does, it's just after the last date whose stretch begins before the lunar
 // day.
 pub proof fn no_real_reading_is_hidden(
-  stretches: Stretches,
+  windows: Windows,
   covering: Covering,
   span: Span,
   margin: Margin,
@@ -168,34 +162,34 @@ pub proof fn no_real_reading_is_hidden(
 ) {
   require (real.start - span.start).abs() <= margin and (real.end - span.end).abs() <= margin
 
-  spec reading = exact_reading(stretches, covering, real)
-  claim is_possible(trial(stretches, covering, span, margin), reading)
+  spec reading = exact_reading(windows, covering, real)
+  claim is_possible(trial(windows, covering, span, margin), reading)
   claim every day: Int {
-    counts(stretches, covering, real, day) == (reading.days.first <= day < reading.days.end)
+    counts(windows, covering, real, day) == (reading.days.first <= day < reading.days.end)
   }
 
   claim if reading.days.first == reading.days.end {
-    every i, time in stretches.starts.times {
+    every i, time in windows.starts.times {
       // One with no length is a gap, so no rule is applied to it.
-      if time < stretches.ends.times[i] {
-        (time < real.start) == (stretches.starts.first + i < reading.days.first)
+      if time < windows.ends.times[i] {
+        (time < real.start) == (windows.starts.first + i < reading.days.first)
       }
     }
   }
 
-  Stretches { starts, ends } = stretches
+  Windows { starts, ends } = windows
   count_cuts(starts.times, real.start)
   count_cuts(starts.times, real.end)
   count_cuts(ends.times, real.start + 1)
   count_cuts(ends.times, real.end + 1)
-  prove are_counted(stretches, covering, real.start, real.end, reading.days)
+  prove are_counted(windows, covering, real.start, real.end, reading.days)
 }
 
 // The harm to avoid is a confident date that doesn't count although another does, or by `most`, one
 // that misses more of its stretch than another.
 pub proof fn no_date_is_better_than_a_settled_one(
   rule: Rule,
-  stretches: Stretches,
+  windows: Windows,
   covering: Covering,
   span: Span,
   margin: Margin,
@@ -204,38 +198,38 @@ pub proof fn no_date_is_better_than_a_settled_one(
   other: Int,
 ) {
   require (real.start - span.start).abs() <= margin and (real.end - span.end).abs() <= margin
-  require counts(stretches, covering, real, other)
+  require counts(windows, covering, real, other)
 
-  claim if stretches.decide(rule, span, covering, margin).0.settled() == day {
-    counts(stretches, covering, real, day)
+  claim if windows.decide(rule, span, covering, margin).0.settled() == day {
+    counts(windows, covering, real, day)
       and if covering is :most {
-        uncovered(stretches, day, real.start, real.end)
-          <= uncovered(stretches, other, real.start, real.end)
+        uncovered(windows, day, real.start, real.end)
+          <= uncovered(windows, other, real.start, real.end)
       }
   }
 
-  no_real_reading_is_hidden(stretches, covering, span, margin, real)
-  reading = exact_reading(stretches, covering, real)
-  prove could_choose(rule, trial(stretches, covering, span, margin), answer(rule, reading).0)
+  no_real_reading_is_hidden(windows, covering, span, margin, real)
+  reading = exact_reading(windows, covering, real)
+  prove could_choose(rule, trial(windows, covering, span, margin), answer(rule, reading).0)
 }
 
 // And the other way round: in any reading, a date only counts, or doesn't, as it really does or
 // would if a tie to the second went the other way.
 pub proof fn no_reading_is_made_up(
-  stretches: Stretches,
+  windows: Windows,
   covering: Covering,
   real: Span,
   reading: Coverage,
   day: Int,
 ) {
-  spec (from, to) = (time_on(stretches.starts, day), time_on(stretches.ends, day))
+  spec (from, to) = (time_on(windows.starts, day), time_on(windows.ends, day))
 
-  require is_reading_at(stretches, covering, real.start, real.end, reading)
+  require is_reading_at(windows, covering, real.start, real.end, reading)
   require real.start != from and real.start != to and real.end != from and real.end != to
 
-  claim counts(stretches, covering, real, day) == (reading.days.first <= day < reading.days.end)
+  claim counts(windows, covering, real, day) == (reading.days.first <= day < reading.days.end)
 
-  Stretches { starts, ends } = stretches
+  Windows { starts, ends } = windows
   count_cuts(starts.times, real.start)
   count_cuts(starts.times, real.start + 1)
   count_cuts(starts.times, real.end)
@@ -250,13 +244,13 @@ pub proof fn a_choice_is_beside_its_span(rule: Rule, trial: Trial, day: Int) {
   require trial.margin >= 0 and trial.start <= trial.end
 
   claim if could_choose(rule, trial, day) {
-    first_mark_from(trial.stretches.ends, trial.start - trial.margin) - 1
+    first_mark_from(trial.windows.ends, trial.start - trial.margin) - 1
       <= day
-      <= first_mark_from(trial.stretches.starts, trial.end + trial.margin + 1)
+      <= first_mark_from(trial.windows.starts, trial.end + trial.margin + 1)
   }
 
-  Trial { stretches, covering: _, start, end, margin } = trial
-  more_have_started_than_ended(stretches, start - margin)
+  Trial { windows, covering: _, start, end, margin } = trial
+  more_have_started_than_ended(windows, start - margin)
   prove every reading: Coverage {
     if is_possible(trial, reading) { is_in_reach(trial, reading) }
   } by {
@@ -264,15 +258,15 @@ pub proof fn a_choice_is_beside_its_span(rule: Rule, trial: Trial, day: Int) {
   }
 }
 
-proof fn more_have_started_than_ended(stretches: Stretches, instant: Int) {
-  claim first_mark_from(stretches.ends, instant) <= first_mark_from(stretches.starts, instant)
+proof fn more_have_started_than_ended(windows: Windows, instant: Int) {
+  claim first_mark_from(windows.ends, instant) <= first_mark_from(windows.starts, instant)
 }
 
 // What `is_possible` comes to, with no search for the real boundaries.
 spec fn is_in_reach(trial: Trial, reading: Coverage) -> Bool {
-  Trial { stretches, covering, start, end, margin } = trial
-  for_start = if covering is :all { stretches.starts } else { stretches.ends }
-  for_end = if covering is :all { stretches.ends } else { stretches.starts }
+  Trial { windows, covering, start, end, margin } = trial
+  for_start = if covering is :all { windows.starts } else { windows.ends }
+  for_end = if covering is :all { windows.ends } else { windows.starts }
   first = reading.days.first
   first_mark_from(for_start, start - margin)
       <= first
@@ -280,26 +274,26 @@ spec fn is_in_reach(trial: Trial, reading: Coverage) -> Bool {
     and max(first, first_mark_from(for_end, end - margin)) <= reading.days.end
     and reading.days.end <= max(first, first_mark_from(for_end, end + margin + 1))
     and if covering is :most and reading.days.end == first + 2 {
-      could_weigh(stretches, start, end, margin, first, reading.misses_less)
+      could_weigh(windows, start, end, margin, first, reading.misses_less)
     } else {
       reading.misses_less is none
     }
 }
 
 spec fn could_weigh(
-  stretches: Stretches,
+  windows: Windows,
   start: Int,
   end: Int,
   margin: Int,
   first: Int,
   misses_less: Pick?,
 ) -> Bool {
-  (opens, closes) = (time_on(stretches.starts, first), time_on(stretches.ends, first + 1))
+  (opens, closes) = (time_on(windows.starts, first), time_on(windows.ends, first + 1))
   match misses_less {
     some(:earlier) => max(start - margin - opens, 0)
-      <= closes - max(end - margin, time_on(stretches.starts, first + 1))
+      <= closes - max(end - margin, time_on(windows.starts, first + 1))
     some(:later) =>
-      max(closes - end - margin, 0) <= min(start + margin, time_on(stretches.ends, first)) - opens
+      max(closes - end - margin, 0) <= min(start + margin, time_on(windows.ends, first)) - opens
     none => start - margin <= opens and closes <= end + margin
   }
 }
@@ -311,7 +305,7 @@ proof fn possible_is_in_reach(trial: Trial, reading: Coverage) {
 
   prove every start in trial.start - trial.margin..=trial.start + trial.margin {
     every end in trial.end - trial.margin..=trial.end + trial.margin {
-      if is_reading_at(trial.stretches, trial.covering, start, end, reading) {
+      if is_reading_at(trial.windows, trial.covering, start, end, reading) {
         is_in_reach(trial, reading)
       }
     }
@@ -324,11 +318,11 @@ proof fn possible_is_in_reach(trial: Trial, reading: Coverage) {
 
 proof fn a_real_reading_is_in_reach(trial: Trial, start: Int, end: Int, reading: Coverage) {
   require (start - trial.start).abs() <= trial.margin and (end - trial.end).abs() <= trial.margin
-  require is_reading_at(trial.stretches, trial.covering, start, end, reading)
+  require is_reading_at(trial.windows, trial.covering, start, end, reading)
 
   claim is_in_reach(trial, reading)
 
-  Stretches { starts, ends } = trial.stretches
+  Windows { starts, ends } = trial.windows
   for_start = if trial.covering is :all { starts } else { ends }
   for_end = if trial.covering is :all { ends } else { starts }
   next_marks_are_in_order(for_start, trial.start - trial.margin, start)
@@ -336,7 +330,7 @@ proof fn a_real_reading_is_in_reach(trial: Trial, start: Int, end: Int, reading:
   next_marks_are_in_order(for_end, trial.end - trial.margin, end)
   next_marks_are_in_order(for_end, end + 1, trial.end + trial.margin + 1)
   if trial.covering is :most and reading.days.end == reading.days.first + 2 {
-    two_days_miss_only_their_outer_ends(trial.stretches, start, end, reading.days.first)
+    two_days_miss_only_their_outer_ends(trial.windows, start, end, reading.days.first)
   }
 }
 
@@ -347,9 +341,9 @@ proof fn a_reading_in_reach_is_possible(trial: Trial, reading: Coverage) {
 
   claim is_possible(trial, reading)
 
-  Trial { stretches, covering, start: found_start, end: found_end, margin } = trial
-  for_start = if covering is :all { stretches.starts } else { stretches.ends }
-  for_end = if covering is :all { stretches.ends } else { stretches.starts }
+  Trial { windows, covering, start: found_start, end: found_end, margin } = trial
+  for_start = if covering is :all { windows.starts } else { windows.ends }
+  for_end = if covering is :all { windows.ends } else { windows.starts }
   (first, next) =
     (reading.days.first, min(reading.days.end, first_mark_from(for_end, found_end + margin + 1)))
   starts = places_before(for_start, found_start - margin, found_start + margin, first)
@@ -358,7 +352,7 @@ proof fn a_reading_in_reach_is_possible(trial: Trial, reading: Coverage) {
   places_are_before(for_end, found_end - margin, found_end + margin, next)
   start = if reading.misses_less == :later { starts.1 } else { starts.0 }
   end = if reading.misses_less == :earlier { ends.0 } else { ends.1 }
-  prove are_counted(stretches, covering, start, end, reading.days)
+  prove are_counted(windows, covering, start, end, reading.days)
 }
 
 // The first and last instants from `low` to `high` that have this as their next mark.
@@ -403,29 +397,24 @@ proof fn next_marks_are_in_order(marks: Marks, earlier: Int, later: Int) {
   claim first_mark_from(marks, earlier) <= first_mark_from(marks, later)
 }
 
-proof fn two_days_miss_only_their_outer_ends(
-  stretches: Stretches,
-  start: Int,
-  end: Int,
-  first: Int,
-) {
-  require is_next(stretches.ends, start, first)
-  require first_mark_from(stretches.starts, end)
+proof fn two_days_miss_only_their_outer_ends(windows: Windows, start: Int, end: Int, first: Int) {
+  require is_next(windows.ends, start, first)
+  require first_mark_from(windows.starts, end)
     <= first + 2
-    <= first_mark_from(stretches.starts, end + 1)
+    <= first_mark_from(windows.starts, end + 1)
 
-  spec (opens, closes) = (time_on(stretches.starts, first), time_on(stretches.ends, first + 1))
-  claim start <= time_on(stretches.ends, first) and time_on(stretches.starts, first + 1) <= end
-  claim opens <= time_on(stretches.ends, first) and time_on(stretches.starts, first + 1) <= closes
-  claim if first > stretches.starts.first { time_on(stretches.ends, first - 1) < opens }
-  claim if first + 2 < stretches.starts.first + stretches.starts.times.size {
-    closes < time_on(stretches.starts, first + 2)
+  spec (opens, closes) = (time_on(windows.starts, first), time_on(windows.ends, first + 1))
+  claim start <= time_on(windows.ends, first) and time_on(windows.starts, first + 1) <= end
+  claim opens <= time_on(windows.ends, first) and time_on(windows.starts, first + 1) <= closes
+  claim if first > windows.starts.first { time_on(windows.ends, first - 1) < opens }
+  claim if first + 2 < windows.starts.first + windows.starts.times.size {
+    closes < time_on(windows.starts, first + 2)
   }
 
-  claim uncovered(stretches, first, start, end) == max(start - opens, 0)
-  claim uncovered(stretches, first + 1, start, end) == max(closes - end, 0)
+  claim uncovered(windows, first, start, end) == max(start - opens, 0)
+  claim uncovered(windows, first + 1, start, end) == max(closes - end, 0)
 
   // The lunar day starts by the end of the earlier stretch, and lasts until the later one starts.
-  next_is_between(stretches.ends, start, first)
-  next_is_between(stretches.starts, end, first + 2)
+  next_is_between(windows.ends, start, first)
+  next_is_between(windows.starts, end, first + 2)
 }

@@ -25,7 +25,7 @@ pub data WrittenTerm is Json { amplitude: Polynomial, sin: Map<Text, Int> }
 pub type Formulas {
   pub readonly first_year: Year,
   pub readonly last_year: Year,
-  pub readonly reach: F64,  // the checks cover this many centuries on each side of the epoch
+  pub readonly max_centuries: F64,  // the checks cover this far on each side of the epoch
   pub readonly delta_t: Polynomial,
   pub readonly obliquity: Polynomial,
   pub readonly sun: Series,
@@ -94,50 +94,50 @@ pub fn Formulas.of(file: FormulasFile) -> Formulas {
 
   if not (275.0 <= file.sun.mean[0].floor_mod(360.0) <= 285.0) { fail Problem.not_tropical }
 
-  reach = F64(max(2000 - file.first_year, file.last_year + 1 - 2000) + 2) / 100.0
-  sun = resolve(file.sun, file.angles, reach)
-  elongation = resolve(file.moon, file.angles, reach).minus(sun)
+  max_centuries = F64(max(2000 - file.first_year, file.last_year + 1 - 2000) + 2) / 100.0
+  sun = resolve(file.sun, file.angles, max_centuries)
+  elongation = resolve(file.moon, file.angles, max_centuries).minus(sun)
   sidereal_sun = sun.minus(Series { mean: file.ayanamsa, terms: [] })
-  check_size(file.ayanamsa, reach)
+  check_size(file.ayanamsa, max_centuries)
 
-  clock_error = size_bound(file.delta_t, reach)
-  if not (clock_error < 864_000.0 and rate_bound(file.delta_t, reach) < 360_000.0) {
+  clock_error = size_bound(file.delta_t, max_centuries)
+  if not (clock_error < 864_000.0 and rate_bound(file.delta_t, max_centuries) < 360_000.0) {
     fail Problem.delta_t_too_large
   }
 
-  tilt_drift = size_bound(file.obliquity, reach, from_power: 1)
+  tilt_drift = size_bound(file.obliquity, max_centuries, from_power: 1)
   if not (20.0 + tilt_drift <= file.obliquity[0] <= 27.0 - tilt_drift) {
     fail Problem.odd_obliquity
   }
 
-  if not (sun.keeps_pace(reach, 0.9, 1.1)
-      and sidereal_sun.keeps_pace(reach, 0.9, 1.1)
-      and sun.terms_bound(reach) <= 5.0) {
+  if not (sun.keeps_pace(max_centuries, 0.9, 1.1)
+      and sidereal_sun.keeps_pace(max_centuries, 0.9, 1.1)
+      and sun.terms_bound(max_centuries) <= 5.0) {
     fail Problem.odd_sun
   }
 
   // So a lunar day lasts 16 to 36 hours, and has two sunrises at most.
-  if not elongation.keeps_pace(reach, 8.0, 18.0) { fail Problem.odd_moon }
+  if not elongation.keeps_pace(max_centuries, 8.0, 18.0) { fail Problem.odd_moon }
 
   Formulas {
     first_year: file.first_year,
     last_year: file.last_year,
-    reach,
+    max_centuries,
     delta_t: file.delta_t,
     obliquity: file.obliquity,
     sun,
-    elongation: motion(elongation, reach, clock_error),
-    sidereal_sun: motion(sidereal_sun, reach, clock_error),
+    elongation: motion(elongation, max_centuries, clock_error),
+    sidereal_sun: motion(sidereal_sun, max_centuries, clock_error),
   }
 }
 
-fn check_size(degrees: [F64], reach: F64) {
-  if not (size_bound(degrees, reach) < max_degrees) { fail Problem.too_large }
+fn check_size(degrees: [F64], max_centuries: F64) {
+  if not (size_bound(degrees, max_centuries) < max_degrees) { fail Problem.too_large }
 }
 
 // Folds each term's named angles into one polynomial.
-fn resolve(written: WrittenSeries, angles: Map<Text, Polynomial>, reach: F64) -> Series {
-  check_size(written.mean, reach)
+fn resolve(written: WrittenSeries, angles: Map<Text, Polynomial>, max_centuries: F64) -> Series {
+  check_size(written.mean, max_centuries)
   var terms = List<Term>()
   for term in written.terms {
     var degrees: Polynomial = [0.0]
@@ -146,15 +146,15 @@ fn resolve(written: WrittenSeries, angles: Map<Text, Polynomial>, reach: F64) ->
       degrees = plus_multiple(degrees, F64(multiple), angle)
     }
 
-    check_size(degrees, reach)
+    check_size(degrees, max_centuries)
     terms.push(Term { amplitude: term.amplitude, turns: plus_multiple([], 1.0 / 360.0, degrees) })
   }
 
   Series { mean: written.mean, terms }
 }
 
-fn motion(angle: Series, reach: F64, clock_error: F64) -> Motion {
-  stray = size_bound(angle.mean, reach, from_power: 2) + angle.terms_bound(reach)
+fn motion(angle: Series, max_centuries: F64, clock_error: F64) -> Motion {
+  stray = size_bound(angle.mean, max_centuries, from_power: 2) + angle.terms_bound(max_centuries)
   seconds = stray / series.coefficient(angle.mean, 1) * series.seconds_per_century + clock_error
   slack = (seconds + 2.0).ceil().to_int(0, max_slack) else fail Problem.too_large
   Motion { series: angle, slack }

@@ -2,7 +2,7 @@
 //
 // Every method is inlined, so that a page stays in registers. That only lasts while it's never
 // passed to a function that isn't inlined, so rare lines are worded on a second page, and moved.
-import ./calendar { Calendar, ClockSize, Period }
+import ./calendar { Calendar, ClockOffset, ClockSize }
 import ./phrase { Phrase }
 import ./series { Instant, seconds_per_day }
 
@@ -11,9 +11,9 @@ pub type Page {
   size: Size,
   calendar: read Calendar,
 
-  // Times come nearly in order, so the last one's period is kept at hand.
+  // Times come nearly in order, so the last one's offset is kept at hand.
   position: Size,
-  period: read Period,
+  offset: read ClockOffset,
 }
 
 // A finished page. Its memory can be used for another, with no need to clear it.
@@ -43,7 +43,7 @@ pub inline fn Page.new(
 ) -> Page {
   var bytes = sheet.bytes
   if expected_bytes > bytes.size { bytes = List.filled(expected_bytes + growth, 0) }
-  Page { bytes, size: 0, calendar, position: 0, period: calendar.periods[0] }
+  Page { bytes, size: 0, calendar, position: 0, offset: calendar.offsets[0] }
 }
 
 pub inline fn Page.finish(edit self) -> Sheet {
@@ -78,12 +78,12 @@ pub inline fn Page.move_from(edit self, edit other: Page) {
 
 // Returns the seconds on the clock since the calendar's first date began.
 inline fn Page.local(edit self, instant: Instant) -> Size {
-  while not @period.start <= instant < @period.end {
-    @position += if instant < @period.start { -1 } else { 1 }
-    @period = @calendar.periods[@position]
+  while not @offset.start <= instant < @offset.end {
+    @position += if instant < @offset.start { -1 } else { 1 }
+    @offset = @calendar.offsets[@position]
   }
 
-  instant - @period.origin
+  instant - @offset.origin
 }
 
 // A solar day has the date that the temple's calendar shows at its noon.
@@ -96,8 +96,8 @@ pub inline fn Page.stamp(edit self, instant: Instant) -> Stamp {
   Stamp {
     date: DateNumber(seconds / seconds_per_day),
     clock: calendar.clock_word(u32(seconds % seconds_per_day)),
-    blank: @period.blank,
-    size: @period.clock_size,
+    blank: @offset.blank,
+    size: @offset.clock_size,
   }
 }
 

@@ -56,8 +56,8 @@ pub fn scope_for(temple: Temple) -> Scope {
 
 // Most occurrences have one possible month, one reading of their lunar day and a rule for it.
 // That's all the evidence there is, so they need no lists.
-pub type Entry = settled(Settled) | involved(Box<Proposal>)
-pub data Settled { festival: Size, lunar_day: Int, at: Checkpoint, reading: Reading, day: Int }
+pub type Entry = simple(SimpleEntry) | involved(Box<Proposal>)
+pub data SimpleEntry { festival: Size, lunar_day: Int, at: Checkpoint, reading: Reading, day: Int }
 
 // Passes on every occurrence that has a possible date in the almanac's years, apart from those that
 // an earlier batch has. They come in order of their first date, and then of the temple's file.
@@ -298,14 +298,14 @@ inline fn Plan.add_in_lunation(
   claim @is_done_before(almanac, position, number + 1)
 
   proof one_lunation_is_the_occurrence(almanac, festival, number, lunation)
-  settled = settle(almanac, position, festival, lunation) else {
+  simple = simple_entry(almanac, position, festival, lunation) else {
     proposal = Proposal.of(position, none, [day_case(almanac, festival, lunation)])
     return @add_proposal(almanac, festival, number, proposal)
   }
 
-  prove is_due(almanac, festival, number) == almanac.share.has(settled.day)
-  if almanac.share.has(settled.day) {
-    @push(almanac, festival, number, :settled(settled), settled.day)
+  prove is_due(almanac, festival, number) == almanac.share.has(simple.day)
+  if almanac.share.has(simple.day) {
+    @push(almanac, festival, number, :simple(simple), simple.day)
   }
 }
 
@@ -348,13 +348,18 @@ inline fn Plan.push(
 }
 
 // The shortcut, for a lunar day that has one reading at a time of day, a rule for it and no delay.
-inline fn settle(almanac: Almanac, position: Size, festival: Festival, lunation: Int) -> Settled? {
-  claim if result is some(settled) {
-    is_settled_in(almanac, festival, lunation, settled.day)
-      and settled.festival == position
-      and settled.lunar_day == lunar_day_in(festival, lunation)
-      and festival.at == settled.at
-      and observance.is_only(settled.reading, day_leeway(almanac, festival, lunation, settled.at))
+inline fn simple_entry(
+  almanac: Almanac,
+  position: Size,
+  festival: Festival,
+  lunation: Int,
+) -> SimpleEntry? {
+  claim if result is some(simple) {
+    is_settled_in(almanac, festival, lunation, simple.day)
+      and simple.festival == position
+      and simple.lunar_day == lunar_day_in(festival, lunation)
+      and festival.at == simple.at
+      and observance.is_only(simple.reading, day_leeway(almanac, festival, lunation, simple.at))
   }
 
   if festival.delay() > 0 { return none }
@@ -364,7 +369,7 @@ inline fn settle(almanac: Almanac, position: Size, festival: Festival, lunation:
   :chosen(day) = day_rule(festival).apply(reading) else return none
   prove observance.is_only(reading, day_leeway(almanac, festival, lunation, at))
   prove not lacks_time(almanac, festival, lunation)
-  Settled { festival: position, lunar_day, at, reading, day }
+  SimpleEntry { festival: position, lunar_day, at, reading, day }
 }
 
 fn day_in_lunation(festival: Festival) -> Int {
@@ -491,7 +496,7 @@ fn apply_rules(almanac: Almanac, festival: Festival, lunation: Int) -> Case {
       Case { lunar_day, evidence: :checkpoints(at, marks), outcome }
     }
     :during(name, covering) => {
-      stretches = almanac.stretches_for(span, name, covering) catch e {
+      windows = almanac.stretches_for(span, name, covering) catch e {
         return Case {
           lunar_day,
           evidence: :lacks_time(e.day),
@@ -499,7 +504,7 @@ fn apply_rules(almanac: Almanac, festival: Festival, lunation: Int) -> Case {
         }
       }
 
-      (outcome, readings) = stretches.decide(rule, span, covering, margin)
+      (outcome, readings) = windows.decide(rule, span, covering, margin)
       Case { lunar_day, evidence: :coverage(name, readings), outcome }
     }
   }

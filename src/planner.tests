@@ -6,7 +6,7 @@ import ./temple { TempleFile }
 
 fn outcome_of(entry: Entry) -> Outcome {
   match entry {
-    :settled(settled) => Outcome { options: [settled.day] }
+    :simple(simple) => Outcome { options: [simple.day] }
     :involved(proposal) => proposal.outcome
   }
 }

@@ -28,7 +28,7 @@ spec fn stretch_trial(
 ) -> Trial {
   number = lunar_day_in(festival, lunation)
   Trial {
-    stretches: almanac.times_of(name).stretches,
+    windows: almanac.times_of(name).windows,
     covering,
     start: boundary(almanac.tithis, number),
     end: boundary(almanac.tithis, number + 1),
@@ -264,9 +264,9 @@ spec fn is_entry_for(
   opaque
 
   match entry {
-    :settled(settled) => first_day == settled.day
+    :simple(simple) => first_day == simple.day
       and (every day: Int {
-        could_be_kept_on(almanac, festival, number, day) == (day == settled.day)
+        could_be_kept_on(almanac, festival, number, day) == (day == simple.day)
       })
       and not is_left_open(almanac, festival, number)
       and not is_too_close(almanac, festival, number)
@@ -278,7 +278,7 @@ spec fn is_entry_for(
 
 spec fn position_of(entry: Entry) -> Int {
   match entry {
-    :settled(settled) => settled.festival
+    :simple(simple) => simple.festival
     :involved(proposal) => proposal.festival
   }
 }
@@ -384,7 +384,7 @@ pub proof fn a_missing_time_hides_no_date_that_fits(
   require match festival.timing() {
     :at(at) => almanac.days.at(at).on(day) is some(time) and real.start <= time < real.end
     :during(name, _) => not almanac.times_of(name).gaps.has(day)
-      and almanac.times_of(name).stretches.covered(day, real) > 0
+      and almanac.times_of(name).windows.covered(day, real) > 0
   }
 
   claim could_be_kept_on(almanac, festival, number, day + days_later(festival))
@@ -418,14 +418,14 @@ pub proof fn the_shortcut_changes_no_date(
   festival: Festival,
   lunation: Int,
 ) {
-  claim if settle(almanac, position, festival, lunation) returns some(settled)
+  claim if simple_entry(almanac, position, festival, lunation) returns some(simple)
       and day_case(almanac, festival, lunation) returns case {
-    case.outcome.settled() == settled.day
+    case.outcome.settled() == simple.day
   }
 
-  prove if settle(almanac, position, festival, lunation) returns some(settled)
+  prove if simple_entry(almanac, position, festival, lunation) returns some(simple)
       and day_case(almanac, festival, lunation) returns case {
-    case.outcome.options.has(settled.day)
+    case.outcome.options.has(simple.day)
   }
 }
 

@@ -80,14 +80,14 @@ proof fn dates_are_within_reach(
   claim every day: Int {
     if (not is_missing and rules_could_give(almanac, festival, lunation, day))
         or almanac.could_meet(start, end, festival.timing(), day) {
-      (if from <= start { almanac.reach(from, to, festival.timing()).0 <= day })
-        and (if end <= to { day <= almanac.reach(from, to, festival.timing()).1 })
+      (if from <= start { almanac.outer_days(from, to, festival.timing()).0 <= day })
+        and (if end <= to { day <= almanac.outer_days(from, to, festival.timing()).1 })
     }
   }
 
   days_met_are_within_reach(almanac, start, end, festival.timing())
   rule = rule_for_day(festival)
-  (first, last) = almanac.reach(start, end, festival.timing())
+  (first, last) = almanac.outer_days(start, end, festival.timing())
   prove every day: Int {
     if not is_missing and rules_could_give(almanac, festival, lunation, day) {
       first <= day <= last
@@ -115,7 +115,7 @@ proof fn is_too_early(almanac: Almanac, festival: Festival, lunation: Int, first
 
   require lunar_day_in(festival, lunation) < first_tithi
   require start + delay * 86_400 < almanac.first_midnight
-  require almanac.reach(start, start, festival.timing()).1 + delay < almanac.share.first
+  require almanac.outer_days(start, start, festival.timing()).1 + delay < almanac.share.first
 
   claim is_outside(almanac, festival, lunation)
 
@@ -130,7 +130,7 @@ proof fn is_too_late(almanac: Almanac, festival: Festival, lunation: Int, end_ti
 
   require lunar_day_in(festival, lunation) >= end_tithi
   require end >= almanac.first_midnight + (almanac.share.end - almanac.share.first) * 86_400
-  require almanac.reach(end, end, festival.timing()).0 >= almanac.share.end
+  require almanac.outer_days(end, end, festival.timing()).0 >= almanac.share.end
 
   claim is_outside(almanac, festival, lunation)
 

@@ -3,12 +3,12 @@ import ./almanac { Almanac, Observatory }
 import ./batch { Batch }
 import ./page { DateNumber, Page, Sheet }
 import ./calendar { Calendar }
-import ./coverage { Coverage, Stretches }
+import ./coverage { Coverage, Windows }
 import ./daylight { Checkpoint }
 import ./names
 import ./observance { Margin, Marks, Outcome, Reading, Rule }
 import ./phrase { Phrase }
-import ./planner { Case, MonthChoice, Proposal, Settled }
+import ./planner { Case, MonthChoice, Proposal, SimpleEntry }
 import ./series { Instant }
 import ./temple { Delay, Festival, Temple, Timing }
 import ./timeline { Span }
@@ -67,8 +67,8 @@ pub fn entries(observatory: Observatory, batch: Batch, take sheet: Sheet) -> (Sh
   var page = Page(calendar, sheet, expected_entries * entry_bytes), aside = Page(calendar)
   var tally = Tally {}
   planner.propose(almanac, entry => match entry {
-    :settled(settled) => {
-      write_settled(edit page, edit aside, almanac, titles[settled.festival], settled)
+    :simple(simple) => {
+      write_simple_entry(edit page, edit aside, almanac, titles[simple.festival], simple)
       tally.settled += 1
     }
     :involved(proposal) => {
@@ -84,14 +84,14 @@ pub fn entries(observatory: Observatory, batch: Batch, take sheet: Sheet) -> (Sh
 // Entries are seldom longer than this on average, so a page seldom has to grow.
 const entry_bytes = 208
 
-inline fn write_settled(
+inline fn write_simple_entry(
   edit page: Page,
   edit aside: Page,
   almanac: Almanac,
   title: Phrase<32>,
-  settled: Settled,
+  simple: SimpleEntry,
 ) {
-  Settled { festival: position, lunar_day, at, reading, day } = settled
+  SimpleEntry { festival: position, lunar_day, at, reading, day } = simple
   date = page.date_of(day)
   page.add_day(date)
   page.add_phrase(title)
@@ -170,7 +170,7 @@ fn explain_day(edit page: Page, almanac: Almanac, festival: Festival, case: Case
     :checkpoints(at, marks) =>
       Question { subject: :day(at), marks, rule }.explain(edit page, span, margin, case.outcome)
     :coverage(name, readings) => {
-      write_covers(edit page, name, almanac.stretch_times(name).stretches, span, readings)
+      write_covers(edit page, name, almanac.stretch_times(name).windows, span, readings)
       explain_coverage(edit page, rule, readings, margin, case.outcome)
     }
     :lacks_time(day) => explain_gap(edit page, almanac, festival.timing(), day)
@@ -191,18 +191,12 @@ fn explain_gap(edit page: Page, almanac: Almanac, timing: Timing, day: Int) {
 }
 
 // Writes a line for each day that any of the readings names.
-fn write_covers(
-  edit page: Page,
-  name: Str,
-  stretches: Stretches,
-  span: Span,
-  readings: [Coverage],
-) {
+fn write_covers(edit page: Page, name: Str, windows: Windows, span: Span, readings: [Coverage]) {
   var days = readings.flat_map(reading => named_days(reading.days)).sorted()
   days.dedup()
   for day in days {
-    (start, end) = (stretches.start_on(day), stretches.end_on(day))
-    page.add("    It covers {stretches.covered(day, span)} of {end - start} s of {name} on ")
+    (start, end) = (windows.start_on(day), windows.end_on(day))
+    page.add("    It covers {windows.covered(day, span)} of {end - start} s of {name} on ")
     page.add_date(page.date_of(day))
     page.add(" (")
     page.add_span(page.stamp(start), page.stamp(end))

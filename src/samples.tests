@@ -194,31 +194,35 @@ pub fn with_delays(file: TempleFile, seed: u32) -> TempleFile {
 pub fn odd_formulas(year: Year, seed: u32) -> Formulas {
   var rng = random.new(seed)
   var file = FormulasFile { ..formulas_file(), first_year: year, last_year: year }
-  reach = F64((year - 2000).abs() + 3) / 100.0
+  max_centuries = F64((year - 2000).abs() + 3) / 100.0
   for name in ["x", "y", "z"] {
     // Its angle turns up to 1,000 degrees a day, short of the billion in all that would be refused.
     // It changes a body's speed by a few percent at most.
-    daily = up_to(edit rng, min(1000.0, 20_000.0 / reach), 5.0)
-    bend = up_to(edit rng, min(daily, 1.0) * 1000.0 / reach, 6.0)
+    daily = up_to(edit rng, min(1000.0, 20_000.0 / max_centuries), 5.0)
+    bend = up_to(edit rng, min(daily, 1.0) * 1000.0 / max_centuries, 6.0)
     file.angles[name] = [rng.float() * 360.0, daily * 36_525.0, bend]
     is_moon = rng.below(2) == 0
     most = min(0.005 / daily.to_radians(), 0.2) * if is_moon { 40.0 } else { 1.0 }
     size = up_to(edit rng, most, 4.0)
     amplitude = [
       size,
-      up_to(edit rng, size / reach, 4.0),
+      up_to(edit rng, size / max_centuries, 4.0),
       0.0,
-      up_to(edit rng, size / reach.powi(3), 8.0),
+      up_to(edit rng, size / max_centuries.powi(3), 8.0),
     ]
     edit body = if is_moon { file.moon } else { file.sun }
     body.terms.push(WrittenTerm { amplitude, sin: Map.of_pairs([(name, 1)]) })
   }
 
   match rng.below(8) {
-    0 => file.moon.mean.push(up_to(edit rng, 50.0 / reach.powi(3), 6.0))
-    1 => file.sun.mean.push(up_to(edit rng, 3.0 / reach.powi(3), 6.0))
-    2 => file.delta_t = [-500_000.0, 0.0, 0.0, up_to(edit rng, 1000.0 / reach.powi(3), 4.0)]
-    3 => file.obliquity = [23.5, 1.5 / reach, up_to(edit rng, 1.5 / reach.powi(2), 6.0)]
+    0 => file.moon.mean.push(up_to(edit rng, 50.0 / max_centuries.powi(3), 6.0))
+    1 => file.sun.mean.push(up_to(edit rng, 3.0 / max_centuries.powi(3), 6.0))
+    2 => file.delta_t = [-500_000.0, 0.0, 0.0, up_to(edit rng, 1000.0 / max_centuries.powi(3), 4.0)]
+    3 => file.obliquity = [
+      23.5,
+      1.5 / max_centuries,
+      up_to(edit rng, 1.5 / max_centuries.powi(2), 6.0),
+    ]
     4 => file.moon.terms = file.moon.terms.last_items(3)
     else => {}
   }

@@ -132,27 +132,29 @@ inline fn grow(edit sizes: Waves, growths: [F64; waves_at_once]) {
   }
 }
 
-// What holds for every block with a given step, at any time within `reach` centuries of the epoch.
-pub data Bounds { delta_t: read Polynomial, reach: F64, step: Int }
+// What holds for every block with a given step, at any time within `max_centuries` of the epoch.
+pub data Bounds { delta_t: read Polynomial, max_centuries: F64, step: Int }
 
 // Bounds the formulas' time from one sample to the next, in centuries.
 fn Bounds.pace(self) -> F64 {
-  F64(@step) / seconds_per_century * (1.0 + rate_bound(@delta_t, @reach) / seconds_per_century)
+  F64(@step) / seconds_per_century
+    * (1.0 + rate_bound(@delta_t, @max_centuries) / seconds_per_century)
 }
 
 // Bounds the slope of a polynomial's line.
 pub fn Bounds.slope(self, polynomial: Polynomial) -> F64 {
-  rate_bound(polynomial, @reach) * @pace()
+  rate_bound(polynomial, @max_centuries) * @pace()
 }
 
 // Bounds how far a polynomial's line is from what `lanes.polynomial_at` gives. That's Taylor's
 // remainder, through the polynomial's own bend and delta_t's, and the rounding in both.
 pub fn Bounds.line_error(self, polynomial: Polynomial) -> F64 {
   away = F64(block_size + width) / 2.0 * @pace()
-  bend = bend_bound(polynomial, @reach)
-    + rate_bound(polynomial, @reach) * bend_bound(@delta_t, @reach) / seconds_per_century
+  bend = bend_bound(polynomial, @max_centuries)
+    + rate_bound(polynomial, @max_centuries) * bend_bound(@delta_t, @max_centuries)
+      / seconds_per_century
   roundings = 6.0 * F64(polynomial.size + @delta_t.size)
-  bend * away * away / 2.0 + roundings * F64.epsilon() * size_bound(polynomial, @reach)
+  bend * away * away / 2.0 + roundings * F64.epsilon() * size_bound(polynomial, @max_centuries)
 }
 
 // The sine's own error, after a block's vectors have each passed it on.
@@ -162,7 +164,7 @@ const wave_error = 4e-9
 pub fn Bounds.terms_error(self, terms: [Term]) -> F64 {
   terms.sum(term => {
     @line_error(term.amplitude)
-      + size_bound(term.amplitude, @reach) * (tau * @line_error(term.turns) + wave_error)
+      + size_bound(term.amplitude, @max_centuries) * (tau * @line_error(term.turns) + wave_error)
   })
 }
 
@@ -170,7 +172,7 @@ pub fn Bounds.terms_error(self, terms: [Term]) -> F64 {
 pub fn Bounds.derivative(self, terms: [Term], order: Size) -> F64 {
   terms.sum(term => {
     speed = tau * @slope(term.turns)
-    size = size_bound(term.amplitude, @reach) + @line_error(term.amplitude)
+    size = size_bound(term.amplitude, @max_centuries) + @line_error(term.amplitude)
     size * speed.powi(order) + F64(order) * @slope(term.amplitude) * speed.powi(max(order - 1, 0))
   })
 }

@@ -11,7 +11,7 @@ test "a block's samples and lines are within their bounds of the formulas" (year
   var sums: Samples = [0.0; block_size + width]
   block.add_terms(angle.terms, edit sums)
 
-  bounds = Bounds { delta_t: sky.delta_t, reach: sky.reach, step }
+  bounds = Bounds { delta_t: sky.delta_t, max_centuries: sky.max_centuries, step }
   (terms_error, mean_error) = (bounds.terms_error(angle.terms), bounds.line_error(angle.mean))
   most_rise = bounds.derivative(angle.terms, 1)
   for first in [0, block_size / 2, block_size] {
@@ -38,7 +38,7 @@ test "the samples' differences are within the bounds on their derivatives, and c
   var sums: Samples = [0.0; block_size + width]
   Block(sky.delta_t, Strain.bent_mean.start(), 86_400, block_size).add_terms(terms, edit sums)
 
-  bounds = Bounds { delta_t: sky.delta_t, reach: sky.reach, step: 86_400 }
+  bounds = Bounds { delta_t: sky.delta_t, max_centuries: sky.max_centuries, step: 86_400 }
   var differences: List<F64> = sums[..block_size]
   for order in 1..=orders {
     differences = List.filled_by(differences.size - 1, i => differences[i + 1] - differences[i])

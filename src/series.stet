@@ -33,28 +33,31 @@ pub fn plus_multiple(a: [F64], factor: F64, b: Polynomial) -> Polynomial {
 }
 
 // Bounds the size of a polynomial, leaving out its powers below `from_power`, at every time that's
-// within `reach` centuries of the epoch.
-pub fn size_bound(polynomial: [F64], reach: F64, from_power: Size = 0) -> F64 {
+// within `max_centuries` of the epoch.
+pub fn size_bound(polynomial: [F64], max_centuries: F64, from_power: Size = 0) -> F64 {
   var bound = 0.0
-  for power in from_power..polynomial.size { bound += polynomial[power].abs() * reach.powi(power) }
+  for power in from_power..polynomial.size {
+    bound += polynomial[power].abs() * max_centuries.powi(power)
+  }
+
   bound
 }
 
 // Bounds a polynomial's change per century in the same way.
-pub fn rate_bound(polynomial: [F64], reach: F64, from_power: Size = 1) -> F64 {
+pub fn rate_bound(polynomial: [F64], max_centuries: F64, from_power: Size = 1) -> F64 {
   var bound = 0.0
   for power in from_power..polynomial.size {
-    bound += F64(power) * polynomial[power].abs() * reach.powi(power - 1)
+    bound += F64(power) * polynomial[power].abs() * max_centuries.powi(power - 1)
   }
 
   bound
 }
 
 // And its second derivative.
-pub fn bend_bound(polynomial: [F64], reach: F64) -> F64 {
+pub fn bend_bound(polynomial: [F64], max_centuries: F64) -> F64 {
   var bound = 0.0
   for power in 2..polynomial.size {
-    bound += F64(power * (power - 1)) * polynomial[power].abs() * reach.powi(power - 2)
+    bound += F64(power * (power - 1)) * polynomial[power].abs() * max_centuries.powi(power - 2)
   }
 
   bound
@@ -67,19 +70,21 @@ pub fn Series.minus(self, other: Series) -> Series {
 }
 
 // Bounds how many degrees the sine terms can add up to.
-pub fn Series.terms_bound(self, reach: F64) -> F64 {
+pub fn Series.terms_bound(self, max_centuries: F64) -> F64 {
   var bound = 0.0
-  for term in @terms { bound += size_bound(term.amplitude, reach) }
+  for term in @terms { bound += size_bound(term.amplitude, max_centuries) }
   bound
 }
 
 // Returns whether the angle is sure to grow by `slowest` to `fastest` degrees a day, at every time
-// within `reach`. It supposes the worst, which is that all the terms pull the same way at once.
-pub fn Series.keeps_pace(self, reach: F64, slowest: F64, fastest: F64) -> Bool {
-  var swing = rate_bound(@mean, reach, from_power: 2)
+// within `max_centuries`. It supposes the worst, which is that all the terms pull the same way at
+// once.
+pub fn Series.keeps_pace(self, max_centuries: F64, slowest: F64, fastest: F64) -> Bool {
+  var swing = rate_bound(@mean, max_centuries, from_power: 2)
   for term in @terms {
-    swing += rate_bound(term.amplitude, reach)
-    swing += size_bound(term.amplitude, reach) * 360.0.to_radians() * rate_bound(term.turns, reach)
+    swing += rate_bound(term.amplitude, max_centuries)
+    swing += size_bound(term.amplitude, max_centuries) * 360.0.to_radians()
+      * rate_bound(term.turns, max_centuries)
   }
 
   steady = coefficient(@mean, 1)

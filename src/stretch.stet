@@ -1,7 +1,7 @@
 // A stretch of the day, such as pradosha, as a temple's file defines it, and its times on each
 // date.
 import json { Json }
-import ./coverage { Stretches }
+import ./coverage { Windows }
 import ./daylight { Checkpoint, Days, Place, half_day }
 import ./observance { Marks }
 import ./series { Instant }
@@ -24,7 +24,7 @@ pub data Stretch is Json { of: Period, parts: Part, first: Part, last: Part }
 
 // `gaps` has the days that have no such stretch, in order. Their times only keep the others in
 // order.
-pub data StretchTimes { stretches: Stretches, gaps: List<Int> } where gaps.is_sorted()
+pub data StretchTimes { windows: Windows, gaps: List<Int> } where gaps.is_sorted()
 
 // Returns none if the stretch has no length.
 fn Stretch.within(self, start: Instant, end: Instant) -> Span? {
@@ -56,12 +56,9 @@ pub fn Stretch.times(self, days: Days, place: Place) -> StretchTimes {
     }
   }
 
-  stretches = Stretches {
-    starts: Marks { first, times: starts },
-    ends: Marks { first, times: ends },
-  }
+  windows = Windows { starts: Marks { first, times: starts }, ends: Marks { first, times: ends } }
 
-  StretchTimes { stretches, gaps }
+  StretchTimes { windows, gaps }
 }
 
 // For a day that has no such stretch, returns the day of the first sunrise or sunset that it lacks,

@@ -36,7 +36,7 @@ const rounding_error = 2e-8
 
 pub fn Sun.new(sky: Formulas, place: Place) -> Sun {
   site = Site(place)
-  bounds = Bounds { delta_t: sky.delta_t, reach: sky.reach, step: seconds_per_day }
+  bounds = Bounds { delta_t: sky.delta_t, max_centuries: sky.max_centuries, step: seconds_per_day }
   (first, third) = drift_bounds(sky, site, bounds)
   degrees = bounds.terms_error(sky.sun.terms)
     + 2.0 * bounds.line_error(sky.sun.mean)

@@ -205,7 +205,7 @@ test "a sample is off by no more than the allowance for rounding" {
   var meridians: Samples = [0.0; block_size + width], wests: Samples = [0.0; block_size + width]
   sun.sample(place.mean_noon(first), block_size, edit levels, edit meridians, edit wests)
 
-  bounds = Bounds { delta_t: sky.delta_t, reach: sky.reach, step: seconds_per_day }
+  bounds = Bounds { delta_t: sky.delta_t, max_centuries: sky.max_centuries, step: seconds_per_day }
   allowed = sun.tolerance.base - drift_bounds(sky, sun.site, bounds).1 * parabola_error
   for row in 0..block_size by width {
     heights = sun.site.heights(sky, lanes.row_of(k => F64(place.mean_noon(first + row + k))))
@@ -226,7 +226,7 @@ test "the height at a fixed hour drifts within its bounds" {
   }
 
   (sky, site) = (Formulas.of(file), Site(place_at(each(0.0, 60.0, 90.0), 0.0)))
-  bounds = Bounds { delta_t: sky.delta_t, reach: sky.reach, step: seconds_per_day }
+  bounds = Bounds { delta_t: sky.delta_t, max_centuries: sky.max_centuries, step: seconds_per_day }
   (first, third) = drift_bounds(sky, site, bounds)
   expect Sun(sky, site.place).clearance > 1.3 * first
   start = at("2001-01-01T00:00:00Z") + each(6, 12) * 3600
