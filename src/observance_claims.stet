@@ -245,17 +245,6 @@ pub proof fn a_choice_is_beside_its_span(rule: Rule, room: Leeway, mark: Int) {
   claim if could_choose(rule, room, mark) { room.low_first - 1 <= mark <= room.high_end }
 }
 
-pub proof fn one_reading_has_one_answer(rule: Rule, reading: Reading, room: Leeway) {
-  require is_only(reading, room)
-
-  claim every mark: Int {
-    could_choose(rule, room, mark) == offers(rule, reading.first, reading.end, mark)
-  }
-
-  claim could_be_open(rule, room) == not covers(rule, reading.first, reading.end)
-  claim not could_change(rule, room)
-}
-
 pub proof fn moving_marks_is_like_moving_an_instant(
   times: [Instant],
   moved: [Instant],

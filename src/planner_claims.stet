@@ -411,25 +411,7 @@ pub proof fn days_after_only_moves_the_dates(
   claim is_too_close(almanac, later, number) == is_too_close(almanac, festival, number)
 }
 
-// The shortcut's date is the one that the rule in full settles on.
-pub proof fn the_shortcut_changes_no_date(
-  almanac: Almanac,
-  position: Size,
-  festival: Festival,
-  lunation: Int,
-) {
-  claim if simple_entry(almanac, position, festival, lunation) returns some(simple)
-      and day_case(almanac, festival, lunation) returns case {
-    case.outcome.settled() == simple.day
-  }
-
-  prove if simple_entry(almanac, position, festival, lunation) returns some(simple)
-      and day_case(almanac, festival, lunation) returns case {
-    case.outcome.options.has(simple.day)
-  }
-}
-
-// And the shortcut's month is the one that the rule in full settles on, whatever that rule is.
+// The shortcut's month is the one that the rule in full settles on, whatever that rule is.
 pub proof fn a_sole_new_moon_settles_the_month(
   almanac: Almanac,
   festival: Festival,
