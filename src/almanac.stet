@@ -1,17 +1,16 @@
 // Everything that's solved for one temple and a batch of years.
-import cores
 import ./batch { Batch, Share }
 import ./boundaries { Moon }
 import ./coverage { Covering, Windows }
-import ./page { Page }
 import ./daylight { Checkpoint, Days, Times }
-import ./formulas { Formulas, Year }
-import ./names { MonthName, tithis_per_month }
+import ./formulas { Formulas }
+import ./month_names { MonthNames }
+import ./names { tithis_per_month }
 import ./observance { Leeway, Marks, Reading, first_mark_from }
 import ./series { Instant, seconds_per_day }
 import ./stretch { StretchTimes }
 import ./sun { Sun }
-import ./temple { Problem, Temple, Timing }
+import ./temple { Temple, Timing }
 import ./timeline { Span, Timeline }
 
 // What all the batches of a run share.
@@ -53,43 +52,7 @@ pub data Almanac {
 
   // The start and the name of each lunation that lies wholly in the padded years.
   new_moons: Marks,
-  month_names: List<MonthName>,
-}
-
-pub data YearsNotCovered { first_year: Year, last_year: Year }
-
-pub YearsNotCovered is Shown {
-  fn text(self) -> Text {
-    "the formulas only cover the years {@first_year} to {@last_year}"
-  }
-}
-
-// This comes before any batch is solved, so that a run that's refused prints nothing.
-pub fn check_years(sky: Formulas, temple: Temple, from: Year, to: Year) {
-  claim if succeeds { sky.first_year <= from and to <= sky.last_year }
-
-  if from < sky.first_year or to > sky.last_year {
-    fail YearsNotCovered { first_year: sky.first_year, last_year: sky.last_year }
-  }
-
-  // Thousands of years are worth sharing among the cores. The earliest problem is the one to
-  // report.
-  starts = List.filled_by((to - from) / years_per_check + 1, i => from + i * years_per_check)
-  problems =
-    cores.map(starts, start => clock_problem(temple, start, min(start + years_per_check - 1, to)))
-  for problem in problems {
-    if problem is some(found) { fail found }
-  }
-}
-
-const years_per_check = 500
-
-fn clock_problem(temple: Temple, from: Year, to: Year) -> Problem? {
-  for year in from..=to {
-    temple.check_clock(year) catch e { return e }
-  }
-
-  none
+  month_names: MonthNames,
 }
 
 pub fn Almanac.new(observatory: Observatory, batch: Batch, scope: Scope) -> Almanac {
@@ -111,18 +74,11 @@ pub fn Almanac.new(observatory: Observatory, batch: Batch, scope: Scope) -> Alma
 
   first_lunation = tithis.number_at(padded.start).floor_div(tithis_per_month) + 1
   end_lunation = tithis.number_at(padded.end).floor_div(tithis_per_month)
-  month_names = List.filled_by(end_lunation - first_lunation, i => {
-    first = (first_lunation + i) * tithis_per_month
-    lunation = Span {
-      start: tithis.start_of(first),
-      end: tithis.start_of(first + tithis_per_month),
-    }
-
-    month_name(temple, solar_months, lunation)
+  month_names = MonthNames(temple, tithis, solar_months, first_lunation, end_lunation)
+  starts = List.filled_by(end_lunation - first_lunation, i => {
+    tithis.start_of((first_lunation + i) * tithis_per_month)
   })
 
-  starts =
-    List.filled_by(month_names.size, i => tithis.start_of((first_lunation + i) * tithis_per_month))
   new_moons = Marks { first: first_lunation, times: starts }
   share = batch.share(temple)
   days = sun.days(share.first - scope.day_padding, share.end + scope.day_padding, scope.checkpoints)
@@ -340,34 +296,4 @@ pub inline fn Almanac.clear_reading(self, tithi: Span, checkpoint: Checkpoint) -
   near = @day_at(tithi.start)
   reading = try times.marks.clear_reading(tithi, @temple.file.tithi_margin_seconds, near)
   if times.has_gap(reading.first - 1, reading.end) { none } else { reading }
-}
-
-// Such as "Adhika Jyeshtha Shukla Navami".
-pub inline fn Almanac.write_name(self, edit page: Page, lunar_day: Int) {
-  since_first: Size = lunar_day - @new_moons.first * tithis_per_month
-  @month_names[since_first / tithis_per_month].write(edit page, since_first % tithis_per_month)
-}
-
-// A month is adhika, or a leap month, if the sun enters no sign during it.
-fn month_name(temple: Temple, solar_months: Timeline, lunation: Span) -> MonthName {
-  spec sankrantis = solar_months.boundaries
-  spec within = max(temple.file.sankranti_margin_seconds, temple.file.tithi_margin_seconds)
-  claim result.is_leap == not any at in sankrantis { lunation.start < at <= lunation.end }
-  claim result.is_close == any at in sankrantis {
-    (at - lunation.start).abs() <= within or (at - lunation.end).abs() <= within
-  }
-
-  (own, next) = (solar_months.number_at(lunation.start), solar_months.number_at(lunation.end))
-  margin = temple.month_margin()
-  MonthName {
-    bright: names.month_named_by(own),
-    dark: names.month_named_by(if temple.file.months is :purnimanta { next } else { own }),
-    is_leap: own == next,
-    is_close: distance_to_edge(solar_months.span(own), lunation.start) <= margin
-      or distance_to_edge(solar_months.span(next), lunation.end) <= margin,
-  }
-}
-
-fn distance_to_edge(span: Span, instant: Instant) -> Int {
-  min(instant - span.start, span.end - instant)
 }

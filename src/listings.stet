@@ -60,7 +60,7 @@ pub fn tithi_lines(observatory: Observatory, batch: Batch, take sheet: Sheet) ->
     page.add_span(start_time, end_time)
     start_time = end_time
     page.add("  ")
-    almanac.write_name(edit page, lunar_day)
+    almanac.month_names.write(edit page, lunar_day)
     page.add(": ")
     if almanac.clear_reading(span, :sunrise) is some(reading) {
       write_reading(edit page, reading)

@@ -9,6 +9,7 @@ import ./listings
 import ./page { Sheet }
 import ./report { Tally }
 import ./temple
+import ./year_checks { check_years }
 
 // Proposes a temple's festival dates, from its committee's formulas and rules.
 data Options {
@@ -45,7 +46,7 @@ locked port Spares = SpareSheets { get, put }
 fn run(options: Options) {
   // Nothing is printed until both files and the years have been accepted.
   claim before io.write_stdout(_) {
-    formulas.parse returned _ and temple.parse returned _ and almanac.check_years returned _
+    formulas.parse returned _ and temple.parse returned _ and check_years returned _
   }
 
   claim never uses Stdout except [io.write_stdout]
@@ -59,7 +60,7 @@ fn run(options: Options) {
 
   here = temple.parse(temple_text) catch e { fail Refused { message: "{options.temple}: {e}" } }
   to = options.to else options.from
-  almanac.check_years(sky, here, options.from, to) catch e { fail Refused { message: "{e}" } }
+  check_years(sky, here, options.from, to) catch e { fail Refused { message: "{e}" } }
 
   entries_a_year = if options.list is :festivals { here.entries_a_year() } else { 0 }
   batches = batch.split(options.from, to, entries_a_year)

@@ -95,7 +95,7 @@ inline fn write_simple_entry(
   date = page.date_of(day)
   page.add_day(date)
   page.add_phrase(title)
-  almanac.write_name(edit page, lunar_day)
+  almanac.month_names.write(edit page, lunar_day)
   write_runs(edit page, almanac.tithis.span(lunar_day))
   marks = almanac.days.at(at).marks
   if reading.end == reading.first + 1 {
@@ -163,7 +163,7 @@ fn explain_month(edit page: Page, almanac: Almanac, month: MonthChoice) {
 fn explain_day(edit page: Page, almanac: Almanac, festival: Festival, case: Case) {
   span = almanac.tithis.span(case.lunar_day)
   page.add("    ")
-  almanac.write_name(edit page, case.lunar_day)
+  almanac.month_names.write(edit page, case.lunar_day)
   write_runs(edit page, span)
   (rule, margin) = (planner.day_rule(festival), almanac.temple.file.tithi_margin_seconds)
   match case.evidence {

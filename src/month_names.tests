@@ -1,3 +1,4 @@
+import ./almanac { Almanac }
 import ./calendar { Calendar }
 import ./samples { at }
 import ./temple { TempleFile }
@@ -5,7 +6,7 @@ import ./temple { TempleFile }
 fn Almanac.name_at(self, instant: Str) -> Text {
   dates = Calendar(@temple, @years)
   var page = Page(dates)
-  @write_name(edit page, @tithis.number_at(at(instant)))
+  @month_names.write(edit page, @tithis.number_at(at(instant)))
   page.finish().text().utf8_lossy()
 }
 
@@ -51,13 +52,4 @@ test "a month's name is flagged if a sankranti is within the margin of a new moo
   expect unsure.name_at("1983-02-27T06:00:00+05:30")
     == "Adhika Phalguna Purnima (month too close to call)"
   expect unsure.name_at("1983-01-28T18:00:00+05:30") == "Pausha Purnima (month too close to call)"
-}
-
-// This place's noon is first far off in October 1979. The years are checked in runs of 500.
-test "the clock is checked in every year, wherever that falls in a run" {
-  sky = Formulas.of(samples.widened_formulas_file())
-  here = Temple.of(samples.temple_at(1.87, 148.0, "Pacific/Kiritimati"))
-  from = 1979 - each(1, years_per_check - 1, years_per_check, years_per_check + 1)
-  expect check_years(sky, here, from, 1978) succeeds
-  expect check_years(sky, here, from, each(1979, 1980)) fails Problem.noon_is_far_off(1979)
 }
