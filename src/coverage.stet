@@ -12,13 +12,31 @@ import ./timeline { Span }
 pub type Covering = any | all | most
 pub Covering is Json
 
-// A window is one day's start and end of a stretch. These have one for each day, and have to reach
-// past both ends of a lunar day and its margin.
-pub data Windows { starts: Marks, ends: Marks }
-  where starts.first == ends.first
+// A window is one day's start and end of a stretch or a time of day. These have one for each day,
+// and have to reach past both ends of a lunar day and its margin.
+pub type Windows { pub readonly starts: Frozen<Marks>, pub readonly ends: Frozen<Marks> }
+  claim are_in_order(@starts, @ends)
+
+fn are_in_order(starts: Marks, ends: Marks) -> Bool {
+  starts.first == ends.first
     and starts.times.size == ends.times.size
     and (every i in 0..starts.times.size { starts.times[i] <= ends.times[i] })
     and every i in 1..starts.times.size { ends.times[i - 1] < starts.times[i] }
+}
+
+pub fn Windows.new(take starts: Marks, take ends: Marks) -> Windows {
+  require are_in_order(starts, ends)
+
+  Windows { starts: Frozen.of(starts), ends: Frozen.of(ends) }
+}
+
+// A time of day ends as it starts. So its marks serve as both, with no copy and no second check.
+pub fn Windows.of_instants(take marks: Marks) -> Windows {
+  claim result.starts == result.ends
+
+  instants = Frozen.of(marks)
+  Windows { starts: instants, ends: instants }
+}
 
 // One way that things may stand: the days that count, and by `most`, which of two has less of its
 // stretch uncovered. That's none if both are wholly covered.

@@ -6,10 +6,10 @@ const later = Rule { if_twice: :later, if_missed: :later }
 
 // Day n's stretch runs for 40 s from 100 × n.
 fn decide(covering: Covering, rule: Rule, start: Int, end: Int, margin: Margin = 5) -> Outcome {
-  windows = Windows {
-    starts: Marks { first: 0, times: [0, 100, 200, 300, 400] },
-    ends: Marks { first: 0, times: [40, 140, 240, 340, 440] },
-  }
+  windows = Windows(
+    Marks { first: 0, times: [0, 100, 200, 300, 400] },
+    Marks { first: 0, times: [40, 140, 240, 340, 440] },
+  )
 
   windows.decide(rule, Span { start, end }, covering, margin).0
 }
@@ -71,10 +71,10 @@ test "the readings are the plain version's, in its order" (
     start += lengths[day % 4] + pauses[day % 4]
   }
 
-  windows = Windows {
-    starts: Marks { first: 0, times: spans.map(span => span.start) },
-    ends: Marks { first: 0, times: spans.map(span => span.end) },
-  }
+  windows = Windows(
+    Marks { first: 0, times: spans.map(span => span.start) },
+    Marks { first: 0, times: spans.map(span => span.end) },
+  )
 
   for covering in [Covering.any, :all, :most] {
     for from in spans[5].start..spans[7].start {

@@ -5,6 +5,7 @@
 import json { Json }
 import ./observance { Marks }
 import ./series { Instant, seconds_per_day }
+import ./timetable { Timetable }
 
 pub type Latitude = F64 where -90.0 <= it <= 90.0, "must be -90 to 90"
 pub type Longitude = F64 where -180.0 <= it <= 180.0, "must be -180 to 180"
@@ -30,45 +31,29 @@ pub fn Place.day_at(self, instant: Instant) -> Int {
   (instant - @mean_noon(0) + half_day).floor_div(seconds_per_day)
 }
 
-// One checkpoint's time on each day. `gaps` has the days on which it doesn't happen, in order.
-// Their marks only keep the others in order.
-pub data Times { marks: Marks = Marks { first: 0, times: [] }, gaps: List<Int> = [] }
-  where gaps.is_sorted()
-
-pub inline fn Times.has_gap(self, from: Int, to: Int) -> Bool {
-  claim result == any day in @gaps { from <= day <= to }
-
-  not @gaps.is_empty()
-    and @gaps.get(@gaps.partition_point(day => day < from)) is some(day)
-    and day <= to
-}
-
-pub inline fn Times.on(self, day: Int) -> Instant? {
-  if @has_gap(day, day) { none } else { @marks.times[day - @marks.first] }
-}
-
-// The times that are halfway from each of these to the other's, so many days later.
-fn Times.halfway_to(self, other: Times, days_later: Size) -> Times {
-  later = other.marks.times[days_later..]
-  earlier = @marks.times[..later.size]
+// The times that are halfway from each of one event's to another's, so many days later.
+fn halfway(from: Timetable, to: Timetable, days_later: Size) -> Timetable {
+  later = to.marks().times[days_later..]
+  earlier = from.marks().times[..later.size]
   times = List.filled_by(later.size, i => earlier[i] + (later[i] - earlier[i]) / 2)
-  Times {
-    marks: Marks { first: @marks.first, times },
-    gaps: (@gaps + other.gaps.map(day => day - days_later)).sorted(),
-  }
+  gaps = (from.gaps + to.gaps.map(day => day - days_later)).sorted()
+  Timetable.of_instants(Marks { first: from.marks().first, times }, gaps)
 }
 
 // Each checkpoint's times. Those that weren't asked for may be empty.
-pub type Days { by_checkpoint: [Times; 4] }
+pub type Days { by_checkpoint: [Timetable; 4] }
+  claim every timetable in @by_checkpoint { timetable.is_of_instants() }
 
 // Midday and midnight are the middles of the light and the dark, and not times on the clock.
-pub fn Days.new(take sunrises: Times, take sunsets: Times, wanted: [Checkpoint]) -> Days {
-  middays = if wanted.has(:midday) { sunrises.halfway_to(sunsets, 0) } else { Times {} }
-  midnights = if wanted.has(:midnight) { sunsets.halfway_to(sunrises, 1) } else { Times {} }
+pub fn Days.new(take sunrises: Timetable, take sunsets: Timetable, wanted: [Checkpoint]) -> Days {
+  proved require sunrises.is_of_instants() and sunsets.is_of_instants()
+
+  middays = if wanted.has(:midday) { halfway(sunrises, sunsets, 0) } else { Timetable.empty() }
+  midnights = if wanted.has(:midnight) { halfway(sunsets, sunrises, 1) } else { Timetable.empty() }
   Days { by_checkpoint: [sunrises, middays, sunsets, midnights] }
 }
 
-pub inline fn Days.at(self, checkpoint: Checkpoint) -> read Times {
+pub inline fn Days.at(self, checkpoint: Checkpoint) -> read Timetable {
   @by_checkpoint[Int(checkpoint)]
 }
 

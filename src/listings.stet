@@ -96,12 +96,14 @@ fn tithis_to_list(tithis: Timeline, years: Span, is_first: Bool) -> (Int, Int) {
 }
 
 fn write_sunrises(edit page: Page, almanac: Almanac, tithi: Span) {
-  sunrises = almanac.checkpoints_around(tithi, :sunrise) catch e {
+  if almanac.gap_beside(tithi, :at(:sunrise)) is some(day) {
     page.add("the sun doesn't rise on ")
-    return page.add_date(page.date_of(e.day))
+    return page.add_date(page.date_of(day))
   }
 
-  readings = observance.readings(tithi, sunrises, almanac.temple.file.tithi_margin_seconds)
+  margin = almanac.temple.file.tithi_margin_seconds
+  sunrises = almanac.days.at(:sunrise).marks().around(tithi, margin)
+  readings = observance.readings(tithi, sunrises, margin)
   for i, reading in readings {
     if i > 0 { page.add(", or ") }
     write_reading(edit page, reading)

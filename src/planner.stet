@@ -1,7 +1,7 @@
 // Finds each festival's month and then its day, and keeps the evidence for the priest.
 part planner_claims, planner_reach
 
-import ./almanac { Almanac, Scope, days_beside_tithi, days_met_are_within_reach, longest_lunation }
+import ./almanac { Almanac, Scope, days_beside_tithi, longest_lunation }
 import ./coverage { Coverage, Covering, Trial }
 import ./daylight { Checkpoint }
 import ./names { tithis_per_month, tithis_per_paksha }
@@ -13,6 +13,7 @@ import ./ordering { order_of }
 import ./series { seconds_per_day }
 import ./temple { Festival, Temple, Timing }
 import ./timeline { Span, Timeline }
+import ./timetable { Timetable, days_met_are_between_the_outer_days }
 
 // One occurrence of a festival. It has a case for each lunation that's still possible, and the
 // outcome's options are the solar days on which it may be kept.
@@ -155,9 +156,10 @@ fn Search.lunations(self, festival: Festival) -> (Int, Int) {
   almanac = @almanac
   (start, end) = (almanac.tithis.start_of(@first_tithi), almanac.tithis.start_of(@last_tithi + 1))
   first_day = almanac.share.first - festival.delay()
-  is_far_enough = almanac.days_beside(start, start, festival.timing()).1 < first_day
+  (times, margin) = (almanac.timetable(festival.timing()), almanac.temple.file.tithi_margin_seconds)
+  is_far_enough = times.days_beside(start, start, margin).1 < first_day
     and almanac.day_at(start) < first_day
-    and almanac.days_beside(end, end, festival.timing()).0 >= almanac.share.end
+    and times.days_beside(end, end, margin).0 >= almanac.share.end
     and almanac.day_at(end) >= almanac.share.end
   if not is_far_enough {
     panic("days_beside_tithi reaches every lunar day that has a date in the years")
@@ -481,30 +483,22 @@ fn apply_rules(almanac: Almanac, festival: Festival, lunation: Int) -> Case {
 
   lunar_day = lunation * tithis_per_month + day_in_lunation(festival)
   span = almanac.tithis.span(lunar_day)
-  (rule, margin) = (day_rule(festival), almanac.temple.file.tithi_margin_seconds)
-  match festival.timing() {
-    :at(at) => {
-      marks = almanac.checkpoints_around(span, at) catch e {
-        return Case {
-          lunar_day,
-          evidence: :lacks_time(e.day),
-          outcome: left_to_committee(almanac, span, festival.timing()),
-        }
-      }
+  timing = festival.timing()
+  if almanac.gap_beside(span, timing) is some(day) {
+    outcome = left_to_committee(almanac, span, timing)
+    return Case { lunar_day, evidence: :lacks_time(day), outcome }
+  }
 
+  (rule, margin) = (day_rule(festival), almanac.temple.file.tithi_margin_seconds)
+  times = almanac.timetable(timing)
+  match timing {
+    :at(at) => {
+      marks = times.marks().around(span, margin)
       outcome = rule.decide(span, marks, margin)
       Case { lunar_day, evidence: :checkpoints(at, marks), outcome }
     }
     :during(name, covering) => {
-      windows = almanac.stretches_for(span, name, covering) catch e {
-        return Case {
-          lunar_day,
-          evidence: :lacks_time(e.day),
-          outcome: left_to_committee(almanac, span, festival.timing()),
-        }
-      }
-
-      (outcome, readings) = windows.decide(rule, span, covering, margin)
+      (outcome, readings) = times.windows.decide(rule, span, covering, margin)
       Case { lunar_day, evidence: :coverage(name, readings), outcome }
     }
   }
@@ -513,8 +507,8 @@ fn apply_rules(almanac: Almanac, festival: Festival, lunation: Int) -> Case {
 // With a time missing, the committee chooses among the days that the lunar day touches, and any
 // others whose time it could meet, such as the day before by its midnight.
 fn left_to_committee(almanac: Almanac, span: Span, timing: Timing) -> Outcome {
-  var outcome = Outcome {}
+  margin = almanac.temple.file.tithi_margin_seconds
+  var outcome = Outcome { options: almanac.timetable(timing).days_met(span, margin) }
   outcome.leave_open(almanac.day_at(span.start), almanac.day_at(span.end))
-  outcome.include(Outcome { options: almanac.days_met(span, timing) })
   outcome
 }

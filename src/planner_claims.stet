@@ -13,10 +13,16 @@ spec fn lunar_day_in(festival: Festival, lunation: Int) -> Int {
   30 * lunation + festival.tithi + if festival.paksha is :krishna { 14 } else { -1 }
 }
 
+spec fn day_margin(almanac: Almanac) -> Int { almanac.temple.file.tithi_margin_seconds }
+
+spec fn timetable_for(almanac: Almanac, festival: Festival) -> Timetable {
+  almanac.timetable_or_empty(festival.timing())
+}
+
 spec fn day_leeway(almanac: Almanac, festival: Festival, lunation: Int, at: Checkpoint) -> Leeway {
   number = lunar_day_in(festival, lunation)
   (start, end) = (boundary(almanac.tithis, number), boundary(almanac.tithis, number + 1))
-  almanac.day_leeway(start, end, at)
+  observance.leeway(almanac.days.at(at).marks(), start, end, day_margin(almanac))
 }
 
 spec fn stretch_trial(
@@ -28,11 +34,11 @@ spec fn stretch_trial(
 ) -> Trial {
   number = lunar_day_in(festival, lunation)
   Trial {
-    windows: almanac.times_of(name).windows,
+    windows: almanac.timetable_or_empty(:during(name, covering)).windows,
     covering,
     start: boundary(almanac.tithis, number),
     end: boundary(almanac.tithis, number + 1),
-    margin: almanac.temple.file.tithi_margin_seconds,
+    margin: day_margin(almanac),
   }
 }
 
@@ -43,10 +49,7 @@ spec fn rule_for_day(festival: Festival) -> Rule {
 spec fn lacks_time(almanac: Almanac, festival: Festival, lunation: Int) -> Bool {
   number = lunar_day_in(festival, lunation)
   (start, end) = (boundary(almanac.tithis, number), boundary(almanac.tithis, number + 1))
-  match festival.timing() {
-    :at(at) => almanac.lacks(day_leeway(almanac, festival, lunation, at), at)
-    :during(name, covering) => almanac.lacks_stretch(start, end, name, covering)
-  }
+  timetable_for(almanac, festival).has_gap_beside(start, end, day_margin(almanac))
 }
 
 spec fn rules_could_give(almanac: Almanac, festival: Festival, lunation: Int, day: Int) -> Bool {
@@ -57,7 +60,7 @@ spec fn rules_could_give(almanac: Almanac, festival: Festival, lunation: Int, da
     (start, end) = (boundary(almanac.tithis, number), boundary(almanac.tithis, number + 1))
     midnight = almanac.first_midnight + (day - almanac.share.first) * 86_400
     return (start < midnight + 86_400 and midnight <= end)
-      or almanac.could_meet(start, end, festival.timing(), day)
+      or timetable_for(almanac, festival).could_meet(start, end, day_margin(almanac), day)
   }
 
   rule = rule_for_day(festival)
@@ -383,8 +386,8 @@ pub proof fn a_missing_time_hides_no_date_that_fits(
   require (real.end - boundary(almanac.tithis, lunar_day + 1)).abs() <= margin
   require match festival.timing() {
     :at(at) => almanac.days.at(at).on(day) is some(time) and real.start <= time < real.end
-    :during(name, _) => not almanac.times_of(name).gaps.has(day)
-      and almanac.times_of(name).windows.covered(day, real) > 0
+    :during(_, _) => not timetable_for(almanac, festival).gaps.has(day)
+      and timetable_for(almanac, festival).windows.covered(day, real) > 0
   }
 
   claim could_be_kept_on(almanac, festival, number, day + days_later(festival))

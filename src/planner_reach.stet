@@ -75,19 +75,20 @@ proof fn dates_are_within_reach(
 ) {
   spec number = lunar_day_in(festival, lunation)
   spec (start, end) = (boundary(almanac.tithis, number), boundary(almanac.tithis, number + 1))
+  spec (times, margin) = (timetable_for(almanac, festival), day_margin(almanac))
   spec is_missing = lacks_time(almanac, festival, lunation)
 
   claim every day: Int {
     if (not is_missing and rules_could_give(almanac, festival, lunation, day))
-        or almanac.could_meet(start, end, festival.timing(), day) {
-      (if from <= start { almanac.outer_days(from, to, festival.timing()).0 <= day })
-        and (if end <= to { day <= almanac.outer_days(from, to, festival.timing()).1 })
+        or times.could_meet(start, end, margin, day) {
+      (if from <= start { times.outer_days(from, to, margin).0 <= day })
+        and (if end <= to { day <= times.outer_days(from, to, margin).1 })
     }
   }
 
-  days_met_are_within_reach(almanac, start, end, festival.timing())
+  days_met_are_between_the_outer_days(times, start, end, margin)
   rule = rule_for_day(festival)
-  (first, last) = almanac.outer_days(start, end, festival.timing())
+  (first, last) = times.outer_days(start, end, margin)
   prove every day: Int {
     if not is_missing and rules_could_give(almanac, festival, lunation, day) {
       first <= day <= last
@@ -115,7 +116,8 @@ proof fn is_too_early(almanac: Almanac, festival: Festival, lunation: Int, first
 
   require lunar_day_in(festival, lunation) < first_tithi
   require start + delay * 86_400 < almanac.first_midnight
-  require almanac.outer_days(start, start, festival.timing()).1 + delay < almanac.share.first
+  require timetable_for(almanac, festival).outer_days(start, start, day_margin(almanac)).1 + delay
+    < almanac.share.first
 
   claim is_outside(almanac, festival, lunation)
 
@@ -130,7 +132,8 @@ proof fn is_too_late(almanac: Almanac, festival: Festival, lunation: Int, end_ti
 
   require lunar_day_in(festival, lunation) >= end_tithi
   require end >= almanac.first_midnight + (almanac.share.end - almanac.share.first) * 86_400
-  require almanac.outer_days(end, end, festival.timing()).0 >= almanac.share.end
+  require timetable_for(almanac, festival).outer_days(end, end, day_margin(almanac)).0
+    >= almanac.share.end
 
   claim is_outside(almanac, festival, lunation)
 

@@ -97,7 +97,7 @@ inline fn write_simple_entry(
   page.add_phrase(title)
   almanac.month_names.write(edit page, lunar_day)
   write_runs(edit page, almanac.tithis.span(lunar_day))
-  marks = almanac.days.at(at).marks
+  marks = almanac.days.at(at).marks()
   if reading.end == reading.first + 1 {
     page.add("    It holds at ")
     write_checkpoint(edit page, at, date, marks.times[day - marks.first])
@@ -170,7 +170,7 @@ fn explain_day(edit page: Page, almanac: Almanac, festival: Festival, case: Case
     :checkpoints(at, marks) =>
       Question { subject: :day(at), marks, rule }.explain(edit page, span, margin, case.outcome)
     :coverage(name, readings) => {
-      write_covers(edit page, name, almanac.stretch_times(name).windows, span, readings)
+      write_covers(edit page, name, almanac.timetable(festival.timing()).windows, span, readings)
       explain_coverage(edit page, rule, readings, margin, case.outcome)
     }
     :lacks_time(day) => explain_gap(edit page, almanac, festival.timing(), day)

@@ -6,6 +6,7 @@ import ./daylight { Checkpoint, Days, Place, half_day }
 import ./observance { Marks }
 import ./series { Instant }
 import ./timeline { Span }
+import ./timetable { Timetable }
 
 // A period runs from one event to another, each of them so many days after its own date.
 pub table Period | opens: Checkpoint | opening_day: Int | closes: Checkpoint | closing_day: Int {
@@ -22,10 +23,6 @@ pub type Part = Int where 1 <= it <= 60
 pub data Stretch is Json { of: Period, parts: Part, first: Part, last: Part }
   where first <= last <= parts, "needs first <= last <= parts"
 
-// `gaps` has the days that have no such stretch, in order. Their times only keep the others in
-// order.
-pub data StretchTimes { windows: Windows, gaps: List<Int> } where gaps.is_sorted()
-
 // Returns none if the stretch has no length.
 fn Stretch.within(self, start: Instant, end: Instant) -> Span? {
   from = start + ((end - start) * (@first - 1)).floor_div(@parts)
@@ -40,8 +37,8 @@ fn Stretch.on(self, days: Days, day: Int) -> Span? {
 }
 
 // Covers all but the first and last of the days, which need both their sunrises and their sunsets.
-pub fn Stretch.times(self, days: Days, place: Place) -> StretchTimes {
-  sunrises = days.at(:sunrise).marks
+pub fn Stretch.timetable(self, days: Days, place: Place) -> Timetable {
+  sunrises = days.at(:sunrise).marks()
   first = sunrises.first + 1
   var starts = List<Instant>(), ends = List<Instant>(), gaps = List<Int>()
   for day in first..sunrises.first + sunrises.times.size - 1 {
@@ -56,9 +53,9 @@ pub fn Stretch.times(self, days: Days, place: Place) -> StretchTimes {
     }
   }
 
-  windows = Windows { starts: Marks { first, times: starts }, ends: Marks { first, times: ends } }
+  windows = Windows(Marks { first, times: starts }, Marks { first, times: ends })
 
-  StretchTimes { windows, gaps }
+  Timetable { windows, gaps }
 }
 
 // For a day that has no such stretch, returns the day of the first sunrise or sunset that it lacks,

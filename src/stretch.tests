@@ -1,13 +1,11 @@
-import ./daylight { Times }
-
 const greenwich = Place { latitude: 0.0, longitude: 0.0, horizon: 0.0 }
 
 // Days 0 to 4, on which the sun is up from 06:00 for so many seconds. Some may have no sunrise.
 fn days_of(seconds: Int, no_sunrise: [Int] = []) -> Days {
   rises = List.filled_by(5, day => day * 86_400 + 21_600)
   Days(
-    Times { marks: Marks { first: 0, times: rises }, gaps: no_sunrise },
-    Times { marks: Marks { first: 0, times: rises.map(rise => rise + seconds) } },
+    Timetable.of_instants(Marks { first: 0, times: rises }, no_sunrise),
+    Timetable.of_instants(Marks { first: 0, times: rises.map(rise => rise + seconds) }, []),
     [:sunrise, :sunset],
   )
 }
@@ -30,13 +28,13 @@ test "a date's night follows its day, and its night before is the previous date'
 test "a missing sunrise is a gap in each stretch that needs it, and is named as the cause" {
   (period, gap) = each((Period.day, 2), (Period.night, 1), (Period.night_before, 2))
   (stretch, days) = (Stretch { of: period, parts: 5, first: 1, last: 1 }, days_of(40_000, [2]))
-  expect stretch.times(days, greenwich).gaps == [gap]
+  expect stretch.timetable(days, greenwich).gaps == [gap]
   expect stretch.cause_of_gap(days, gap) == 2
 }
 
 test "a stretch with no length is a gap too" {
   (first_minute, days) = (Stretch { of: :day, parts: 60, first: 1, last: 1 }, days_of(59))
-  expect first_minute.times(days, greenwich).gaps == [1, 2, 3]
+  expect first_minute.timetable(days, greenwich).gaps == [1, 2, 3]
   expect first_minute.cause_of_gap(days, 2) == 2
-  expect first_minute.times(days_of(60), greenwich).gaps == []
+  expect first_minute.timetable(days_of(60), greenwich).gaps == []
 }

@@ -11,13 +11,14 @@
 //     meridian + i × west = cos(latitude) exp(-iτ) (cos²(ε/2) + sin²(ε/2) exp(2iλ))
 import math { tau }
 import ./curves { Curves, Doubts, LaneSet, Tolerance }
-import ./daylight { Checkpoint, Days, Place, Times }
+import ./daylight { Checkpoint, Days, Place }
 import ./formulas { Formulas }
 import ./horizon { Site }
 import ./lanes { cosine, sine, width }
 import ./observance { Marks }
 import ./sampling { Block, Bounds, Samples, block_size }
 import ./series { Instant, seconds_per_day }
+import ./timetable { Timetable }
 
 const day_seconds = 86_400.0
 
@@ -98,7 +99,7 @@ pub fn Sun.days(self, first: Int, end: Int, wanted: [Checkpoint]) -> Days {
   lost.dedup()
   solved = lost.chunks(width).list().flat_map(positions => @site.solve_row(@sky, first, positions))
 
-  var sunrises = Times {}, sunsets = Times {}
+  var sunrises = Timetable.empty(), sunsets = Timetable.empty()
   for edit search in searches {
     for positions in search.doubts.close.chunks(width) {
       @site.settle_row(@sky, search.sign, positions, edit search.found)
@@ -116,7 +117,7 @@ pub fn Sun.days(self, first: Int, end: Int, wanted: [Checkpoint]) -> Days {
     search.found.truncate(count)
     edit event = if is_sunrise { sunrises } else { sunsets }
     marks = Marks { first, times: search.found.take() }
-    event = Times { marks, gaps: search.gaps.map(at => first + at).sorted() }
+    event = Timetable.of_instants(marks, search.gaps.map(at => first + at).sorted())
   }
 
   Days(sunrises, sunsets, wanted)
