@@ -113,16 +113,11 @@ fn write_sunrises(edit page: Page, almanac: Almanac, tithi: Span) {
 }
 
 inline fn write_reading(edit page: Page, reading: Reading) {
-  var first = reading.first, end = reading.end
-  if first == end {
-    page.add("between the sunrises of ")
-    (first, end) = (first - 1, first + 1)
-  } else {
-    page.add("sunrise on ")
-  }
+  if reading.count() == 0 { page.add("between the sunrises of ") } else { page.add("sunrise on ") }
 
+  (first, last) = reading.named_marks()
   page.add_date(page.date_of(first))
-  for day in first + 1..end {
+  for day in first + 1..last + 1 {
     page.add(" and ")
     page.add_date(page.date_of(day))
   }

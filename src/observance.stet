@@ -29,6 +29,14 @@ pub data Marks { first: Int, times: List<Instant> }
 // lies just before mark `first`.
 pub data Reading { first: Int, end: Int }
 
+pub inline fn Reading.count(self) -> Int { @end - @first }
+
+// Returns the first and last marks that a reading names: those that the span holds, or if it holds
+// none, the two that it lies between.
+pub inline fn Reading.named_marks(self) -> (Int, Int) {
+  if @first == @end { (@first - 1, @first) } else { (@first, @end - 1) }
+}
+
 pub type Ruling = chosen(Int) | open(earliest: Int, latest: Int)
 
 // `options` has every mark that's still possible.
@@ -138,11 +146,12 @@ pub fn Rule.apply(self, reading: Reading) -> Ruling {
     }
   }
 
-  match reading.end - reading.first {
-    0 => choose(@if_missed, reading.first - 1, reading.first)
-    1 => :chosen(reading.first)
-    2 => choose(@if_twice, reading.first, reading.first + 1)
-    else => :open(reading.first, reading.end - 1)
+  (first, last) = reading.named_marks()
+  match reading.count() {
+    0 => choose(@if_missed, first, last)
+    1 => :chosen(first)
+    2 => choose(@if_twice, first, last)
+    else => :open(first, last)
   }
 }
 

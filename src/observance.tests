@@ -69,3 +69,9 @@ test "the marks around a span run from the last before its margin to the first a
   expect marks.around(Span { start: 105, end: 195 }, 5)
     == Marks { first: 0, times: [0, 100, 200, 300] }
 }
+
+test "a reading names the marks that it holds, or else the two that it lies between" {
+  expect Reading { first: 4, end: 4 }.named_marks() == (3, 4)
+  expect Reading { first: 4, end: 5 }.named_marks() == (4, 4)
+  expect Reading { first: 4, end: 7 }.named_marks() == (4, 6)
+}

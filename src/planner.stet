@@ -411,7 +411,7 @@ inline fn sole_new_moon(almanac: Almanac, solar_month: Int, near: Int) -> Int? {
 
   span = almanac.solar_months.span(solar_month)
   reading = try almanac.new_moons.clear_reading(span, almanac.temple.month_margin(), near)
-  if reading.end == reading.first + 1 { reading.first } else { none }
+  if reading.count() == 1 { reading.first } else { none }
 }
 
 // Follows a festival into each lunation that's possible.

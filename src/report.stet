@@ -6,7 +6,7 @@ import ./calendar { Calendar }
 import ./coverage { Coverage, Windows }
 import ./daylight { Checkpoint }
 import ./names
-import ./observance { Margin, Marks, Outcome, Reading, Rule }
+import ./observance { Margin, Marks, Outcome, Pick, Reading, Rule }
 import ./phrase { Phrase }
 import ./planner { Case, MonthChoice, Proposal, SimpleEntry }
 import ./series { Instant }
@@ -98,7 +98,7 @@ inline fn write_simple_entry(
   almanac.month_names.write(edit page, lunar_day)
   write_runs(edit page, almanac.tithis.span(lunar_day))
   marks = almanac.days.at(at).marks()
-  if reading.end == reading.first + 1 {
+  if reading.count() == 1 {
     page.add("    It holds at ")
     write_checkpoint(edit page, at, date, marks.times[day - marks.first])
     return page.add(".\n\n")
@@ -106,7 +106,7 @@ inline fn write_simple_entry(
 
   page.add("    It ")
   festival = almanac.temple.file.festivals[position]
-  question = Question { subject: :day(at), marks, rule: planner.day_rule(festival) }
+  question = Question { subject: :time_of_day(at), marks, rule: planner.day_rule(festival) }
 
   question.write_reading(edit aside, reading)
   page.move_from(edit aside)
@@ -150,7 +150,7 @@ fn explain_month(edit page: Page, almanac: Almanac, month: MonthChoice) {
   span = almanac.solar_months.span(month.solar_month)
   margin = almanac.temple.month_margin()
   readings = observance.readings(span, month.new_moons, margin)
-  if readings is [only] and only.end - only.first == 1 { return }
+  if readings is [only] and only.count() == 1 { return }
 
   page.add("    The solar month whose new moon names ")
   page.add(names.month_named_by(month.solar_month).title)
@@ -167,11 +167,15 @@ fn explain_day(edit page: Page, almanac: Almanac, festival: Festival, case: Case
   write_runs(edit page, span)
   (rule, margin) = (planner.day_rule(festival), almanac.temple.file.tithi_margin_seconds)
   match case.evidence {
-    :checkpoints(at, marks) =>
-      Question { subject: :day(at), marks, rule }.explain(edit page, span, margin, case.outcome)
+    :checkpoints(at, marks) => {
+      question = Question { subject: :time_of_day(at), marks, rule }
+      question.explain(edit page, span, margin, case.outcome)
+    }
     :coverage(name, readings) => {
-      write_covers(edit page, name, almanac.timetable(festival.timing()).windows, span, readings)
-      explain_coverage(edit page, rule, readings, margin, case.outcome)
+      windows = almanac.timetable(festival.timing()).windows
+      write_covers(edit page, name, windows, span, readings)
+      question = Question { subject: :stretch, marks: windows.starts, rule }
+      question.explain_coverage(edit page, readings, margin, case.outcome)
     }
     :lacks_time(day) => explain_gap(edit page, almanac, festival.timing(), day)
   }
@@ -192,8 +196,13 @@ fn explain_gap(edit page: Page, almanac: Almanac, timing: Timing, day: Int) {
 
 // Writes a line for each day that any of the readings names.
 fn write_covers(edit page: Page, name: Str, windows: Windows, span: Span, readings: [Coverage]) {
-  var days = readings.flat_map(reading => named_days(reading.days)).sorted()
-  days.dedup()
+  var days = List<Int>()
+  for reading in readings {
+    (first, last) = reading.days.named_marks()
+    for day in first..=last { days.push_unique(day) }
+  }
+
+  days.sort()
   for day in days {
     (start, end) = (windows.start_on(day), windows.end_on(day))
     page.add("    It covers {windows.covered(day, span)} of {end - start} s of {name} on ")
@@ -204,77 +213,57 @@ fn write_covers(edit page: Page, name: Str, windows: Windows, span: Span, readin
   }
 }
 
-// Returns the days that count, or if none does, the two that `if_missed` chooses between.
-fn named_days(days: Reading) -> List<Int> {
-  if days.first == days.end { return [days.first - 1, days.first] }
-  List.filled_by(days.end - days.first, i => days.first + i)
-}
-
-fn explain_coverage(
-  edit page: Page,
-  rule: Rule,
-  readings: [Coverage],
-  margin: Margin,
-  outcome: Outcome,
-) {
-  if readings is [only] {
-    page.add("    It ")
-    return write_coverage(edit page, rule, only)
-  }
-
-  page.add("    The margin of {margin} s allows more than one reading.\n")
-  for i, reading in readings {
-    page.add(if i == 0 { "    Either it " } else { "    Or it " })
-    write_coverage(edit page, rule, reading)
-  }
-
-  if not outcome.is_close { page.add("    The outcome is the same either way.\n") }
-}
-
-// Ends a sentence about the lunar day.
-fn write_coverage(edit page: Page, rule: Rule, reading: Coverage) {
-  count = reading.days.end - reading.days.first
-  page.add(if count == 0 { "counts on neither " } else { "counts on " })
-  for i, day in named_days(reading.days) {
-    if i > 0 {
-      page.add(if count == 0 { " nor " } else { " and " })
-    }
-
-    page.add_date(page.date_of(day))
-  }
-
-  if reading.misses_less is some(pick) {
-    page.add(", and misses less of the ")
-    page.add(pick.name)
-  } else if count != 1 {
-    write_ruling(edit page, rule, reading.days, is_month: false)
-  }
-
-  page.add(".\n")
-}
-
 inline fn write_runs(edit page: Page, span: Span) {
   page.add(" runs from ")
   page.add_span(page.stamp(span.start), page.stamp(span.end))
   page.add(".\n")
 }
 
-// What a rule was asked about a span.
+// What a rule was asked about a span. The marks are new moons, times of day or a stretch's starts.
 type Question { subject: Subject, marks: read Marks, rule: Rule }
-type Subject = month | day(Checkpoint)
+type Subject = month | time_of_day(Checkpoint) | stretch
 
 fn Question.explain(self, edit page: Page, span: Span, margin: Margin, outcome: Outcome) {
   readings = observance.readings(span, @marks, margin)
-  if readings is [only] {
-    page.add("    It ")
-    return @write_reading(edit page, only)
+  if readings.size > 1 {
+    @explain_closeness(edit page, "begins", span.start, margin)
+    @explain_closeness(edit page, "ends", span.end, margin)
   }
 
-  @explain_closeness(edit page, "begins", span.start, margin)
-  @explain_closeness(edit page, "ends", span.end, margin)
+  write_each(
+    edit page,
+    readings,
+    outcome,
+    (edit line, reading) => @write_reading(edit line, reading),
+  )
+}
+
+fn Question.explain_coverage(
+  self,
+  edit page: Page,
+  readings: [Coverage],
+  margin: Margin,
+  outcome: Outcome,
+) {
+  if readings.size > 1 {
+    page.add("    The margin of {margin} s allows more than one reading.\n")
+  }
+
+  write_each(edit page, readings, outcome, (edit line, reading) => {
+    @write_reading(edit line, reading.days, reading.misses_less)
+  })
+}
+
+// Begins a sentence for each reading, and has `finish` end it.
+fn write_each<T>(edit page: Page, readings: [T], outcome: Outcome, finish: fn(edit Page, T)) {
+  if readings is [only] {
+    page.add("    It ")
+    return finish(edit page, only)
+  }
+
   for i, reading in readings {
     page.add(if i == 0 { "    Either it " } else { "    Or it " })
-    @write_reading(edit page, reading)
+    finish(edit page, reading)
   }
 
   if not outcome.is_close { page.add("    The outcome is the same either way.\n") }
@@ -290,41 +279,43 @@ fn Question.explain_closeness(self, edit page: Page, verb: Str, boundary: Instan
   }
 }
 
-// Ends a sentence about the span.
-fn Question.write_reading(self, edit page: Page, reading: Reading) {
-  count = reading.end - reading.first
-  if count == 0 {
-    page.add("falls between ")
-    @write_mark(edit page, reading.first - 1)
-    page.add(" and ")
-  } else {
-    page.add("holds at ")
-  }
-
-  @write_mark(edit page, reading.first)
-  for number in reading.first + 1..reading.end {
-    page.add(" and at ")
+// Ends a sentence about the span. `misses_less` is for two stretches that are compared by `most`.
+fn Question.write_reading(self, edit page: Page, reading: Reading, misses_less: Pick? = none) {
+  (first, last) = reading.named_marks()
+  (opening, separator) = words_for_marks(@subject, is_missed: reading.count() == 0)
+  for number in first..=last {
+    page.add(if number == first { opening } else { separator })
     @write_mark(edit page, number)
   }
 
-  if count != 1 {
-    write_ruling(edit page, @rule, reading, is_month: @subject is :month)
+  if misses_less is some(pick) {
+    page.add(", and misses less of the ")
+    page.add(pick.name)
+  } else if reading.count() != 1 {
+    @write_ruling(edit page, reading)
   }
 
   page.add(".\n")
 }
 
-fn write_ruling(edit page: Page, rule: Rule, reading: Reading, is_month: Bool) {
-  count = reading.end - reading.first
-  name = rule_name(is_month, is_missed: count == 0)
-  match rule.apply(reading) {
+// What comes before the first of a reading's marks, and before each of the others.
+table words_for_marks(subject: Subject, is_missed: Bool) -> (Str, Str) {
+  :month or :time_of_day(_) | false => ("holds at ", " and at ")
+  :month or :time_of_day(_) | true  => ("falls between ", " and ")
+  :stretch                  | false => ("counts on ", " and ")
+  :stretch                  | true  => ("counts on neither ", " nor ")
+}
+
+fn Question.write_ruling(self, edit page: Page, reading: Reading) {
+  name = rule_name(@subject, is_missed: reading.count() == 0)
+  match @rule.apply(reading) {
     :chosen(mark) => {
-      later = if count == 0 { reading.first } else { reading.first + 1 }
+      (_, later) = reading.named_marks()
       page.add(", and ")
       page.add(name)
       page.add(if mark == later { " takes the later" } else { " takes the earlier" })
     }
-    :open(_, _) if count > 2 => page.add(", which no rule covers")
+    :open(_, _) if reading.count() > 2 => page.add(", which no rule covers")
     :open(_, _) => {
       page.add(", and there's no ")
       page.add(name)
@@ -333,11 +324,11 @@ fn write_ruling(edit page: Page, rule: Rule, reading: Reading, is_month: Bool) {
   }
 }
 
-table rule_name(is_month: Bool, is_missed: Bool) -> Str {
-  true  | false => "if_leap_month"
-  true  | true  => "if_lost_month"
-  false | false => "if_twice"
-  false | true  => "if_missed"
+table rule_name(subject: Subject, is_missed: Bool) -> Str {
+  :month                      | false => "if_leap_month"
+  :month                      | true  => "if_lost_month"
+  :time_of_day(_) or :stretch | false => "if_twice"
+  :time_of_day(_) or :stretch | true  => "if_missed"
 }
 
 fn Question.write_mark(self, edit page: Page, number: Int) {
@@ -347,7 +338,8 @@ fn Question.write_mark(self, edit page: Page, number: Int) {
       page.add("the new moon of ")
       page.add_time(page.stamp(time))
     }
-    :day(checkpoint) => write_checkpoint(edit page, checkpoint, page.date_of(number), time)
+    :time_of_day(at) => write_checkpoint(edit page, at, page.date_of(number), time)
+    :stretch => page.add_date(page.date_of(number))
   }
 }
 

@@ -181,7 +181,7 @@ test "a lunar day that may hold three sunrises is said to have no rule" {
   marks = Marks { first: 0, times: [21_600, 107_000, 192_400] }
   rule = Rule { if_twice: :earlier, if_missed: :earlier }
   var page = Page(calendar)
-  Question { subject: :day(:sunrise), marks, rule }.write_reading(edit page, Reading {
+  Question { subject: :time_of_day(:sunrise), marks, rule }.write_reading(edit page, Reading {
     first: 0,
     end: 3,
   })
