@@ -67,8 +67,10 @@ pub Problem is Shown {
 // Below this many degrees, rounding is about a thousandth of what the moon gains in a second.
 const max_degrees = 1e9
 
-// The checks cover two years on each side of the committee's. Planning looks 292 days out, and its
-// brackets go up to three times this beyond that.
+// The checks cover this many years on each side of the committee's. That has to be enough for the
+// padding in `planner.scope_for`, which grows with days_after, and for the brackets of bisection,
+// which go up to three times `max_slack` beyond it. A test adds those up.
+const spare_years = 2
 const max_slack = 100 * series.seconds_per_day
 
 pub fn parse(text: [u8]) -> Formulas {
@@ -94,7 +96,7 @@ pub fn Formulas.of(file: FormulasFile) -> Formulas {
 
   if not (275.0 <= file.sun.mean[0].floor_mod(360.0) <= 285.0) { fail Problem.not_tropical }
 
-  max_centuries = F64(max(2000 - file.first_year, file.last_year + 1 - 2000) + 2) / 100.0
+  max_centuries = F64(max(2000 - file.first_year, file.last_year + 1 - 2000) + spare_years) / 100.0
   sun = resolve(file.sun, file.angles, max_centuries)
   elongation = resolve(file.moon, file.angles, max_centuries).minus(sun)
   sidereal_sun = sun.minus(Series { mean: file.ayanamsa, terms: [] })

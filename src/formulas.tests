@@ -1,4 +1,6 @@
+import ./planner
 import ./samples
+import ./temple { Temple }
 
 // Reads the sample with one piece of its text replaced.
 fn edited(from: Str, to: Str) -> Formulas { parse(samples.formulas_text.replace(from, to)) }
@@ -125,6 +127,13 @@ test "the other limits are where NOTES.md says" {
   expect_limit(:delta_t_too_large, x => FormulasFile { ..steady(), delta_t: [-864_000.0 * x] })
   expect_limit(:delta_t_too_large, x => FormulasFile { ..steady(), delta_t: [0.0, 360_000.0 * x] })
   expect_limit(:too_large, x => steady_but((edit f) => f.moon.mean[0] = 1e9 * x))
+}
+
+test "the checks cover all that planning solves, even with the longest days_after" {
+  var file = samples.temple_file()
+  file.festivals[0].days_after = temple.max_days_after
+  padding = planner.scope_for(Temple.of(file)).month_padding
+  expect padding + 3 * max_slack / series.seconds_per_day <= spare_years * 365
 }
 
 test "a slip in the file is refused" {

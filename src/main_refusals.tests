@@ -104,10 +104,16 @@ test "a festival needs a time of day, or else a stretch that's defined and how t
 }
 
 test "any days_after but a whole number from 1 to 30 is refused, by name" with scenarios {
-  value = each("0", "31", "-1", "1.5", "1.0", "99999999999999999999", `"1"`, "true", "[1]", "null")
-  file =
-    delhi([festival("Holi", :phalguna, :shukla, 15, :during("pradosha", :most), days_after: 1)])
-  printed = run_with_slip(file, `"days_after":1`, "\"days_after\":{value}")
-  expect printed.exit_code == 1 and printed.stdout == ""
-  expect printed.stderr.contains("days_after")
+  field = `"festivals[0].days_after"`
+  (value, reason) = each(
+    (each("0", "31", "-1"), "{field}: must be 1 to 30"),
+    (each("1.5", `"1"`, "true", "[1]"), "{field}: must be a whole number"),
+    ("1.0", "{field}: must be a whole number, without a point"),
+    ("99999999999999999999", "{field}: is out of range"),
+    ("null", `"festivals[0]": days_after must be 1 to 30, or left out`),
+  )
+
+  holi = festival("Holi", :phalguna, :shukla, 15, :during("pradosha", :most), days_after: 1)
+  expect run_with_slip(delhi([holi]), `"days_after":1`, "\"days_after\":{value}")
+    == refusal(1, "temple: {reason}")
 }

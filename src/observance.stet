@@ -244,14 +244,6 @@ pub fn Outcome.include(edit self, other: Outcome) {
   @is_close = @is_close or other.is_close
 }
 
-pub fn Outcome.postpone(edit self, marks: Int) {
-  claim every mark: Int { @options.has(mark) == (old @options).has(mark - marks) }
-  claim if has_no_repeats(old @options) { has_no_repeats(@options) }
-  claim @is_open == old @is_open and @is_close == old @is_close
-
-  for edit mark in @options { mark += marks }
-}
-
 // Returns the mark to propose, unless someone has to choose.
 pub fn Outcome.settled(self) -> Int? {
   if @options.size == 1 and not @is_open and not @is_close { @options[0] } else { none }

@@ -466,7 +466,7 @@ fn day_case(almanac: Almanac, festival: Festival, lunation: Int) -> Case {
   claim has_no_repeats(result.outcome.options)
 
   var case = apply_rules(almanac, festival, lunation)
-  case.outcome.postpone(festival.delay())
+  for edit day in case.outcome.options { day += festival.delay() }
   case
 }
 

@@ -10,7 +10,7 @@ import ./observance { Margin, Marks, Outcome, Pick, Reading, Rule }
 import ./phrase { Phrase }
 import ./planner { Case, MonthChoice, Proposal, SimpleEntry }
 import ./series { Instant }
-import ./temple { Delay, Festival, Temple, Timing }
+import ./temple { Festival, Temple, Timing }
 import ./timeline { Span }
 
 pub fn heading(temple: Temple, from: Int, to: Int) -> Text {
@@ -135,7 +135,7 @@ fn write_headline(edit page: Page, festival: Festival, outcome: Outcome) {
   page.add("\n")
 }
 
-fn explain_delay(edit page: Page, delay: Delay, outcome: Outcome) {
+fn explain_delay(edit page: Page, delay: Size, outcome: Outcome) {
   page.add("    The festival is kept {delay.with_noun("day", "days")} after ")
   for i, day in outcome.options.sorted() {
     if i > 0 { page.add(" or ") }

@@ -45,7 +45,7 @@ pub data Festival is Json {
   if_missed: Pick?,
   if_leap_month: LeapPick?,
   if_lost_month: Pick?,
-  days_after: DaysAfter??,  // the inner none is a null, which is refused
+  days_after: DaysAfter??,  // two optionals, to refuse a null. Other code asks `delay`
 }
   where month is not none or (if_leap_month is none and if_lost_month is none),
     "has a rule for a leap or lost month, but no month",
@@ -67,13 +67,14 @@ pub inline fn Festival.timing(self) -> Timing {
   :during(name, covering)
 }
 
-// How many days a festival is kept after the date that its rules give.
-pub inline fn Festival.delay(self) -> Delay {
+// How many days a festival is kept after the date that its rules give, which is 0 for most.
+pub inline fn Festival.delay(self) -> Size {
   if @days_after is some(some(days)) { days } else { 0 }
 }
 
-pub type DaysAfter = Int where 1 <= it <= 30
-pub type Delay = Int where 0 <= it <= 30
+// A `where`'s message can't name a constant, so Festival's repeats this. A test compares the two.
+pub const max_days_after = 30
+pub type DaysAfter = Int where 1 <= it <= max_days_after
 pub type TithiNumber = Int where 1 <= it <= 15
 pub type LeapPick = leap | regular
 pub LeapPick is Json
@@ -118,7 +119,7 @@ pub fn Temple.stretch(self, name: Str) -> Stretch {
   @file.stretches.get(name) else panic("a stretch that isn't defined is refused")
 }
 
-pub fn Temple.longest_delay(self) -> Delay {
+pub fn Temple.longest_delay(self) -> Size {
   @file.festivals.map(festival => festival.delay()).max() else 0
 }
 

@@ -112,6 +112,11 @@ test "a festival may be kept 1 to 30 days later" {
   expect festivals[0].delay() == days and festivals[1].delay() == 0
 }
 
+test "a days_after of null is refused, with the limit that other values are held to" {
+  expect edited(`"tithi": 14`, `"tithi": 14, "days_after": null`) fails json.Error { reason, .. }
+    and "{reason}".contains("1 to {max_days_after},")
+}
+
 // Reads the sample with these stretches added.
 fn with_stretches(members: Str) -> Temple {
   edited(`"festivals"`, `"stretches": {` + members + `}, "festivals"`)
