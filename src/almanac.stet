@@ -119,15 +119,17 @@ pub fn Almanac.timetable(self, timing: Timing) -> read Timetable {
 
 // Returns a day in or next to a lunar day that lacks the time of day or the stretch. It's the one
 // on which the lunar day may begin, or the nearest before or after.
-pub fn Almanac.gap_beside(self, tithi: Span, timing: Timing) -> Int? {
+pub inline fn Almanac.gap_beside(self, tithi: Span, times: Timetable) -> Int? {
   margin = @temple.file.tithi_margin_seconds
-  @timetable(timing).gap_beside(tithi, margin, near: @day_at(tithi.start - margin))
+  times.gap_beside(tithi, margin, near: @day_at(tithi.start - margin))
 }
 
-// Returns which days' checkpoints a lunar day holds, if that's beyond doubt and none is missing.
-pub inline fn Almanac.clear_reading(self, tithi: Span, checkpoint: Checkpoint) -> Reading? {
+// Returns which days' times of day a lunar day holds, if that's beyond doubt and none is missing.
+pub inline fn Almanac.clear_reading(self, tithi: Span, times: Timetable) -> Reading? {
+  proved require times.is_of_instants()
+
   margin = @temple.file.tithi_margin_seconds
-  @days.at(checkpoint).clear_reading(tithi, margin, near: @day_at(tithi.start))
+  times.clear_reading(tithi, margin, near: @day_at(tithi.start))
 }
 
 // For claims, a stretch that's not in the scope counts as having no days.

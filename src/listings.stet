@@ -18,16 +18,17 @@ pub fn day_lines(observatory: Observatory, batch: Batch, take sheet: Sheet) -> S
   span = Span { start: temple.place.mean_noon(first - 1), end: temple.place.mean_noon(end) }
   calendar = Calendar(temple, span)
   var page = Page(calendar, sheet, (end - first) * day_line_bytes)
+  (sunrises, sunsets) = (days.at(:sunrise), days.at(:sunset))
   for day in first..end {
     page.add_day(page.date_of(day))
-    if days.at(:sunrise).on(day) is some(at) {
+    if sunrises.on(day) is some(at) {
       page.add("  sunrise ")
       page.add_time(page.stamp(at))
     } else {
       page.add("  no sunrise")
     }
 
-    if days.at(:sunset).on(day) is some(at) {
+    if sunsets.on(day) is some(at) {
       page.add("  sunset ")
       page.add_time(page.stamp(at))
     } else {
@@ -49,7 +50,7 @@ pub fn tithi_lines(observatory: Observatory, batch: Batch, take sheet: Sheet) ->
   }
 
   almanac = Almanac(observatory, batch, scope)
-  tithis = almanac.tithis
+  (tithis, sunrises) = (almanac.tithis, almanac.days.at(:sunrise))
   (first, end) = tithis_to_list(tithis, almanac.years, is_first: batch.years_before == 0)
   calendar = Calendar(almanac.temple, almanac.padded)
   var page = Page(calendar, sheet, (end - first) * tithi_line_bytes), aside = Page(calendar)
@@ -62,7 +63,7 @@ pub fn tithi_lines(observatory: Observatory, batch: Batch, take sheet: Sheet) ->
     page.add("  ")
     almanac.month_names.write(edit page, lunar_day)
     page.add(": ")
-    if almanac.clear_reading(span, :sunrise) is some(reading) {
+    if almanac.clear_reading(span, sunrises) is some(reading) {
       write_reading(edit page, reading)
     } else {
       write_sunrises(edit aside, almanac, span)
@@ -96,14 +97,14 @@ fn tithis_to_list(tithis: Timeline, years: Span, is_first: Bool) -> (Int, Int) {
 }
 
 fn write_sunrises(edit page: Page, almanac: Almanac, tithi: Span) {
-  if almanac.gap_beside(tithi, :at(:sunrise)) is some(day) {
+  sunrises = almanac.days.at(:sunrise)
+  if almanac.gap_beside(tithi, sunrises) is some(day) {
     page.add("the sun doesn't rise on ")
     return page.add_date(page.date_of(day))
   }
 
   margin = almanac.temple.file.tithi_margin_seconds
-  sunrises = almanac.days.at(:sunrise).marks().around(tithi, margin)
-  readings = observance.readings(tithi, sunrises, margin)
+  readings = observance.readings(tithi, sunrises.marks().around(tithi, margin), margin)
   for i, reading in readings {
     if i > 0 { page.add(", or ") }
     write_reading(edit page, reading)

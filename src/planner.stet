@@ -11,7 +11,7 @@ import ./observance {
 }
 import ./ordering { order_of }
 import ./series { seconds_per_day }
-import ./temple { Festival, Temple, Timing }
+import ./temple { Festival, Temple }
 import ./timeline { Span, Timeline }
 import ./timetable { Timetable, days_met_are_between_the_outer_days }
 
@@ -367,7 +367,7 @@ inline fn simple_entry(
   if festival.delay() > 0 { return none }
   lunar_day = lunation * tithis_per_month + day_in_lunation(festival)
   at = try festival.at
-  reading = try almanac.clear_reading(almanac.tithis.span(lunar_day), at)
+  reading = try almanac.clear_reading(almanac.tithis.span(lunar_day), almanac.days.at(at))
   :chosen(day) = day_rule(festival).apply(reading) else return none
   prove observance.is_only(reading, day_leeway(almanac, festival, lunation, at))
   prove not lacks_time(almanac, festival, lunation)
@@ -484,13 +484,13 @@ fn apply_rules(almanac: Almanac, festival: Festival, lunation: Int) -> Case {
   lunar_day = lunation * tithis_per_month + day_in_lunation(festival)
   span = almanac.tithis.span(lunar_day)
   timing = festival.timing()
-  if almanac.gap_beside(span, timing) is some(day) {
-    outcome = left_to_committee(almanac, span, timing)
+  times = almanac.timetable(timing)
+  if almanac.gap_beside(span, times) is some(day) {
+    outcome = left_to_committee(almanac, span, times)
     return Case { lunar_day, evidence: :lacks_time(day), outcome }
   }
 
   (rule, margin) = (day_rule(festival), almanac.temple.file.tithi_margin_seconds)
-  times = almanac.timetable(timing)
   match timing {
     :at(at) => {
       marks = times.marks().around(span, margin)
@@ -506,9 +506,9 @@ fn apply_rules(almanac: Almanac, festival: Festival, lunation: Int) -> Case {
 
 // With a time missing, the committee chooses among the days that the lunar day touches, and any
 // others whose time it could meet, such as the day before by its midnight.
-fn left_to_committee(almanac: Almanac, span: Span, timing: Timing) -> Outcome {
+fn left_to_committee(almanac: Almanac, span: Span, times: Timetable) -> Outcome {
   margin = almanac.temple.file.tithi_margin_seconds
-  var outcome = Outcome { options: almanac.timetable(timing).days_met(span, margin) }
+  var outcome = Outcome { options: times.days_met(span, margin) }
   outcome.leave_open(almanac.day_at(span.start), almanac.day_at(span.end))
   outcome
 }

@@ -136,7 +136,7 @@ fn write_headline(edit page: Page, festival: Festival, outcome: Outcome) {
 }
 
 fn explain_delay(edit page: Page, delay: Size, outcome: Outcome) {
-  page.add("    The festival is kept {delay.with_noun("day", "days")} after ")
+  page.add("    The festival is kept {delay} {if delay == 1 { "day" } else { "days" }} after ")
   for i, day in outcome.options.sorted() {
     if i > 0 { page.add(" or ") }
     page.add_date(page.date_of(day - delay))

@@ -28,23 +28,17 @@ pub inline fn Timetable.on(self, day: Int) -> Instant? {
   if @has_gap(day, day) { none } else { @windows.start_on(day) }
 }
 
-// Returns one of the gaps from `first` to `last`: the latest up to `near`, or else the next.
-inline fn Timetable.find_gap(self, first: Int, last: Int, near: Int) -> Int? {
-  proved require first <= near <= last
-  claim (result is not none) == any day in @gaps { first <= day <= last }
-  claim if result is some(day) { @gaps.has(day) and first <= day <= last }
+inline fn Timetable.gaps_from(self, first: Int) -> [Int] {
+  claim every day: Int { result.has(day) == (@gaps.has(day) and first <= day) }
+  claim result.is_sorted()
 
-  if @gaps.is_empty() { return none }
-  split = @gaps.partition_point(day => day <= near)
-  if split > 0 and @gaps[split - 1] >= first { return @gaps[split - 1] }
-  if split < @gaps.size and @gaps[split] <= last { @gaps[split] } else { none }
+  @gaps[@gaps.partition_point(day => day < first)..]
 }
 
 inline fn Timetable.has_gap(self, first: Int, last: Int) -> Bool {
-  proved require first <= last
   claim result == any day in @gaps { first <= day <= last }
 
-  @find_gap(first, last, near: first) is not none
+  not @gaps.is_empty() and @gaps_from(first).first() is some(day) and day <= last
 }
 
 // Returns the last day whose window is wholly before some time and its margin, and the first whose
@@ -65,7 +59,15 @@ pub fn Timetable.gap_beside(self, tithi: Span, margin: Margin, near: Int) -> Int
   // Most places have no gaps, and this saves them the search for the days.
   if @gaps.is_empty() { return none }
   (before, after) = @days_beside(tithi.start, tithi.end, margin)
-  @find_gap(before, after, near.clamp(before, after))
+  gaps = @gaps_from(before)
+  var found = try gaps.first()
+  if found > after { return none }
+  for day in gaps {
+    if day > min(near, after) { break }
+    found = day
+  }
+
+  found
 }
 
 // Returns the days whose time of day a lunar day could hold, or whose stretch it could overlap.
