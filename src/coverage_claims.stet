@@ -325,6 +325,8 @@ proof fn a_real_reading_is_in_reach(trial: Trial, start: Int, end: Int, reading:
   Windows { starts, ends } = trial.windows
   for_start = if trial.covering is :all { starts } else { ends }
   for_end = if trial.covering is :all { ends } else { starts }
+
+  // Each real end is between the two that the margin allows, and so is its next mark.
   next_marks_are_in_order(for_start, trial.start - trial.margin, start)
   next_marks_are_in_order(for_start, start + 1, trial.start + trial.margin + 1)
   next_marks_are_in_order(for_end, trial.end - trial.margin, end)

@@ -236,6 +236,7 @@ fn Search.add_occurrences(self, edit plan: Plan, position: Size, festival: Festi
   var number = @first_month + (Int(month) - Int(names.month_named_by(@first_month))).floor_mod(12)
   prove names_its_month(festival, number)
   while number < @first_month + @sole_new_moons.size {
+    // The plan is complete for this festival's earlier months.
     invariant plan.is_done_before(almanac, position, number)
 
     @add_in_month(edit plan, position, festival, number, first, last)
@@ -429,6 +430,8 @@ fn proposal_in_month(
 
   shift = Int(precedes_its_new_moon(almanac, festival))
   lunations = choice.outcome.options.sorted().map(new_moon => new_moon - shift)
+
+  // These are just the lunations that the rule in full allows.
   prove every lunation: Int {
     lunations.has(lunation) == could_be_in(almanac, festival, number, lunation)
   }
